@@ -1,0 +1,67 @@
+// What a bank holds once it has been read, with nothing left of how it was typed.
+
+// A choice's position in its question. There's one for each letter, and A is 0.
+pub type Place = Int where 0 <= it < 26
+
+pub fn letter(place: Place) -> Char { Char(u8(Int('A') + place)) }
+
+// Other choices that a choice names, such as the "A and C" of "Both A and C are true".
+pub data Mention {
+  places: List<Place>,
+  conjunction: Text,  // It's empty if there are only commas.
+  following: Text,    // The words up to the next mention, or to the end of the choice.
+}
+
+// How far a shuffle may move a choice.
+pub type Freedom =
+  | free
+  | pinned  // It keeps its letter.
+  | fence   // It keeps its letter, and the choices above it stay above it.
+
+pub data Choice {
+  opening: Text,  // The words before the first mention, which for most choices is all of them.
+  mentions: List<Mention> = [],
+  is_correct: Bool = false,
+  freedom: Freedom = :free,
+}
+
+pub type Choices = List<Choice>
+  where it.size <= 26,
+    every choice in it {
+      every mention in choice.mentions {
+        every place in mention.places { place < it.size }
+      }
+    }
+
+// Lists the letters in alphabetical order, since "Both D and A" would look like a misprint.
+pub fn Mention.letters(self) -> Text {
+  names = @places.sorted().map(place => "{letter(place)}")
+  if @conjunction.is_empty() or names.size < 2 { return names.join(", ") }
+
+  comma = if names.size > 2 { "," } else { "" }
+  "{names[..names.size - 1].join(", ")}{comma} {@conjunction} {names[names.size - 1]}"
+}
+
+pub fn Choice.wording(self) -> Text {
+  @opening + @mentions.map(mention => mention.letters() + mention.following).join("")
+}
+
+// The places that an answer key gives.
+pub fn answers(choices: Choices) -> List<Place> {
+  claim every place in 0..choices.size { result.has(place) == choices[place].is_correct }
+  claim every place in result { place < choices.size }
+
+  var places = List<Place>()
+  for place, choice in choices {
+    if choice.is_correct { places.push(place) }
+  }
+
+  places
+}
+
+test "a mention's letters are written in order" {
+  expect Mention { places: [3, 0], conjunction: "and", following: "" }.letters() == "A and D"
+  expect Mention { places: [2, 0, 1], conjunction: "or", following: "" }.letters() == "A, B, or C"
+  expect Mention { places: [1, 0], conjunction: "", following: "" }.letters() == "A, B"
+  expect Mention { places: [25], conjunction: "", following: "" }.letters() == "Z"
+}
