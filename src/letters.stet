@@ -1,0 +1,125 @@
+// Finds the letters in a text that could stand for choices, such as the A and C of "Both A and C".
+import ./question { Choice, Mention, Place }
+import ./words { Word, gap_before, is_among }
+
+pub const words_for_choice = "choice choices answer answers option options response responses"
+
+// The words that a choice can use to talk about other choices, without saying anything about
+// science.
+pub const linking_words = "and or nor but not except both either neither only alone together all "
+  + "none any each of the these those them above below preceding foregoing following other others "
+  + "listed given is are be would correct incorrect true false right wrong apply "
+  + words_for_choice
+
+// The article "a" is never followed by one of these.
+const words_after_a_letter = "and or nor but except only alone is are was has with without plus "
+  + "because if then to through thru"
+
+// A letter that stands alone. Its span includes any brackets of its own, as in "(a)".
+pub data Letter { place: Place, word: Size, start: Size, end: Size }
+
+// A text, and the letters in it.
+pub data Lettered { text: Str, words: List<Word>, letters: List<Letter> }
+
+pub fn find(text: Str) -> Lettered {
+  found = words.split(text)
+  var letters = List<Letter>()
+  for at, word in found {
+    if word.text.size != 1 or is_article(text, found, at) or is_unit(text, found, at) { continue }
+    place = Place.of(Int(word.text[0]) - Int('a')) else continue
+
+    is_closed = text.get(word.end) == ')'
+    (start, end) = if is_closed and text.get(word.start - 1) == '(' {
+      (word.start - 1, word.end + 1)
+    } else if is_closed and not text.has('(') {
+      (word.start, word.end + 1)
+    } else {
+      (word.start, word.end)
+    }
+
+    letters.push(Letter { place, word: at, start, end })
+  }
+
+  Lettered { text, words: found, letters }
+}
+
+fn is_article(text: Str, found: [Word], at: Int) -> Bool {
+  if found[at].text != "a" or at + 1 == found.size { return false }
+
+  before = gap_before(text, found, at)
+  begins_sentence = at == 0 or before.bytes.any(byte => byte is '.' | '?' | '!' | ':' | '\n')
+  (text[found[at].start] == 'a' or begins_sentence)
+    and gap_before(text, found, at + 1) == " "
+    and not is_among(found, at + 1, words_after_a_letter)
+    and not is_among(found, at - 1, words_for_choice)
+}
+
+// As in "25 °C" or "2 A".
+fn is_unit(text: Str, found: [Word], at: Int) -> Bool {
+  before = gap_before(text, found, at)
+  before.contains("°") or (before == " " and at > 0 and found[at - 1].text.to_u64() is not none)
+}
+
+// Whether it has letters and only linking words besides, as "A and B, but not C" does.
+pub fn Lettered.is_bare(self) -> Bool {
+  not @letters.is_empty()
+    and @words.count(word => word.is_among(linking_words)) + @letters.size == @words.size
+}
+
+pub fn Lettered.follows_word_for_choice(self, letter: Letter) -> Bool {
+  is_among(@words, letter.word - 1, words_for_choice)
+}
+
+// What's between this letter and the one before it, without spaces, commas or periods around it.
+fn Lettered.link_before(self, at: Int) -> Text {
+  @text[@letters[at - 1].end..@letters[at].start].trim_chars(link_padding).lower_ascii()
+}
+
+const link_padding = ascii_set(" ,.")
+
+// Every choice that the text could mean, including those inside a range such as "A through C".
+pub fn Lettered.possible_places(self) -> List<Place> {
+  var places = @letters.map(letter => letter.place)
+  for at in 1..@letters.size {
+    if @link_before(at) is "-" | "–" | "—" | "to" | "through" | "thru" {
+      for place in @letters[at - 1].place..@letters[at].place { places.push(place) }
+    }
+  }
+
+  // Beside another letter, the "A" of "A causes B" may not be an article after all.
+  if not places.is_empty() and @words.any(word => word.text == "a") { places.push(0) }
+  places
+}
+
+// Reads every letter as the name of a choice. Returns none unless the wording says that they are,
+// and would mean the same with each list's letters in another order.
+pub fn Lettered.as_mentions(self) -> Choice? {
+  first = try @letters.first()
+  is_bare = @is_bare() and @letters.size > 1
+  if not is_bare and not @follows_word_for_choice(first) { return none }
+
+  var mentions: List<Mention> = [Mention { places: [first.place], conjunction: "", following: "" }]
+  for at in 1..@letters.size {
+    letter = @letters[at]
+    link = @link_before(at)
+    edit last = mentions[mentions.size - 1]
+    if link is "" | "and" | "or" | "nor" | "&" {
+      if not last.conjunction.is_empty() and link != last.conjunction { return none }
+      last.conjunction = link
+      last.places.push(letter.place)
+    } else if is_contrast(link) and (is_bare or @follows_word_for_choice(letter)) {
+      last.following = @text[@letters[at - 1].end..letter.start]
+      mentions.push(Mention { places: [letter.place], conjunction: "", following: "" })
+    } else {
+      return none
+    }
+  }
+
+  mentions[mentions.size - 1].following = @text[@letters[@letters.size - 1].end..]
+  for edit mention in mentions { mention.places.sort() }
+  Choice { opening: @text[..first.start], mentions }
+}
+
+fn is_contrast(link: Str) -> Bool {
+  words.split(link).any(word => word.is_among("but not except"))
+}
