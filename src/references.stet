@@ -1,0 +1,175 @@
+// Works out what a question's choices say about each other, and so how far each may be moved.
+//
+// A wrong guess must only cost some shuffling. So letters are rewritten only when they surely name
+// choices, and otherwise the choices that they might name stay where they are.
+import ./choice_order { Order }
+import ./letters { Lettered, linking_words, words_for_choice }
+import ./question { Choice, Choices, Freedom, Place }
+import ./words { Word, is_among }
+
+pub data TypedChoice { text: Text, is_correct: Bool = false }
+
+// Letters in a question about one of these are likely to be its subject.
+const lettered_subjects = "vitamin vitamins blood hepatitis influenza base bases nucleotide "
+  + "nucleotides allele alleles letter letters lettered labeled labelled marked diagram figure graph "
+  + "drawing picture map"
+
+// `context` is the stem, along with any passage.
+pub fn choices(typed: [TypedChoice], context: Str) -> Choices {
+  require typed.size <= 26
+
+  texts = typed.map(choice => letters.find(choice.text))
+  around = letters.find(context)
+  var found = sure_mentions(texts, around) else pinned_by_letters(texts, around)
+
+  reaches = List.filled_by(texts.size, place => reach(texts[place].words, place))
+  keeps_order = reaches.has(:particular)
+    or typed.all(
+      choice => choice.text.lower_ascii().trim_suffix(".") is "true" | "false" | "yes" | "no"
+    )
+  for place, edit choice in found {
+    choice.is_correct = typed[place].is_correct
+    if reaches[place] is :sweeping {
+      choice.freedom = :fence
+    } else if keeps_order and choice.freedom is :free {
+      choice.freedom = :pinned
+    }
+  }
+
+  found
+}
+
+// Returns none if any letter in the question might mean something other than a choice.
+fn sure_mentions(texts: [Lettered], context: Lettered) -> List<Choice>? {
+  if context.words.any(word => word.is_among(lettered_subjects)) { return none }
+  if context.letters.any(letter => letter.place < texts.size) { return none }
+
+  has_letters = texts.map(text => {
+    text.is_bare() or text.letters.any(letter => letter.place < texts.size)
+  })
+
+  var found = List<Choice>()
+  for place, text in texts {
+    if not has_letters[place] {
+      found.push(Choice { opening: text.text })
+      continue
+    }
+
+    // This also rules out a choice that names itself, as "A and C" does when it's choice A.
+    if text.letters.any(letter => has_letters.get(letter.place) != false) { return none }
+
+    // It's a fence so that it stays below the choices that it names.
+    found.push(Choice { ..try text.as_mentions(), freedom: :fence })
+  }
+
+  found
+}
+
+fn pinned_by_letters(texts: [Lettered], context: Lettered) -> List<Choice> {
+  var pinned = Set<Place>()
+  for place, text in texts {
+    possible = text.possible_places().filter(other => other < texts.size)
+    pinned.extend(possible)
+    if not possible.is_empty() { pinned.add(place) }
+  }
+
+  if context.letters.any(letter => context.follows_word_for_choice(letter)) {
+    pinned.extend(context.possible_places())
+  }
+
+  List.filled_by(texts.size, place => Choice {
+    opening: texts[place].text,
+    freedom: if pinned.has(place) { Freedom.pinned } else { Freedom.free },
+  })
+}
+
+// How a choice refers to others without using their letters.
+type Reach =
+  | nothing
+  | sweeping    // "All of the above" means the same however those above are arranged.
+  | particular  // "The first two answers" doesn't.
+
+const groups =
+  "above these those them preceding foregoing following below others " + words_for_choice
+
+const positions = "first second third fourth fifth last previous preceding next former latter"
+const counts = "one two three four five some more than at least only exactly"
+
+fn reach(found: [Word], place: Int) -> Reach {
+  is_plain = found.all(word => {
+    word.is_among(linking_words) or word.is_among(counts) or word.is_among(positions)
+  })
+
+  if has_any(found, positions) and (is_plain or has_any(found, words_for_choice)) {
+    return :particular
+  }
+
+  // Unless just two are above it, "both of the above" means the nearest two.
+  if place > 2 and has_any(found, "above preceding") and has_any(found, "both neither either") {
+    return :particular
+  }
+
+  if is_plain and (has_any(found, groups) or has_any(found, "all none both neither either")) {
+    return :sweeping
+  }
+
+  for at, word in found {
+    if word.is_among("all none any each both neither either") and is_of_group(found, at) {
+      return :sweeping
+    }
+  }
+
+  for at, word in found {
+    if word.is_among("above below") and points_at_choices(found, at) { return :particular }
+  }
+
+  :nothing
+}
+
+fn has_any(found: [Word], list: Str) -> Bool { found.any(word => word.is_among(list)) }
+
+// Whether the words after this one are like "of the above" or "of these".
+fn is_of_group(found: [Word], at: Int) -> Bool {
+  var next = at + 1
+  while is_among(found, next, "of the") { next += 1 }
+  is_among(found, next, groups)
+}
+
+// Tells "same as above" from "above the water table" and "100 °C or above".
+fn points_at_choices(found: [Word], at: Int) -> Bool {
+  is_among(found, at - 1, "the as one ones two three listed " + words_for_choice)
+    or is_among(found, at + 1, words_for_choice)
+}
+
+fn is_none_of_the_above(text: Str) -> Bool {
+  found = words.split(text)
+  is_among(found, 0, "none")
+    and is_of_group(found, 0)
+    and (has_any(found, "above") or found.all(word => word.is_among(linking_words)))
+}
+
+// Returns the place of a "none of the above" that ought to be last, and isn't.
+pub fn misplaced_none(choices: Choices) -> Place? {
+  place = try choices.find_last_where(choice => is_none_of_the_above(choice.opening))
+  if place + 1 < choices.size { place } else { none }
+}
+
+// Returns none if the move would change the letter of a choice that has to keep it.
+pub fn moved_to_end(choices: Choices, place: Place) -> Choices? {
+  require place < choices.size
+
+  for choice in choices {
+    if choice.mentions.is_empty()
+        and letters.find(choice.opening)
+          .possible_places()
+          .any(named => place <= named < choices.size) {
+      return none
+    }
+  }
+
+  if choices[place..].any(choice => choice.freedom is :pinned) { return none }
+
+  var order = Order.unchanged(choices.size)
+  for next in place + 1..choices.size { order.swap(next - 1, next) }
+  choice_order.rearranged(choices, order)
+}
