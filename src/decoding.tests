@@ -1,0 +1,23 @@
+fn lines_of(bytes: [u8]) -> List<Text> { (decode(bytes) else panic("it's text")).lines }
+
+test "every kind of line ending is read" {
+  expect lines_of(each("a\n\nb\n", "a\r\n\r\nb\r\n", "a\r\rb", "\u{feff}a\n\u{c}\nb"))
+    == ["a", "", "b"]
+}
+
+test "tabs, hard spaces and control characters become spaces" {
+  expect lines_of("a.\t5\u{a0}g\u{1b}x  ") == ["a.      5 g x"]
+}
+
+test "older encodings are read" {
+  expect decode([0x93, '5', 0xb0, 0x94, 0x9f])
+    == Decoded { lines: ["“5°”Ÿ"], encoding: :windows_1252 }
+  expect lines_of([0xb0, '\n', 0xc2, 0xb0]) == ["°", "°"]
+  expect decode([0xff, 0xfe, 'a', 0, 0xb0, 0]) == Decoded { lines: ["a°"], encoding: :utf16 }
+  expect decode([0xfe, 0xff, 0, 'a', 0, 0xb0]) == Decoded { lines: ["a°"], encoding: :utf16 }
+}
+
+test "documents that aren't plain text are refused" {
+  expect decode(each("PK\u{3}\u{4}\u{0}", "\{\\rtf1 hello}", "%PDF-1.4")) is none
+  expect decode([0xff, 0xfe, 'a']) is none
+}
