@@ -1,0 +1,173 @@
+// Says what each line looks like, going only by its prefix. A wrapped line can look like anything,
+// so it's for the sections module to say what a line really is.
+import ./question { Place }
+import ./words
+
+pub data Line {
+  number: Int,
+  indent: Size,
+  text: Text,  // This has the prefix, but not the indent.
+  kind: Kind,
+}
+
+pub type Kind =
+  | blank
+  | comment
+  | divider  // A row of dashes or the like.
+  | topic(Text)
+  | passage_end
+  | numbered(Numbered)
+  | lettered(Label)
+  | answer(Text)
+  | note
+  | verbatim(Text)
+  | plain
+
+// A style is a prefix as it would be typed for the first item, such as "(1)", "Q1:" or "a)".
+pub data Numbered { number: Int, style: Text, rest: Text }
+pub data Label { place: Place, style: Text, is_starred: Bool, rest: Text }
+
+pub const comment_mark = "//"
+
+// A line that begins with this is kept as it's typed, whatever it looks like.
+pub const verbatim_mark = "\\ "
+
+pub fn read_all(texts: [Text]) -> List<Line> {
+  List.filled_by(texts.size, at => {
+    text = texts[at].trim_start()
+    Line { number: at + 1, indent: texts[at].size - text.size, text, kind: kind_of(text) }
+  })
+}
+
+const divider_marks = ascii_set("-=_*~+| ")
+const stars = ascii_set("*")
+const digits = ascii_set("0123456789")
+
+pub fn kind_of(text: Str) -> Kind {
+  if text.is_empty() { return :blank }
+  if text.starts_with(comment_mark) { return :comment }
+  if text.strip_prefix(verbatim_mark) is some(rest) { return :verbatim(rest) }
+  if text.size >= 3 and text.trim_chars(divider_marks).is_empty() { return :divider }
+  if topic_name(text) is some(name) { return :topic(name) }
+  if is_passage_end(text) { return :passage_end }
+  if numbered(text) is some(found) { return :numbered(found) }
+  if label(text) is some(found) { return :lettered(found) }
+
+  (before, after) = text.cut_in(heading_ends)
+  value = after else return :plain
+  match before.trim().lower_ascii() {
+    "answer" | "answers" | "ans" | "correct" | "correct answer" => :answer(value.trim())
+    "note" | "explanation" | "rationale" | "solution" | "feedback" | "source" => :note
+    else => :plain
+  }
+}
+
+const heading_ends = ascii_set(":=")
+const topic_borders = ascii_set("#= ")
+
+fn topic_name(text: Str) -> Text? {
+  name = try heading(text)
+  spaced = name.words().list().join(" ")
+  if spaced.is_empty() { none } else { spaced }
+}
+
+fn heading(text: Str) -> Str? {
+  (before, after) = text.cut(':')
+  match before.lower_ascii().words().list() {
+    ["topic"] if after is not none => return after
+    ["unit" | "chapter", number] if number.to_u64() is not none => {
+      return if after is some(name) and not name.is_blank() { name } else { before }
+    }
+    else => {}
+  }
+
+  // A table may have a row such as "# of seeds   12".
+  is_hashed = text.starts_with("##") or (text.starts_with("# ") and not text.starts_with("# of "))
+  if is_hashed and not text.contains("   ") or text.starts_with("==") {
+    return text.trim_chars(topic_borders)
+  }
+
+  none
+}
+
+fn is_passage_end(text: Str) -> Bool {
+  found = words.split(text)
+  text.starts_with("END") and found.size == 1 and found[0].text == "end"
+    or found.size > 1
+      and found[0].text == "end"
+      and found[1..].all(word => word.is_among("of passage group"))
+      and found[found.size - 1].text != "of"
+}
+
+const answer_blank = ascii_set("_ ")
+const number_leads: List<Text> = ["Question ", "question ", "QUESTION ", "Q", "#", "(", "["]
+
+fn numbered(text: Str) -> Numbered? {
+  unblanked = text.trim_start_chars(answer_blank)
+  lead = number_leads.first_where(each_lead => unblanked.starts_with(each_lead)) else ""
+  tail = unblanked[lead.size..]
+  size = tail.bytes.skip(0, digits)
+  number = try u32.of(try tail[..size].to_int())
+  after = tail[size..]
+
+  // "Q4" is clear without punctuation, but "Question 4 refers to this table" isn't a question.
+  is_clear = lead is "Q" | "#" and after.starts_with(" ") or lead.size > 1 and after.is_empty()
+  trail = punctuation(lead, after) else if is_clear { "" } else { return none }
+  rest = after[trail.size..]
+
+  // These are numbers such as 2.5 and 3:1.
+  if trail is "." | ":" and rest.get(0) is some('0'..='9') { return none }
+  Numbered { number, style: "{lead}1{trail}", rest: rest.trim() }
+}
+
+// Returns the punctuation that ends a prefix, given what began it.
+fn punctuation(lead: Str, after: Str) -> Text? {
+  match lead {
+    "(" => if after.starts_with(")") { ")" } else { none }
+    "[" => if after.starts_with("]") { "]" } else { none }
+    else => trails.first_where(trail => after.starts_with(trail))
+  }
+}
+
+const trails: List<Text> = [".)", ".", ")", ":", " - ", " – ", "- "]
+
+// A wrapped line that begins with "E. coli" isn't choice E.
+const species =
+  "coli elegans melanogaster thaliana subtilis difficile albicans botulinum anthracis "
+    + "cereus afarensis erectus"
+
+pub fn label(text: Str) -> Label? {
+  unstarred = text.trim_start_chars(stars).trim_start()
+  lead = if unstarred.get(0) is some('(' | '[') { unstarred[..1] } else { "" }
+  letter = try unstarred.get(lead.size)
+  place = try Place.of(Int(letter.lower_ascii()) - Int('a'))
+  after = unstarred[lead.size + 1..].trim_prefix("*")
+  trail = try punctuation(lead, after)
+  rest = after[trail.size..]
+
+  if trail == "." and letter is 'A'..='Z' and words.is_among(words.split(rest), 0, species) {
+    return none
+  }
+
+  // These are abbreviations and ratios, such as "e.g." and "A:T".
+  if trail == "." and rest.get(1) == '.' and rest[0].is_letter() { return none }
+  if trail == ":" and not rest.starts_with(" ") { return none }
+
+  style = "{lead}{if letter is 'a'..='z' { "a" } else { "A" }}{trail}"
+  if lead.size + 1 + after.size < text.size {
+    return Label { place, style, is_starred: true, rest: rest.trim() }
+  }
+
+  // The stars of "a. *Homo sapiens*" are italics.
+  bare = rest.trim().trim_start_chars(stars)
+  is_starred = rest.trim().starts_with("*") and (bare.starts_with(" ") or not bare.has('*'))
+  Label { place, style, is_starred, rest: if is_starred { bare.trim() } else { rest.trim() } }
+}
+
+// Whether it's long enough that its typist may have wrapped it.
+pub fn Line.is_full(self) -> Bool { @indent + @text.char_count() >= 40 }
+
+// A difference of one column is only a star, a wider number or a slip.
+pub fn Line.is_deeper_than(self, other: Line) -> Bool { @indent >= other.indent + 2 }
+
+pub fn Line.as_typed(self) -> Text { " ".repeat(@indent) + @text }
