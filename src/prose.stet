@@ -1,0 +1,110 @@
+// Undoes the wrapping of a stem or a passage, while keeping its paragraphs, lists and tables.
+import unicode
+import ./lines { Line }
+
+// Returns text with a line for each paragraph, list item and table row.
+pub fn unwrapped(typed: [Line]) -> Text {
+  rows = table_rows(typed)
+  var margin = Int.max_value()
+  for at, line in typed {
+    if rows[at] { margin = min(margin, line.indent) }
+  }
+
+  var text = "", paragraph: Line? = none, has_gap = false
+  for at, line in typed {
+    if line.text.is_empty() {
+      has_gap = true
+      paragraph = none
+      continue
+    }
+
+    is_kept = rows[at] or line.kind is :verbatim(_)
+    if not is_kept and paragraph is some(first) and continues(first, typed[at - 1], line) {
+      add_wrapped(edit text, line.text)
+      continue
+    }
+
+    if not text.is_empty() {
+      text.add(if has_gap { "\n\n" } else { "\n" })
+    }
+
+    has_gap = false
+    paragraph = if is_kept { none } else { line }
+    text.add(match line.kind {
+      :verbatim(kept) => kept
+      else => if rows[at] {
+        " ".repeat(line.indent - margin) + line.text
+      } else {
+        single_spaced(line.text)
+      }
+    })
+  }
+
+  text
+}
+
+// Adds a line to the one that it was wrapped from.
+pub fn add_wrapped(edit text: Text, line: Str) {
+  is_hyphenated = text.ends_with("-") and text.get(text.size - 2) is some(byte) and byte.is_letter()
+  if not text.is_empty() and not is_hyphenated { text.push(' ') }
+  text.add(single_spaced(line))
+}
+
+pub fn single_spaced(text: Str) -> Text { text.words().list().join(" ") }
+
+// A row that has no wide gap still counts if it's under one that does, and isn't a sentence.
+fn table_rows(typed: [Line]) -> List<Bool> {
+  var rows = List<Bool>()
+  for line in typed {
+    rows.push(match line.kind {
+      :blank | :verbatim(_) => false
+      :divider => true
+      :numbered(item) => has_columns(item.rest)
+      :lettered(item) => has_columns(item.rest)
+      else => has_columns(line.text)
+        or rows.last() == true and not line.is_full() and not ends_sentence(line.text)
+    })
+  }
+
+  rows
+}
+
+pub fn has_columns(text: Str) -> Bool {
+  cells = text.trim().split_text("   ")
+  text.starts_with("|")
+    or text.contains(" | ")
+    or cells[..cells.size - 1].any(cell => not cell.is_blank() and not ends_sentence(cell))
+}
+
+pub fn ends_sentence(text: Str) -> Bool {
+  end = text.trim_suffix(")").trim_suffix("\"").trim_suffix("”")
+  end.get(end.size - 1) is some('.' | '?' | '!' | ':' | '_')
+}
+
+// Whether `line` is wrapped from `previous`, in the paragraph that began with `first`.
+fn continues(first: Line, previous: Line, line: Line) -> Bool {
+  if is_list_item(line) {
+    return not is_list_item(first) and previous.is_full() and not ends_sentence(previous.text)
+  }
+
+  if is_list_item(first) and begins_with_capital(line) { return line.is_deeper_than(first) }
+  looks_wrapped(previous, line)
+}
+
+// A line after a short one was begun on purpose, unless it's plainly the middle of a sentence.
+pub fn looks_wrapped(previous: Line, line: Line) -> Bool {
+  previous.is_full() or line.text.chars.first() is some(char) and unicode.is_lower(char)
+}
+
+fn begins_with_capital(line: Line) -> Bool {
+  line.text.chars.first() is some(char) and unicode.is_upper(char)
+}
+
+const roman_digits = ascii_set("IVXivx")
+
+fn is_list_item(line: Line) -> Bool {
+  (marker, _) = line.text.cut(' ')
+  line.kind is :numbered(_) | :lettered(_)
+    or marker is "-" | "*" | "•"
+    or marker.size > 1 and marker.trim_prefix("(").trim_start_chars(roman_digits) is "." | ")"
+}
