@@ -1,0 +1,201 @@
+// Cuts a file into questions, headings and the loose text between them.
+import ./conventions { Conventions }
+import ./lines { Kind, Line, Numbered }
+import ./prose
+
+pub type Role = topic(Text) | passage_end | loose_text | question(Numbered)
+
+// The first and last lines are never blank.
+pub data Section { role: Role, lines: List<Line> }
+
+// A line, with what's around it.
+data Surroundings {
+  line: read Line,
+  previous: read Line,   // The last line above that wasn't blank.
+  upcoming: read Line?,  // The next line below that has a prefix.
+}
+
+fn Surroundings.follows_gap(self) -> Bool {
+  @line.number > @previous.number + 1 or @previous.kind is :divider
+}
+
+// Whether the line above is complete, so that this one isn't wrapped from it.
+fn Surroundings.follows_break(self) -> Bool {
+  @follows_gap() or not @previous.is_full() or prose.ends_sentence(@previous.text)
+}
+
+fn Surroundings.leads_to_first_choice(self) -> Bool {
+  @upcoming?.kind is some(:lettered(label)) and label.place == 0
+}
+
+fn Surroundings.leads_to_later_choice(self) -> Bool {
+  @upcoming?.kind is some(:lettered(label)) and label.place > 0
+}
+
+fn Surroundings.leads_to_number(self, number: Int) -> Bool {
+  @upcoming?.kind is some(:numbered(next)) and next.number == number
+}
+
+// The latest item of a numbered list inside a stem or a passage.
+data ListItem { prefix: Numbered, indent: Int, follows_gap: Bool }
+
+// The section that's being gathered.
+data Open {
+  section: Section,
+  has_choices: Bool = false,
+  is_marked: Bool = false,  // It has a star or an answer line.
+  list: ListItem? = none,
+}
+
+// `lines` has no comments.
+pub fn split(lines: [Line], conventions: Conventions) -> List<Section> {
+  upcoming = next_prefixed(lines)
+  var sections = List<Section>(), open: Open? = none, previous = 0
+  for at, line in lines {
+    around = Surroundings { line, previous: lines[previous], upcoming: lines.get(upcoming[at]) }
+    if line.kind is not :blank { previous = at }
+
+    if open is some(current) and current.ends_before(around, conventions) {
+      sections.push(trimmed(current.section))
+      open = none
+    }
+
+    if edit open is some(current) {
+      current.add(around)
+    } else if role_begun_by(line.kind) is some(role) {
+      open = Open { section: Section { role, lines: [line] } }
+    }
+  }
+
+  if open is some(current) { sections.push(trimmed(current.section)) }
+  sections
+}
+
+// For each line, the index of the next one that has a prefix, or the number of lines if none has.
+fn next_prefixed(lines: [Line]) -> List<Int> {
+  var indexes = List.filled(lines.size, Int(lines.size)), next = Int(lines.size)
+  for at, line in reverse lines {
+    indexes[at] = next
+    if line.kind is :numbered(_) | :lettered(_) | :topic(_) | :passage_end { next = at }
+  }
+
+  indexes
+}
+
+fn role_begun_by(kind: Kind) -> Role? {
+  match kind {
+    :blank | :divider | :comment => none
+    :topic(name) => :topic(name)
+    :passage_end => :passage_end
+    :numbered(prefix) => :question(prefix)
+    :lettered(_) | :answer(_) | :note | :verbatim(_) | :plain => :loose_text
+  }
+}
+
+fn trimmed(take section: Section) -> Section {
+  while section.lines.last()?.kind is some(:blank | :divider) { _ = section.lines.pop() }
+  section
+}
+
+fn Open.add(edit self, around: Surroundings) {
+  line = around.line
+  match line.kind {
+    :lettered(_) => {
+      @has_choices = true
+      @is_marked = @is_marked or line.text.has('*')
+    }
+    :answer(_) => @is_marked = true
+    :numbered(prefix) if prefix.number == 1 or @continues_list(prefix, around) => {
+      @list = ListItem { prefix, indent: line.indent, follows_gap: around.follows_gap() }
+    }
+    else => {}
+  }
+
+  @section.lines.push(line)
+}
+
+fn Open.ends_before(self, around: Surroundings, conventions: Conventions) -> Bool {
+  kind = around.line.kind
+  if kind is :topic(_) | :passage_end { return true }
+
+  match @section.role {
+    :topic(_) | :passage_end => true
+    :loose_text => kind is :numbered(prefix) and @is_stem_after_text(prefix, around, conventions)
+    :question(own) => match kind {
+      :numbered(prefix) if @has_choices => is_stem_after_choices(own, prefix, around, conventions)
+      :numbered(prefix) => @is_stem_after_stem(own, prefix, around, conventions)
+      :plain | :verbatim(_) => @is_loose_text(own, around)
+      else => false
+    }
+  }
+}
+
+fn Open.continues_list(self, prefix: Numbered, around: Surroundings) -> Bool {
+  last = @list else return false
+  if prefix.number != last.prefix.number + 1 or prefix.style != last.prefix.style { return false }
+
+  // After a gap, the next number may as well be a stem, unless the whole list is spaced out.
+  around.line.indent + 2 > last.indent and (not around.follows_gap() or last.follows_gap)
+}
+
+fn Open.is_stem_after_text(
+  self,
+  prefix: Numbered,
+  around: Surroundings,
+  conventions: Conventions,
+) -> Bool {
+  if around.leads_to_first_choice() { return true }
+  if prefix.number == 1 { return around.leads_to_number(1) }
+  not @continues_list(prefix, around)
+    and prefix.style == conventions.stem_style
+    and around.follows_break()
+}
+
+fn is_stem_after_choices(
+  own: Numbered,
+  prefix: Numbered,
+  around: Surroundings,
+  conventions: Conventions,
+) -> Bool {
+  if around.leads_to_first_choice() { return true }
+
+  is_usual = prefix.style == conventions.stem_style
+  is_next = prefix.number == own.number + 1
+  if around.follows_gap() { return is_usual or is_next }
+  if around.leads_to_later_choice() { return false }
+  is_usual and (is_next or around.leads_to_number(1) and around.follows_break())
+}
+
+// This is for a question that has no choices yet, and may have none at all.
+fn Open.is_stem_after_stem(
+  self,
+  own: Numbered,
+  prefix: Numbered,
+  around: Surroundings,
+  conventions: Conventions,
+) -> Bool {
+  if @continues_list(prefix, around) or not around.follows_break() { return false }
+  if prefix.number == 1 and around.leads_to_number(2) { return false }
+
+  is_usual = prefix.style == conventions.stem_style
+  is_next = prefix.number == own.number + 1
+  is_level = not around.line.is_deeper_than(@section.lines[0])
+  is_usual and is_level and (is_next or prose.ends_sentence(around.previous.text))
+    or around.follows_gap() and (is_next or is_usual)
+}
+
+// Whether a line with no prefix is about something other than this question.
+fn Open.is_loose_text(self, own: Numbered, around: Surroundings) -> Bool {
+  if not @has_choices {
+    return around.follows_gap() and @list is none and around.leads_to_number(own.number + 1)
+  }
+
+  // The lettered lines so far may be a list in the stem, with the real choices still to come.
+  if around.leads_to_later_choice() or around.leads_to_first_choice() and not @is_marked {
+    return false
+  }
+
+  around.follows_gap()
+    or not prose.looks_wrapped(around.previous, around.line)
+      and not around.line.is_deeper_than(around.previous)
+}
