@@ -1,0 +1,161 @@
+// Finds where a question's choices begin, and sorts the lines from there on.
+import ./conventions { Conventions }
+import ./lines { Label, Line }
+import ./prose
+
+pub data Tail {
+  choices: List<Label> = [],  // These are in the order typed, with their wrapped lines added.
+  answers: List<Text> = [],
+  notes: List<Text> = [],
+  doubts: List<Text> = [],
+  is_tangled: Bool = false,  // There's a wrapped line below columns, so it could belong to any.
+  is_in_note: Bool = false,  // The latest prefix was a note's or an answer's.
+}
+
+// How choices are labeled in this question and in its file, and where their text begins.
+data Habits { styles: [Text; 2], text_column: Int }
+
+// Returns the index of choice A. An earlier "A." may be a wrapped line, or a list in the stem.
+pub fn start(typed: [Line]) -> Int? {
+  labels = List
+    .filled_by(typed.size, at => (at, label_of(typed[at])))
+    .filter_map(((at, label)) => label.map(found => (at, found)))
+  var first = try labels.find_where(((_, label)) => label.place == 0)
+  for next in first + 1..labels.size {
+    (at, chosen) = labels[first]
+    if typed[labels[next - 1].0..labels[next].0].any(line => marks_answer(line)) { break }
+
+    label = labels[next].1
+    has_second = labels.get(next + 1) is some((_, second))
+      and second.place == 1
+      and second.style == label.style
+    was_wrapped = next == first + 1 and typed[at - 1].is_full()
+    if label.place == 0 and has_second and (label.style != chosen.style or was_wrapped) {
+      first = next
+    }
+  }
+
+  labels[first].0
+}
+
+fn label_of(line: Line) -> Label? {
+  if line.kind is :lettered(label) { label } else { none }
+}
+
+pub fn marks_answer(line: Line) -> Bool {
+  match line.kind {
+    :lettered(label) => label.is_starred or label.rest.ends_with(" *")
+    :answer(value) => not value.trim_chars("_").is_empty()
+    else => false
+  }
+}
+
+// `typed` begins with choice A.
+pub fn sort_out(typed: [Line], conventions: Conventions) -> Tail {
+  first = label_of(typed[0]) else panic("the first line is a choice")
+  habits = Habits {
+    styles: [first.style, conventions.choice_style else first.style],
+    text_column: typed[0].indent + typed[0].text.size - first.rest.size,
+  }
+
+  is_crowded = has_several_on_a_line(typed)
+  var tail = Tail {}, previous = 0
+  for at, line in typed {
+    match line.kind {
+      :blank | :divider => continue
+      :lettered(label) if at == 0 or tail.is_choice(label, line, typed[previous], habits) => {
+        tail.choices.append(if is_crowded { split_line(label, tail.choices) } else { [label] })
+        tail.is_in_note = false
+      }
+      :answer(value) => {
+        if marks_answer(line) { tail.answers.push(value) }
+        tail.is_in_note = true
+      }
+      :note => {
+        tail.notes.push(prose.single_spaced(line.text))
+        tail.is_in_note = true
+      }
+      else => tail.add_wrapped(line)
+    }
+
+    previous = at
+  }
+
+  tail
+}
+
+fn Tail.is_choice(self, label: Label, line: Line, previous: Line, habits: Habits) -> Bool {
+  if label.is_starred { return true }
+
+  is_usual = habits.styles.has(label.style)
+  if @is_in_note { return is_usual and label.place == @choices.size }
+
+  may_be_wrapped = previous.is_full() and line.number == previous.number + 1
+  is_outdented = line.indent < habits.text_column
+
+  // One that's a little out of sequence counts, so that the slip is reported and not hidden.
+  if label.place > @choices.size + 2 or label.place < @choices.size and not is_outdented {
+    return false
+  }
+
+  not may_be_wrapped or is_outdented and is_usual
+}
+
+fn Tail.add_wrapped(edit self, line: Line) {
+  text = if line.kind is :verbatim(kept) { kept[..] } else { line.text[..] }
+  if @is_in_note {
+    if @notes.is_empty() { @notes.push("Note:") }
+    prose.add_wrapped(edit @notes[@notes.size - 1], text)
+    return
+  }
+
+  if line.kind is :lettered(label) and label.place == @choices.size {
+    @doubts.push("line {line.number} is read as part of the choice above it, and not as a new one")
+  }
+
+  for at, choice in @choices {
+    if choice.place != at { @is_tangled = true }
+  }
+
+  prose.add_wrapped(edit @choices[@choices.size - 1].rest, text)
+}
+
+// A line such as "a. like b. but hot" is only split if the question would be short of letters.
+fn has_several_on_a_line(typed: [Line]) -> Bool {
+  labels = typed.filter_map(line => label_of(line))
+  labels.size < 2
+    or labels[1].place > 1
+    or labels.any(
+      label => next_on_line(label, []) is some((at, _)) and label.rest[..at].ends_with("  ")
+    )
+}
+
+fn split_line(label: Label, earlier: [Label]) -> List<Label> {
+  var found: List<Label> = [label]
+  while next_on_line(found[found.size - 1], earlier) is some((at, next)) {
+    edit last = found[found.size - 1]
+    last.rest = "{last.rest[..at].trim_end()}"
+    found.push(next)
+  }
+
+  found
+}
+
+// Finds a later label in the same style, and where it begins in this one's text.
+fn next_on_line(label: Label, earlier: [Label]) -> (Int, Label)? {
+  text = label.rest
+  for at in 1..text.size {
+    if text[at - 1] != ' ' or text[at] == ' ' or text[at..].starts_with("* ") { continue }
+
+    // The first few bytes show whether it's a label, without copying the rest of a long line.
+    next = lines.label(text[at..].first_bytes(24)) else continue
+    is_spaced = text[..at].ends_with("  ")
+    if next.style == label.style
+        and (next.place == label.place + 1 or is_spaced and next.place > label.place)
+        and not earlier.any(other => other.place == next.place) {
+      return (at, try lines.label(text[at..]))
+    }
+  }
+
+  none
+}
