@@ -33,6 +33,12 @@ pub type Choices = List<Choice>
       }
     }
 
+pub data Question {
+  stem: Text,  // This has a line for each paragraph, list item and table row.
+  choices: Choices,
+  notes: List<Text> = [],  // These are the teacher's own, and never go on a test.
+}
+
 // Lists the letters in alphabetical order, since "Both D and A" would look like a misprint.
 pub fn Mention.letters(self) -> Text {
   names = @places.sorted().map(place => "{letter(place)}")

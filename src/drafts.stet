@@ -1,0 +1,158 @@
+// Makes a question from its lines, or says why it isn't fit for a test.
+import ./choice_lines { Tail }
+import ./conventions { Conventions }
+import ./letters
+import ./lines { Label, Line, Numbered }
+import ./prose
+import ./question { Place, Question }
+import ./references { TypedChoice }
+import ./words
+
+pub table Flaw    | message: Str {
+  no_stem         | "it has no words"
+  no_choices      | "it doesn't have two or more lettered choices"
+  out_of_sequence | "its choices skip or repeat a letter"
+  empty_choice    | "one of its choices is empty"
+  tangled         | "its choices are in columns, and it isn't clear which a wrapped line belongs to"
+  no_answer       | "no answer is marked"
+  all_starred     | "every choice is marked as the answer"
+  unknown_answer  | "its answer line doesn't name one of its choices"
+  answers_differ  | "it's given two different answers"
+  none_is_stuck   | "\"none of the above\" isn't last, and moving it would change letters that are mentioned"
+  cites_question  | "it refers to another question, which a shuffle would move"
+}
+
+// `doubts` are the guesses that the teacher should look over.
+pub data Draft { question: Question, doubts: List<Text> }
+
+// `typed` begins with the line that has `prefix`. `passage` is empty if the question has none.
+pub fn read(prefix: Numbered, typed: [Line], passage: Str, conventions: Conventions) -> Draft {
+  start = choice_lines.start(typed) else fail Flaw.no_choices
+  tail = choice_lines.sort_out(typed[start..], conventions)
+  labels = checked_labels(tail)
+
+  // An answer above the choices would be printed on the test.
+  if typed[..start].any(line => choice_lines.marks_answer(line)) { fail Flaw.out_of_sequence }
+  stem = stem_of(prefix, typed[..start])
+  if stem.is_empty() { fail Flaw.no_stem }
+  if cites_question(stem) { fail Flaw.cites_question }
+
+  marked = with_answers(labels, tail.answers, conventions)
+  if marked.any(choice => choice.text.is_empty()) { fail Flaw.empty_choice }
+  if marked.any(choice => cites_question(choice.text)) { fail Flaw.cites_question }
+
+  var choices = references.choices(marked, "{passage}\n{stem}"), doubts = tail.doubts
+  if references.misplaced_none(choices) is some(place) {
+    choices = references.moved_to_end(choices, place) else fail Flaw.none_is_stuck
+    doubts.push("\"none of the above\" is moved to the end")
+  }
+
+  if marked.count(choice => choice.is_correct) > 1
+      and not stem.lower_ascii().contains("that apply") {
+    doubts.push("it has more than one answer, and its key gives them all")
+  }
+
+  Draft { question: Question { stem, choices, notes: tail.notes }, doubts }
+}
+
+// Returns the choices in alphabetical order, which isn't the order typed if they're in columns.
+fn checked_labels(tail: Tail) -> List<Label> {
+  labels = tail.choices.sorted_by(label => label.place)
+  if labels.size < 2 { fail Flaw.no_choices }
+  for at, label in labels {
+    if label.place != at { fail Flaw.out_of_sequence }
+  }
+
+  if tail.is_tangled { fail Flaw.tangled }
+  labels
+}
+
+fn stem_of(prefix: Numbered, typed: [Line]) -> Text {
+  var body = copy typed
+  body[0].indent += typed[0].text.size - prefix.rest.size
+  body[0].text = prefix.rest
+  body[0].kind = :plain
+  prose.unwrapped(body)
+}
+
+// Whether it has words such as "question 4" or "the previous question".
+fn cites_question(text: Str) -> Bool {
+  found = words.split(text)
+  for at, word in found {
+    if not word.is_among("question questions") { continue }
+    if words.is_among(found, at - 1, "previous preceding prior last") { return true }
+    if words.is_among(found, at + 1, "above") { return true }
+    if found.get(at + 1) is some(next)
+        and next.text.to_u64() is not none
+        and words.gap_before(text, found, at + 1) is " " | " #" {
+      return true
+    }
+  }
+
+  false
+}
+
+fn with_answers(
+  labels: [Label],
+  answer_lines: [Text],
+  conventions: Conventions,
+) -> List<TypedChoice> {
+  var choices = starred(labels, conventions)
+  for value in answer_lines {
+    named = named_places(value, choices) else fail Flaw.unknown_answer
+    was_marked = choices.any(choice => choice.is_correct)
+    for place, edit choice in choices {
+      if was_marked and choice.is_correct != named.has(place) { fail Flaw.answers_differ }
+      choice.is_correct = named.has(place)
+    }
+  }
+
+  if not choices.any(choice => choice.is_correct) { fail Flaw.no_answer }
+  if choices.all(choice => choice.is_correct) { fail Flaw.all_starred }
+  choices
+}
+
+// A star at the end may be part of the text, as in "π*" or "*E. coli*".
+fn starred(labels: [Label], conventions: Conventions) -> List<TypedChoice> {
+  has_leading_star = labels.any(label => label.is_starred)
+  labels.map(label => {
+    text = if prose.has_columns(label.rest) { label.rest } else { prose.single_spaced(label.rest) }
+    bare = text.trim_end_chars("*")
+    is_apart = bare.size < text.size and bare.ends_with(" ")
+    is_habit = bare.size < text.size
+      and conventions.marking == :trailing_star
+      and not has_leading_star
+      and text.count("*") % 2 == 1
+    if is_apart or is_habit {
+      TypedChoice { text: bare.trim_end(), is_correct: true }
+    } else {
+      TypedChoice { text, is_correct: label.is_starred }
+    }
+  })
+}
+
+// An answer line may give letters, a choice's words, or a letter and then its words.
+fn named_places(value: Str, choices: [TypedChoice]) -> List<Place>? {
+  found = letters.find(value)
+  places = found.letters.map(letter => letter.place)
+  is_only_letters = places.size > 0
+    and places.size + found.words.count(word => word.text == "and") == found.words.size
+    and places.all(place => place < choices.size)
+  spelled = find_wording(choices, value)
+
+  // "Answer: A and C" means the choice that says so, if there is one.
+  if is_only_letters and (places.size == 1 or spelled is none) { return places }
+  if spelled is some(place) { return [place] }
+
+  label = try lines.label(value)
+  if find_wording(choices, label.rest) == label.place { [label.place] } else { none }
+}
+
+// Case can be all that tells two choices apart, as with "Tt" and "TT", so an exact match comes
+// first.
+fn find_wording(choices: [TypedChoice], value: Str) -> Int? {
+  wanted = value.trim_suffix(".")
+  exact = choices.find_where(choice => choice.text.trim_suffix(".") == wanted)
+  alike = choices.filter(choice => choice.text.trim_suffix(".").equals_no_case_ascii(wanted))
+  exact else if alike.size == 1 { choices.find(alike[0]) } else { none }
+}
