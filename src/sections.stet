@@ -1,6 +1,7 @@
 // Cuts a file into questions, headings and the loose text between them.
 import ./conventions { Conventions }
 import ./lines { Kind, Line, Numbered }
+import ./passage
 import ./prose
 
 pub type Role = topic(Text) | passage_end | loose_text | question(Numbered)
@@ -124,6 +125,8 @@ fn Open.ends_before(self, around: Surroundings, conventions: Conventions) -> Boo
     :question(own) => match kind {
       :numbered(prefix) if @has_choices => is_stem_after_choices(own, prefix, around, conventions)
       :numbered(prefix) => @is_stem_after_stem(own, prefix, around, conventions)
+      :note => around.line.text.starts_with("Note") and announces_passage(around, @has_choices)
+      :plain if announces_passage(around, @has_choices) => true
       :plain | :verbatim(_) => @is_loose_text(own, around)
       else => false
     }
@@ -182,6 +185,17 @@ fn Open.is_stem_after_stem(
   is_level = not around.line.is_deeper_than(@section.lines[0])
   is_usual and is_level and (is_next or prose.ends_sentence(around.previous.text))
     or around.follows_gap() and (is_next or is_usual)
+}
+
+// A stem may have its own "Experiment 1:", so only one that another stem follows begins a passage.
+fn announces_passage(around: Surroundings, has_choices: Bool) -> Bool {
+  could_begin = if has_choices {
+    not around.leads_to_later_choice()
+  } else {
+    around.upcoming?.kind is some(:numbered(next)) and next.number != 1
+  }
+
+  could_begin and passage.is_announced_by(around.line.text)
 }
 
 // Whether a line with no prefix is about something other than this question.

@@ -58,3 +58,18 @@ test "text after the choices is loose, unless it's wrapped from the last" {
   expect outline("1. Why?;*a. x;b. y;;some text.") == "Q1-3 L5-5"
   expect outline("1. Why?;;*a. x;;more;;b. y") == "Q1-7"
 }
+
+test "a passage that announces itself needs no gap" {
+  heading = each("Use this for questions 2-3.", "Passage:", "Note: the next question is about ice.")
+  expect outline("1. Why?;*a. x;b. {long};{heading};2. How?;*a. x;b. y") == "Q1-3 L4-4 Q5-7"
+  expect outline("1. Explain.;{heading};2. How?;*a. x;b. y") == "Q1-1 L2-2 Q3-5"
+  expect outline("1. Read this.;{heading};How?;*a. x;b. y") == "Q1-5"
+}
+
+test "a passage's opening may be wrapped" {
+  expect outline("1. Why?;*a. x;b. {long};Use the following for;questions 2-3.") == "Q1-3 L4-5"
+}
+
+test "an explanation isn't a passage" {
+  expect outline("1. Why?;*a. x;b. y;Explanation: as in question 4;2. How?") == "Q1-4 Q5-5"
+}

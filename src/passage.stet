@@ -1,0 +1,137 @@
+// Text that several questions share, and the phrase in it that says which they are.
+import ./words { Word, gap_before, is_among }
+
+// The text on each side of a phrase such as "questions 4-6", which differs from test to test.
+pub data Passage { before: Text, after: Text }
+
+// The questions that a passage is for, as its file gives them.
+pub type Scope = numbers(first: Int, last: Int) | next(Int) | unstated
+
+// A phrase that gives a scope, and where it is in the text.
+pub data Phrase { start: Size, end: Size, scope: Scope }
+
+// Verbs that have to agree with the phrase. A Passage holds the plural.
+const verbs: List<(Text, Text)> = [
+  (" refer ", " refers "),
+  (" are ", " is "),
+  (" relate ", " relates "),
+]
+
+pub fn Passage.around(text: Str, phrase: Phrase) -> Passage {
+  var after = "{text[phrase.end..]}"
+  for (plural, singular) in verbs {
+    if after.starts_with(singular) { after = plural + after[singular.size..] }
+  }
+
+  Passage { before: text[..phrase.start], after }
+}
+
+// For text that doesn't say which questions it's for.
+pub fn Passage.introduced(text: Str) -> Passage {
+  Passage { before: "Use the following to answer ", after: ".\n\n{text}" }
+}
+
+pub fn Passage.for_questions(self, first: Int, last: Int) -> Text {
+  lead = @before.trim_end_chars(" ")
+  noun = if lead.get(lead.size - 1) is none | some('.' | '\n') { "Question" } else { "question" }
+  if first < last { return "{@before}{noun}s {first}-{last}{@after}" }
+
+  var after = @after
+  for (plural, singular) in verbs {
+    if after.starts_with(plural) { after = singular + after[plural.size..] }
+  }
+
+  "{@before}{noun} {first}{after}"
+}
+
+// Finds the first phrase such as "questions 4-6", "the next three questions" or "the questions
+// below".
+pub fn find_phrase(text: Str) -> Phrase? {
+  found = words.split(text)
+  for at, word in found {
+    if not word.is_among("question questions") { continue }
+    phrase = numbered_phrase(text, found, at) else relative_phrase(found, at) else continue
+    return phrase
+  }
+
+  none
+}
+
+fn number_at(found: [Word], at: Int) -> Int? {
+  Int(try u32.of(try (try found.get(at)).text.to_int()))
+}
+
+fn numbered_phrase(text: Str, found: [Word], noun: Int) -> Phrase? {
+  var at = noun + 1
+  first = try number_at(found, at)
+  if gap_before(text, found, at) is not " " | " #" { return none }
+
+  var last = first
+  loop {
+    link = gap_before(text, found, at + 1).trim_chars(link_padding)
+    is_worded = is_among(found, at + 1, "and to through thru")
+    next_at = if is_worded { at + 2 } else { at + 1 }
+    next = number_at(found, next_at) else break
+
+    // The 20 of "For questions 4-6, 20 seeds were planted" isn't a question.
+    is_range = last == first and (is_worded or link is "-" | "–" | "—" | "--" | "&")
+    is_listed = next == last + 1 and (is_worded or link is "," | "&")
+    if next <= last or not (is_range or is_listed) { break }
+    last = next
+    at = next_at
+  }
+
+  Phrase { start: found[noun].start, end: found[at].end, scope: :numbers(first, last) }
+}
+
+const link_padding = ascii_set(" #")
+
+const number_words: List<Text> = [
+  "one", "two", "three", "four", "five", "six", "seven", "eight", "nine", "ten",
+]
+
+fn spelled_number_at(found: [Word], at: Int) -> Int? {
+  1 + try number_words.find((try found.get(at)).text)
+}
+
+fn relative_phrase(found: [Word], noun: Int) -> Phrase? {
+  stated = number_at(found, noun - 1) else spelled_number_at(found, noun - 1)
+  var first = if stated is none { noun } else { noun - 1 }, last = noun
+  if is_among(found, first - 1, "next following") {
+    first -= 1
+  } else if is_among(found, noun + 1, "below") {
+    last += 1
+  } else if is_among(found, noun + 1, "that which")
+      and is_among(found, noun + 2, "follow follows") {
+    last += 2
+  } else {
+    return none
+  }
+
+  if is_among(found, first - 1, "the") { first -= 1 }
+  count = if found[noun].text == "question" { 1 } else { stated else 0 }
+  Phrase {
+    start: found[first].start,
+    end: found[last].end,
+    scope: if count > 0 { :next(count) } else { :unstated },
+  }
+}
+
+// Whether the line is like "Passage:" or "Experiment 2".
+pub fn has_label(line: Str) -> Bool {
+  (label, _) = line.cut(':')
+  found = words.split(label)
+  is_among(found, 0, "passage experiment scenario background")
+    and not label.ends_with(".")
+    and (found.size == 1 or found.size == 2 and found[1].text.size <= 3)
+}
+
+// Whether the line shows by itself that it's the start of a passage.
+pub fn is_announced_by(line: Str) -> Bool {
+  has_label(line)
+    or find_phrase(line) is not none
+    or openings.any(opening => line.starts_with(opening))
+}
+
+// After one of these, the phrase may be wrapped onto the next line.
+const openings: List<Text> = ["Use the following", "Base your answer", "Refer to the", "Read the"]
