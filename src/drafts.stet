@@ -20,6 +20,7 @@ pub table Flaw    | message: Str {
   answers_differ  | "it's given two different answers"
   none_is_stuck   | "\"none of the above\" isn't last, and moving it would change letters that are mentioned"
   cites_question  | "it refers to another question, which a shuffle would move"
+  lost_passage    | "it refers to something above it, but has no passage"
 }
 
 // `doubts` are the guesses that the teacher should look over.
@@ -36,6 +37,7 @@ pub fn read(prefix: Numbered, typed: [Line], passage: Str, conventions: Conventi
   stem = stem_of(prefix, typed[..start])
   if stem.is_empty() { fail Flaw.no_stem }
   if cites_question(stem) { fail Flaw.cites_question }
+  if passage.is_empty() and needs_passage(stem) { fail Flaw.lost_passage }
 
   marked = with_answers(labels, tail.answers, conventions)
   if marked.any(choice => choice.text.is_empty()) { fail Flaw.empty_choice }
@@ -87,6 +89,22 @@ fn cites_question(text: Str) -> Bool {
         and words.gap_before(text, found, at + 1) is " " | " #" {
       return true
     }
+  }
+
+  false
+}
+
+const shared_things = "experiment passage data table diagram graph figure information results"
+
+// Whether it has words such as "the experiment above", with nothing above them in the stem itself.
+fn needs_passage(stem: Str) -> Bool {
+  (first_line, _) = stem.cut('\n')
+  (first_sentence, _) = first_line.cut_text(". ")
+  found = words.split(first_sentence)
+  for at, word in found {
+    is_pointed_at = words.is_among(found, at - 1, "above previous preceding")
+      or words.is_among(found, at + 1, "above")
+    if word.is_among(shared_things) and is_pointed_at { return true }
   }
 
   false

@@ -1,4 +1,5 @@
 // What a bank holds once it has been read, with nothing left of how it was typed.
+import ./passage { Passage }
 
 // A choice's position in its question. There's one for each letter, and A is 0.
 pub type Place = Int where 0 <= it < 26
@@ -34,10 +35,14 @@ pub type Choices = List<Choice>
     }
 
 pub data Question {
-  stem: Text,  // This has a line for each paragraph, list item and table row.
+  number: Int = 0,  // This is its number in the clean copy, once the whole bank has been read.
+  stem: Text,       // This has a line for each paragraph, list item and table row.
   choices: Choices,
   notes: List<Text> = [],  // These are the teacher's own, and never go on a test.
 }
+
+// What a shuffle moves as one: a passage with its questions, or a question by itself.
+pub data Group { topic: Text, passage: Passage?, questions: List<Question> }
 
 // Lists the letters in alphabetical order, since "Both D and A" would look like a misprint.
 pub fn Mention.letters(self) -> Text {

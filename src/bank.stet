@@ -1,0 +1,158 @@
+// Reads files into one bank. Whatever can't be used is reported, and kept as a comment.
+import unicode
+import ./choice_lines
+import ./clusters { Cluster, Doubt, Entry }
+import ./conventions { Conventions }
+import ./decoding { Decoded, Encoding }
+import ./drafts
+import ./lines { Line }
+import ./passage { Passage }
+import ./question { Group, Question }
+import ./sections
+
+// `topic` is for the questions above any heading.
+pub data Source { name: Text, topic: Text, decoded: Decoded }
+
+pub data FileSummary { name: Text, encoding: Encoding, conventions: Conventions, questions: Int }
+
+pub data Bank {
+  groups: List<Group> = [],   // Each topic's groups are together.
+  comments: List<Text> = [],  // These are whole lines, with their prefix.
+  files: List<FileSummary> = [],
+  warnings: List<Text> = [],
+  flawed: Int = 0,  // This counts the questions that were set aside, apart from plain repeats.
+}
+
+// Two questions with the same fingerprint look the same to a student.
+data Fingerprint { passage: Passage?, stem: Text, choices: List<Text> }
+data Original { location: Text, answers: List<Text> }
+
+data Reader {
+  bank: Bank = Bank {},
+  topics: Map<Text, Text> = Map(),      // Each name is stored as it was first spelled.
+  passages: Map<Passage, Int> = Map(),  // The value is the index of the passage's group.
+  originals: Map<Fingerprint, Original> = Map(),
+  file: Text = "",
+  doubts: List<Doubt> = [],  // These are about the current file.
+}
+
+pub fn read(sources: [Source]) -> Bank {
+  var reader = Reader {}
+  for source in sources { reader.add_file(source) }
+
+  var groups = reader.bank.groups.group_by(group => group.topic).values().flatten(), number = 0
+  for edit group in groups {
+    for edit question in group.questions {
+      number += 1
+      question.number = number
+    }
+  }
+
+  Bank { ..reader.bank, groups }
+}
+
+pub fn topic_key(name: Str) -> Text { unicode.name_key(name) }
+
+fn Reader.add_file(edit self, source: Source) {
+  @file = source.name
+  all_lines = lines.read_all(source.decoded.lines)
+  @bank.comments.append(all_lines.filter(line => line.kind is :comment).map(line => line.text))
+
+  typed = all_lines.filter(line => line.kind is not :comment)
+  habits = conventions.recognize(typed)
+  found = clusters.gather(sections.split(typed, habits), source.topic)
+  @doubts = found.doubts
+  for unused in found.unused {
+    if unused.any(line => line.kind is :lettered(_) or choice_lines.marks_answer(line)) {
+      @bank.flawed += 1
+      @set_aside(unused, "this is set aside: it has choices or an answer, but no question number")
+    } else {
+      @set_aside(unused, "this text isn't part of any question or passage")
+    }
+  }
+
+  known = @originals.size
+  for cluster in found.clusters { @add_cluster(cluster, habits) }
+
+  for doubt in @doubts.sorted_by(doubt => doubt.line) {
+    @bank.warnings.push("{@file}:{doubt.line}: {doubt.message}")
+  }
+
+  @bank.files.push(FileSummary {
+    name: source.name,
+    encoding: source.decoded.encoding,
+    conventions: habits,
+    questions: @originals.size - known,
+  })
+}
+
+fn Reader.add_cluster(edit self, cluster: Cluster, habits: Conventions) {
+  if cluster.passage_lines.any(line => choice_lines.marks_answer(line)) {
+    @bank.flawed += cluster.entries.size
+    @set_aside(
+      cluster.passage_lines + cluster.entries.flat_map(entry => entry.lines),
+      "this passage and its questions are set aside: it has an answer in it, as if a question had lost its number",
+    )
+    return
+  }
+
+  questions = cluster.entries.filter_map(entry => @usable(entry, cluster.passage, habits))
+  if questions.size < cluster.entries.size and cluster.passage is not none {
+    @keep(cluster.passage_lines, "this is the passage for what was set aside just above")
+  }
+
+  if questions.is_empty() { return }
+  if cluster.passage is some(text) {
+    index = copy @passages.get_or_insert(text, @bank.groups.size)
+    if edit @bank.groups.get(index) is some(earlier) {
+      earlier.questions.append(questions)
+      return
+    }
+  }
+
+  topic = copy @topics.get_or_insert(topic_key(cluster.topic), cluster.topic)
+  @bank.groups.push(Group { topic, passage: cluster.passage, questions })
+}
+
+// Returns none if the question is set aside.
+fn Reader.usable(edit self, entry: Entry, passage: Passage?, habits: Conventions) -> Question? {
+  name = "question {entry.prefix.number}"
+  context = passage.map(text => "{text.before}\n{text.after}") else ""
+  draft = drafts.read(entry.prefix, entry.lines, context, habits) catch flaw {
+    @bank.flawed += 1
+    @set_aside(entry.lines, "{name} is set aside: {flaw.message}")
+    return none
+  }
+
+  choices = draft.question.choices
+  answers = choices.filter(choice => choice.is_correct).map(choice => choice.wording()).sorted()
+  fingerprint = Fingerprint {
+    passage,
+    stem: draft.question.stem,
+    choices: choices.map(choice => choice.wording()).sorted(),
+  }
+
+  if @originals.get(fingerprint) is some(original) {
+    if original.answers != answers { @bank.flawed += 1 }
+    difference = if original.answers != answers { ", with a different answer" } else { "" }
+    @set_aside(entry.lines, "{name} is set aside: it repeats {original.location}{difference}")
+    return none
+  }
+
+  line = entry.lines[0].number
+  @originals[fingerprint] = Original { location: "{@file}:{line}", answers }
+  for doubt in draft.doubts { @doubts.push(Doubt { line, message: "{name}: {doubt}" }) }
+  draft.question
+}
+
+fn Reader.set_aside(edit self, typed: [Line], reason: Str) {
+  @doubts.push(Doubt { line: typed[0].number, message: reason })
+  @keep(typed, reason)
+}
+
+fn Reader.keep(edit self, typed: [Line], reason: Str) {
+  texts = ["", "{@file}:{typed[0].number}: {reason}"].list() + typed.map(line => line.as_typed())
+  for text in texts {
+    @bank.comments.push("{lines.comment_mark} {text}".trim_end())
+  }
+}
