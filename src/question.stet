@@ -44,6 +44,8 @@ pub data Question {
 // What a shuffle moves as one: a passage with its questions, or a question by itself.
 pub data Group { topic: Text, passage: Passage?, questions: List<Question> }
 
+pub fn total(groups: [Group]) -> Int { groups.sum(group => Int(group.questions.size)) }
+
 // Lists the letters in alphabetical order, since "Both D and A" would look like a misprint.
 pub fn Mention.letters(self) -> Text {
   names = @places.sorted().map(place => "{letter(place)}")
