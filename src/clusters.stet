@@ -172,10 +172,14 @@ fn Gatherer.close(edit self, is_marked: Bool = false) {
 // Whether it's only something like "Use the same experiment for questions 9-10".
 fn points_back(text: Str) -> Bool {
   found = words.split(text)
-  not text.has('\n')
-    and found.size <= 15
-    and found.any(word => word.is_among("above same previous preceding"))
+  found.any(word => word.is_among("above same previous preceding"))
+    and found.all(word => word.is_among(pointing_words) or word.text.to_u64() is not none)
 }
+
+const pointing_words =
+  "above same previous preceding use refer refers base your also again the for "
+    + "to on and through answer answers question questions next two three four experiment passage data "
+    + "table diagram graph figure information"
 
 const instructions: List<Text> = [
   "best answer", "best completes", "correct answer", "answer sheet", "___",

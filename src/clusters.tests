@@ -66,3 +66,8 @@ test "a passage and its questions have the topic of the first" {
   found = gathered("1;Questions 2-3 refer to ice.;Topic: Ice;2;Topic: Air;3;4")
   expect found.clusters.map(cluster => cluster.topic) == ["file", "Ice", "Air"]
 }
+
+test "a short passage that only has the word \"same\" is a new one" {
+  expect passages("Question 1 refers to ice.;1;Question 2 refers to cubes of the same mass.;2")
+    == ["Questions 7-8 refer to ice.", "Questions 7-8 refer to cubes of the same mass."]
+}
