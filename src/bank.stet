@@ -117,7 +117,7 @@ fn Reader.add_cluster(edit self, cluster: Cluster, habits: Conventions) {
 // Returns none if the question is set aside.
 fn Reader.usable(edit self, entry: Entry, passage: Passage?, habits: Conventions) -> Question? {
   name = "question {entry.prefix.number}"
-  context = passage.map(text => "{text.before}\n{text.after}") else ""
+  context = passage?.for_questions(1, 2) else ""
   draft = drafts.read(entry.prefix, entry.lines, context, habits) catch flaw {
     @bank.flawed += 1
     @set_aside(entry.lines, "{name} is set aside: {flaw.message}")

@@ -71,8 +71,8 @@ pub fn sort_out(typed: [Line], conventions: Conventions) -> Tail {
         if marks_answer(line) { tail.answers.push(value) }
         tail.is_in_note = true
       }
-      :note => {
-        tail.notes.push(prose.single_spaced(line.text))
+      :note(text) => {
+        tail.notes.push(prose.single_spaced(text))
         tail.is_in_note = true
       }
       else => tail.add_wrapped(line)

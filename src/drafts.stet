@@ -43,9 +43,10 @@ pub fn read(prefix: Numbered, typed: [Line], passage: Str, conventions: Conventi
   if marked.any(choice => choice.text.is_empty()) { fail Flaw.empty_choice }
   if marked.any(choice => cites_question(choice.text)) { fail Flaw.cites_question }
 
-  var choices = references.choices(marked, "{passage}\n{stem}"), doubts = tail.doubts
+  context = "{passage}\n{stem}"
+  var choices = references.choices(marked, context), doubts = tail.doubts
   if references.misplaced_none(choices) is some(place) {
-    choices = references.moved_to_end(choices, place) else fail Flaw.none_is_stuck
+    choices = references.moved_to_end(choices, place, context) else fail Flaw.none_is_stuck
     doubts.push("\"none of the above\" is moved to the end")
   }
 

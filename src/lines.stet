@@ -19,7 +19,7 @@ pub type Kind =
   | numbered(Numbered)
   | lettered(Label)
   | answer(Text)
-  | note
+  | note(Text)
   | verbatim(Text)
   | plain
 
@@ -57,7 +57,8 @@ pub fn kind_of(text: Str) -> Kind {
   value = after else return :plain
   match before.trim().lower_ascii() {
     "answer" | "answers" | "ans" | "correct" | "correct answer" => :answer(value.trim())
-    "note" | "explanation" | "rationale" | "solution" | "feedback" | "source" => :note
+    "note" | "explanation" | "rationale" | "solution" | "feedback" | "source" =>
+      :note("{before.trim()}: {value.trim()}".trim_end())
     else => :plain
   }
 }

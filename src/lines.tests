@@ -33,7 +33,7 @@ test "topics are headed in many ways" {
 
 test "the other prefixes" {
   expect kind_of(each("Answer: B", "ANS:B", "Correct answer = B")) == :answer("B")
-  expect kind_of("Explanation: it melts") == :note
+  expect kind_of("Explanation: it melts") == :note("Explanation: it melts")
   expect kind_of(each("END", "End of passage.", "[end passage]")) == :passage_end
   expect kind_of("- - -") == :divider
   expect kind_of("// later") == :comment

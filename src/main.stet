@@ -3,6 +3,7 @@ import cli
 import io
 import printf
 import ./bank { Bank, Source }
+import ./clean_copy
 import ./decoding
 import ./prose
 import ./summary
@@ -10,6 +11,7 @@ import ./summary
 // Makes shuffled test versions from loosely typed question banks.
 type Command =
   | check(files: Files)  // show how the banks are read, and what their topics are
+  | clean(files: Files)  // print a clean copy of the banks
 
 Command is cli.Cli
 
@@ -46,13 +48,14 @@ fn print(text: Str) {
 }
 
 fn run(command: Command) -> Bank {
+  :check(files) | :clean(files) = command
+  found = read_bank(files)
   match command {
-    :check(files) => {
-      found = read_bank(files)
-      print(summary.describe(found))
-      found
-    }
+    :check(_) => print(summary.describe(found))
+    :clean(_) => print(clean_copy.write(found))
   }
+
+  found
 }
 
 fn main() -> u8 {

@@ -1,8 +1,6 @@
 // These tests run the real main on a simulated machine.
 import server/scenarios { CommandResult, run_command, write_file }
-
-const biology: [u8] = embed "../examples/biology.txt"
-const chemistry: [u8] = embed "../examples/chemistry.txt"
+import ./samples { biology, chemistry }
 
 fn with_banks(scene: fn()) {
   scenarios.run(main, autostart: false, () => {
@@ -51,5 +49,14 @@ test "a file that can't be read stops the command" with scenarios {
     expect run_command("check bank.docx")
       == refusal("bank.docx isn't plain text, so save it as a .txt file first")
     expect run_command("check").exit_code == 2
+  })
+}
+
+test "cleaning a clean copy changes nothing" with scenarios {
+  with_banks(() => {
+    first = run_command("clean biology.txt chemistry.txt flawed.txt")
+    expect first.exit_code == 1 and first.stdout.contains("\n// 1. Why?\n")
+    write_file("clean.txt", first.stdout)
+    expect run_command("clean clean.txt") == CommandResult { stdout: first.stdout }
   })
 }

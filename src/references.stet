@@ -65,21 +65,21 @@ fn sure_mentions(texts: [Lettered], context: Lettered) -> List<Choice>? {
   found
 }
 
-fn pinned_by_letters(texts: [Lettered], context: Lettered) -> List<Choice> {
-  var pinned = Set<Place>()
-  for place, text in texts {
-    possible = text.possible_places().filter(other => other < texts.size)
-    pinned.extend(possible)
-    if not possible.is_empty() { pinned.add(place) }
-  }
-
+// The choices that some letter might name.
+fn possibly_named(texts: [Lettered], context: Lettered) -> List<Place> {
+  var named = texts.flat_map(text => text.possible_places())
   if context.letters.any(letter => context.follows_word_for_choice(letter)) {
-    pinned.extend(context.possible_places())
+    named.append(context.possible_places())
   }
 
-  List.filled_by(texts.size, place => Choice {
-    opening: texts[place].text,
-    freedom: if pinned.has(place) { Freedom.pinned } else { Freedom.free },
+  named.filter(place => place < texts.size)
+}
+
+fn pinned_by_letters(texts: [Lettered], context: Lettered) -> List<Choice> {
+  named = possibly_named(texts, context)
+  List.filled_by(texts.size, place => {
+    is_pinned = named.has(place) or texts[place].possible_places().any(other => other < texts.size)
+    Choice { opening: texts[place].text, freedom: if is_pinned { :pinned } else { :free } }
   })
 }
 
@@ -155,18 +155,12 @@ pub fn misplaced_none(choices: Choices) -> Place? {
 }
 
 // Returns none if the move would change the letter of a choice that has to keep it.
-pub fn moved_to_end(choices: Choices, place: Place) -> Choices? {
+pub fn moved_to_end(choices: Choices, place: Place, context: Str) -> Choices? {
   require place < choices.size
 
-  for choice in choices {
-    if choice.mentions.is_empty()
-        and letters.find(choice.opening)
-          .possible_places()
-          .any(named => place <= named < choices.size) {
-      return none
-    }
-  }
-
+  // An opening has none of the letters that get rewritten.
+  openings = choices.map(choice => letters.find(choice.opening))
+  if possibly_named(openings, letters.find(context)).any(named => named >= place) { return none }
   if choices[place..].any(choice => choice.freedom is :pinned) { return none }
 
   var order = Order.unchanged(choices.size)

@@ -60,7 +60,7 @@ test "true comes before false" { expect freedoms("True|False") == "pp" }
 test "none of the above is moved to the end" {
   typed = read_choices("None of the above|salt|iron|Both B and C")
   expect misplaced_none(typed) == 0
-  moved = moved_to_end(typed, 0) else panic("it can be moved")
+  moved = moved_to_end(typed, 0, "") else panic("it can be moved")
   expect moved.map(choice => choice.wording())
     == ["salt", "iron", "Both A and B", "None of the above"]
   expect misplaced_none(moved) is none
@@ -68,5 +68,6 @@ test "none of the above is moved to the end" {
 }
 
 test "it isn't moved if that could change what a letter means" {
-  expect moved_to_end(read_choices("salt|None of these|iron|A and C rust"), 1) is none
+  expect moved_to_end(read_choices("salt|None of these|iron|A and C rust"), 1, "") is none
+  expect moved_to_end(read_choices("None of these|iron"), 0, "Is choice A right?") is none
 }

@@ -10,3 +10,6 @@ pub fn bank_of(files: [Text]) -> Bank {
     decoded: decoding.decode(files[at]) else panic("a sample is text"),
   }))
 }
+
+pub const biology: Str = embed "../examples/biology.txt"
+pub const chemistry: Str = embed "../examples/chemistry.txt"

@@ -89,7 +89,7 @@ fn role_begun_by(kind: Kind) -> Role? {
     :topic(name) => :topic(name)
     :passage_end => :passage_end
     :numbered(prefix) => :question(prefix)
-    :lettered(_) | :answer(_) | :note | :verbatim(_) | :plain => :loose_text
+    :lettered(_) | :answer(_) | :note(_) | :verbatim(_) | :plain => :loose_text
   }
 }
 
@@ -125,7 +125,7 @@ fn Open.ends_before(self, around: Surroundings, conventions: Conventions) -> Boo
     :question(own) => match kind {
       :numbered(prefix) if @has_choices => is_stem_after_choices(own, prefix, around, conventions)
       :numbered(prefix) => @is_stem_after_stem(own, prefix, around, conventions)
-      :note => around.line.text.starts_with("Note") and announces_passage(around, @has_choices)
+      :note(_) => around.line.text.starts_with("Note") and announces_passage(around, @has_choices)
       :plain if announces_passage(around, @has_choices) => true
       :plain | :verbatim(_) => @is_loose_text(own, around)
       else => false

@@ -1,0 +1,109 @@
+import ./samples { bank_of, biology, chemistry }
+
+fn expect_round_trip(typed: Str) {
+  first = bank_of([typed])
+  again = bank_of([write(first)])
+  expect again.groups == first.groups
+  expect again.comments == first.comments and again.flawed == 0
+}
+
+test "the clean copy has one style" {
+  typed = """
+    # Ice
+    Passage: Ice is
+    warmed.
+
+    Q7) Order:
+    1. melt
+    2. boil
+    (a) up    (b) down    (c) both (b) and (a)*
+    Note: hard
+    END
+    Q9) Explain.
+    """
+  expected = """
+    Topic: Ice
+
+    Use the following to answer question 1.
+
+    Ice is warmed.
+
+    1. Order:
+       \\ 1. melt
+       \\ 2. boil
+       A. up
+       B. down
+      *C. both A and B
+       Note: hard
+
+    End of passage
+
+    //
+    // file1:11: question 9 is set aside: it doesn't have two or more lettered choices
+    // Q9) Explain.
+
+    """
+  expect write(bank_of([typed])) == expected
+}
+
+test "the clean copy reads back as the same bank" {
+  expect_round_trip(each(biology, chemistry, "", "1.\n    A    B\n  1    2\nWhy?\n*a. x\nb. y"))
+}
+
+// Each line is lost, doubled or left without its indent, in turn.
+test "so does that of a bank with a slip in it" {
+  var typed = each(biology, chemistry).lines().map(line => "{line}")
+  at = each(0..typed.size)
+  match each(0..3) {
+    0 => _ = typed.remove(at)
+    1 => typed.insert(at, typed[at])
+    else => typed[at] = "{typed[at].trim()}"
+  }
+
+  expect_round_trip(typed.join("\n"))
+}
+
+// These are meant to confuse the reader, in any order.
+const odd_lines: List<Text> = [
+  "",
+  "",
+  "1. Why?",
+  "2) How does the water in the flask get to",
+  "3.",
+  "a. x",
+  "*b. y",
+  "c. z *",
+  "A. None of the above",
+  "d. Both a and b",
+  "(a) p  (b) q*",
+  "  1. mix",
+  "E. coli",
+  "Answer: a",
+  "Topic: Ice",
+  "END",
+  "Passage: Ice melts.",
+  "Questions 1-2 refer to ice.",
+  "Note: hard",
+  "-----",
+  "tin    12",
+  "and so on",
+  "Some text.",
+  "// mine",
+  "\\ a. kept",
+  "1. What?\n*a. x\nb. y",
+  "2. Who?\na. x\nb. y*\nc. all of the above",
+]
+
+test "and that of any jumble of lines" (picks: List<u8>) {
+  expect_round_trip(picks.map(pick => odd_lines[Int(pick) % odd_lines.size]).join("\n"))
+}
+
+test "and that of a bank with any byte changed" (position: u16, byte: u8) {
+  var bytes = copy (biology + chemistry).bytes
+  bytes[Int(position) % bytes.size] = max(byte, 1)  // A file with a zero in it is refused.
+  expect_round_trip(bytes.utf8_lossy())
+}
+
+test "a note that mentions questions stays a note" {
+  expect_round_trip("1. Why?\n*a. x\nb. y\nNote = hard,\nlike the next\nquestion")
+}
