@@ -121,8 +121,8 @@ fn with_answers(
     named = named_places(value, choices) else fail Flaw.unknown_answer
     was_marked = choices.any(choice => choice.is_correct)
     for place, edit choice in choices {
-      if was_marked and choice.is_correct != named.has(place) { fail Flaw.answers_differ }
-      choice.is_correct = named.has(place)
+      if was_marked and choice.is_correct != named.has(Place(place)) { fail Flaw.answers_differ }
+      choice.is_correct = named.has(Place(place))
     }
   }
 

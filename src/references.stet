@@ -78,7 +78,8 @@ fn possibly_named(texts: [Lettered], context: Lettered) -> List<Place> {
 fn pinned_by_letters(texts: [Lettered], context: Lettered) -> List<Choice> {
   named = possibly_named(texts, context)
   List.filled_by(texts.size, place => {
-    is_pinned = named.has(place) or texts[place].possible_places().any(other => other < texts.size)
+    is_pinned =
+      named.has(Place(place)) or texts[place].possible_places().any(other => other < texts.size)
     Choice { opening: texts[place].text, freedom: if is_pinned { :pinned } else { :free } }
   })
 }
