@@ -1,19 +1,39 @@
 // The command line, and all reading and writing of files.
 import cli
+import file_trees { TreeWriter }
 import io
 import printf
+import random
+import system
 import ./bank { Bank, Source }
 import ./clean_copy
 import ./decoding
 import ./prose
+import ./question { Group }
+import ./quotas { Count, Quota }
+import ./sheets { Heading }
 import ./summary
+import ./versions { Dealer }
 
 // Makes shuffled test versions from loosely typed question banks.
 type Command =
-  | check(files: Files)  // show how the banks are read, and what their topics are
-  | clean(files: Files)  // print a clean copy of the banks
+  | make(files: Files, Make)  // write tests, their keys and a clean copy of the banks
+  | check(files: Files)       // show how the banks are read, and what their topics are
+  | clean(files: Files)       // print a clean copy of the banks
+
+data Make {
+  out: cli.File,                // the new folder to write
+  topics: List<(Text, Count)>,  // pick this many questions from a topic (with none, all are used)
+  versions: Count = 2,          // how many versions to write
+  title: Text = "Test",         // what to print at the top of each sheet
+  seed: u32?,                   // repeat an earlier run, whose seed is on its keys
+}
 
 Command is cli.Cli
+
+Make is cli.Cli {
+  out as "-o --out FOLDER", topics as "-t --topic NAME=COUNT", versions as "-n --versions"
+}
 
 type Files = List<cli.File> where it.size > 0
 
@@ -47,10 +67,77 @@ fn print(text: Str) {
   }
 }
 
+fn pick_questions(found: Bank, topics: [(Text, Count)], edit rng: random.Rng) -> List<Group> {
+  if found.groups.is_empty() { fail Refusal { message: "there are no usable questions" } }
+  if topics.is_empty() { return found.groups }
+
+  wanted = topics.map(((topic, count)) => Quota { topic, count })
+  picked = quotas.pick(
+    found.groups,
+    quotas.respelled(wanted, found.groups),
+    edit rng,
+  ) catch problem {
+    fail Refusal { message: problem.message(found.groups) }
+  }
+
+  for topic in quotas.topics_cut_short(picked, found.groups) {
+    io.print_error(
+      "quizbank: to meet the quota for {topic}, a passage has only some of its questions"
+    )
+  }
+
+  picked
+}
+
+fn add_file(edit folder: TreeWriter, name: Str, text: Str) {
+  folder.add_file(name, fill: add => add(text))
+}
+
+// The folder appears whole or not at all, so a key can never be beside another run's test.
+fn make(found: Bank, options: Make) {
+  seed = Int(options.seed else u32(Random.below(1_000_000_000)))
+  var rng = random.new(seed), dealer = Dealer()
+  picked = pick_questions(found, options.topics, edit rng)
+
+  new_folder = system.TreeOptions {
+    max_total_bytes: Size.largest(),
+    max_entries: Size.largest(),
+    mode: 0o666,
+    allow_empty_target: true,
+  }
+
+  file_trees.save_tree_with(options.out.path(), new_folder, (edit folder) => {
+    add_file(edit folder, "bank.txt", clean_copy.write(found))
+    for number in 1..=options.versions {
+      version = dealer.deal(picked, edit rng)
+      heading = Heading { title: options.title, version: number }
+      add_file(edit folder, "test-{number}.txt", sheets.test_sheet(version, heading))
+      add_file(edit folder, "key-{number}.txt", sheets.key_sheet(version, heading, seed))
+    }
+  }) catch e {
+    reason = if e.code == "exists" {
+      "it's already there, so choose a new name"
+    } else {
+      "{e.reason}"
+    }
+
+    fail Refusal { message: "can't write {options.out.text()}: {reason}" }
+  }
+
+  if dealer.repeated_keys > 0 {
+    io.print_error("quizbank: there's so little to shuffle that some versions have the same key")
+  }
+
+  count = Int(options.versions).with_noun("version", "versions")
+  size = question.total(picked).with_noun("question", "questions")
+  print("Wrote {count} of {size} to {options.out.text()} (seed {seed}).\n")
+}
+
 fn run(command: Command) -> Bank {
-  :check(files) | :clean(files) = command
+  :make(files, _) | :check(files) | :clean(files) = command
   found = read_bank(files)
   match command {
+    :make(_, options) => make(found, options)
     :check(_) => print(summary.describe(found))
     :clean(_) => print(clean_copy.write(found))
   }

@@ -1,5 +1,7 @@
 // These tests run the real main on a simulated machine.
-import server/scenarios { CommandResult, run_command, write_file }
+import server/scenarios {
+  CommandResult, check_all_or_nothing, check_concurrent, read_file, run_command, write_file,
+}
 import ./samples { biology, chemistry }
 
 fn with_banks(scene: fn()) {
@@ -59,4 +61,97 @@ test "cleaning a clean copy changes nothing" with scenarios {
     write_file("clean.txt", first.stdout)
     expect run_command("clean clean.txt") == CommandResult { stdout: first.stdout }
   })
+}
+
+fn contents(path: Str) -> Text { read_file(path) else panic("{path} is missing") }
+
+test "make writes each version's test and key, and the clean copy" with scenarios {
+  with_banks(() => {
+    expect run_command(
+      "make biology.txt chemistry.txt -o quiz -t cells=4 -t chemistry=3 -n 3 --seed 7 --title 'Unit 1'"
+    ) == CommandResult { stdout: "Wrote 3 versions of 7 questions to quiz (seed 7).\n" }
+    for number in 1..=3 {
+      expect contents("quiz/test-{number}.txt").starts_with("Unit 1\nVersion {number}\n")
+      key = contents("quiz/key-{number}.txt")
+      expect key.count("Cells") == 4 and key.count("chemistry") == 3 and key.count("Nutrition") == 0
+    }
+
+    expect read_file("quiz/test-4.txt") is none
+    expect contents("quiz/bank.txt") == run_command("clean biology.txt chemistry.txt").stdout
+  })
+}
+
+test "the seed on a key repeats its run, even from the clean copy" with scenarios {
+  with_banks(() => {
+    expect run_command("make biology.txt -o first -t Cells=3").exit_code == 0
+    (_, some(after)) = contents("first/key-1.txt").cut_text("(seed ") else panic("it has a seed")
+    expect run_command(
+      "make first/bank.txt -o again -t Cells=3 --seed {after.cut(')').0}"
+    ).exit_code == 0
+    for name in ["test-1", "test-2", "key-1", "key-2", "bank"] {
+      expect contents("again/{name}.txt") == contents("first/{name}.txt")
+    }
+  })
+}
+
+test "make says when it has had to compromise" with scenarios {
+  with_banks(() => {
+    write_file(
+      "ice.txt",
+      "Questions 1-2 refer to ice.\n1. Cold?\n*a. Yes\nb. No\n2. Wet?\n*a. Yes\nb. No",
+    )
+    expect run_command("make ice.txt -o quiz -t ice=1").stderr.lines() == [
+      "quizbank: to meet the quota for ice, a passage has only some of its questions",
+      "quizbank: there's so little to shuffle that some versions have the same key",
+    ]
+    expect contents("quiz/test-1.txt").contains("Question 1 refers to ice.")
+
+    expect run_command("make flawed.txt -o other").exit_code == 1
+    expect not contents("other/test-1.txt").contains("Why?")
+  })
+}
+
+test "make writes nothing if it can't do what's asked" with scenarios {
+  with_banks(() => {
+    write_file("empty.txt", "")
+    expect run_command("make empty.txt -o quiz") == refusal("there are no usable questions")
+    expect run_command("make biology.txt -o quiz -t Cells=7")
+      == refusal("Cells has 6 usable questions, and its quota is 7")
+    expect run_command("make biology.txt -o quiz -t Sells=1")
+      == refusal("there's no topic \"Sells\". The topics are: Cells, Nutrition")
+    expect run_command("make biology.txt -o quiz -t Cells=1 -t cells=2")
+      == refusal("Cells is given two quotas")
+    for options in ["-t Cells=0", "-t Cells", "-n 0", "--seed -1"] {
+      expect run_command("make biology.txt -o quiz {options}").exit_code == 2
+    }
+
+    expect read_file("quiz/bank.txt") is none
+  })
+}
+
+test "nothing is ever overwritten" with scenarios {
+  with_banks(() => {
+    expect run_command("make biology.txt -o quiz").exit_code == 0
+    key = contents("quiz/key-1.txt")
+    for out in ["quiz", "biology.txt"] {
+      expect run_command("make biology.txt -o {out}")
+        == refusal("can't write {out}: it's already there, so choose a new name")
+    }
+
+    expect contents("quiz/key-1.txt") == key and contents("biology.txt") == biology
+  })
+}
+
+test "a crash or a failing disk leaves the whole folder or none of it" with scenarios {
+  with_banks(() => check_all_or_nothing("make biology.txt -o quiz -n 1 --seed 1"))
+}
+
+test "two runs at once never mix their tests and keys" with scenarios {
+  with_banks(
+    () => check_concurrent(
+      "make biology.txt -o quiz -n 1 --seed 1",
+      "make biology.txt -o quiz -n 1 --seed 2",
+      busy: ["busy"],
+    )
+  )
 }

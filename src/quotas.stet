@@ -12,6 +12,17 @@ pub type Problem =
   | repeated_topic(Text)
   | too_few(quota: Quota, available: Int)
 
+pub fn Problem.message(self, groups: [Group]) -> Text {
+  match self {
+    :unknown_topic(name) => {
+      topics = Set.of(groups.map(group => group.topic)).keys()
+      "there's no topic \"{name}\". The topics are: {topics.join(", ")}"
+    }
+    :repeated_topic(name) => "{name} is given two quotas"
+    :too_few(quota, available) => "{quota.topic} has {available.with_noun("usable question", "usable questions")}, and its quota is {quota.count}"
+  }
+}
+
 // Returns the quotas with each topic spelled as the bank spells it.
 pub fn respelled(quotas: [Quota], groups: [Group]) -> List<Quota> {
   topics = Map.of(groups, group => (bank.topic_key(group.topic), group.topic))
@@ -77,6 +88,14 @@ pub fn pick(groups: [Group], quotas: [Quota], edit rng: random.Rng) -> List<Grou
   }
 
   picked
+}
+
+// The topics in which a passage was picked without all of its questions.
+pub fn topics_cut_short(picked: [Group], groups: [Group]) -> List<Text> {
+  sizes = Map.of(groups, group => (group.questions[0].number, group.questions.size))
+  picked
+    .filter(part => sizes.get(part.questions[0].number) != part.questions.size)
+    .map(part => part.topic)
 }
 
 fn pick_from_topic(groups: [Group], quota: Quota, edit rng: random.Rng) -> List<Group> {
