@@ -39,12 +39,21 @@ pub fn read(prefix: Numbered, typed: [Line], passage: Str, conventions: Conventi
   if cites_question(stem) { fail Flaw.cites_question }
   if passage.is_empty() and needs_passage(stem) { fail Flaw.lost_passage }
 
-  marked = with_answers(labels, tail.answers, conventions)
+  var doubts = tail.doubts
+  has_other_mark = labels.any(label => label.is_starred or label.rest.ends_with(" *"))
+    or not tail.answers.is_empty()
+  is_habit = conventions.marking == :trailing_star
+  if not has_other_mark and not is_habit {
+    doubts.push("the star at the end of a choice is taken to mark the answer")
+  }
+
+  reads_last_stars = not has_other_mark or is_habit and not labels.any(label => label.is_starred)
+  marked = with_answers(labels.map(label => starred(label, reads_last_stars)), tail.answers)
   if marked.any(choice => choice.text.is_empty()) { fail Flaw.empty_choice }
   if marked.any(choice => cites_question(choice.text)) { fail Flaw.cites_question }
 
   context = "{passage}\n{stem}"
-  var choices = references.choices(marked, context), doubts = tail.doubts
+  var choices = references.choices(marked, context)
   if references.misplaced_none(choices) is some(place) {
     choices = references.moved_to_end(choices, place, context) else fail Flaw.none_is_stuck
     doubts.push("\"none of the above\" is moved to the end")
@@ -111,12 +120,7 @@ fn needs_passage(stem: Str) -> Bool {
   false
 }
 
-fn with_answers(
-  labels: [Label],
-  answer_lines: [Text],
-  conventions: Conventions,
-) -> List<TypedChoice> {
-  var choices = starred(labels, conventions)
+fn with_answers(take choices: List<TypedChoice>, answer_lines: [Text]) -> List<TypedChoice> {
   for value in answer_lines {
     named = named_places(value, choices) else fail Flaw.unknown_answer
     was_marked = choices.any(choice => choice.is_correct)
@@ -131,23 +135,16 @@ fn with_answers(
   choices
 }
 
-// A star at the end may be part of the text, as in "π*" or "*E. coli*".
-fn starred(labels: [Label], conventions: Conventions) -> List<TypedChoice> {
-  has_leading_star = labels.any(label => label.is_starred)
-  labels.map(label => {
-    text = if prose.has_columns(label.rest) { label.rest } else { prose.single_spaced(label.rest) }
-    bare = text.trim_end_chars("*")
-    is_apart = bare.size < text.size and bare.ends_with(" ")
-    is_habit = bare.size < text.size
-      and conventions.marking == :trailing_star
-      and not has_leading_star
-      and text.count("*") % 2 == 1
-    if is_apart or is_habit {
-      TypedChoice { text: bare.trim_end(), is_correct: true }
-    } else {
-      TypedChoice { text, is_correct: label.is_starred }
-    }
-  })
+// A star that touches the last word may be part of it, as in "π*" or "*E. coli*".
+fn starred(label: Label, reads_last_stars: Bool) -> TypedChoice {
+  text = if prose.has_columns(label.rest) { label.rest } else { prose.single_spaced(label.rest) }
+  bare = text.trim_end_chars("*")
+  is_mark = bare.ends_with(" ") or reads_last_stars and text.count("*") % 2 == 1
+  if bare.size < text.size and is_mark {
+    TypedChoice { text: bare.trim_end(), is_correct: true }
+  } else {
+    TypedChoice { text, is_correct: label.is_starred }
+  }
 }
 
 // An answer line may give letters, a choice's words, or a letter and then its words.

@@ -19,6 +19,7 @@ test "an answer may be marked in many ways" {
     "b. Ice*",
     "b. Ice;Answer: B",
     "b. Ice;;ANS: (b)",
+    "b. Ice;ANS:    B    PTS: 1",
     "b. Ice;Answer: ice",
     "b. Ice;Answer: B. Ice",
     "*b. Ice;Answer: b",
@@ -34,6 +35,13 @@ test "a star may be at the end of a wrapped line" {
 test "a star that's part of a choice is kept" {
   expect summary("1. Which?;a. π*;*b. σ*") == "Which? π*|*σ*"
   expect summary("1. Which?;a. *E. coli*;b. yeast*") == "Which? *E. coli*|*yeast"
+}
+
+test "a last star that goes against the file's habit is a doubt" {
+  found = lines.read_all(["1. Which?", "a. salt", "b. tin*"])
+  habits = Conventions { ..conventions.recognize(found), marking: :leading_star }
+  draft = read(Numbered { number: 1, style: "1.", rest: "Which?" }, found, "", habits)
+  expect question.answers(draft.question.choices) == [1] and draft.doubts.size == 1
 }
 
 test "an answer in words is matched with care" {

@@ -56,11 +56,17 @@ pub fn kind_of(text: Str) -> Kind {
   (before, after) = text.cut_in(heading_ends)
   value = after else return :plain
   match before.trim().lower_ascii() {
-    "answer" | "answers" | "ans" | "correct" | "correct answer" => :answer(value.trim())
+    "answer" | "answers" | "ans" | "correct" | "correct answer" =>
+      :answer(first_field(value.trim()))
     "note" | "explanation" | "rationale" | "solution" | "feedback" | "source" =>
       :note("{before.trim()}: {value.trim()}".trim_end())
     else => :plain
   }
+}
+
+// A bank that was exported from other software may have lines such as "ANS: B    PTS: 1".
+fn first_field(text: Str) -> Str {
+  if text.cut_text("  ") is (first, some(rest)) and rest.has(':') { first } else { text }
 }
 
 const heading_ends = ascii_set(":=")
