@@ -86,9 +86,21 @@ pub fn Lettered.possible_places(self) -> List<Place> {
     }
   }
 
+  for word in @words {
+    typed = @text[word.start..word.end].bytes
+    if is_run_of_letters(typed) {
+      places.append(typed.map(byte => Place(Int(byte) - Int('A'))))
+    }
+  }
+
   // Beside another letter, the "A" of "A causes B" may not be an article after all.
   if not places.is_empty() and @words.any(word => word.text == "a") { places.push(0) }
   places
+}
+
+// "AC" may be short for "A and C".
+fn is_run_of_letters(word: [u8]) -> Bool {
+  word.size > 1 and word.is_sorted() and word.all(byte => byte is 'A'..='F')
 }
 
 // Reads every letter as the name of a choice. Returns none unless the wording says that they are,
@@ -96,6 +108,7 @@ pub fn Lettered.possible_places(self) -> List<Place> {
 pub fn Lettered.as_mentions(self) -> Choice? {
   first = try @letters.first()
   is_bare = @is_bare() and @letters.size > 1
+  if @words.any(word => is_run_of_letters(@text[word.start..word.end].bytes)) { return none }
   if not is_bare and not @follows_word_for_choice(first) { return none }
 
   var mentions: List<Mention> = [Mention { places: [first.place], conjunction: "", following: "" }]

@@ -45,7 +45,7 @@ fn sure_mentions(texts: [Lettered], context: Lettered) -> List<Choice>? {
   if context.letters.any(letter => letter.place < texts.size) { return none }
 
   has_letters = texts.map(text => {
-    text.is_bare() or text.letters.any(letter => letter.place < texts.size)
+    text.is_bare() or text.possible_places().any(place => place < texts.size)
   })
 
   var found = List<Choice>()

@@ -31,6 +31,7 @@ test "letters that may be the subject pin the choices that they might name" {
   expect freedoms("A and T|G and C|A and C|sugar") == "ppp."
   expect freedoms("K|iron|zinc|A and B") == "pp.p"
   expect freedoms("salt|iron|zinc|tin|Both A and C rust") == "p.p.p"
+  expect freedoms("salt|iron|zinc|tin|AC only") == "p.p.p"
   expect freedoms("salt|iron|zinc|tin|A through C") == "ppp.p"
   expect freedoms("salt|iron|zinc", "If choice B is wrong, which is right?") == ".p."
 }
