@@ -2,6 +2,7 @@
 import server/scenarios {
   CommandResult, check_all_or_nothing, check_concurrent, read_file, run_command, write_file,
 }
+import ./paper
 import ./samples { biology, chemistry }
 
 fn with_banks(scene: fn()) {
@@ -154,4 +155,21 @@ test "two runs at once never mix their tests and keys" with scenarios {
       busy: ["busy"],
     )
   )
+}
+
+test "the printed sheets keep every rule, however the bank was typed" (
+  typed: paper.Bank,
+  wanted: u8,
+  seed: u32,
+) with scenarios {
+  count = 1 + Int(wanted) % typed.size()
+  scenarios.run(main, autostart: false, () => {
+    write_file("bank.txt", typed.typed())
+    expect run_command("make bank.txt -o quiz -t Metals={count} --seed {seed}").exit_code == 0
+
+    first = typed.mark(contents("quiz/test-1.txt"), contents("quiz/key-1.txt"))
+    second = typed.mark(contents("quiz/test-2.txt"), contents("quiz/key-2.txt"))
+    expect first.size == count and Set.of(first).size == count
+    expect first.sorted() == second.sorted()
+  })
 }

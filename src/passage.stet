@@ -76,7 +76,7 @@ fn numbered_phrase(text: Str, found: [Word], noun: Int) -> Phrase? {
     // The 20 of "For questions 4-6, 20 seeds were planted" isn't a question.
     is_range = last == first and (is_worded or link is "-" | "–" | "—" | "--" | "&")
     is_listed = next == last + 1 and (is_worded or link is "," | "&")
-    if next <= last or not (is_range or is_listed) { break }
+    if next < last or not (is_range or is_listed) { break }
     last = next
     at = next_at
   }

@@ -23,6 +23,7 @@ test "a passage keeps its own wording, with new numbers" {
     == "Base your answers to questions 11-12 on it."
   expect renumbered("The next two questions refer to ice.", 3, 3) == "Question 3 refers to ice."
   expect renumbered("Question 9 is about ice.", 1, 2) == "Questions 1-2 are about ice."
+  expect renumbered("Use ice for questions 1-1.", 2, 2) == "Use ice for question 2."
   expect Passage.introduced("Ice melts.").for_questions(1, 2)
     == "Use the following to answer questions 1-2.\n\nIce melts."
 }
