@@ -1,0 +1,63 @@
+#!/usr/bin/env python3
+"""Runs the built program on far more than a career's questions, and on lopsided files."""
+import os
+import re
+import subprocess
+
+
+def run(*arguments, exit_code=0):
+    result = subprocess.run([os.environ["PROGRAM"], *arguments], capture_output=True, text=True, timeout=50)
+    assert result.returncode == exit_code, (arguments, result.returncode, result.stderr[-500:])
+    return result.stdout
+
+
+def save(name, text):
+    with open(name, "w") as file:
+        file.write(text)
+
+
+def load(name):
+    with open(name) as file:
+        return file.read()
+
+
+def question(number):
+    return f"{number}. Which is in\nsample {number}?\na. tin\nb. iron\nc. zinc\n*d. Both a and c\ne. None of the above\n\n"
+
+
+size = 50_000
+parts = []
+for number in range(1, size + 1):
+    if number % 1000 == 1:
+        parts.append(f"Topic: Unit {number // 1000}\n")
+    if number % 10 == 1:
+        parts.append(f"Questions {number}-{number + 2} refer to ore {number}.\n")
+    parts.append(question(number))
+save("large.txt", "".join(parts))
+
+assert run("check", "large.txt").startswith(f"large.txt: {size:,} questions")
+run("make", "large.txt", "-o", "everything")
+sheet = load("everything/test-2.txt")
+found = re.findall(r"A\. (\w+)\n +B\. (\w+)\n +C\. (\w+)\n +D\. Both (\w) and (\w)\n +E\. None", sheet)
+assert len(found) == size
+for *metals, first, second in found:
+    assert {metals["ABC".index(first)], metals["ABC".index(second)]} == {"tin", "zinc"}
+assert run("clean", "everything/bank.txt") == load("everything/bank.txt")
+
+run("make", "large.txt", "-o", "many", "-n", "200", "-t", "Unit 0=30", "-t", "Unit 49=20")
+assert len(os.listdir("many")) == 401
+
+save("one_passage.txt", "Passage: Ore is heated.\n" + "".join(map(question, range(1, 20_001))))
+run("make", "one_passage.txt", "-o", "cut", "-t", "one_passage=10000")
+
+save("long_stem.txt", "1. Why?\n" + "and a (b) 5. word\n" * 50_000 + "*a. tin\nb. iron\n")
+run("make", "long_stem.txt", "-o", "long_stem")
+
+save("long_choice.txt", "1. Why?\n*a. tin\nb. iron\n" + "and b) or a)\n" * 50_000)
+run("make", "long_choice.txt", "-o", "long_choice")
+
+save("no_stems.txt", "1. Why?\n" + "a. tin\nand iron\n" * 50_000)
+run("check", "no_stems.txt", exit_code=1)
+
+save("no_choices.txt", "".join(f"{number}. Explain.\n" for number in range(1, 50_001)))
+run("check", "no_choices.txt", exit_code=1)
