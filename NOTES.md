@@ -14,3 +14,20 @@
 5. Every version has exactly the number of questions that I asked for from each topic, and none twice.
 6. No question vanishes without a word: it's in the clean copy, or I'm told why not.
 7. My banks, and the tests and keys that I've already made, are never overwritten.
+
+## Other rules
+- A choice that talks about other choices keeps its letter, and no choice is shuffled past it.
+- Choices aren't shuffled at all if they're just true and false, or yes and no, or if one points at others by position, as "the first two" does.
+- Rewritten letters are capitals, in alphabetical order.
+- A passage's questions keep their order, and all have the topic of the first. If a passage is cut short, its first questions are the ones used.
+- A passage keeps its wording, but the question numbers in it are those of each version.
+- Sentences between questions are taken for a passage even without a heading. One that doesn't say where it ends runs to the next passage or topic, with a warning.
+- If a passage's numbers don't match the questions below it, it gets as many as it names, with a warning.
+- A question is set aside if it has no choices or no answer, skips a letter, has answers that disagree, mentions another question, or mentions "the experiment above" without having a passage.
+- A question may have several answers. Its key gives them all, with a warning unless the stem says "that apply".
+- A repeated question is used once, as it was first typed. That only changes the exit code if the answers differ.
+- Topics are matched whatever their case. Once there's a quota, topics without one are left out.
+- Versions get different keys, unless 50 shuffles can't find a new one, and then there's a warning.
+- The clean copy is sorted by topic and numbered afresh, and keys give those numbers. Comments, and all that was set aside, are at its end as comments.
+- Files may be UTF-8, UTF-16 with a byte-order mark, or Windows-1252. What's written is UTF-8.
+- `--out` may be an empty folder, and the folder that holds it has to exist.

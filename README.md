@@ -1,3 +1,45 @@
 # quizbank
 
-Reads loosely typed question banks, and writes shuffled test versions with their answer keys.
+Reads loosely typed question banks, and writes shuffled test versions, their answer keys and a clean copy of the bank. "Both A and C" still names the same choices after shuffling, "none of the above" stays last, and questions that share a passage stay beneath it.
+
+## Running it
+`stet build` writes the program to tmp/main. Then:
+
+    tmp/main check examples/*.txt
+    tmp/main make examples/*.txt --out tmp/quiz --topic Cells=4 --topic chemistry=3 --versions 3 --title "Unit 1"
+    tmp/main clean examples/*.txt > tmp/clean.txt
+
+- `check` shows each file's conventions and how many questions each topic has.
+- `make` writes a new folder with test-1.txt, key-1.txt and so on, and the clean copy as bank.txt. It never overwrites anything. With no `--topic` it uses every question. Each key shows a seed, which `--seed` takes to repeat that run.
+- `clean` prints the clean copy alone.
+
+Each command warns, with a file and a line, about the guesses that you should look over, and about any question that it sets aside, such as one with no answer. The exit code is 0 if all went well, 1 if the job was done without some flawed questions, and 2 if it couldn't be done.
+
+## What a bank may look like
+See [examples/](examples). Lines may wrap anywhere, and lists and tables keep their shape.
+
+| Part | Some ways to type it |
+|-|-|
+| Stem | `1.` `1)` `(1)` `Q1:` `Question 1:` `____ 1.` |
+| Choice | `a.` `A)` `(a)` `[a]` `A:`, one or several to a line, below the stem |
+| Answer | `*b. ice` `b. *ice` `b. ice*`, or a line `Answer: B` or `ANS: ice` |
+| Topic | `Topic: Cells` `# Cells` `== Cells ==` `Unit 3: Cells`. Until the first, it's the file's name |
+| Passage | Text that says `questions 4-6` or `the next three questions`, or text from `Passage:` to `End of passage` |
+| Your own note | `Note:` or `Explanation:` below the choices. It stays off the tests |
+| Comment | `// anything` |
+| A line to keep as typed | `\ 1. This isn't a stem` |
+
+## What's proved, and what's tested
+These are proved, for the questions as they were read:
+- Every version has just the picked questions. A passage's questions stay with it, in their order.
+- A shuffle loses and repeats no choice, and each keeps its words and its star. The answers that are worked out for a key are exactly the starred choices of that version.
+- Letters that were recognized as naming other choices name the same ones afterward.
+- A choice that was recognized as having to stay, such as "none of the above", keeps its letter. One like "all of the above" also has the same choices above it.
+- Picking gives each topic exactly its quota, and no question is picked without its passage.
+
+These are only tested:
+- All of the reading: finding the stems, answers and passages, and recognizing which choices mention others. It rests on English wording and on guesses, so read the warnings.
+- The printed sheets, including their letters and numbers. Generated banks are run through the whole program, and the tests are marked against their keys from the printed text.
+- That no question is picked twice, and that a passage is cut short only when a quota needs it.
+- That the clean copy reads back as the same bank.
+- That the folder is written whole or not at all, even after a crash or with two runs at once.
