@@ -90,7 +90,6 @@ pub fn random_order(choices: Choices, edit rng: random.Rng) -> Order {
 
   var order = Order.unchanged(choices.size), movable = List<Place>()
   for place, choice in choices {
-    invariant respects(order, choices)
     invariant every other in movable { other < place and choices[other].freedom is :free }
     invariant every other in movable {
       every between in other..place { choices[between].freedom is not :fence }

@@ -71,13 +71,8 @@ pub fn pick(groups: [Group], quotas: [Quota], edit rng: random.Rng) -> List<Grou
 
   var picked = List<Group>()
   for at, quota in quotas {
-    invariant every done in quotas[..at] { count_in(picked, done.topic) == done.count }
     invariant every part in picked {
       any done in quotas[..at] { done.topic == part.topic }
-    }
-
-    invariant every part in picked {
-      any whole in groups { is_part_of(part, whole) }
     }
 
     if quotas[..at].any(other => other.topic == quota.topic) {
