@@ -16,7 +16,7 @@ Reads loosely typed question banks, and writes shuffled test versions, their ans
 Each command warns, with a file and a line, about the guesses that you should look over, and about any question that it sets aside, such as one with no answer. The exit code is 0 if all went well, 1 if the job was done without some flawed questions, and 2 if it couldn't be done.
 
 ## What a bank may look like
-See [examples/](examples). Lines may wrap anywhere, and lists and tables keep their shape.
+See [examples/](examples). Wrapped lines are joined, and lists and tables keep their shape.
 
 | Part | Some ways to type it |
 |-|-|

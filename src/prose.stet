@@ -93,7 +93,11 @@ fn continues(first: Line, previous: Line, line: Line) -> Bool {
 
 // A line after a short one was begun on purpose, unless it's plainly the middle of a sentence.
 pub fn looks_wrapped(previous: Line, line: Line) -> Bool {
-  previous.is_full() or line.text.chars.first() is some(char) and unicode.is_lower(char)
+  (_, last_word) = previous.text.cut_last(' ')
+  previous.is_full()
+    or previous.text.ends_with(",")
+    or last_word is some("and" | "or" | "nor" | "not" | "of" | "the" | "to" | "in" | "by" | "with")
+    or line.text.chars.first() is some(char) and unicode.is_lower(char)
 }
 
 fn begins_with_capital(line: Line) -> Bool {

@@ -53,6 +53,7 @@ test "a question with no choices doesn't swallow what follows" {
 
 test "text after the choices is loose, unless it's wrapped from the last" {
   expect outline("1. Why?;*a. x;b. y;{each("and z", "   Zinc")}") == "Q1-4"
+  expect outline("1. Why?;*a. x;b. y;c. {each("Both A and", "A,")};B") == "Q1-5"
   expect outline("1. Why?;*a. x;b. {long};Monday") == "Q1-4"
   expect outline("1. Why?;*a. x;b. y;Some text.") == "Q1-3 L4-4"
   expect outline("1. Why?;*a. x;b. y;;some text.") == "Q1-3 L5-5"
