@@ -5,6 +5,7 @@
 - **What if "none of the above" isn't typed last?** It's moved to the end, with a warning, even past an "all of the above". If that could change what a letter means, the question is set aside.
 - **May a test use only some of a passage's questions?** Only if no mix of whole passages and single questions meets the quota, and then with a warning.
 - **Do versions have the same questions?** Yes, so that they're equally hard. Only the order differs.
+- **Should I be warned when the next number stays in a stem?** There's no warning, since the line is taken for a list item or a wrapped line. But a written-answer question can then still swallow the next: if its own list ends just before that number, or if its last line has no period and the next number is typed twice.
 
 ## Rules that must always hold
 1. Each key matches its own version exactly.
@@ -12,8 +13,9 @@
 3. "None of the above" stays last, and "all of the above" has the same choices above it.
 4. Questions that share a passage stay together beneath it.
 5. Every version has exactly the number of questions that I asked for from each topic, and none twice.
-6. No question vanishes without a word: it's in the clean copy, or I'm told why not.
+6. No question vanishes, into another or otherwise, without a word: it's in the clean copy, or I'm told why not.
 7. My banks, and the tests and keys that I've already made, are never overwritten.
+8. The clean copy reads back as the same bank.
 
 ## Other rules
 - A choice that talks about other choices keeps its letter, and no choice is shuffled past it.
@@ -24,6 +26,7 @@
 - Sentences between questions are taken for a passage even without a heading. One that doesn't say where it ends runs to the next passage or topic, with a warning.
 - If a passage's numbers don't match the questions below it, it gets as many as it names, with a warning.
 - A question is set aside if it has no choices or no answer, skips a letter, has answers that disagree, mentions another question, or mentions "the experiment above" without having a passage.
+- A stem that's indented by just one more space than the one above isn't counted as deeper.
 - A question may have several answers. Its key gives them all, with a warning unless the stem says "that apply".
 - A repeated question is used once, as it was first typed. That only changes the exit code if the answers differ.
 - Topics are matched whatever their case. Once there's a quota, topics without one are left out.

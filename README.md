@@ -29,6 +29,9 @@ See [examples/](examples). Wrapped lines are joined, and lists and tables keep t
 | Comment | `// anything` |
 | A line to keep as typed | `\ 1. This isn't a stem` |
 
+## The limits of its guesses
+- **A number below a stem that has no choices yet** starts a question if it's the next number, in the file's style and indented no deeper. It stays in the stem, with no warning, if it continues a numbered list there, or if it looks wrapped and the question after it has that same number. To start a question there, put a blank line above it. To keep a wrapped line in its stem, indent it by two spaces.
+
 ## What's proved, and what's tested
 These are proved, for the questions as they were read:
 - Every version has just the picked questions. A passage's questions stay with it, in their order.

@@ -6,8 +6,11 @@ import ./prose
 
 pub type Role = topic(Text) | passage_end | loose_text | question(Numbered)
 
-// The first and last lines are never blank.
-pub data Section { role: Role, lines: List<Line> }
+pub data Section {
+  role: Role,
+  lines: List<Line>,             // The first and last are never blank.
+  may_be_wrapped: Bool = false,  // Only its number sets it apart from the stem just above it.
+}
 
 // A line, with what's around it.
 data Surroundings {
@@ -56,7 +59,10 @@ pub fn split(lines: [Line], conventions: Conventions) -> List<Section> {
     around = Surroundings { line, previous: lines[previous], upcoming: lines.get(upcoming[at]) }
     if line.kind is not :blank { previous = at }
 
-    if open is some(current) and current.ends_before(around, conventions) {
+    is_ended = open is some(current) and current.ends_before(around, conventions)
+    may_be_wrapped =
+      not is_ended and open is some(current) and current.may_end_before(around, conventions)
+    if (is_ended or may_be_wrapped) and open is some(current) {
       sections.push(trimmed(current.section))
       open = none
     }
@@ -64,12 +70,31 @@ pub fn split(lines: [Line], conventions: Conventions) -> List<Section> {
     if edit open is some(current) {
       current.add(around)
     } else if role_begun_by(line.kind) is some(role) {
-      open = Open { section: Section { role, lines: [line] } }
+      open = Open { section: Section { role, lines: [line], may_be_wrapped } }
     }
   }
 
   if open is some(current) { sections.push(trimmed(current.section)) }
-  sections
+  rejoined(sections)
+}
+
+// What may be a wrapped line is one if the question after it has the same number.
+fn rejoined(take sections: List<Section>) -> List<Section> {
+  var kept = List<Section>()
+  for section in take sections {
+    if section.role is :question(own)
+        and kept.find_last_where(other => other.role is :question(_)) is some(at)
+        and kept[at].may_be_wrapped
+        and kept[at].role is :question(earlier)
+        and earlier.number == own.number {
+      wrapped = kept.remove(at)
+      kept[at - 1].lines.append(wrapped.lines)
+    }
+
+    kept.push(section)
+  }
+
+  kept
 }
 
 // For each line, the index of the next one that has a prefix, or the number of lines if none has.
@@ -123,7 +148,7 @@ fn Open.ends_before(self, around: Surroundings, conventions: Conventions) -> Boo
     :topic(_) | :passage_end => true
     :loose_text => kind is :numbered(prefix) and @is_stem_after_text(prefix, around, conventions)
     :question(own) => match kind {
-      :numbered(prefix) if @has_choices => is_stem_after_choices(own, prefix, around, conventions)
+      :numbered(prefix) if @has_choices => @is_stem_after_choices(own, prefix, around, conventions)
       :numbered(prefix) => @is_stem_after_stem(own, prefix, around, conventions)
       :note(_) => around.line.text.starts_with("Note") and announces_passage(around, @has_choices)
       :plain if announces_passage(around, @has_choices) => true
@@ -131,6 +156,26 @@ fn Open.ends_before(self, around: Surroundings, conventions: Conventions) -> Boo
       else => false
     }
   }
+}
+
+// Whether the line is the next question's by its number, though it looks wrapped from this stem.
+fn Open.may_end_before(self, around: Surroundings, conventions: Conventions) -> Bool {
+  @section.role is :question(own)
+    and not @has_choices
+    and around.line.kind is :numbered(prefix)
+    and @is_next(own, prefix)
+    and prefix.style == conventions.stem_style
+    and not around.line.is_deeper_than(@section.lines[0])
+    and not @is_list_item(prefix, around)
+}
+
+// If this section turns out to be a wrapped line, its own number is still to come.
+fn Open.is_next(self, own: Numbered, prefix: Numbered) -> Bool {
+  prefix.number == own.number + 1 or @section.may_be_wrapped and prefix.number == own.number
+}
+
+fn Open.is_list_item(self, prefix: Numbered, around: Surroundings) -> Bool {
+  @continues_list(prefix, around) or prefix.number == 1 and around.leads_to_number(2)
 }
 
 fn Open.continues_list(self, prefix: Numbered, around: Surroundings) -> Bool {
@@ -154,7 +199,8 @@ fn Open.is_stem_after_text(
     and around.follows_break()
 }
 
-fn is_stem_after_choices(
+fn Open.is_stem_after_choices(
+  self,
   own: Numbered,
   prefix: Numbered,
   around: Surroundings,
@@ -163,7 +209,7 @@ fn is_stem_after_choices(
   if around.leads_to_first_choice() { return true }
 
   is_usual = prefix.style == conventions.stem_style
-  is_next = prefix.number == own.number + 1
+  is_next = @is_next(own, prefix)
   if around.follows_gap() { return is_usual or is_next }
   if around.leads_to_later_choice() { return false }
   is_usual and (is_next or around.leads_to_number(1) and around.follows_break())
@@ -177,11 +223,10 @@ fn Open.is_stem_after_stem(
   around: Surroundings,
   conventions: Conventions,
 ) -> Bool {
-  if @continues_list(prefix, around) or not around.follows_break() { return false }
-  if prefix.number == 1 and around.leads_to_number(2) { return false }
+  if @is_list_item(prefix, around) or not around.follows_break() { return false }
 
   is_usual = prefix.style == conventions.stem_style
-  is_next = prefix.number == own.number + 1
+  is_next = @is_next(own, prefix)
   is_level = not around.line.is_deeper_than(@section.lines[0])
   is_usual and is_level and (is_next or prose.ends_sentence(around.previous.text))
     or around.follows_gap() and (is_next or is_usual)

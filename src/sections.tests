@@ -28,9 +28,28 @@ test "numbers may skip, restart or change style" {
 }
 
 test "a wrapped line that begins with a number isn't a stem" {
-  expect outline("4. {long};{each(5, 100)}. Why?;a. x;*b. y") == "Q1-4"
+  expect outline("4. {long};100. Why?;a. x;*b. y") == "Q1-4"
+  expect outline("4. {long};{each("5) Why?", "   5. Why?")};a. x;*b. y") == "Q1-4"
   expect outline("4. Why?;a. {long};5. Then it boils;*b. y") == "Q1-4"
   expect outline("4. Why?;*a. x;b. {long};100. Then it boils;;5. How?;a. x;*b. y") == "Q1-4 Q6-8"
+}
+
+test "the next number below a stem is a stem, even at the end of the file" {
+  expect outline("4. {long};5. Why?;a. x;*b. y") == "Q1-1 Q2-4"
+  expect outline("4. {long};5. {long};6. Explain") == "Q1-1 Q2-2 Q3-3"
+  expect outline("1. {long};2. Order these:;1. p;2. q;a. x;*b. y;3. How?") == "Q1-1 Q2-6 Q7-7"
+  expect outline("1. {long};2. Why?;a. x;b. {long};2. Then it boils;*c. y") == "Q1-1 Q2-6"
+  expect outline("1. {long};2. {long};3. Why?;a. x;*b. y;;2. How?") == "Q1-1 Q2-2 Q3-5 Q7-7"
+}
+
+test "but it's a wrapped line if the question after it has that number" {
+  expect outline("4. {long};5. Why?;a. x;*b. y;5. How?") == "Q1-4 Q5-5"
+  expect outline("4. {long};5. {long};5. How?;a. x;*b. y") == "Q1-2 Q3-5"
+  expect outline("4. {long};5. Why?;a. x;*b. y;;Steps:;1. mix;2. heat;;5. How?;a. x;*b. y")
+    == "Q1-4 L6-8 Q10-12"
+
+  // A line below a finished sentence isn't wrapped, so this is only a number that's typed twice.
+  expect outline("4. Explain.;5. Why?;a. x;*b. y;5. How?;a. x;*b. y") == "Q1-1 Q2-4 Q5-7"
 }
 
 test "a numbered list in a stem belongs to it" {

@@ -61,3 +61,9 @@ run("check", "no_stems.txt", exit_code=1)
 
 save("no_choices.txt", "".join(f"{number}. Explain.\n" for number in range(1, 50_001)))
 run("check", "no_choices.txt", exit_code=1)
+
+save("no_stops.txt", "".join(f"{number}. Explain how a plant gets its energy (5 points)\n" for number in range(1, 50_001)))
+assert run("clean", "no_stops.txt", exit_code=1).count("is set aside") == 50_000
+
+save("one_number.txt", "1. Explain what happens to the vinegar at a pH of\n" + "2. and then what happens to it at a pH of\n" * 50_000)
+assert run("clean", "one_number.txt", exit_code=1).count("is set aside") == 2
