@@ -117,3 +117,34 @@ test "each question is whole in the bank, or has a warning of its own" (
   expect stems(found) == expected
   expect found.warnings == warnings and found.flawed == warnings.size
 }
+
+test "a question isn't printed without the experiment in a stem that's set aside" {
+  found = read_checked("""
+    1. Use the following to answer questions 1-3. A bean is planted in the dark. What does it need?
+    *a. water
+    b. salt
+
+    2. What grows first?
+    *a. the root
+    b. a leaf
+
+    3. What color is the shoot?
+    a. green
+    *b. pale yellow
+
+    4. Which is a vector?
+    a. speed
+    *b. velocity
+
+    5. Which is a unit?
+    a. speed
+    *b. joule
+    """)
+  expect stems(found) == ["Which is a vector?", "Which is a unit?"] and found.flawed == 3
+  expect found.warnings == [
+    "file1:1: question 1 is set aside: it refers to another question, which a shuffle would move",
+    "file1:5: question 2 is set aside: its passage is in question 1, which is set aside",
+    "file1:9: question 3 is set aside: its passage is in question 1, which is set aside",
+  ]
+  expect found.comments.has("// 2. What grows first?") and found.comments.has("// *b. pale yellow")
+}
