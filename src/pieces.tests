@@ -148,3 +148,48 @@ test "a question isn't printed without the experiment in a stem that's set aside
   ]
   expect found.comments.has("// 2. What grows first?") and found.comments.has("// *b. pale yellow")
 }
+
+// Where an experiment is typed. A stem that has it may have another flaw as well.
+type Telling = no_experiment | passage | stem | wrapped_stem | written_stem | unanswered_stem
+type RunSize = Int where 1 <= it <= 4
+type Run { telling: Telling, size: RunSize, restarts_numbers: Bool }
+type Runs = List<Run> where it.size <= 6
+
+test "a question is in the bank with its experiment, or is set aside by name" (runs: Runs) {
+  var typed = "", number = 0, usable = List<Text>(), lost = List<(Text, Text)>()
+  for id, run in runs {
+    if run.restarts_numbers { number = 0 }
+    heading = "Use this for questions {number + 1}-{number + run.size}. Bean {id} is planted."
+    if run.telling is :passage { typed.add("{heading}\n") }
+
+    for at in 0..run.size {
+      number += 1
+      stem = "What is step {at} for bean {id}?"
+      choices = "\n*a. water\nb. salt"
+      question = match if at == 0 { run.telling } else { Telling.no_experiment } {
+        :no_experiment | :passage => "{number}. {stem}{choices}"
+        :stem => "{number}. {heading} {stem}{choices}"
+        :wrapped_stem =>
+          "{number}. Answer the questions below. {heading.replace(" q", "\nq")}\n{stem}{choices}"
+        :written_stem => "{number}. {heading} {stem}"
+        :unanswered_stem => "{number}. {heading} {stem}{choices.replace("*", "")}"
+      }
+
+      if run.telling is :no_experiment | :passage {
+        usable.push(stem)
+      } else {
+        lost.push(("file1:{typed.count("\n") + 1}: question {number} is set aside: ", question))
+      }
+
+      typed.add("{question}\n\n")
+    }
+  }
+
+  found = read_checked(typed)
+  expect stems(found) == usable
+  expect found.flawed == lost.size and found.warnings.size == lost.size
+  for at, (warning, question) in lost {
+    expect found.warnings[at].starts_with(warning)
+    expect found.comments.join("\n").contains("// " + question.replace("\n", "\n// "))
+  }
+}
