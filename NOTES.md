@@ -16,6 +16,7 @@
 6. No question vanishes, into another or otherwise, without a word: it's in the clean copy, or I'm told why not.
 7. My banks, and the tests and keys that I've already made, are never overwritten.
 8. The clean copy reads back as the same bank.
+9. A question whose passage is known to be missing never goes on a test.
 
 ## Other rules
 - A choice that talks about other choices keeps its letter, and no choice is shuffled past it.
@@ -26,6 +27,7 @@
 - Sentences between questions are taken for a passage even without a heading. One that doesn't say where it ends runs to the next passage or topic, with a warning.
 - If a passage's numbers don't match the questions below it, it gets as many as it names, with a warning.
 - A question is set aside if it has no choices or no answer, skips a letter, has answers that disagree, mentions another question, or mentions "the experiment above" without having a passage.
+- The rest of a run that a stem names is set aside even if the stem's own warning is for another flaw, such as having no choices. The run ends at the first question whose number isn't in the rest of it.
 - A stem that's indented by just one more space than the one above isn't counted as deeper.
 - A question may have several answers. Its key gives them all, with a warning unless the stem says "that apply".
 - A repeated question is used once, as it was first typed. That only changes the exit code if the answers differ.

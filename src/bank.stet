@@ -124,6 +124,15 @@ fn Reader.usable(edit self, entry: Entry, passage: Passage?, habits: Conventions
     return none
   }
 
+  if entry.depends_on is some(number) {
+    @bank.flawed += 1
+    @set_aside(
+      entry.lines,
+      "{name} is set aside: its passage is in question {number}, which is set aside",
+    )
+    return none
+  }
+
   choices = draft.question.choices
   answers = choices.filter(choice => choice.is_correct).map(choice => choice.wording()).sorted()
   fingerprint = Fingerprint {

@@ -1,12 +1,17 @@
 // Puts each question with its topic, and with the passage that it's about.
 import ./choice_lines
+import ./drafts
 import ./lines { Line, Numbered }
 import ./passage { Passage, Scope }
 import ./prose
 import ./sections { Section }
 import ./words
 
-pub data Entry { prefix: Numbered, lines: List<Line> }
+pub data Entry {
+  prefix: Numbered,
+  lines: List<Line>,
+  depends_on: Int? = none,  // The number of the question whose stem has this one's passage.
+}
 
 // A passage and its questions, or else one question by itself.
 pub data Cluster {
@@ -27,7 +32,11 @@ pub data Clustered {
 // A passage that may take more questions.
 data Open { cluster: Cluster, scope: Scope }
 
-data Gatherer { done: Clustered = Clustered {}, topic: Text, open: Open? = none }
+// The questions that a stem names, from its own number on. A run is apart from any open passage,
+// which may begin or end in the middle of it.
+data Run { first: Int, last: Int }
+
+data Gatherer { done: Clustered = Clustered {}, topic: Text, open: Open? = none, run: Run? = none }
 
 // `first_topic` is for the questions above any heading.
 pub fn gather(sections: [Section], first_topic: Str) -> Clustered {
@@ -72,6 +81,8 @@ fn Gatherer.doubt(edit self, lines: [Line], message: Str) {
 }
 
 fn Gatherer.add_question(edit self, take entry: Entry) {
+  @follow_run(edit entry)
+
   number = entry.prefix.number
   if @open is some(Open { cluster, scope: :numbers(first, last) })
       and cluster.entries.is_empty()
@@ -92,6 +103,15 @@ fn Gatherer.add_question(edit self, take entry: Entry) {
   } else {
     @done.clusters.push(Cluster { topic: @topic, entries: [entry] })
   }
+}
+
+fn Gatherer.follow_run(edit self, edit entry: Entry) {
+  number = entry.prefix.number
+  if @run is some(run) and not (run.first < number <= run.last) { @run = none }
+  entry.depends_on = @run?.first
+
+  last = drafts.end_of_own_run(entry.prefix, entry.lines) else return
+  if not (@run is some(run) and run.last >= last) { @run = Run { first: number, last } }
 }
 
 // The first `title_size` lines are left out.

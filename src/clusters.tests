@@ -71,3 +71,28 @@ test "a short passage that only has the word \"same\" is a new one" {
   expect passages("Question 1 refers to ice.;1;Question 2 refers to cubes of the same mass.;2")
     == ["Questions 7-8 refer to ice.", "Questions 7-8 refer to cubes of the same mass."]
 }
+
+// For each question, the number of the one whose stem has its passage, or else 0.
+fn dependencies(typed: Str) -> List<Int> {
+  entries = gathered(typed).clusters.flat_map(cluster => cluster.entries)
+  entries.map(entry => entry.depends_on else 0)
+}
+
+fn naming(number: Int, run: Str) -> Text { "{number}. See questions {run}.;*a. x;b. y;" }
+
+test "a stem's run lasts while the numbers are in it" {
+  expect dependencies("{naming(4, "4-6")};5;Topic: Air;Salt is added.;6;7") == [0, 4, 4, 0]
+  expect dependencies("{naming(4, "4-6")};6;6;7;5") == [0, 4, 4, 0, 0]
+  expect dependencies("{naming(1, "1-3")};2;1;2;3") == [0, 1, 0, 0, 0]
+  expect dependencies("Passage: Ice melts.;{naming(1, "1 and 2")};2;3") == [0, 1, 0]
+}
+
+test "one run may begin in another" {
+  expect dependencies("{naming(1, "1-2")};{naming(2, "2-3")};3;4") == [0, 1, 2, 0]
+  expect dependencies("{naming(1, "1-4")};{naming(2, "2-3")};3;4;5") == [0, 1, 1, 1, 0]
+}
+
+test "only a stem that names its own number first begins a run" {
+  expect dependencies("{naming(2, each("1-3", "3-4"))};3;4") == [0, 0, 0]
+  expect dependencies("2. Why?;*a. x;b. y;Explanation: as in questions 2-3;;3") == [0, 0]
+}

@@ -3,6 +3,7 @@ import ./choice_lines { Tail }
 import ./conventions { Conventions }
 import ./letters
 import ./lines { Label, Line, Numbered }
+import ./passage { worded_phrases }
 import ./prose
 import ./question { Place, Question }
 import ./references { TypedChoice }
@@ -85,6 +86,20 @@ fn stem_of(prefix: Numbered, typed: [Line]) -> Text {
   body[0].text = prefix.rest
   body[0].kind = :plain
   prose.unwrapped(body)
+}
+
+// If the stem names a run that begins with its own number, as in "1. Use this for questions 1-3",
+// returns the run's last number. `read` refuses any such question.
+pub fn end_of_own_run(prefix: Numbered, typed: [Line]) -> Int? {
+  // This is only for speed.
+  if not typed.any(line => line.text.lower_ascii().contains("question")) { return none }
+
+  stem = stem_of(prefix, typed[..choice_lines.start(typed) else typed.size])
+  ends = worded_phrases(stem).filter_map(phrase => {
+    if phrase.scope is :numbers(first, last) and first == prefix.number { last } else { none }
+  })
+
+  ends.max()
 }
 
 // Whether it has words such as "question 4" or "the previous question".

@@ -44,17 +44,18 @@ pub fn Passage.for_questions(self, first: Int, last: Int) -> Text {
   "{@before}{noun} {first}{after}"
 }
 
-// Finds the first phrase such as "questions 4-6", "the next three questions" or "the questions
-// below".
-pub fn find_phrase(text: Str) -> Phrase? {
+pub fn find_phrase(text: Str) -> Phrase? { worded_phrases(text).first() }
+
+// Finds each phrase such as "questions 4-6", "the next three questions" or "the questions below".
+pub fn worded_phrases(text: Str) -> List<Phrase> {
   found = words.split(text)
+  var phrases = List<Phrase>()
   for at, word in found {
     if not word.is_among("question questions") { continue }
-    phrase = numbered_phrase(text, found, at) else relative_phrase(found, at) else continue
-    return phrase
+    phrases.push(numbered_phrase(text, found, at) else relative_phrase(found, at) else continue)
   }
 
-  none
+  phrases
 }
 
 fn number_at(found: [Word], at: Int) -> Int? {

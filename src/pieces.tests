@@ -158,7 +158,13 @@ type Runs = List<Run> where it.size <= 6
 test "a question is in the bank with its experiment, or is set aside by name" (runs: Runs) {
   var typed = "", number = 0, usable = List<Text>(), lost = List<(Text, Text)>()
   for id, run in runs {
-    if run.restarts_numbers { number = 0 }
+    if run.restarts_numbers {
+      number = 0
+
+      // With no heading, a "1." and a "2." below a written-answer stem are a list in it.
+      if not typed.ends_with("salt\n\n") { typed.add("Topic: file1\n") }
+    }
+
     heading = "Use this for questions {number + 1}-{number + run.size}. Bean {id} is planted."
     if run.telling is :passage { typed.add("{heading}\n") }
 
@@ -192,4 +198,9 @@ test "a question is in the bank with its experiment, or is set aside by name" (r
     expect found.warnings[at].starts_with(warning)
     expect found.comments.join("\n").contains("// " + question.replace("\n", "\n// "))
   }
+}
+
+test "a run that's read as a list in the stem above it is set aside with that stem" {
+  found = read_checked("1. Explain.\n\n1. Use this for questions 1-2.\n\n2. Why?\n*a. x\nb. y")
+  expect found.groups.is_empty() and found.flawed == 1 and found.comments.has("// 2. Why?")
 }
