@@ -204,3 +204,31 @@ test "a run that's read as a list in the stem above it is set aside with that st
   found = read_checked("1. Explain.\n\n1. Use this for questions 1-2.\n\n2. Why?\n*a. x\nb. y")
   expect found.groups.is_empty() and found.flawed == 1 and found.comments.has("// 2. Why?")
 }
+
+const lost_passage = "is set aside: it refers to something above it, but has no passage"
+
+test "\"In this experiment\" doesn't go on the test alone" {
+  found = read_checked("""
+    1. Maria drops a ball from three heights and times each fall. What does she change?
+    *a. the height
+    b. the time
+
+    2. In this experiment, what does she measure?
+    a. the height
+    *b. the time
+
+    3. Why should a scientist repeat the same experiment?
+    *a. to check the result
+    b. to use up supplies
+
+    4. In this experiment, a cart rolls down a ramp. What pulls it?
+    *a. gravity
+    b. friction
+    """)
+  expect stems(found) == [
+    "Maria drops a ball from three heights and times each fall. What does she change?",
+    "Why should a scientist repeat the same experiment?",
+    "In this experiment, a cart rolls down a ramp. What pulls it?",
+  ]
+  expect found.warnings == ["file1:5: question 2 {lost_passage}"] and found.flawed == 1
+}
