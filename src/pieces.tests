@@ -232,3 +232,54 @@ test "\"In this experiment\" doesn't go on the test alone" {
   ]
   expect found.warnings == ["file1:5: question 2 {lost_passage}"] and found.flawed == 1
 }
+
+const pointing_openings: List<Text> = [
+  "In this experiment",
+  "In the same experiment",
+  "IN THIS EXPERIMENT",
+  "In this\nexperiment",
+]
+
+// Reads a question by itself, or below a passage.
+fn read_stem(stem: Str, has_passage: Bool) -> Bank {
+  heading = if has_passage { "Question 1 is about a ball.\n" } else { "" }
+  read_checked("{heading}1. {stem}\n*a. mass\nb. time")
+}
+
+test "a stem that only points at an experiment is usable just when it has a passage" {
+  opening = each(each(pointing_openings), "In the experiment above")
+  rest = each(
+    ", what is measured?",
+    " the ball is pulled by ____.",
+    ", the variable is:",
+    ", what does\nMaria measure?",
+    ", why are 2.5 g or .5 g used?",
+    ", why does Dr. Lee plot mass vs. time?",
+    ", why is E. coli kept for 5 min. in the dark?",
+    ", what is measured? (2 points)",
+  )
+  has_passage = each(false, true)
+  found = read_stem(opening + rest, has_passage)
+  expect stems(found).size == if has_passage { 1 } else { 0 }
+  expect found.warnings.all(warning => warning == "file1:1: question 1 {lost_passage}")
+  expect found.warnings.size == found.flawed and found.flawed == 1 - stems(found).size
+}
+
+test "a stem that could describe its own experiment is usable" {
+  opening = each(pointing_openings)
+  stem = each(
+    "{opening}, a cart rolls. What pulls it?",
+    "{opening}, a cart rolls. what pulls it?",
+    "{opening}, a cart rolls.What pulls it?",
+    "{opening}, a cart is at point A. What pulls it?",
+    "{opening}, a cart rolls for 5 ms.\nWhat pulls it?",
+    "{opening}, a cart is \"free.\" What pulls it?",
+    "{opening}, what pulls the cart? (It rolls down a ramp.)",
+    "{opening}:\n- a cart rolls\n- what pulls it?",
+    "{opening}, given\n  mass   5 g\n  time   2 s\n\nwhat changes?",
+    "{opening}al design, what is a control?",
+    "What is a control {opening}?",
+  )
+  found = read_stem(stem, has_passage: each(false, true))
+  expect stems(found).size == 1 and found.warnings.is_empty()
+}
