@@ -38,7 +38,9 @@ pub fn read(prefix: Numbered, typed: [Line], passage: Str, conventions: Conventi
   stem = stem_of(prefix, typed[..start])
   if stem.is_empty() { fail Flaw.no_stem }
   if cites_question(stem) { fail Flaw.cites_question }
-  if passage.is_empty() and needs_passage(stem) { fail Flaw.lost_passage }
+  if passage.is_empty() and (needs_passage(stem) or only_points_at_experiment(stem)) {
+    fail Flaw.lost_passage
+  }
 
   var doubts = tail.doubts
   has_other_mark = labels.any(label => label.is_starred or label.rest.ends_with(" *"))
@@ -133,6 +135,21 @@ fn needs_passage(stem: Str) -> Bool {
   }
 
   false
+}
+
+// Whether it's one sentence that opens with words such as "In this experiment". A longer stem may
+// describe the experiment itself.
+fn only_points_at_experiment(stem: Str) -> Bool {
+  if not stem.first_bytes(2).equals_no_case_ascii("in") { return false }
+
+  opening = words.split(stem).first_items(4).map(word => word.text)
+  is_pointing = opening.first_items(3).join(" ") == "in this experiment"
+    or opening.join(" ") == "in the same experiment"
+
+  // A tag such as "(2 points)" isn't a second sentence.
+  has_tag = stem.ends_with(")") and not prose.ends_sentence(stem)
+  asked = if has_tag { stem.cut_last('(').0 } else { stem }
+  is_pointing and prose.first_sentence(asked) == asked
 }
 
 fn with_answers(take choices: List<TypedChoice>, answer_lines: [Text]) -> List<TypedChoice> {

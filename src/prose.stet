@@ -1,6 +1,7 @@
 // Undoes the wrapping of a stem or a passage, while keeping its paragraphs, lists and tables.
 import unicode
 import ./lines { Line }
+import ./words { Word }
 
 // Returns text with a line for each paragraph, list item and table row.
 pub fn unwrapped(typed: [Line]) -> Text {
@@ -81,13 +82,44 @@ pub fn ends_sentence(text: Str) -> Bool {
   end.get(end.size - 1) is some('.' | '?' | '!' | ':' | '_')
 }
 
+// `text` is unwrapped. Its first sentence lasts until a second one, a list or a table begins.
+pub fn first_sentence(text: Str) -> Str {
+  found = words.split(text)
+  for at in 1..found.size {
+    start = found[at].start
+    if is_sentence_break(text, found[at - 1], found[at]) { return text[..start] }
+
+    (_, some(lead)) = words.gap_before(text, found, at).cut_last('\n') else continue
+    (row, _) = text[start - lead.size..].cut('\n')
+    if has_columns(row) or is_list_item(lines.read_all([row])[0]) { return text[..start] }
+  }
+
+  text
+}
+
+// Case matters in these, since "5 ms." may end a sentence.
+const titles = "Dr Mr Mrs Ms Prof Fig vs approx"
+
+fn is_sentence_break(text: Str, before: Word, after: Word) -> Bool {
+  gap = text[before.end..after.start]
+  if gap.has('?') or gap.has('!') { return true }
+  if not gap.has('.') or titles.words().has(text[before.start..before.end]) { return false }
+
+  is_capital = begins_with_capital(text[after.start..])
+  is_initial = before.text.size == 1 and before.text[0].is_letter()
+
+  // "2.5" and "U.S." aren't breaks, but "rolls.What" is.
+  if gap.ends_with(".") { return is_capital and not is_initial }
+  is_capital or not (is_initial or before.is_among("min sec hr etc"))
+}
+
 // Whether `line` is wrapped from `previous`, in the paragraph that began with `first`.
 fn continues(first: Line, previous: Line, line: Line) -> Bool {
   if is_list_item(line) {
     return not is_list_item(first) and previous.is_full() and not ends_sentence(previous.text)
   }
 
-  if is_list_item(first) and begins_with_capital(line) { return line.is_deeper_than(first) }
+  if is_list_item(first) and begins_with_capital(line.text) { return line.is_deeper_than(first) }
   looks_wrapped(previous, line)
 }
 
@@ -100,8 +132,8 @@ pub fn looks_wrapped(previous: Line, line: Line) -> Bool {
     or line.text.chars.first() is some(char) and unicode.is_lower(char)
 }
 
-fn begins_with_capital(line: Line) -> Bool {
-  line.text.chars.first() is some(char) and unicode.is_upper(char)
+fn begins_with_capital(text: Str) -> Bool {
+  text.chars.first() is some(char) and unicode.is_upper(char)
 }
 
 const roman_digits = ascii_set("IVXivx")
