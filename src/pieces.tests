@@ -283,3 +283,23 @@ test "a stem that could describe its own experiment is usable" {
   found = read_stem(stem, has_passage: each(false, true))
   expect stems(found).size == 1 and found.warnings.is_empty()
 }
+
+fn joined_warning(line: Int) -> Text {
+  "file1:1: question 1: line {line} is read as part of the last choice, "
+    + "and a blank line above it would make it a passage"
+}
+
+test "an experiment isn't printed as the end of a choice without a warning" {
+  found = read_checked("""
+    1. Which gas do plants take in?
+    *a. carbon dioxide
+    b. a mixture of nitrogen, argon and other noble gases
+    A student grew beans under red, blue and green light for two weeks.
+    2. What was the independent variable?
+    *a. the color of the light
+    b. the height of the plants
+    """)
+  expect found.warnings == [joined_warning(4)] and found.flawed == 0
+  expect found.groups.size == 2 and found.groups.all(group => group.passage is none)
+  expect found.groups[0].questions[0].choices[1].wording().ends_with("light for two weeks.")
+}
