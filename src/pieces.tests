@@ -303,3 +303,49 @@ test "an experiment isn't printed as the end of a choice without a warning" {
   expect found.groups.size == 2 and found.groups.all(group => group.passage is none)
   expect found.groups[0].questions[0].choices[1].wording().ends_with("light for two weeks.")
 }
+
+const gases = "a mixture of nitrogen, argon and other noble gases"
+
+fn has_experiment(found: Bank) -> Bool {
+  found.groups.last()?.passage is some(text) and text.after.contains("grew beans")
+}
+
+test "an experiment below the choices is a passage, or a warning says how to make it one" {
+  choices = each(
+    "*a. air\nb. tin",
+    "*a. air\nb. {gases}",
+    "*a. air\nb. {gases}\nthat are all found in the air around us",
+    "*a. air\nb. tin, iron,",
+    "  a. air\n *b. {gases}",
+    "(a) air\n*(b) {gases}",
+    "*a. air    b. {gases}",
+    "a. air\nb. {gases}",    // This question and the next are set aside.
+    "a. air\nb. {gases} *",  // Once the experiment is joined on, the star is no longer last.
+  )
+  experiment = each(
+    "Ana grew beans in sand.",
+    "Émile grew beans in sand for a week or two.\nThen he measured all of them.",
+  )
+  letter_column = choices.lines().filter_map(line => line.find('b'))[0]
+  margin = " ".repeat(each(0, letter_column))
+  above = "1. Which gas?\n{choices}\n"
+  below = "{margin}{experiment}\n2. What grew?\n*a. beans\nb. peas"
+
+  expect has_experiment(read_checked("{above}\n{below}"))
+
+  found = read_checked(above + below)
+  told = found.warnings.filter(warning => warning.contains("blank line"))
+  expect told == if has_experiment(found) { [] } else { [joined_warning(above.count("\n") + 1)] }
+}
+
+test "a line that's plainly wrapped, or isn't in the last choice, has no warning" {
+  choices = each(
+    "*a. air\nb. {gases}\nthat Ana found in the air",
+    "*a. air\nb. {gases}\nAna's 2.5 g sample",
+    "*a. air\nb. {gases}\n   Ana found in the air",
+    "a. air\n*b. {gases}\n  Ana found in the air",
+    "*a. {gases}\nAna found in the air\nb. tin",
+    "*a. air\nb. tin\nExplanation: {gases}\nAna found in the air",
+  )
+  expect read_checked("1. Which gas?\n{choices}").warnings.is_empty()
+}
