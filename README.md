@@ -33,6 +33,7 @@ See [examples/](examples). Wrapped lines are joined, and lists and tables keep t
 - **A number below a stem that has no choices yet** starts a question if it's the next number, in the file's style and indented no deeper. It stays in the stem, with no warning, if it's part of a numbered list there (as any `1.` that a `2.` follows is), or if it looks wrapped and the question after it has that same number. To start a question there, put a blank line above it. To keep a wrapped line in its stem, indent it by two spaces.
 - **An experiment typed in a stem,** as in `1. Use this for questions 1-3`, sets aside that question and the rest of its run, each with a warning. The stem has to say `questions` and begin with its own number, so `the next three questions` there isn't noticed. Move the experiment above the stem.
 - **"In this experiment" or "In the same experiment"** sets a question aside if it opens a stem of one sentence that has no passage. A longer stem stays, even if its second sentence is only "Choose one.", and so does one that has those words elsewhere. Common abbreviations such as "Dr." and "E. coli" don't end a sentence, but a rare one may.
+- **A passage with no heading, straight under a long last choice,** looks like a wrapped line and is read as one. There's a warning if the line begins with a capital letter, has five words or more and is indented no deeper than that choice's letter. Put a blank line above a passage, or indent a wrapped line.
 
 ## What's proved, and what's tested
 These are proved, for the questions as they were read:

@@ -117,6 +117,15 @@ fn Reader.add_cluster(edit self, cluster: Cluster, habits: Conventions) {
 // Returns none if the question is set aside.
 fn Reader.usable(edit self, entry: Entry, passage: Passage?, habits: Conventions) -> Question? {
   name = "question {entry.prefix.number}"
+  line = entry.lines[0].number
+
+  // This comes first, since the next question loses its passage even if this one is set aside.
+  if choice_lines.possible_passage(entry.lines, habits) is some(joined) {
+    message = "{name}: line {joined} is read as part of the last choice, "
+      + "and a blank line above it would make it a passage"
+    @doubts.push(Doubt { line, message })
+  }
+
   context = passage?.for_questions(1, 2) else ""
   draft = drafts.read(entry.prefix, entry.lines, context, habits) catch flaw {
     @bank.flawed += 1
@@ -148,7 +157,6 @@ fn Reader.usable(edit self, entry: Entry, passage: Passage?, habits: Conventions
     return none
   }
 
-  line = entry.lines[0].number
   @originals[fingerprint] = Original { location: "{@file}:{line}", answers }
   for doubt in draft.doubts { @doubts.push(Doubt { line, message: "{name}: {doubt}" }) }
   draft.question

@@ -10,6 +10,8 @@ pub data Tail {
   doubts: List<Text> = [],
   is_tangled: Bool = false,  // There's a wrapped line below columns, so it could belong to any.
   is_in_note: Bool = false,  // The latest prefix was a note's or an answer's.
+  letter_column: Int = 0,  // Where the latest choice's letter is.
+  possible_passage: Int? = none,  // The first line joined to that choice that may not belong to it.
 }
 
 // How choices are labeled in this question and in its file, and where their text begins.
@@ -50,6 +52,19 @@ pub fn marks_answer(line: Line) -> Bool {
   }
 }
 
+// Returns the number of a line that's joined to the question's last choice, but may begin a
+// passage.
+pub fn possible_passage(typed: [Line], conventions: Conventions) -> Int? {
+  // This is only for speed.
+  if not typed[1..].any(line => reads_like_passage(line)) { return none }
+
+  sort_out(typed[try start(typed)..], conventions).possible_passage
+}
+
+fn reads_like_passage(line: Line) -> Bool {
+  prose.begins_with_capital(line.text) and line.text.words().count() >= 5
+}
+
 // `typed` begins with choice A.
 pub fn sort_out(typed: [Line], conventions: Conventions) -> Tail {
   first = label_of(typed[0]) else panic("the first line is a choice")
@@ -64,8 +79,7 @@ pub fn sort_out(typed: [Line], conventions: Conventions) -> Tail {
     match line.kind {
       :blank | :divider => continue
       :lettered(label) if at == 0 or tail.is_choice(label, line, typed[previous], habits) => {
-        tail.choices.append(if is_crowded { split_line(label, tail.choices) } else { [label] })
-        tail.is_in_note = false
+        tail.add_choices(line, if is_crowded { split_line(label, tail.choices) } else { [label] })
       }
       :answer(value) => {
         if marks_answer(line) { tail.answers.push(value) }
@@ -101,6 +115,15 @@ fn Tail.is_choice(self, label: Label, line: Line, previous: Line, habits: Habits
   not may_be_wrapped or is_outdented and is_usual
 }
 
+fn Tail.add_choices(edit self, line: Line, take labels: List<Label>) {
+  prefix = line.text.trim_suffix(labels[labels.size - 1].rest)
+  letter = prefix.bytes.find_last_where(byte => byte.is_letter()) else panic("it has a label")
+  @letter_column = line.indent + prefix[..letter].char_count()
+  @possible_passage = none
+  @is_in_note = false
+  @choices.append(labels)
+}
+
 fn Tail.add_wrapped(edit self, line: Line) {
   text = if line.kind is :verbatim(kept) { kept[..] } else { line.text[..] }
   if @is_in_note {
@@ -111,6 +134,10 @@ fn Tail.add_wrapped(edit self, line: Line) {
 
   if line.kind is :lettered(label) and label.place == @choices.size {
     @doubts.push("line {line.number} is read as part of the choice above it, and not as a new one")
+  } else if @possible_passage is none
+      and line.indent <= @letter_column
+      and reads_like_passage(line) {
+    @possible_passage = line.number
   }
 
   for at, choice in @choices {

@@ -31,6 +31,7 @@ test "a wrapped line that looks like the next choice is a doubt" {
   typed = each("a. x;b. {long};C. Darwin", "A. x;B. {long};   C. Darwin")
   expect listed(typed) == "0 x|1 {long} C. Darwin"
   expect tail_of(typed).doubts.size == 1
+  expect tail_of(typed + " and his three friends").possible_passage is none
 }
 
 test "several choices may share a line" {

@@ -132,7 +132,7 @@ pub fn looks_wrapped(previous: Line, line: Line) -> Bool {
     or line.text.chars.first() is some(char) and unicode.is_lower(char)
 }
 
-fn begins_with_capital(text: Str) -> Bool {
+pub fn begins_with_capital(text: Str) -> Bool {
   text.chars.first() is some(char) and unicode.is_upper(char)
 }
 
