@@ -349,3 +349,59 @@ test "a line that's plainly wrapped, or isn't in the last choice, has no warning
   )
   expect read_checked("1. Which gas?\n{choices}").warnings.is_empty()
 }
+
+// Each passage as the clean copy words it, with the number of questions that it has.
+fn passages(found: Bank) -> List<(Text, Int)> {
+  found.groups.filter_map(group => {
+    (first, size) = (group.questions[0].number, Int(group.questions.size))
+    ((try group.passage).for_questions(first, first + size - 1), size)
+  })
+}
+
+test "\"For #6-7\" gets its new numbers" {
+  found = read_checked("""
+    5. What does a newton measure?
+    *a. force
+    b. time
+
+    For #6-7, use this experiment. Maria drops a ball from three heights.
+
+    6. What does she change?
+    *a. the height
+    b. the ball
+
+    7. What pulls the ball?
+    a. friction
+    *b. gravity
+
+    8. What does a joule measure?
+    *a. energy
+    b. time
+    """)
+  expect passages(found)
+    == [("For questions 2-3, use this experiment. Maria drops a ball from three heights.", 2)]
+  expect stems(found).size == 4 and found.warnings.is_empty()
+}
+
+test "so does \"for #11 and #12\", while the beakers keep theirs" {
+  found = read_checked("""
+    Use this for #11 and #12. Beaker #1 holds salt water, and beaker #2 holds pure water.
+
+    11. In this experiment, which beaker freezes first?
+    a. beaker #1
+    *b. beaker #2
+
+    12. Which beaker conducts better?
+    *a. beaker #1
+    b. beaker #2
+
+    13. What does a joule measure?
+    *a. energy
+    b. time
+    """)
+  expect passages(found) == [
+    ("Use this for questions 1-2. Beaker #1 holds salt water, and beaker #2 holds pure water.", 2),
+  ]
+  expect found.groups[0].questions[0].choices[1].wording() == "beaker #2"
+  expect stems(found).size == 3 and found.warnings.is_empty()
+}
