@@ -30,6 +30,7 @@
 - The rest of a run that a stem names is set aside even if the stem's own warning is for another flaw, such as having no choices. The run ends at the first question whose number isn't in the rest of it.
 - A tag such as "(2 points)" at the end of a stem isn't counted as a second sentence, but a list or a table is.
 - The warning that a line in the last choice may be a passage is given once for a question, even one that's set aside, and doesn't change the exit code. A line that looks like the next choice gets the warning for that instead.
+- After "for #", the numbers may be joined in any way that they may after "questions", as in "for #6 through #8".
 - A stem that's indented by just one more space than the one above isn't counted as deeper.
 - A question may have several answers. Its key gives them all, with a warning unless the stem says "that apply".
 - A repeated question is used once, as it was first typed. That only changes the exit code if the answers differ.

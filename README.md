@@ -24,7 +24,7 @@ See [examples/](examples). Wrapped lines are joined, and lists and tables keep t
 | Choice | `a.` `A)` `(a)` `[a]` `A:`, one or several to a line, below the stem |
 | Answer | `*b. ice` `b. *ice` `b. ice*`, or a line `Answer: B` or `ANS: ice` |
 | Topic | `Topic: Cells` `# Cells` `== Cells ==` `Unit 3: Cells`. Until the first, it's the file's name |
-| Passage | Text that says `questions 4-6` or `the next three questions`, or text from `Passage:` to `End of passage` |
+| Passage | Text that says `questions 4-6`, `for #4-6` or `the next three questions`, or text from `Passage:` to `End of passage` |
 | Your own note | `Note:` or `Explanation:` below the choices. It stays off the tests |
 | Comment | `// anything` |
 | A line to keep as typed | `\ 1. This isn't a stem` |
@@ -34,6 +34,7 @@ See [examples/](examples). Wrapped lines are joined, and lists and tables keep t
 - **An experiment typed in a stem,** as in `1. Use this for questions 1-3`, sets aside that question and the rest of its run, each with a warning. The stem has to say `questions` and begin with its own number, so `the next three questions` there isn't noticed. Move the experiment above the stem.
 - **"In this experiment" or "In the same experiment"** sets a question aside if it opens a stem of one sentence that has no passage. A longer stem stays, even if its second sentence is only "Choose one.", and so does one that has those words elsewhere. Common abbreviations such as "Dr." and "E. coli" don't end a sentence, but a rare one may.
 - **A passage with no heading, straight under a long last choice,** looks like a wrapped line and is read as one. There's a warning if the line begins with a capital letter, has five words or more and is indented no deeper than that choice's letter. Put a blank line above a passage, or indent a wrapped line.
+- **"For #6-7" or "for #6 and #7"** names questions only in a passage's first sentence, and there it always does, even if you meant beakers. With one number, write "for question 6". If there's no blank line above it, it has to name the next question and be indented no deeper than the stem above, or it may be read as part of that question.
 
 ## What's proved, and what's tested
 These are proved, for the questions as they were read:

@@ -145,7 +145,8 @@ fn Open.add_text(edit self, lines: [Line], text: Str) {
 }
 
 fn Gatherer.passage_in(edit self, lines: [Line], text: Str) -> Passage {
-  phrase = passage.find_phrase(text) else return Passage.introduced(without_label(text))
+  phrases = passage.phrases(text)
+  phrase = phrases.first() else return Passage.introduced(without_label(text))
 
   if points_back(text)
       and @done.clusters.last_where(cluster => cluster.passage is not none)?.passage
@@ -154,7 +155,7 @@ fn Gatherer.passage_in(edit self, lines: [Line], text: Str) -> Passage {
     return earlier
   }
 
-  if passage.find_phrase(text[phrase.end..])?.scope is some(:numbers(_, _)) {
+  if phrases.get(1)?.scope is some(:numbers(_, _)) {
     @doubt(
       lines,
       "this passage gives question numbers twice, and only the first are kept up to date",
@@ -216,7 +217,8 @@ fn has_content(text: Str) -> Bool {
       and (prose.ends_sentence(line)
         or prose.has_columns(line)
         or size > 12
-        or passage.is_announced_by(line))
+        or passage.is_announced_by(line)
+        or passage.hashed_phrase(line) is not none)
   })
 }
 

@@ -1,4 +1,5 @@
 // Text that several questions share, and the phrase in it that says which they are.
+import ./prose
 import ./words { Word, gap_before, is_among }
 
 // The text on each side of a phrase such as "questions 4-6", which differs from test to test.
@@ -23,7 +24,9 @@ pub fn Passage.around(text: Str, phrase: Phrase) -> Passage {
     if after.starts_with(singular) { after = plural + after[singular.size..] }
   }
 
-  Passage { before: text[..phrase.start], after }
+  // The word "questions" would have been joined to the line above it, though a "#" wasn't.
+  before = text[..phrase.start]
+  Passage { before: if text[phrase.start] == '#' { "{before.trim_end()} " } else { before }, after }
 }
 
 // For text that doesn't say which questions it's for.
@@ -44,18 +47,46 @@ pub fn Passage.for_questions(self, first: Int, last: Int) -> Text {
   "{@before}{noun} {first}{after}"
 }
 
-pub fn find_phrase(text: Str) -> Phrase? { worded_phrases(text).first() }
+pub fn find_phrase(text: Str) -> Phrase? { phrases(text).first() }
+
+// Finds a passage's phrases of both kinds, in order.
+pub fn phrases(text: Str) -> List<Phrase> {
+  var found = worded_phrases(text)
+  if hashed_phrase(text) is some(phrase) { found.push(phrase) }
+  found.sorted_by(phrase => phrase.start)
+}
+
+// Finds the "#6-7" of "for #6-7" or "for #6 and #7" in the first sentence. Anywhere else, or with
+// just one number, a "#" is as likely to be a beaker's.
+pub fn hashed_phrase(text: Str) -> Phrase? {
+  if not text.has('#') { return none }
+
+  found = words.split(text)
+  sentence_end = prose.first_sentence(text).size
+  for at, word in found {
+    if word.start >= sentence_end { break }
+    if word.text == "for"
+        and gap_before(text, found, at + 1) is " #" | "\n#"
+        and numbers_at(text, found, at + 1, start: word.end + 1) is some(phrase)
+        and phrase.scope is :numbers(first, last)
+        and first < last {
+      return phrase
+    }
+  }
+
+  none
+}
 
 // Finds each phrase such as "questions 4-6", "the next three questions" or "the questions below".
 pub fn worded_phrases(text: Str) -> List<Phrase> {
   found = words.split(text)
-  var phrases = List<Phrase>()
+  var worded = List<Phrase>()
   for at, word in found {
     if not word.is_among("question questions") { continue }
-    phrases.push(numbered_phrase(text, found, at) else relative_phrase(found, at) else continue)
+    worded.push(numbered_phrase(text, found, at) else relative_phrase(found, at) else continue)
   }
 
-  phrases
+  worded
 }
 
 fn number_at(found: [Word], at: Int) -> Int? {
@@ -63,11 +94,14 @@ fn number_at(found: [Word], at: Int) -> Int? {
 }
 
 fn numbered_phrase(text: Str, found: [Word], noun: Int) -> Phrase? {
-  var at = noun + 1
-  first = try number_at(found, at)
-  if gap_before(text, found, at) is not " " | " #" { return none }
+  if gap_before(text, found, noun + 1) is not " " | " #" { return none }
+  numbers_at(text, found, noun + 1, start: found[noun].start)
+}
 
-  var last = first
+// Reads the numbers from this word on, as the end of a phrase that begins at `start`.
+fn numbers_at(text: Str, found: [Word], first_at: Int, start: Size) -> Phrase? {
+  first = try number_at(found, first_at)
+  var at = first_at, last = first
   loop {
     link = gap_before(text, found, at + 1).trim_chars(link_padding)
     is_worded = is_among(found, at + 1, "and to through thru")
@@ -82,7 +116,7 @@ fn numbered_phrase(text: Str, found: [Word], noun: Int) -> Phrase? {
     at = next_at
   }
 
-  Phrase { start: found[noun].start, end: found[at].end, scope: :numbers(first, last) }
+  Phrase { start, end: found[at].end, scope: :numbers(first, last) }
 }
 
 const link_padding = ascii_set(" #")
@@ -130,7 +164,7 @@ pub fn has_label(line: Str) -> Bool {
 // Whether the line shows by itself that it's the start of a passage.
 pub fn is_announced_by(line: Str) -> Bool {
   has_label(line)
-    or find_phrase(line) is not none
+    or not worded_phrases(line).is_empty()
     or openings.any(opening => line.starts_with(opening))
 }
 

@@ -150,8 +150,8 @@ fn Open.ends_before(self, around: Surroundings, conventions: Conventions) -> Boo
     :question(own) => match kind {
       :numbered(prefix) if @has_choices => @is_stem_after_choices(own, prefix, around, conventions)
       :numbered(prefix) => @is_stem_after_stem(own, prefix, around, conventions)
-      :note(_) => around.line.text.starts_with("Note") and announces_passage(around, @has_choices)
-      :plain if announces_passage(around, @has_choices) => true
+      :note(_) => around.line.text.starts_with("Note") and @announces_passage(own, around)
+      :plain if @announces_passage(own, around) => true
       :plain | :verbatim(_) => @is_loose_text(own, around)
       else => false
     }
@@ -233,14 +233,24 @@ fn Open.is_stem_after_stem(
 }
 
 // A stem may have its own "Experiment 1:", so only one that another stem follows begins a passage.
-fn announces_passage(around: Surroundings, has_choices: Bool) -> Bool {
-  could_begin = if has_choices {
+fn Open.announces_passage(self, own: Numbered, around: Surroundings) -> Bool {
+  could_begin = if @has_choices {
     not around.leads_to_later_choice()
   } else {
     around.upcoming?.kind is some(:numbered(next)) and next.number != 1
   }
 
-  could_begin and passage.is_announced_by(around.line.text)
+  could_begin and (passage.is_announced_by(around.line.text) or @is_hashed_heading(own, around))
+}
+
+// A choice or a note may say "for #2 and #3" of beakers. So the line also has to name the question
+// that's next, and look like a sentence of its own.
+fn Open.is_hashed_heading(self, own: Numbered, around: Surroundings) -> Bool {
+  text = around.line.text
+  passage.hashed_phrase(text)?.scope is some(:numbers(first, _))
+    and (first == own.number + 1 or around.leads_to_number(first))
+    and not around.line.is_deeper_than(@section.lines[0])
+    and (prose.begins_with_capital(text) or text.has('.') or text.has(':'))
 }
 
 // Whether a line with no prefix is about something other than this question.
