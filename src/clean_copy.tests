@@ -107,3 +107,7 @@ test "and that of a bank with any byte changed" (position: u16, byte: u8) {
 test "a note that mentions questions stays a note" {
   expect_round_trip("1. Why?\n*a. x\nb. y\nNote = hard,\nlike the next\nquestion")
 }
+
+test "a number after a passage's new numbers isn't taken for one of them" {
+  expect_round_trip("For #6-7, 3 beans are planted.\n6. Why?\n*a. x\nb. y\n7. How?\n*a. x\nb. y")
+}
