@@ -111,3 +111,11 @@ test "a note that mentions questions stays a note" {
 test "a number after a passage's new numbers isn't taken for one of them" {
   expect_round_trip("For #6-7, 3 beans are planted.\n6. Why?\n*a. x\nb. y\n7. How?\n*a. x\nb. y")
 }
+
+test "a passage reads back the same, whatever follows its numbers" {
+  heading = each("For #26-27", "Questions 26-27", "For the next two questions")
+  link = each(", ", " - ", " and ", " & ", ": ")
+  second = each("*a. x\nb. y", "a. x\nb. y")  // With no answer, only one question is left.
+  questions = "26. Why?\n*a. x\nb. y\n27. How?\n{second}\n28. Who?\n*a. x\nb. y"
+  expect_round_trip("{heading}{link}{each(1, 2, 3, 20)} beans are planted.\n{questions}")
+}
