@@ -37,5 +37,6 @@
 - Topics are matched whatever their case. Once there's a quota, topics without one are left out.
 - Versions get different keys, unless 50 shuffles can't find a new one, and then there's a warning.
 - The clean copy is sorted by topic and numbered afresh, and keys give those numbers. Comments, and all that was set aside, are at its end as comments.
+- The clean copy says "the next 2 questions" where a passage's new numbers would be misread, as in "For questions 1-2, 3 beans are planted". The tests always give the numbers.
 - Files may be UTF-8, UTF-16 with a byte-order mark, or Windows-1252. What's written is UTF-8.
 - `--out` may be an empty folder, and the folder that holds it has to exist.

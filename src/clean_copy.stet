@@ -22,7 +22,7 @@ fn group_blocks(group: Group) -> List<Text> {
   questions = group.questions.map(each_question => question_block(each_question))
   shared_text = group.passage else return questions
   text =
-    shared_text.for_questions(group.questions[0].number, group.questions[questions.size - 1].number)
+    shared_text.for_rereading(group.questions[0].number, group.questions[questions.size - 1].number)
   var blocks: List<Text> = [protected(text, "")]
   blocks.append(questions)
   blocks.push("End of passage\n")

@@ -90,6 +90,9 @@ const odd_lines: List<Text> = [
   "Some text.",
   "// mine",
   "\\ a. kept",
+  "For #2-3, 3 beans are planted.",
+  "1. Use this for questions 1-2.",
+  "2. In this experiment, why?",
   "1. What?\n*a. x\nb. y",
   "2. Who?\na. x\nb. y*\nc. all of the above",
 ]

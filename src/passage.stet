@@ -35,16 +35,31 @@ pub fn Passage.introduced(text: Str) -> Passage {
 }
 
 pub fn Passage.for_questions(self, first: Int, last: Int) -> Text {
+  phrase = if first < last { "questions {first}-{last}" } else { "question {first}" }
+  @with_phrase(phrase, is_plural: first < last)
+}
+
+// This counts the questions if their numbers would be misread, as in "For questions 1-2, 3 beans".
+pub fn Passage.for_rereading(self, first: Int, last: Int) -> Text {
+  text = @for_questions(first, last)
+  if find_phrase(text) is some(found) and Passage.around(text, found) == self { return text }
+
+  phrase = if first < last { "the next {last - first + 1} questions" } else { "the next question" }
+  @with_phrase(phrase, is_plural: first < last)
+}
+
+fn Passage.with_phrase(self, phrase: Str, is_plural: Bool) -> Text {
   lead = @before.trim_end_chars(" ")
-  noun = if lead.get(lead.size - 1) is none | some('.' | '\n') { "Question" } else { "question" }
-  if first < last { return "{@before}{noun}s {first}-{last}{@after}" }
+  begins_sentence = lead.get(lead.size - 1) is none | some('.' | '\n')
+  cased = if begins_sentence { phrase[..1].upper_ascii() + phrase[1..] } else { "{phrase}" }
+  if is_plural { return "{@before}{cased}{@after}" }
 
   var after = @after
   for (plural, singular) in verbs {
     if after.starts_with(plural) { after = singular + after[plural.size..] }
   }
 
-  "{@before}{noun} {first}{after}"
+  "{@before}{cased}{after}"
 }
 
 pub fn find_phrase(text: Str) -> Phrase? { phrases(text).first() }
