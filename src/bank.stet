@@ -87,6 +87,8 @@ fn Reader.add_file(edit self, source: Source) {
 }
 
 fn Reader.add_cluster(edit self, cluster: Cluster, habits: Conventions) {
+  for entry in cluster.entries { @doubt_last_choice(entry, habits) }
+
   if cluster.passage_lines.any(line => choice_lines.marks_answer(line)) {
     @bank.flawed += cluster.entries.size
     @set_aside(
@@ -114,18 +116,17 @@ fn Reader.add_cluster(edit self, cluster: Cluster, habits: Conventions) {
   @bank.groups.push(Group { topic, passage: cluster.passage, questions })
 }
 
+// This is for a question that's set aside too, since the next one loses its passage either way.
+fn Reader.doubt_last_choice(edit self, entry: Entry, habits: Conventions) {
+  joined = choice_lines.possible_passage(entry.lines, habits) else return
+  message = "question {entry.prefix.number}: line {joined} is read as part of the last choice, "
+    + "and a blank line above it would make it a passage"
+  @doubts.push(Doubt { line: entry.lines[0].number, message })
+}
+
 // Returns none if the question is set aside.
 fn Reader.usable(edit self, entry: Entry, passage: Passage?, habits: Conventions) -> Question? {
   name = "question {entry.prefix.number}"
-  line = entry.lines[0].number
-
-  // This comes first, since the next question loses its passage even if this one is set aside.
-  if choice_lines.possible_passage(entry.lines, habits) is some(joined) {
-    message = "{name}: line {joined} is read as part of the last choice, "
-      + "and a blank line above it would make it a passage"
-    @doubts.push(Doubt { line, message })
-  }
-
   context = passage?.for_questions(1, 2) else ""
   draft = drafts.read(entry.prefix, entry.lines, context, habits) catch flaw {
     @bank.flawed += 1
@@ -157,6 +158,7 @@ fn Reader.usable(edit self, entry: Entry, passage: Passage?, habits: Conventions
     return none
   }
 
+  line = entry.lines[0].number
   @originals[fingerprint] = Original { location: "{@file}:{line}", answers }
   for doubt in draft.doubts { @doubts.push(Doubt { line, message: "{name}: {doubt}" }) }
   draft.question

@@ -338,6 +338,13 @@ test "an experiment below the choices is a passage, or a warning says how to mak
   expect told == if has_experiment(found) { [] } else { [joined_warning(above.count("\n") + 1)] }
 }
 
+test "that warning is given even if the question is set aside with its own passage" {
+  found = read_checked(
+    "Question 1 is about air.\n*a. x\n1. Which gas?\n*a. air\nb. {gases}\nAna grew beans in sand."
+  )
+  expect found.groups.is_empty() and found.warnings.any(warning => warning.contains("line 6 is"))
+}
+
 test "a line that's plainly wrapped, or isn't in the last choice, has no warning" {
   choices = each(
     "*a. air\nb. {gases}\nthat Ana found in the air",
