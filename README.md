@@ -30,8 +30,8 @@ See [examples/](examples). Wrapped lines are joined, and lists and tables keep t
 | A line to keep as typed | `\ 1. This isn't a stem` |
 
 ## The limits of its guesses
-- **A number below a stem that has no choices yet** starts a question if it's the next number, in the file's style and indented no deeper. It stays in the stem, with no warning, if it's part of a numbered list there (as any `1.` that a `2.` follows is), or if it looks wrapped and the question after it has that same number. To start a question there, put a blank line above it. To keep a wrapped line in its stem, indent it by two spaces.
-- **An experiment typed in a stem,** as in `1. Use this for questions 1-3`, sets aside that question and the rest of its run, each with a warning. The stem has to say `questions` and begin with its own number, so `the next three questions` there isn't noticed. Move the experiment above the stem.
+- **A number below a stem that has no choices yet** starts a question if it's the next number, in the file's style and indented no deeper. It stays in the stem, with no warning, if it's part of a numbered list there (as any `1.` that a `2.` follows is), or if it looks wrapped and the question after it has that same number. To be safe, leave a blank line after a written-answer question and indent any list in it. To keep a wrapped line in its stem, indent it by two spaces.
+- **An experiment typed in a stem,** as in `1. Use this for questions 1-3`, sets aside that question and the rest of its run, each with a warning. The run has to follow the word `questions` and begin with the stem's own number, so `the next three questions` or `for #1-3` in a stem isn't noticed. Move the experiment above the stem.
 - **"In this experiment" or "In the same experiment"** sets a question aside if it opens a stem of one sentence that has no passage. A longer stem stays, even if its second sentence is only "Choose one.", and so does one that has those words elsewhere. Common abbreviations such as "Dr." and "E. coli" don't end a sentence, but a rare one may.
 - **A passage with no heading, straight under a long last choice,** looks like a wrapped line and is read as one. There's a warning if the line begins with a capital letter, has five words or more and is indented no deeper than that choice's letter. Put a blank line above a passage, or indent a wrapped line.
 - **"For #6-7" or "for #6 and #7"** names questions only in a passage's first sentence, and there it always does, even if you meant beakers. With one number, write "for question 6". If there's no blank line above it, it has to name the next question and be indented no deeper than the stem above, or it may be read as part of that question.
@@ -46,6 +46,7 @@ These are proved, for the questions as they were read:
 
 These are only tested:
 - All of the reading: finding the stems, answers and passages, and recognizing which choices mention others. It rests on English wording and on guesses, so read the warnings.
+- That no question is lost inside another, or goes on a test when its passage is known to be missing, within the limits above.
 - The printed sheets, including their letters and numbers. Generated banks are run through the whole program, and the tests are marked against their keys from the printed text.
 - That no question is picked twice, and that a passage is cut short only when a quota needs it.
 - That the clean copy reads back as the same bank.

@@ -67,3 +67,11 @@ assert run("clean", "no_stops.txt", exit_code=1).count("is set aside") == 50_000
 
 save("one_number.txt", "1. Explain what happens to the vinegar at a pH of\n" + "2. and then what happens to it at a pH of\n" * 50_000)
 assert run("clean", "one_number.txt", exit_code=1).count("is set aside") == 2
+
+run_of_all = "1. Use this for questions 1-50000. Why?\n" + "".join(map(question, range(2, 50_001)))
+save("long_run.txt", run_of_all)
+assert run("clean", "long_run.txt", exit_code=1).count("its passage is in question 1,") == 49_999
+
+save("long_sentences.txt", "Use it " + "for #1 and\n" * 50_000 + "for #1-2.\n\n" + question(1) + question(2)
+     + "3. In this experiment " + "and so\nWhy " * 50_000 + "\n*a. tin\nb. iron\n")
+assert "for questions 1-2." in run("clean", "long_sentences.txt", exit_code=1)
