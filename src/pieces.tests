@@ -1,19 +1,7 @@
 // A question reaches the test whole, with all that it needs, or else the teacher is told.
 import ./bank { Bank }
 import ./clean_copy
-import ./samples { bank_of }
-
-// Reads a file, and checks that its clean copy reads back as the same bank.
-fn read_checked(typed: Str) -> Bank {
-  found = bank_of([typed])
-  again = bank_of([clean_copy.write(found)])
-  expect again.groups == found.groups and again.comments == found.comments and again.flawed == 0
-  found
-}
-
-fn stems(found: Bank) -> List<Text> {
-  found.groups.flat_map(group => group.questions.map(question => question.stem))
-}
+import ./samples { read_checked, stems }
 
 test "a written-answer question doesn't swallow the next" {
   found = read_checked("""

@@ -213,6 +213,18 @@ fn Open.is_stem_after_choices(
   if around.follows_gap() { return is_usual or is_next }
   if around.leads_to_later_choice() { return false }
   is_usual and (is_next or around.leads_to_number(1) and around.follows_break())
+    or (is_usual or is_next) and @stands_alone(prefix, around)
+}
+
+// Whether a numbered line below the choices is plainly not wrapped, and not an item of a list.
+fn Open.stands_alone(self, prefix: Numbered, around: Surroundings) -> Bool {
+  above = around.previous
+  could_introduce = above.kind is not :lettered(_) | :answer(_) or above.text.ends_with(":")
+  if could_introduce and @is_list_item(prefix, around) { return false }
+
+  not prefix.rest.is_empty()
+    and not around.line.is_deeper_than(@section.lines[0])
+    and (prose.ends_sentence(above.text) or not prose.looks_wrapped(above, around.line))
 }
 
 // This is for a question that has no choices yet, and may have none at all.
