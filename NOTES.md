@@ -5,7 +5,7 @@
 - **What if "none of the above" isn't typed last?** It's moved to the end, with a warning, even past an "all of the above". If that could change what a letter means, the question is set aside.
 - **May a test use only some of a passage's questions?** Only if no mix of whole passages and single questions meets the quota, and then with a warning.
 - **Do versions have the same questions?** Yes, so that they're equally hard. Only the order differs.
-- **Should I be warned when the next number stays in a stem?** There's no warning, since the line is taken for a list item or a wrapped line. But a written-answer question can then still swallow the next: if its own list ends just before that number, or if its last line has no period and the next number is typed twice.
+- **Should every numbered list in a stem get a warning?** Only a doubtful one does, so that warnings stay worth reading. So written-answer questions numbered `1.` and `2.`, with no blank lines, can still pass for a list in the stem or the passage above them. So can a next question that has no question mark and is the file's last.
 
 ## Rules that must always hold
 1. Each key matches its own version exactly.
@@ -30,6 +30,7 @@
 - The rest of a run that a stem names is set aside even if the stem's own warning is for another flaw, such as having no choices. The run ends at the first question whose number isn't in the rest of it.
 - A tag such as "(2 points)" at the end of a stem isn't counted as a second sentence, but a list or a table is.
 - The warning that a line in the last choice may be a passage is given once for a question, even one that's set aside, and doesn't change the exit code. A line that looks like the next choice gets the warning for that instead.
+- A question or a passage gets one warning for all of its stray numbered lines, even if it's set aside, and that doesn't change the exit code. Below the choices, a list needs a colon above it to go without one.
 - After "for #", the numbers may be joined in any way that they may after "questions", as in "for #6 through #8".
 - A stem that's indented by just one more space than the one above isn't counted as deeper.
 - A question may have several answers. Its key gives them all, with a warning unless the stem says "that apply".

@@ -9,6 +9,7 @@ import ./lines { Line }
 import ./passage { Passage }
 import ./question { Group, Question }
 import ./sections
+import ./strays
 
 // `topic` is for the questions above any heading.
 pub data Source { name: Text, topic: Text, decoded: Decoded }
@@ -60,8 +61,13 @@ fn Reader.add_file(edit self, source: Source) {
 
   typed = all_lines.filter(line => line.kind is not :comment)
   habits = conventions.recognize(typed)
-  found = clusters.gather(sections.split(typed, habits), source.topic)
+  parts = sections.split(typed, habits)
+  found = clusters.gather(parts, source.topic)
   @doubts = found.doubts
+  for stray in strays.find(parts) {
+    @doubts.push(Doubt { line: stray.lines[0], message: stray.message() })
+  }
+
   for unused in found.unused {
     if unused.any(line => line.kind is :lettered(_) or choice_lines.marks_answer(line)) {
       @bank.flawed += 1

@@ -125,11 +125,16 @@ fn continues(first: Line, previous: Line, line: Line) -> Bool {
 
 // A line after a short one was begun on purpose, unless it's plainly the middle of a sentence.
 pub fn looks_wrapped(previous: Line, line: Line) -> Bool {
-  (_, last_word) = previous.text.cut_last(' ')
   previous.is_full()
-    or previous.text.ends_with(",")
-    or last_word is some("and" | "or" | "nor" | "not" | "of" | "the" | "to" | "in" | "by" | "with")
+    or ends_midway(previous.text)
     or line.text.chars.first() is some(char) and unicode.is_lower(char)
+}
+
+// Whether it ends as a sentence hardly ever does.
+pub fn ends_midway(text: Str) -> Bool {
+  (_, last_word) = text.cut_last(' ')
+  text.ends_with(",")
+    or last_word is some("and" | "or" | "nor" | "not" | "of" | "the" | "to" | "in" | "by" | "with")
 }
 
 pub fn begins_with_capital(text: Str) -> Bool {

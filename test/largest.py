@@ -68,6 +68,12 @@ assert run("clean", "no_stops.txt", exit_code=1).count("is set aside") == 50_000
 save("one_number.txt", "1. Explain what happens to the vinegar at a pH of\n" + "2. and then what happens to it at a pH of\n" * 50_000)
 assert run("clean", "one_number.txt", exit_code=1).count("is set aside") == 2
 
+save("out_of_order.txt", "1. Why?\n*a. tin\nb. iron\n7. Explain.\n" * 25_000)
+assert run("clean", "out_of_order.txt", exit_code=1).count("question 7 is set aside") == 25_000
+
+save("strays.txt", "1. Why?\n*a. tin\nb. iron with a pH of\n" + "7. and\nthen a pH of\n" * 50_000)
+run("check", "strays.txt")
+
 run_of_all = "1. Use this for questions 1-50000. Why?\n" + "".join(map(question, range(2, 50_001)))
 save("long_run.txt", run_of_all)
 assert run("clean", "long_run.txt", exit_code=1).count("its passage is in question 1,") == 49_999
