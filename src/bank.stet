@@ -95,7 +95,7 @@ fn Reader.add_file(edit self, source: Source) {
 fn Reader.add_cluster(edit self, cluster: Cluster, habits: Conventions) {
   for entry in cluster.entries { @doubt_last_choice(entry, habits) }
 
-  if cluster.passage_lines.any(line => choice_lines.marks_answer(line)) {
+  if cluster.shows_answer() {
     @bank.flawed += cluster.entries.size
     @set_aside(
       cluster.passage_lines + cluster.entries.flat_map(entry => entry.lines),
@@ -104,7 +104,7 @@ fn Reader.add_cluster(edit self, cluster: Cluster, habits: Conventions) {
     return
   }
 
-  questions = cluster.entries.filter_map(entry => @usable(entry, cluster.passage, habits))
+  questions = cluster.entries.filter_map(entry => @usable(entry, cluster, habits))
   if questions.size < cluster.entries.size and cluster.passage is not none {
     @keep(cluster.passage_lines, "this is the passage for what was set aside just above")
   }
@@ -131,9 +131,16 @@ fn Reader.doubt_last_choice(edit self, entry: Entry, habits: Conventions) {
 }
 
 // Returns none if the question is set aside.
-fn Reader.usable(edit self, entry: Entry, passage: Passage?, habits: Conventions) -> Question? {
+fn Reader.usable(edit self, entry: Entry, cluster: Cluster, habits: Conventions) -> Question? {
+  claim if cluster.lacks_passage or entry.depends_on is not none { result is none }
+
+  // The teacher is told about each question that isn't used.
+  claim if result is none {
+    any doubt in @doubts { doubt.line == entry.lines[0].number }
+  }
+
   name = "question {entry.prefix.number}"
-  context = passage?.for_questions(1, 2) else ""
+  context = cluster.passage?.for_questions(1, 2) else ""
   draft = drafts.read(entry.prefix, entry.lines, context, habits) catch flaw {
     @bank.flawed += 1
     @set_aside(entry.lines, "{name} is set aside: {flaw.message}")
@@ -149,10 +156,20 @@ fn Reader.usable(edit self, entry: Entry, passage: Passage?, habits: Conventions
     return none
   }
 
+  if cluster.lacks_passage {
+    pointer = cluster.passage_lines[0].number
+    @bank.flawed += 1
+    @set_aside(
+      entry.lines,
+      "{name} is set aside: line {pointer} refers to an earlier passage, which is missing",
+    )
+    return none
+  }
+
   choices = draft.question.choices
   answers = choices.filter(choice => choice.is_correct).map(choice => choice.wording()).sorted()
   fingerprint = Fingerprint {
-    passage,
+    passage: cluster.passage,
     stem: draft.question.stem,
     choices: choices.map(choice => choice.wording()).sorted(),
   }

@@ -92,6 +92,10 @@ const odd_lines: List<Text> = [
   "\\ a. kept",
   "For #2-3, 3 beans are planted.",
   "1. Use this for questions 1-2.",
+  "Use the same data for the following questions.",
+  "Use this for questions 1-2.",
+  "Use the same data.",
+  "Use the same experiment for questions 2-3.",
   "2. In this experiment, why?",
   "1. What?\n*a. x\nb. y",
   "2. Who?\na. x\nb. y*\nc. all of the above",

@@ -18,7 +18,13 @@ pub data Cluster {
   topic: Text,
   passage: Passage? = none,
   passage_lines: List<Line> = [],
+  lacks_passage: Bool = false,  // Its passage only points back to one that can't be printed.
   entries: List<Entry> = [],
+}
+
+// Whether its passage would give away an answer, as if a question there had lost its number.
+pub fn Cluster.shows_answer(self) -> Bool {
+  @passage_lines.any(line => choice_lines.marks_answer(line))
 }
 
 pub data Doubt { line: Int, message: Text }
@@ -36,7 +42,13 @@ data Open { cluster: Cluster, scope: Scope }
 // which may begin or end in the middle of it.
 data Run { first: Int, last: Int }
 
-data Gatherer { done: Clustered = Clustered {}, topic: Text, open: Open? = none, run: Run? = none }
+data Gatherer {
+  done: Clustered = Clustered {},
+  topic: Text,
+  open: Open? = none,
+  run: Run? = none,
+  latest: Passage? = none,  // What "the same experiment" would mean, if that can be printed.
+}
 
 // `first_topic` is for the questions above any heading.
 pub fn gather(sections: [Section], first_topic: Str) -> Clustered {
@@ -96,6 +108,7 @@ fn Gatherer.add_question(edit self, take entry: Entry) {
   }
 
   if @open is some(open) and not open.takes(number) { @close() }
+  if @run is some(run) and run.first == number and @open is none { @latest = none }
 
   if edit @open is some(open) {
     if open.cluster.entries.is_empty() { open.cluster.topic = @topic }
@@ -131,28 +144,34 @@ fn Gatherer.add_text(edit self, all_lines: [Line], title_size: Int) {
     @doubt(lines, "this text is added to the passage above it")
   } else {
     @close()
-    found = @passage_in(lines, text)
-    @open = Open {
-      cluster: Cluster { topic: @topic, passage: found, passage_lines: lines },
-      scope: phrase?.scope else :unstated,
-    }
+    cluster = @cluster_for(lines, text)
+    @open = Open { cluster, scope: phrase?.scope else :unstated }
   }
 }
 
 fn Open.add_text(edit self, lines: [Line], text: Str) {
   @cluster.passage_lines.extend(lines)
   if edit @cluster.passage is some(shared_text) { shared_text.after += "\n\n{text}" }
+  if @cluster.passage?.only_points_back() == true { @cluster.lacks_passage = true }
 }
 
-fn Gatherer.passage_in(edit self, lines: [Line], text: Str) -> Passage {
+fn Gatherer.cluster_for(edit self, lines: [Line], text: Str) -> Cluster {
   phrases = passage.phrases(text)
-  phrase = phrases.first() else return Passage.introduced(without_label(text))
+  own = if phrases.first() is some(phrase) {
+    Passage.around(text, phrase)
+  } else {
+    Passage.introduced(without_label(text))
+  }
 
-  if points_back(text)
-      and @done.clusters.last_where(cluster => cluster.passage is not none)?.passage
-        is some(earlier) {
+  cluster = Cluster { topic: @topic, passage: own, passage_lines: lines }
+  if own.only_points_back() {
+    earlier = copy @latest else return Cluster { ..cluster, lacks_passage: true }
     @doubt(lines, "this is taken to mean the passage before it")
-    return earlier
+    return Cluster { ..cluster, passage: earlier }
+  }
+
+  if passage.begins_by_pointing_back(text) {
+    @doubt(lines, "this seems to build on an earlier passage, but is printed without it")
   }
 
   if phrases.get(1)?.scope is some(:numbers(_, _)) {
@@ -162,7 +181,7 @@ fn Gatherer.passage_in(edit self, lines: [Line], text: Str) -> Passage {
     )
   }
 
-  Passage.around(text, phrase)
+  cluster
 }
 
 // A label such as "Experiment 2:" stays, since the questions may mention it.
@@ -175,6 +194,9 @@ fn without_label(text: Str) -> Str {
 fn Gatherer.close(edit self, is_marked: Bool = false) {
   open = @open.take() else return
   cluster = open.cluster
+  is_printable = not (cluster.entries.is_empty() or cluster.lacks_passage or cluster.shows_answer())
+  @latest = if is_printable { cluster.passage } else { none }
+
   last = cluster.entries.last() else {
     @done.unused.push(cluster.passage_lines)
     return
@@ -189,18 +211,6 @@ fn Gatherer.close(edit self, is_marked: Bool = false) {
 
   @done.clusters.push(cluster)
 }
-
-// Whether it's only something like "Use the same experiment for questions 9-10".
-fn points_back(text: Str) -> Bool {
-  found = words.split(text)
-  found.any(word => word.is_among("above same previous preceding"))
-    and found.all(word => word.is_among(pointing_words) or word.text.to_u64() is not none)
-}
-
-const pointing_words =
-  "above same previous preceding use refer refers base your also again the for "
-    + "to on and through answer answers question questions next two three four experiment passage data "
-    + "table diagram graph figure information"
 
 const instructions: List<Text> = [
   "best answer", "best completes", "correct answer", "answer sheet", "___",

@@ -62,6 +62,30 @@ fn Passage.with_phrase(self, phrase: Str, is_plural: Bool) -> Text {
   "{@before}{cased}{after}"
 }
 
+// The phrase is left out, since the clean copy words it differently.
+pub fn Passage.only_points_back(self) -> Bool { points_back("{@before} {@after}") }
+
+pub fn begins_by_pointing_back(text: Str) -> Bool { points_back(prose.first_sentence(text)) }
+
+// Whether it's only something like "Use the same experiment for questions 9-10".
+fn points_back(text: Str) -> Bool {
+  found = words.split(text)
+  found.any(word => word.is_among(backward_words)) and found.all(word => {
+    word.is_among(backward_words)
+      or word.is_among(pointing_words)
+      or number_words.has(word.text)
+      or word.text.to_u64() is not none
+  })
+}
+
+const backward_words = "above same previous preceding earlier"
+
+const pointing_words = "use using see read refer refers relate relates base based is are about "
+  + "your also again as before the this these for to on in of from and through answer answers "
+  + "question questions next following below that follow described shown given "
+  + "experiment investigation lab setup scenario passage data results table chart diagram graph "
+  + "figure information"
+
 pub fn find_phrase(text: Str) -> Phrase? { phrases(text).first() }
 
 // Finds a passage's phrases of both kinds, in order.

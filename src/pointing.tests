@@ -1,0 +1,85 @@
+// A heading that only points back at a passage is never printed in its place.
+import ./samples { read_checked, stems }
+
+const choices = "\n*a. x\nb. y\n"
+
+test "\"the same experiment\" isn't a passage when there's none before it" {
+  found = read_checked(
+    "2. One?{choices}\nUse the same experiment for questions 3-4.\n3. Two?{choices}4. Three?{choices}5. Four?{choices}"
+  )
+  expect stems(found) == ["One?", "Four?"] and found.flawed == 2
+  expect found.groups.all(group => group.passage is none)
+  expect found.warnings == [
+    "file1:6: question 3 is set aside: line 5 refers to an earlier passage, which is missing",
+    "file1:9: question 4 is set aside: line 5 refers to an earlier passage, which is missing",
+  ]
+  expect found.comments.has("// Use the same experiment for questions 3-4.")
+}
+
+// What may be above the heading, and whether it's an experiment that can be printed again.
+table Above    | is_printable: Bool | typed: Str {
+  nothing      | false              | ""
+  passage      | true               | "Question 1 is about beans.\n1. Why?{choices}"
+  unanswered   | true               | "Question 1 is about beans.\n1. Why?\na. x\nb. y\n"
+  pointed_at   | true               | "Question 1 is about beans.\n1. Why?{choices}Use the same data for question 2.\n2. How?{choices}"
+  only_pointer | false              | "Use the same data for question 1.\n1. Why?{choices}"
+  in_stem      | false              | "1. Use this for questions 1-2. Peas grow. Why?{choices}2. How?{choices}"
+  with_answer  | false              | "Question 1 is about peas.\n\nWho?{choices}1. Why?{choices}"
+  never_used   | false              | "Passage: Peas grow.\nEND\n"
+}
+
+test "a question below such a heading has the latest experiment, or is set aside" {
+  heading = each(
+    "Use the same experiment for questions 8-9.",
+    "For #8-9, use the same experiment.",
+    "Use the experiment above to answer the following questions.",
+    "Questions 8 and 9 are based on the investigation described above.",
+    "The next two questions also refer to the previous passage.",
+    "Use the same data as before.",
+    "Passage: see above",
+  )
+  older = each("", Above.passage.typed.replace("beans", "ice"))
+  latest = each(Above.all)
+  above = "{older}END\n{latest.typed}END\n"
+  found = read_checked("{above}{heading}\n8. Eight?{choices}9. Nine?{choices}")
+
+  home = found.groups.first_where(group => group.questions.any(asked => asked.stem == "Eight?"))
+  expected = if latest is :nothing | :only_pointer and not older.is_empty() {
+    "Questions 1-2 are about ice."
+  } else if latest.is_printable {
+    "Questions 1-2 are about beans."
+  } else {
+    ""
+  }
+
+  expect (home?.passage?.for_questions(1, 2) else "") == expected
+  expect stems(found).has("Eight?") == not expected.is_empty()
+  expect stems(found).has("Nine?") == not expected.is_empty()
+  for number in 8..=9 {
+    expect found.warnings.any(warning => warning.contains("question {number} is set aside"))
+      == expected.is_empty()
+  }
+}
+
+test "a bare heading and a line that points back aren't a passage either" {
+  found = read_checked(
+    "Use this for questions 1-2.\n1. Why?{choices}\nUse the same data.\n2. How?{choices}"
+  )
+  expect found.groups.is_empty() and found.flawed == 2
+}
+
+test "a passage that points back and then says more is used, with a warning" {
+  found = read_checked("Use the same experiment for question 1. Now it's dark.\n1. Why?{choices}")
+  expect stems(found) == ["Why?"] and found.flawed == 0
+  expect found.warnings
+    == ["file1:1: this seems to build on an earlier passage, but is printed without it"]
+}
+
+test "a passage may point at its own words" {
+  text = each(
+    "Beans grow in the dark.\n\nUse the experiment above for question 1.",
+    "Use the following for question 1. The same beans grow in the dark.",
+  )
+  found = read_checked("{text}\n1. Why?{choices}")
+  expect stems(found) == ["Why?"] and found.warnings.is_empty()
+}
