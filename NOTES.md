@@ -2,7 +2,7 @@
 
 ## Open questions about the spec
 - **Is "A and C" always about other choices?** It can mean vitamins, blood types or beakers. Where that isn't sure, the words are left alone and choices A and C keep their letters, which is right on either reading.
-- **What if "none of the above" isn't typed last?** It's moved to the end, with a warning, even past an "all of the above". If that could change what a letter means, the question is set aside.
+- **What if "none of the above" isn't typed last?** It's moved to the end, with a warning, even past an "all of the above". If that could change what a letter means, the question is set aside. So is one that has a second "none" which would still be above an ordinary choice. "None of the following" isn't moved.
 - **May a test use only some of a passage's questions?** Only if no mix of whole passages and single questions meets the quota, and then with a warning.
 - **Do versions have the same questions?** Yes, so that they're equally hard. Only the order differs.
 - **Should every numbered list in a stem get a warning?** Only a doubtful one does, so that warnings stay worth reading. So written-answer questions numbered `1.` and `2.`, with no blank lines, can still pass for a list in the stem or the passage above them. So can a next question that has no question mark and is the file's last.

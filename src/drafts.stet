@@ -20,6 +20,7 @@ pub table Flaw    | message: Str {
   unknown_answer  | "its answer line doesn't name one of its choices"
   answers_differ  | "it's given two different answers"
   none_is_stuck   | "\"none of the above\" isn't last, and moving it would change letters that are mentioned"
+  two_nones       | "it has \"none of the above\" twice, and only one can be last"
   cites_question  | "it refers to another question, which a shuffle would move"
   lost_passage    | "it refers to something above it, but has no passage"
 }
@@ -58,9 +59,12 @@ pub fn read(prefix: Numbered, typed: [Line], passage: Str, conventions: Conventi
   context = "{passage}\n{stem}"
   var choices = references.choices(marked, context)
   if references.misplaced_none(choices) is some(place) {
-    choices = references.moved_to_end(choices, place, context) else fail Flaw.none_is_stuck
+    moved = references.moved_to_end(choices, place, context) else fail Flaw.none_is_stuck
+    choices = moved.map(choice => choice.with_letters_sorted())
     doubts.push("\"none of the above\" is moved to the end")
   }
+
+  if not references.is_none_last(choices) { fail Flaw.two_nones }
 
   if marked.count(choice => choice.is_correct) > 1
       and not stem.lower_ascii().contains("that apply") {

@@ -59,6 +59,12 @@ pub fn Choice.wording(self) -> Text {
   @opening + @mentions.map(mention => mention.letters() + mention.following).join("")
 }
 
+// It prints the same, and is as its printed wording would be read back.
+pub fn Choice.with_letters_sorted(self) -> Choice {
+  mentions = @mentions.map(mention => Mention { ..mention, places: mention.places.sorted() })
+  Choice { ..self, mentions }
+}
+
 // The places that an answer key gives.
 pub fn answers(choices: Choices) -> List<Place> {
   claim every place in 0..choices.size { result.has(place) == choices[place].is_correct }

@@ -144,9 +144,15 @@ fn points_at_choices(found: [Word], at: Int) -> Bool {
 
 fn is_none_of_the_above(text: Str) -> Bool {
   found = words.split(text)
-  is_among(found, 0, "none")
-    and is_of_group(found, 0)
-    and (has_any(found, "above") or found.all(word => word.is_among(linking_words)))
+  is_bare =
+    found.all(word => word.is_among(linking_words)) and not has_any(found, "following below")
+  is_among(found, 0, "none") and is_of_group(found, 0) and (has_any(found, "above") or is_bare)
+}
+
+// Whether each "none of the above" has only others like it below it.
+pub fn is_none_last(choices: [Choice]) -> Bool {
+  first = choices.find_where(choice => is_none_of_the_above(choice.opening)) else return true
+  choices[first..].all(choice => is_none_of_the_above(choice.opening))
 }
 
 // Returns the place of a "none of the above" that ought to be last, and isn't.
