@@ -30,6 +30,12 @@ pub data Draft { question: Question, doubts: List<Text> }
 
 // `typed` begins with the line that has `prefix`. `passage` is empty if the question has none.
 pub fn read(prefix: Numbered, typed: [Line], passage: Str, conventions: Conventions) -> Draft {
+  claim if succeeds { references.has_none_last(result.question.choices) }
+  claim if succeeds { references.is_none_held(result.question.choices) }
+
+  // A key is never blank.
+  claim if succeeds { result.question.choices.any(choice => choice.is_correct) }
+
   start = choice_lines.start(typed) else fail Flaw.no_choices
   tail = choice_lines.sort_out(typed[start..], conventions)
   labels = checked_labels(tail)
@@ -58,9 +64,12 @@ pub fn read(prefix: Numbered, typed: [Line], passage: Str, conventions: Conventi
 
   context = "{passage}\n{stem}"
   var choices = references.choices(marked, context)
+  prove choices.any(choice => choice.is_correct)
   if references.misplaced_none(choices) is some(place) {
     moved = references.moved_to_end(choices, place, context) else fail Flaw.none_is_stuck
+    prove moved.any(choice => choice.is_correct)
     choices = moved.map(choice => choice.with_letters_sorted())
+    prove choices.any(choice => choice.is_correct)
     doubts.push("\"none of the above\" is moved to the end")
   }
 
@@ -157,6 +166,8 @@ fn only_points_at_experiment(stem: Str) -> Bool {
 }
 
 fn with_answers(take choices: List<TypedChoice>, answer_lines: [Text]) -> List<TypedChoice> {
+  claim if succeeds { result.any(choice => choice.is_correct) }
+
   for value in answer_lines {
     named = named_places(value, choices) else fail Flaw.unknown_answer
     was_marked = choices.any(choice => choice.is_correct)

@@ -22,6 +22,8 @@ pub data Letter { place: Place, word: Size, start: Size, end: Size }
 pub data Lettered { text: Str, words: List<Word>, letters: List<Letter> }
 
 pub fn find(text: Str) -> Lettered {
+  claim result.text == text and result.words == words.split(text)
+
   found = words.split(text)
   var letters = List<Letter>()
   for at, word in found {

@@ -61,6 +61,12 @@ pub fn Choice.wording(self) -> Text {
 
 // It prints the same, and is as its printed wording would be read back.
 pub fn Choice.with_letters_sorted(self) -> Choice {
+  claim result == Choice { ..self, mentions: result.mentions }
+  claim result.mentions.size == @mentions.size and every at, mention in result.mentions {
+    is_permutation(mention.places, @mentions[at].places)
+      and mention == Mention { ..@mentions[at], places: mention.places }
+  }
+
   mentions = @mentions.map(mention => Mention { ..mention, places: mention.places.sorted() })
   Choice { ..self, mentions }
 }

@@ -2,7 +2,7 @@
 //
 // A wrong guess must only cost some shuffling. So letters are rewritten only when they surely name
 // choices, and otherwise the choices that they might name stay where they are.
-import ./choice_order { Order }
+import ./choice_order { Order, is_rearranged }
 import ./letters { Lettered, linking_words, words_for_choice }
 import ./question { Choice, Choices, Freedom, Place }
 import ./words { Word, is_among }
@@ -17,6 +17,9 @@ const lettered_subjects = "vitamin vitamins blood hepatitis influenza base bases
 // `context` is the stem, along with any passage.
 pub fn choices(typed: [TypedChoice], context: Str) -> Choices {
   require typed.size <= 26
+  claim result.size == typed.size
+  claim every place, choice in result { choice.is_correct == typed[place].is_correct }
+  claim is_none_held(result)
 
   texts = typed.map(choice => letters.find(choice.text))
   around = letters.find(context)
@@ -27,6 +30,20 @@ pub fn choices(typed: [TypedChoice], context: Str) -> Choices {
     or typed.all(
       choice => choice.text.lower_ascii().trim_suffix(".") is "true" | "false" | "yes" | "no"
     )
+  prove every place, choice in found {
+    choice.freedom is :fence or choice.opening == typed[place].text
+  }
+
+  prove every place, choice in typed {
+    if is_none_of_the_above(choice.text) { reaches[place] is not :nothing }
+  }
+
+  prove every place, choice in found {
+    if is_none_of_the_above(choice.opening) {
+      choice.freedom is :fence or reaches[place] is :sweeping or keeps_order
+    }
+  }
+
   for place, edit choice in found {
     choice.is_correct = typed[place].is_correct
     if reaches[place] is :sweeping {
@@ -41,6 +58,12 @@ pub fn choices(typed: [TypedChoice], context: Str) -> Choices {
 
 // Returns none if any letter in the question might mean something other than a choice.
 fn sure_mentions(texts: [Lettered], context: Lettered) -> List<Choice>? {
+  claim if result is some(found) {
+    found.size == texts.size and every place, choice in found {
+      choice.freedom is :fence or choice.opening == texts[place].text
+    }
+  }
+
   if context.words.any(word => word.is_among(lettered_subjects)) { return none }
   if context.letters.any(letter => letter.place < texts.size) { return none }
 
@@ -76,6 +99,9 @@ fn possibly_named(texts: [Lettered], context: Lettered) -> List<Place> {
 }
 
 fn pinned_by_letters(texts: [Lettered], context: Lettered) -> List<Choice> {
+  claim result.size == texts.size
+  claim every place, choice in result { choice.opening == texts[place].text }
+
   named = possibly_named(texts, context)
   List.filled_by(texts.size, place => {
     is_pinned =
@@ -97,6 +123,8 @@ const positions = "first second third fourth fifth last previous preceding next 
 const counts = "one two three four five some more than at least only exactly"
 
 fn reach(found: [Word], place: Int) -> Reach {
+  claim if opens_with_none_of(found) { result is not :nothing }
+
   is_plain = found.all(word => {
     word.is_among(linking_words) or word.is_among(counts) or word.is_among(positions)
   })
@@ -115,9 +143,8 @@ fn reach(found: [Word], place: Int) -> Reach {
   }
 
   for at, word in found {
-    if word.is_among("all none any each both neither either") and is_of_group(found, at) {
-      return :sweeping
-    }
+    is_quantifier = word.text is "all" | "none" | "any" | "each" | "both" | "neither" | "either"
+    if is_quantifier and is_of_group(found, at) { return :sweeping }
   }
 
   for at, word in found {
@@ -146,24 +173,82 @@ fn is_none_of_the_above(text: Str) -> Bool {
   found = words.split(text)
   is_bare =
     found.all(word => word.is_among(linking_words)) and not has_any(found, "following below")
-  is_among(found, 0, "none") and is_of_group(found, 0) and (has_any(found, "above") or is_bare)
+  opens_with_none_of(found) and (has_any(found, "above") or is_bare)
+}
+
+fn opens_with_none_of(found: [Word]) -> Bool {
+  found.first() is some(word) and word.text == "none" and is_of_group(found, 0)
 }
 
 // Whether each "none of the above" has only others like it below it.
+pub spec fn has_none_last(choices: [Choice]) -> Bool {
+  every at, choice in choices {
+    if is_none_of_the_above(choice.opening) {
+      every below in at..choices.size { is_none_of_the_above(choices[below].opening) }
+    }
+  }
+}
+
+// Whether no shuffle may move a "none of the above".
+pub spec fn is_none_held(choices: [Choice]) -> Bool {
+  every choice in choices {
+    if is_none_of_the_above(choice.opening) { choice.freedom is not :free }
+  }
+}
+
+// So a "none of the above" that's last in the bank is last on every version.
+pub proof fn none_stays_last(before: Choices, after: Choices, order: Order) {
+  require has_none_last(before), is_none_held(before)
+  require choice_order.respects(order, before), is_rearranged(before, after, order)
+  claim has_none_last(after)
+}
+
 pub fn is_none_last(choices: [Choice]) -> Bool {
+  claim result == has_none_last(choices)
+
   first = choices.find_where(choice => is_none_of_the_above(choice.opening)) else return true
   choices[first..].all(choice => is_none_of_the_above(choice.opening))
 }
 
 // Returns the place of a "none of the above" that ought to be last, and isn't.
 pub fn misplaced_none(choices: Choices) -> Place? {
+  claim if result is some(place) {
+    place + 1 < choices.size and is_none_of_the_above(choices[place].opening)
+  }
+
+  // None is overlooked.
+  claim if result is none and choices.any(choice => is_none_of_the_above(choice.opening)) {
+    is_none_of_the_above(choices[choices.size - 1].opening)
+  }
+
   place = try choices.find_last_where(choice => is_none_of_the_above(choice.opening))
   if place + 1 < choices.size { place } else { none }
+}
+
+// Whether the order puts the choice at `place` last, and leaves the others in their order.
+spec fn moves_to_end(order: Order, place: Int) -> Bool {
+  every to, from in order.sources {
+    from == if to + 1 == order.sources.size { place } else if to < place { to } else { to + 1 }
+  }
 }
 
 // Returns none if the move would change the letter of a choice that has to keep it.
 pub fn moved_to_end(choices: Choices, place: Place, context: Str) -> Choices? {
   require place < choices.size
+
+  // It ends up last, and each choice keeps its words and its star, and names the same choices.
+  claim if result is some(moved) {
+    any order: Order {
+      moves_to_end(order, place) and is_rearranged(choices, moved, order)
+    }
+  }
+
+  // A choice that's pinned keeps its letter.
+  claim if result is some(moved) {
+    every at, choice in choices {
+      if choice.freedom is :pinned { moved[at].opening == choice.opening }
+    }
+  }
 
   // An opening has none of the letters that get rewritten.
   openings = choices.map(choice => letters.find(choice.opening))
