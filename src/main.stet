@@ -8,6 +8,7 @@ import system
 import ./bank { Bank, Source }
 import ./clean_copy
 import ./decoding
+import ./layout
 import ./prose
 import ./question { Group }
 import ./quotas { Count, Quota }
@@ -109,10 +110,10 @@ fn make(found: Bank, options: Make) {
   file_trees.save_tree_with(options.out.path(), new_folder, (edit folder) => {
     add_file(edit folder, "bank.txt", clean_copy.write(found))
     for number in 1..=options.versions {
-      version = dealer.deal(picked, edit rng)
+      blocks = layout.lay_out(dealer.deal(picked, edit rng))
       heading = Heading { title: options.title, version: number }
-      add_file(edit folder, "test-{number}.txt", sheets.test_sheet(version, heading))
-      add_file(edit folder, "key-{number}.txt", sheets.key_sheet(version, heading, seed))
+      add_file(edit folder, "test-{number}.txt", sheets.test_sheet(blocks, heading))
+      add_file(edit folder, "key-{number}.txt", sheets.key_sheet(blocks, heading, seed))
     }
   }) catch e {
     reason = if e.code == "exists" {

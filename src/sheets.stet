@@ -1,45 +1,39 @@
-// Lays out a version's test and its answer key, as plain text for printing.
+// Writes a version's test and its answer key as plain text. Their numbers and letters are the
+// layout's, so nothing here counts questions or choices.
 import unicode
 import unicode/wrapping
+import ./layout { Block, Item }
 import ./prose
-import ./question { Question }
-import ./versions { Version }
 
 const page_width = 76
 
 pub data Heading { title: Text, version: Int }
 
-pub fn test_sheet(version: Version, heading: Heading) -> Text {
+pub fn test_sheet(blocks: [Block], heading: Heading) -> Text {
   rule = "-".repeat(page_width)
-  var sheet = "{heading.title}\nVersion {heading.version}\n\n", number = 0
+  var sheet = "{heading.title}\nVersion {heading.version}\n\n"
   sheet.add("Name: {"_".repeat(40)}   Date: {"_".repeat(21)}\n")
 
-  width = number_width(version)
-  for group in version.groups {
-    if group.passage is some(passage) {
-      text = passage.for_questions(number + 1, number + group.questions.size)
-      sheet.add("\n{rule}\n{hanging("", text)}{rule}\n")
-    }
-
-    for asked in group.questions {
-      number += 1
-      sheet.add("\n" + question_block(asked, "{number}. ".pad_start(width + 2)))
-    }
+  width = number_width(blocks)
+  for block in blocks {
+    if block.passage is some(text) { sheet.add("\n{rule}\n{hanging("", text)}{rule}\n") }
+    for item in block.items { sheet.add("\n" + question_text(item, width)) }
   }
 
   sheet
 }
 
-fn number_width(version: Version) -> Int { "{question.total(version.groups)}".size }
+fn number_width(blocks: [Block]) -> Int { "{blocks.sum(block => Int(block.items.size))}".size }
 
-fn question_block(asked: Question, label: Str) -> Text {
-  var block = hanging(label, asked.stem)
-  if asked.stem.has('\n') { block.push('\n') }
-  for place, choice in asked.choices {
-    block.add(hanging("{" ".repeat(label.size)}{question.letter(place)}. ", choice.wording()))
+fn question_text(item: Item, width: Int) -> Text {
+  label = "{item.number}. ".pad_start(width + 2)
+  var text = hanging(label, item.stem)
+  if item.stem.has('\n') { text.push('\n') }
+  for option in item.options {
+    text.add(hanging("{" ".repeat(label.size)}{option.letter}. ", option.wording))
   }
 
-  block
+  text
 }
 
 // Puts `label` before the first line, and indents the rest to match. Table rows aren't wrapped.
@@ -68,13 +62,15 @@ fn hanging(label: Str, text: Str) -> Text {
   block
 }
 
-pub fn key_sheet(version: Version, heading: Heading, seed: Int) -> Text {
+fn key_row(item: Item, topic: Str) -> List<Text> {
+  letters = item.answers.map(letter => "{letter}")
+  ["{item.number}", letters.join(", "), "{item.number_in_bank}", topic]
+}
+
+pub fn key_sheet(blocks: [Block], heading: Heading, seed: Int) -> Text {
   var rows: List<List<Text>> = [["Question", "Answer", "In bank.txt", "Topic"]]
-  for group in version.groups {
-    for asked in group.questions {
-      letters = question.answers(asked.choices).map(place => "{question.letter(place)}")
-      rows.push(["{rows.size}", letters.join(", "), "{asked.number}", group.topic])
-    }
+  for block in blocks {
+    for item in block.items { rows.push(key_row(item, block.topic)) }
   }
 
   table_text = unicode.format_table(rows, [:right, :left, :right, :left])

@@ -1,4 +1,5 @@
 import ./samples { bank_of }
+import ./versions { Version }
 
 const typed = """
   Topic: Ice
@@ -19,7 +20,7 @@ const typed = """
   b. light
   """
 
-fn unshuffled() -> Version { Version { groups: bank_of([typed]).groups } }
+fn unshuffled() -> List<Block> { layout.lay_out(Version { groups: bank_of([typed]).groups }) }
 
 test "a test has its passages above their questions, and no answers or notes" {
   expect test_sheet(unshuffled(), Heading { title: "Quiz", version: 3 }) == """
@@ -62,4 +63,30 @@ test "a key has every answer" {
            3  A                 3  Ice
 
     """
+}
+
+test "numbers line up past 9, and a stem of several lines has a gap below it" {
+  ten = List
+    .filled_by(10, at => "{at + 1}. Order {at}:\n- heat\n- stir\na. tin\n*b. iron\n")
+    .join("")
+  blocks = layout.lay_out(Version { groups: bank_of([ten]).groups })
+  heading = Heading { title: "Quiz", version: 1 }
+  expect test_sheet(blocks, heading).ends_with("""
+
+     9. Order 8:
+        - heat
+        - stir
+
+        A. tin
+        B. iron
+
+    10. Order 9:
+        - heat
+        - stir
+
+        A. tin
+        B. iron
+
+    """)
+  expect key_sheet(blocks, heading, 7).lines().last() == "      10  B                10  file1"
 }
