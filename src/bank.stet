@@ -7,7 +7,7 @@ import ./decoding { Decoded, Encoding }
 import ./drafts
 import ./lines { Line }
 import ./passage { Passage }
-import ./question { Group, Question }
+import ./question { Group, Question, has_no_repeats, uses, uses_in }
 import ./sections
 import ./strays
 
@@ -38,18 +38,46 @@ data Reader {
 }
 
 pub fn read(sources: [Source]) -> Bank {
+  claim has_no_repeats(result.groups)
+
   var reader = Reader {}
   for source in sources { reader.add_file(source) }
 
-  var groups = reader.bank.groups.group_by(group => group.topic).values().flatten(), number = 0
-  for edit group in groups {
-    for edit question in group.questions {
-      number += 1
-      question.number = number
+  groups = reader.bank.groups.group_by(group => group.topic).values().flatten()
+  Bank { ..reader.bank, groups: numbered(groups) }
+}
+
+fn numbered(take groups: List<Group>) -> List<Group> {
+  claim has_no_repeats(result)
+
+  var last = 0
+  for at, edit group in groups {
+    invariant last >= 0
+    invariant every number: Int {
+      uses(groups[..at], number) == if 1 <= number <= last { 1 } else { 0 }
     }
+
+    number_from(edit group, last + 1)
+    last += group.questions.size
   }
 
-  Bank { ..reader.bank, groups }
+  groups
+}
+
+fn number_from(edit group: Group, first: Int) {
+  claim group.questions.size == (old group).questions.size
+  claim every number: Int {
+    uses_in(group, number) == if first <= number < first + group.questions.size { 1 } else { 0 }
+  }
+
+  for at, edit asked in group.questions {
+    invariant every number: Int {
+      group.questions[..at].count(other => other.number == number)
+        == if first <= number < first + at { 1 } else { 0 }
+    }
+
+    asked.number = first + at
+  }
 }
 
 pub fn topic_key(name: Str) -> Text { unicode.name_key(name) }

@@ -41,6 +41,9 @@ spec fn is_block_for(group: Group, earlier: Int, block: Block) -> Bool {
 }
 
 pub fn lay_out(version: Version) -> List<Block> {
+  // Both sheets come from here, so no test has a question twice.
+  proved require question.has_no_repeats(version.groups)
+
   claim result.size == version.groups.size
   claim every at, block in result {
     is_block_for(version.groups[at], size_of(version.groups[..at]), block)

@@ -10,7 +10,7 @@ import ./clean_copy
 import ./decoding
 import ./layout
 import ./prose
-import ./question { Group }
+import ./question { Group, has_no_repeats }
 import ./quotas { Count, Quota }
 import ./sheets { Heading }
 import ./summary
@@ -57,6 +57,8 @@ fn read_source(file: cli.File) -> Source {
 }
 
 fn read_bank(files: Files) -> Bank {
+  claim if succeeds { has_no_repeats(result.groups) }
+
   found = bank.read(files.map(file => read_source(file)))
   for warning in found.warnings { io.print_error(warning) }
   found
@@ -69,6 +71,19 @@ fn print(text: Str) {
 }
 
 fn pick_questions(found: Bank, topics: [(Text, Count)], edit rng: random.Rng) -> List<Group> {
+  claim if succeeds and has_no_repeats(found.groups) { has_no_repeats(result) }
+
+  // Each --topic gets its count, under the bank's spelling of its name.
+  claim if succeeds {
+    every (name, count) in topics {
+      if bank.topic_key(name) returns key {
+        any topic: Text {
+          bank.topic_key(topic) == key and question.count_in(result, topic) == count
+        }
+      }
+    }
+  }
+
   if found.groups.is_empty() { fail Refusal { message: "there are no usable questions" } }
   if topics.is_empty() { return found.groups }
 
@@ -96,6 +111,8 @@ fn add_file(edit folder: TreeWriter, name: Str, text: Str) {
 
 // The folder appears whole or not at all, so a key can never be beside another run's test.
 fn make(found: Bank, options: Make) {
+  proved require has_no_repeats(found.groups)
+
   seed = Int(options.seed else u32(Random.below(1_000_000_000)))
   var rng = random.new(seed), dealer = Dealer()
   picked = pick_questions(found, options.topics, edit rng)

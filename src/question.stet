@@ -46,6 +46,23 @@ pub data Group { topic: Text, passage: Passage?, questions: List<Question> }
 
 pub fn total(groups: [Group]) -> Int { groups.sum(group => Int(group.questions.size)) }
 
+pub spec fn count_in(groups: [Group], topic: Text) -> Int {
+  groups.sum(group => if group.topic == topic { Int(group.questions.size) } else { 0 })
+}
+
+// How many times the question with this number in the clean copy is there.
+pub spec fn uses(groups: [Group], number: Int) -> Int {
+  groups.sum(group => uses_in(group, number))
+}
+
+pub spec fn uses_in(group: Group, number: Int) -> Int {
+  group.questions.count(asked => asked.number == number)
+}
+
+pub spec fn has_no_repeats(groups: [Group]) -> Bool {
+  every number: Int { uses(groups, number) <= 1 }
+}
+
 // Lists the letters in alphabetical order, since "Both D and A" would look like a misprint.
 pub fn Mention.letters(self) -> Text {
   names = @places.sorted().map(place => "{letter(place)}")

@@ -1,7 +1,7 @@
 // Picks the questions for a test.
 import random
 import ./bank
-import ./question { Group, total }
+import ./question { Group, count_in, total, uses, uses_in }
 
 pub type Count = Int where it >= 1, "must be at least 1"
 
@@ -25,15 +25,18 @@ pub fn Problem.message(self, groups: [Group]) -> Text {
 
 // Returns the quotas with each topic spelled as the bank spells it.
 pub fn respelled(quotas: [Quota], groups: [Group]) -> List<Quota> {
+  claim if succeeds {
+    result.size == quotas.size and every at, quota in result {
+      quota.count == quotas[at].count
+        and bank.topic_key(quota.topic) == bank.topic_key(quotas[at].topic)
+    }
+  }
+
   topics = Map.of(groups, group => (bank.topic_key(group.topic), group.topic))
   quotas.map(quota => {
     topic = topics.get(bank.topic_key(quota.topic)) else fail Problem.unknown_topic(quota.topic)
     Quota { topic, count: quota.count }
   })
-}
-
-spec fn count_in(groups: [Group], topic: Text) -> Int {
-  groups.sum(group => if group.topic == topic { Int(group.questions.size) } else { 0 })
 }
 
 // Whether `part` has the passage, the topic and the first few questions of `whole`.
@@ -63,6 +66,11 @@ pub fn pick(groups: [Group], quotas: [Quota], edit rng: random.Rng) -> List<Grou
     }
   }
 
+  // No question is picked more often than the bank has it.
+  claim if succeeds {
+    every number: Int { uses(result, number) <= uses(groups, number) }
+  }
+
   // Quotas that can be met are never refused.
   claim fails == any at, quota in quotas {
     count_in(groups, quota.topic) < quota.count
@@ -75,14 +83,44 @@ pub fn pick(groups: [Group], quotas: [Quota], edit rng: random.Rng) -> List<Grou
       any done in quotas[..at] { done.topic == part.topic }
     }
 
+    invariant every number: Int {
+      uses(picked, number) <= uses_under(groups, quotas[..at], number)
+    }
+
     if quotas[..at].any(other => other.topic == quota.topic) {
       fail Problem.repeated_topic(quota.topic)
     }
 
     picked.append(pick_from_topic(groups, quota, edit rng))
+    prove every number: Int {
+      uses(picked, number) <= uses_under(groups, quotas[..at + 1], number)
+    } by {
+      one_more_topic(groups, quotas, at, number)
+    }
   }
 
+  prove every number: Int { uses_under(groups, quotas, number) <= uses(groups, number) }
+
   picked
+}
+
+// The uses of a question in the topics that have these quotas.
+spec fn uses_under(groups: [Group], quotas: [Quota], number: Int) -> Int {
+  groups.sum(group => if quotas.any(quota => quota.topic == group.topic) {
+    uses_in(group, number)
+  } else {
+    0
+  })
+}
+
+spec fn uses_in_topic(groups: [Group], topic: Text, number: Int) -> Int {
+  groups.sum(group => if group.topic == topic { uses_in(group, number) } else { 0 })
+}
+
+proof fn one_more_topic(groups: [Group], quotas: [Quota], at: Int, number: Int) {
+  require 0 <= at < quotas.size, not quotas[..at].any(other => other.topic == quotas[at].topic)
+  claim uses_under(groups, quotas[..at + 1], number)
+    == uses_under(groups, quotas[..at], number) + uses_in_topic(groups, quotas[at].topic, number)
 }
 
 // The topics in which a passage was picked without all of its questions.
@@ -106,6 +144,12 @@ fn pick_from_topic(groups: [Group], quota: Quota, edit rng: random.Rng) -> List<
     }
   }
 
+  claim if succeeds {
+    every number: Int {
+      uses(result, number) <= uses_in_topic(groups, quota.topic, number)
+    }
+  }
+
   var candidates = groups.filter(group => group.topic == quota.topic)
   available = total(candidates)
   if available < quota.count { fail Problem.too_few(quota, available) }
@@ -113,6 +157,10 @@ fn pick_from_topic(groups: [Group], quota: Quota, edit rng: random.Rng) -> List<
   rng.shuffle(edit candidates)
   for front, index in best_fit(candidates.map(group => group.questions.size), quota.count) {
     invariant candidates.sum(group => Int(group.questions.size)) == available
+    invariant every number: Int {
+      uses(candidates, number) == uses_in_topic(groups, quota.topic, number)
+    }
+
     invariant every group in candidates {
       group.topic == quota.topic and any whole in groups { identical(whole, group) }
     }
@@ -128,6 +176,7 @@ fn first_questions(groups: [Group], count: Count) -> List<Group> {
   claim result.sum(group => Int(group.questions.size))
     == min(count, groups.sum(group => Int(group.questions.size)))
   claim result.size <= groups.size and every at, part in result { is_part_of(part, groups[at]) }
+  claim every number: Int { uses(result, number) <= uses(groups, number) }
 
   var taken = List<Group>(), needed = Int(count)
   for group in groups {

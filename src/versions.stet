@@ -1,7 +1,7 @@
 // Shuffles the picked questions into versions.
 import random
 import ./choice_order { Order, is_rearranged, respects }
-import ./question { Group, Place, Question }
+import ./question { Group, Place, Question, count_in, uses, uses_in }
 
 pub data Version { groups: List<Group> }
 
@@ -29,6 +29,7 @@ fn shuffled_question(asked: Question, edit rng: random.Rng) -> Question {
 // A passage's questions keep their order, since one often builds on another.
 fn shuffled_group(group: Group, edit rng: random.Rng) -> Group {
   claim is_same_group(group, result)
+  claim every number: Int { uses_in(result, number) == uses_in(group, number) }
 
   var questions = List<Question>()
   for asked in group.questions { questions.push(shuffled_question(asked, edit rng)) }
@@ -43,12 +44,40 @@ pub spec fn is_version_of(picked: [Group], version: Version) -> Bool {
   }
 }
 
+// Whether it has each picked question as often, and as many from each topic.
+pub spec fn has_same_counts(picked: [Group], version: Version) -> Bool {
+  (every number: Int { uses(version.groups, number) == uses(picked, number) })
+    and every topic: Text { count_in(version.groups, topic) == count_in(picked, topic) }
+}
+
 fn shuffled(picked: [Group], edit rng: random.Rng) -> Version {
   claim is_version_of(picked, result)
+  claim has_same_counts(picked, result)
 
   var reordered = copy picked, groups = List<Group>()
   rng.shuffle(edit reordered)
-  for group in reordered { groups.push(shuffled_group(group, edit rng)) }
+  for at, group in reordered {
+    invariant groups.size == at
+    invariant every done in 0..at { is_same_group(reordered[done], groups[done]) }
+    invariant every done in 0..at {
+      every number: Int {
+        uses_in(groups[done], number) == uses_in(reordered[done], number)
+      }
+    }
+
+    groups.push(shuffled_group(group, edit rng))
+  }
+
+  prove every number: Int { uses(groups, number) == uses(picked, number) } by {
+    prove uses(groups, number) == uses(reordered, number)
+    permutation_sum(reordered, picked, group => uses_in(group, number))
+  }
+
+  prove every topic: Text { count_in(groups, topic) == count_in(picked, topic) } by {
+    prove count_in(groups, topic) == count_in(reordered, topic)
+    prove count_in(reordered, topic) == count_in(picked, topic)
+  }
+
   Version { groups }
 }
 
@@ -67,6 +96,7 @@ pub fn Dealer.new() -> Dealer { Dealer { keys: Set(), repeated_keys: 0 } }
 
 pub fn Dealer.deal(edit self, picked: [Group], edit rng: random.Rng) -> Version {
   claim is_version_of(picked, result)
+  claim has_same_counts(picked, result)
 
   var version = shuffled(picked, edit rng)
   for _ in 1..tries_for_a_new_key {
