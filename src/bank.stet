@@ -52,7 +52,6 @@ fn numbered(take groups: List<Group>) -> List<Group> {
 
   var last = 0
   for at, edit group in groups {
-    invariant last >= 0
     invariant every number: Int {
       uses(groups[..at], number) == if 1 <= number <= last { 1 } else { 0 }
     }

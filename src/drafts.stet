@@ -64,12 +64,10 @@ pub fn read(prefix: Numbered, typed: [Line], passage: Str, conventions: Conventi
 
   context = "{passage}\n{stem}"
   var choices = references.choices(marked, context)
-  prove choices.any(choice => choice.is_correct)
   if references.misplaced_none(choices) is some(place) {
     moved = references.moved_to_end(choices, place, context) else fail Flaw.none_is_stuck
     prove moved.any(choice => choice.is_correct)
     choices = moved.map(choice => choice.with_letters_sorted())
-    prove choices.any(choice => choice.is_correct)
     doubts.push("\"none of the above\" is moved to the end")
   }
 

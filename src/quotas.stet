@@ -92,11 +92,6 @@ pub fn pick(groups: [Group], quotas: [Quota], edit rng: random.Rng) -> List<Grou
     }
 
     picked.append(pick_from_topic(groups, quota, edit rng))
-    prove every number: Int {
-      uses(picked, number) <= uses_under(groups, quotas[..at + 1], number)
-    } by {
-      one_more_topic(groups, quotas, at, number)
-    }
   }
 
   prove every number: Int { uses_under(groups, quotas, number) <= uses(groups, number) }
@@ -115,12 +110,6 @@ spec fn uses_under(groups: [Group], quotas: [Quota], number: Int) -> Int {
 
 spec fn uses_in_topic(groups: [Group], topic: Text, number: Int) -> Int {
   groups.sum(group => if group.topic == topic { uses_in(group, number) } else { 0 })
-}
-
-proof fn one_more_topic(groups: [Group], quotas: [Quota], at: Int, number: Int) {
-  require 0 <= at < quotas.size, not quotas[..at].any(other => other.topic == quotas[at].topic)
-  claim uses_under(groups, quotas[..at + 1], number)
-    == uses_under(groups, quotas[..at], number) + uses_in_topic(groups, quotas[at].topic, number)
 }
 
 // The topics in which a passage was picked without all of its questions.

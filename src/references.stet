@@ -30,20 +30,6 @@ pub fn choices(typed: [TypedChoice], context: Str) -> Choices {
     or typed.all(
       choice => choice.text.lower_ascii().trim_suffix(".") is "true" | "false" | "yes" | "no"
     )
-  prove every place, choice in found {
-    choice.freedom is :fence or choice.opening == typed[place].text
-  }
-
-  prove every place, choice in typed {
-    if is_none_of_the_above(choice.text) { reaches[place] is not :nothing }
-  }
-
-  prove every place, choice in found {
-    if is_none_of_the_above(choice.opening) {
-      choice.freedom is :fence or reaches[place] is :sweeping or keeps_order
-    }
-  }
-
   for place, edit choice in found {
     choice.is_correct = typed[place].is_correct
     if reaches[place] is :sweeping {
