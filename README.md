@@ -32,6 +32,7 @@ See [examples/](examples). Wrapped lines are joined, and lists and tables keep t
 ## The limits of its guesses
 - **A number below a stem that has no choices yet** starts a question if it's the next number, in the file's style and indented no deeper. It stays in the stem if it's part of a numbered list there (as any `1.` that a `2.` follows is), or if it looks wrapped and the question after it has that same number. To be safe, leave a blank line after a written-answer question and indent any list in it. To keep a wrapped line in its stem, indent it by two spaces.
 - **A number straight under the choices** starts a question if it's the next one, or if it's any other in the file's style, unless that one looks wrapped, is indented or is part of a list.
+- **A `1.` with no choices below a passage** is the start of a list, unless the passage names question 1 and the numbers go straight on from there.
 - **A numbered line that stays in a stem, a choice, a note or a passage** gets a warning, since it may be a question. There's none if it's indented by two spaces, or is part of a list from `1.` on that asks nothing and doesn't end at a number that the file skips. Nor is there one in a stem or a passage if the line above stops at a word such as "of" and the next question has the same number.
 - **An experiment typed in a stem,** as in `1. Use this for questions 1-3`, sets aside that question and the rest of its run, each with a warning. The run has to follow the word `questions` and begin with the stem's own number, so `the next three questions` or `for #1-3` in a stem isn't noticed. Move the experiment above the stem.
 - **"Use the same experiment for questions 3-4",** or a like heading that says nothing more, stands for the latest passage in that file. If there's none, or it was typed in a stem, has an answer in it or had no questions, those questions are set aside. A heading that goes on to say more is printed as it is, with a warning. One in unusual words isn't noticed, and nor is a missing picture.

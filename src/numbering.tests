@@ -31,6 +31,20 @@ test "a wrapped line or a list below the choices stays in its question" {
 const long = "the water in the flask is slowly heated up to"
 const choices = "\n*a. x\nb. y"
 
+test "a written-answer question 1 isn't a list in the passage that names it" {
+  second = each("Why?{choices}", "Define.")
+  found = read_checked("Questions 1-2 are about ice.\n1. Explain.\n2. {second}\n3. How?{choices}")
+  expect found.warnings[0] == "file1:2: question 1 {no_choices}"
+  expect stems(found).last() == "How?" and found.groups.last()?.passage is none
+  expect stems(found).size + found.flawed == 3
+}
+
+test "steps in that passage are still a list" {
+  steps = "Use this for question 1.\n1. Mix.\n2. Heat."
+  found = read_checked("{steps}\n{each(1, 7)}. Why?{choices}")
+  expect found.flawed == 0 and found.groups[0].passage?.for_questions(1, 1) == steps
+}
+
 test "a question that could be a wrapped line or a list item has a warning" {
   (typed, line, owner) = each(
     ("1. Why?\n*a. x\nb. {long}\n3. Explain.", 4, "question 1"),

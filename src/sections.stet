@@ -17,6 +17,7 @@ data Surroundings {
   line: read Line,
   previous: read Line,   // The last line above that wasn't blank.
   upcoming: read Line?,  // The next line below that has a prefix.
+  counts_up: Bool,       // From here to the next choice or heading, the numbers go up by one.
 }
 
 fn Surroundings.follows_gap(self) -> Bool {
@@ -54,9 +55,16 @@ data Open {
 // `lines` has no comments.
 pub fn split(lines: [Line], conventions: Conventions) -> List<Section> {
   upcoming = next_prefixed(lines)
+  counts_up = counting_up(lines, upcoming)
   var sections = List<Section>(), open: Open? = none, previous = 0
   for at, line in lines {
-    around = Surroundings { line, previous: lines[previous], upcoming: lines.get(upcoming[at]) }
+    around = Surroundings {
+      line,
+      previous: lines[previous],
+      upcoming: lines.get(upcoming[at]),
+      counts_up: counts_up[at],
+    }
+
     if line.kind is not :blank { previous = at }
 
     is_ended = open is some(current) and current.ends_before(around, conventions)
@@ -106,6 +114,17 @@ fn next_prefixed(lines: [Line]) -> List<Int> {
   }
 
   indexes
+}
+
+fn counting_up(lines: [Line], upcoming: [Int]) -> List<Bool> {
+  var counts_up = List.filled(lines.size, true)
+  for at, line in reverse lines {
+    if line.kind is :numbered(own) and lines.get(upcoming[at])?.kind is some(:numbered(next)) {
+      counts_up[at] = next.number == own.number + 1 and counts_up[upcoming[at]]
+    }
+  }
+
+  counts_up
 }
 
 fn role_begun_by(kind: Kind) -> Role? {
@@ -193,10 +212,21 @@ fn Open.is_stem_after_text(
   conventions: Conventions,
 ) -> Bool {
   if around.leads_to_first_choice() { return true }
-  if prefix.number == 1 { return around.leads_to_number(1) }
+  if prefix.number == 1 {
+    return around.leads_to_number(1) or @awaits_question_one(around)
+  }
+
   not @continues_list(prefix, around)
     and prefix.style == conventions.stem_style
     and around.follows_break()
+}
+
+// Whether this text names question 1, and the numbers don't start again below this "1.".
+fn Open.awaits_question_one(self, around: Surroundings) -> Bool {
+  @list is none
+    and around.counts_up
+    and not around.line.is_deeper_than(@section.lines[0])
+    and passage.find_phrase(prose.unwrapped(@section.lines))?.scope is some(:numbers(1, _))
 }
 
 fn Open.is_stem_after_choices(
