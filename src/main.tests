@@ -2,7 +2,7 @@
 import server/scenarios {
   CommandResult, check_all_or_nothing, check_concurrent, read_file, run_command, write_file,
 }
-import ./paper
+import ./paper { Topic }
 import ./samples { biology, chemistry }
 
 fn with_banks(scene: fn()) {
@@ -157,19 +157,37 @@ test "two runs at once never mix their tests and keys" with scenarios {
   )
 }
 
-test "the printed sheets keep every rule, however the bank was typed" (
+test "the printed sheets keep every rule, however the banks were typed" (
   typed: paper.Bank,
-  wanted: u8,
+  wanted: [u8; 3],
   seed: u32,
 ) with scenarios {
-  count = 1 + Int(wanted) % typed.size()
+  available = Topic.all.map(topic => typed.ids_in(topic))
+  quotas = List.filled_by(3, at => Int(wanted[at]) % (available[at].size + 1))
   scenarios.run(main, autostart: false, () => {
-    write_file("bank.txt", typed.typed())
-    expect run_command("make bank.txt -o quiz -t Metals={count} --seed {seed}").exit_code == 0
+    var command = "make -o quiz --seed {seed}"
+    for at, text in typed.typed() {
+      write_file("bank{at}.txt", text)
+      command.add(" bank{at}.txt")
+    }
 
-    first = typed.mark(contents("quiz/test-1.txt"), contents("quiz/key-1.txt"))
-    second = typed.mark(contents("quiz/test-2.txt"), contents("quiz/key-2.txt"))
-    expect first.size == count and Set.of(first).size == count
-    expect first.sorted() == second.sorted()
+    for at, topic in Topic.all {
+      if quotas[at] > 0 { command.add(" -t {topic.name}={quotas[at]}") }
+    }
+
+    exit_code = run_command(command).exit_code
+    if available.flatten().is_empty() {
+      expect exit_code == 2
+      return
+    }
+
+    expect exit_code == if typed.has_flaws() { 1 } else { 0 }
+    clean = contents("quiz/bank.txt")
+    first = typed.mark(contents("quiz/test-1.txt"), contents("quiz/key-1.txt"), clean)
+    second = typed.mark(contents("quiz/test-2.txt"), contents("quiz/key-2.txt"), clean)
+    expect Set.of(first).size == first.size and first.sorted() == second.sorted()
+    for at, ids in available {
+      expect first.count(id => ids.has(id)) == if quotas.sum() == 0 { ids.size } else { quotas[at] }
+    }
   })
 }

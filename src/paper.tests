@@ -8,13 +8,23 @@ type Habits { number: Number, lettering: Lettering, marking: Marking, has_gaps: 
 
 // Every question begins with three ordinary choices.
 type Extra = nothing | both | neither | unsure | all_above
-type Item { extra: Extra, has_none: Bool, answer: u8 }
+type Flaw = no_answer | no_choices | skipped_letter
+type Item { extra: Extra, has_none: Bool, answer: u8, has_two_answers: Bool, flaw: Flaw? }
 type Items = List<Item> where 1 <= it.size <= 3
-type Block { items: Items, has_passage: Bool }
-type Blocks = List<Block> where 1 <= it.size <= 6
-pub type Bank { habits: Habits, blocks: Blocks }
 
-const alphabet = "ABCDE"
+pub type Topic = metals | ores | alloys
+type Block { items: Items, has_passage: Bool, topic: Topic }
+type Blocks = List<Block> where 1 <= it.size <= 6
+
+// A file may end by repeating the bank's first block, under any topic.
+type File { habits: Habits, blocks: Blocks, repeats_under: Topic? }
+type Files = List<File> where 1 <= it.size <= 3
+pub type Bank { files: Files }
+
+// A question as it should be read. Its id is in its stem, and its passage names an ore.
+data Known { id: Int, item: Item, ore: Int?, topic: Topic }
+
+const alphabet = "ABCDEF"
 const metals: List<Text> = ["tin", "iron", "zinc"]
 
 fn Item.choices(self) -> List<Text> {
@@ -31,28 +41,36 @@ fn Item.choices(self) -> List<Text> {
   choices
 }
 
-fn Item.correct(self) -> Int { Int(@answer) % @choices().size }
+fn Item.correct(self) -> List<Int> {
+  size = if @has_two_answers { 2 } else { 1 }
+  List.filled_by(size, at => (Int(@answer) + at) % @choices().size).sorted()
+}
 
 fn stem(id: Int) -> Text { "Which metal is in sample {id}?" }
 
-fn Habits.type_up(self, item: Item, id: Int) -> Text {
+fn Habits.type_up(self, item: Item, id: Int, number: Int) -> Text {
   var text = match @number {
-    :plain => "{id}. "
-    :bracket => "{id}) "
-    :q_colon => "Q{id}: "
+    :plain => "{number}. "
+    :bracket => "{number}) "
+    :q_colon => "Q{number}: "
   }
 
   text.add(if @wraps { stem(id).replace(" in ", "\nin ") } else { stem(id) })
+  end = if @has_gaps { "\n\n" } else { "\n" }
+  if item.flaw is some(:no_choices) { return text + end }
+
+  marked: List<Int> = if item.flaw is some(:no_answer) { [] } else { item.correct() }
   for at, choice in item.choices() {
-    letter = alphabet[at..at + 1]
+    place = if at > 0 and item.flaw is some(:skipped_letter) { at + 1 } else { at }
+    letter = alphabet[place..place + 1]
     label = match @lettering {
       :lower_dot => "{letter.lower_ascii()}."
       :upper_bracket => "{letter})"
       :parentheses => "({letter.lower_ascii()})"
     }
 
-    front = if at == item.correct() and @marking is :in_front { "*" } else { "" }
-    back = if at == item.correct() and @marking is :at_end { "*" } else { "" }
+    front = if marked.has(at) and @marking is :in_front { "*" } else { "" }
+    back = if marked.has(at) and @marking is :at_end { "*" } else { "" }
     wording = if @wraps {
       choice.replace(" the ", "\nthe ").replace(" and ", "\nand ")
     } else {
@@ -62,30 +80,69 @@ fn Habits.type_up(self, item: Item, id: Int) -> Text {
     text.add("\n{front}{label} {wording}{back}")
   }
 
-  if @marking is :answer_line {
-    text.add("\nAnswer: {alphabet[item.correct()..item.correct() + 1]}")
+  if @marking is :answer_line and not marked.is_empty() {
+    text.add("\nAnswer: {marked.map(at => "{alphabet[at..at + 1]}").join(", ")}")
   }
 
-  text + if @has_gaps { "\n\n" } else { "\n" }
+  text + end
 }
 
-pub fn Bank.typed(self) -> Text {
-  var text = "Topic: Metals\n", id = 0
-  for at, block in @blocks {
-    if block.has_passage {
-      text.add("Use ore {at} for questions {id + 1}-{id + block.items.size}.\n")
+// For each file, the questions of each of its blocks.
+fn Bank.known(self) -> List<List<List<Known>>> {
+  var id = 0
+  @files.map(file => file.blocks.map(block => {
+    ore: Int? = if block.has_passage { id } else { none }
+    block.items.map(item => {
+      id += 1
+      Known { id, item, ore, topic: block.topic }
+    })
+  }))
+}
+
+fn Bank.usable(self) -> List<Known> {
+  @known().flatten().flatten().filter(known => known.item.flaw is none)
+}
+
+pub fn Bank.has_flaws(self) -> Bool { @usable().size < @known().flatten().flatten().size }
+
+pub fn Bank.ids_in(self, topic: Topic) -> List<Int> {
+  @usable().filter(known => known.topic == topic).map(known => known.id)
+}
+
+// Each file is numbered from 1, and those after the first have their topics in capitals.
+pub fn Bank.typed(self) -> List<Text> {
+  all = @known()
+  List.filled_by(@files.size, at => {
+    var blocks = copy all[at]
+    if @files[at].repeats_under is some(topic) {
+      blocks.push(all[0][0].map(known => Known { ..known, topic }))
     }
 
-    for item in block.items {
-      id += 1
-      text.add(@habits.type_up(item, id))
+    @files[at].habits.type_file(blocks, shouts: at > 0)
+  })
+}
+
+fn Habits.type_file(self, blocks: [List<Known>], shouts: Bool) -> Text {
+  var text = "", number = 0, topic: Topic? = none
+  for block in blocks {
+    name = block[0].topic.name
+    if topic != block[0].topic {
+      text.add("Topic: {if shouts { name.upper_ascii() } else { name }}\n")
+    }
+
+    topic = block[0].topic
+    if block[0].ore is some(ore) {
+      text.add("Use ore {ore} for questions {number + 1}-{number + block.size}.\n")
+    }
+
+    for known in block {
+      number += 1
+      text.add(@type_up(known.item, known.id, number))
     }
   }
 
   text
 }
-
-pub fn Bank.size(self) -> Int { @blocks.sum(block => Int(block.items.size)) }
 
 // What a choice says, with each letter replaced by the choice that it names.
 fn meaning(choices: [Text], at: Int) -> List<Text> {
@@ -109,14 +166,8 @@ fn meanings(choices: [Text]) -> List<List<Text>> {
 }
 
 // Checks one version, and returns the ids of its questions.
-pub fn Bank.mark(self, sheet: Str, key: Str) -> List<Int> {
-  var items = List<(Item, Int?)>()
-  for at, block in @blocks {
-    for item in block.items {
-      items.push((item, if block.has_passage { at } else { none }))
-    }
-  }
-
+pub fn Bank.mark(self, sheet: Str, key: Str, clean_copy: Str) -> List<Int> {
+  usable = Map.of(@usable(), known => (known.id, known))
   key_rows = key.lines()[4..].map(row => row.words().list())
   var ids = List<Int>(), ores_seen = Set<Int>(), ore: Int? = none, ore_ends = 0
   for paragraph in sheet.split_text("\n\n")[2..] {
@@ -133,9 +184,10 @@ pub fn Bank.mark(self, sheet: Str, key: Str) -> List<Int> {
     }
 
     id = lines[0].trim_suffix("?").cut_last(' ').1?.to_int() else panic("a stem")
-    (item, own_ore) = items[id - 1]
+    known = usable.get(id) else panic("a flawed question is on the test")
+    item = known.item
     expect lines[0] == "{number}. {stem(id)}"
-    expect own_ore == if number <= ore_ends { ore } else { none }
+    expect known.ore == if number <= ore_ends { ore } else { none }
 
     for at, line in lines[1..] { expect line[0] == alphabet[at] }
     choices = lines[1..].map(line => "{line[3..]}")
@@ -143,9 +195,15 @@ pub fn Bank.mark(self, sheet: Str, key: Str) -> List<Int> {
     expect not item.has_none or choices.last() == "None of the above"
 
     row = key_rows[number - 1]
-    expect row[0] == "{number}" and row[1].size == 1 and row[2] == "{id}"
-    answer = alphabet.bytes.find(row[1][0]) else panic("a letter")
-    expect meaning(choices, answer) == meaning(item.choices(), item.correct())
+    expect row[0] == "{number}" and row[row.size - 1].lower_ascii() == known.topic.name
+    expect clean_copy.contains("\n{row[row.size - 2]}. {stem(id)}\n")
+
+    answers = row[1..row.size - 2].map(word => {
+      [letter] = word.trim_suffix(",").bytes else panic("one letter")
+      meaning(choices, alphabet.bytes.find(letter) else panic("a letter"))
+    })
+
+    expect answers.sorted() == item.correct().map(at => meaning(item.choices(), at)).sorted()
     ids.push(id)
   }
 
