@@ -34,7 +34,7 @@
 - After "for #", the numbers may be joined in any way that they may after "questions", as in "for #6 through #8".
 - A stem that's indented by just one more space than the one above isn't counted as deeper.
 - A question may have several answers. Its key gives them all, with a warning unless the stem says "that apply".
-- A repeated question is used once, as it was first typed. That only changes the exit code if the answers differ.
+- A repeated question is used once, as it was first typed, even if its choices are in another order and "both A and C" was relettered to match. That only changes the exit code if the answers differ.
 - Topics are matched whatever their case. Once there's a quota, topics without one are left out.
 - Versions get different keys, unless 50 shuffles can't find a new one, and then there's a warning.
 - The clean copy is sorted by topic and numbered afresh, and keys give those numbers. Comments, and all that was set aside, are at its end as comments.

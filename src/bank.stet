@@ -24,7 +24,7 @@ pub data Bank {
   flawed: Int = 0,  // This counts the questions that were set aside, apart from plain repeats.
 }
 
-// Two questions with the same fingerprint look the same to a student.
+// Two questions with the same fingerprint differ only in the order of their choices.
 data Fingerprint { passage: Passage?, stem: Text, choices: List<Text> }
 data Original { location: Text, answers: List<Text> }
 
@@ -194,11 +194,12 @@ fn Reader.usable(edit self, entry: Entry, cluster: Cluster, habits: Conventions)
   }
 
   choices = draft.question.choices
-  answers = choices.filter(choice => choice.is_correct).map(choice => choice.wording()).sorted()
+  answers =
+    choices.filter(choice => choice.is_correct).map(choice => choice.meaning(choices)).sorted()
   fingerprint = Fingerprint {
     passage: cluster.passage,
     stem: draft.question.stem,
-    choices: choices.map(choice => choice.wording()).sorted(),
+    choices: choices.map(choice => choice.meaning(choices)).sorted(),
   }
 
   if @originals.get(fingerprint) is some(original) {

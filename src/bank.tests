@@ -36,6 +36,16 @@ test "a repeated question is used once" {
   ]
 }
 
+test "a repeat is known by the choices that its letters name" {
+  first = "1. Metals?\na. tin\nb. air\nc. iron\n*d. Both A and C"
+  shuffled = bank_of([first, "1. Metals?\na. air\nb. iron\nc. tin\n*d. Both B and C"])
+  expect shuffled.warnings == ["file2:1: question 1 is set aside: it repeats file1:1"]
+  expect outline(shuffled) == ["file1: 1 Metals?"] and shuffled.flawed == 0
+
+  different = bank_of([first, "1. Metals?\na. air\nb. iron\nc. tin\n*d. Both A and C"])
+  expect different.groups.size == 2 and different.warnings.is_empty()
+}
+
 test "a repeated passage has all its questions, and another passage may ask the same" {
   found = bank_of([
     "Question 1 is about ice.\n1. One?{choices}\nQuestion 2 is about air.\n2. One?{choices}",

@@ -76,6 +76,16 @@ pub fn Choice.wording(self) -> Text {
   @opening + @mentions.map(mention => mention.letters() + mention.following).join("")
 }
 
+// Its wording with the choices that it names in place of their letters, so no shuffle changes it.
+pub fn Choice.meaning(self, all: Choices) -> Text {
+  spelled = @mentions.map(mention => {
+    named = mention.places.map(place => all[place].opening).sorted()
+    "{named} {mention.conjunction}{mention.following}"
+  })
+
+  @opening + spelled.join("")
+}
+
 // It prints the same, and is as its printed wording would be read back.
 pub fn Choice.with_letters_sorted(self) -> Choice {
   claim result == Choice { ..self, mentions: result.mentions }
