@@ -76,6 +76,7 @@ test "a flawed question is refused" {
     ("1. Why?;a. None of the above;b. tin;*c. B rusts", :none_is_stuck),
     ("2. Why did the ice in question 1 melt?;a. x;*b. y", :cites_question),
     ("2. Why?;a. x;*b. as in the previous question", :cites_question),
+    ("2. Why is that so in the question above?;a. x;*b. y", :cites_question),
     ("2. In the experiment above, why?;a. x;*b. y", :lost_passage),
   )
   expect draft_of(typed) fails flaw

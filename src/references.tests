@@ -25,6 +25,24 @@ test "choices that surely name others have their letters rewritten" {
   expect freedoms("heat it|cool it|as in choice A, but stir it") == "..m"
 }
 
+test "each list of letters follows its own choices" {
+  (typed, reversed) = each(
+    ("A and B, but not C", "B and C, but not A"),
+    ("A but not B or C", "C but not A or B"),
+    ("choice A, but not choice C", "choice C, but not choice A"),
+    ("(a) or (b)", "B or C"),
+  )
+  var order = Order.unchanged(4)
+  order.swap(0, 2)
+  expect choice_order.rearranged(read_choices("iron|salt|zinc|{typed}"), order)[3].wording()
+    == reversed
+}
+
+test "letters whose order or grouping may matter aren't rewritten" {
+  last = each("A and B or C", "A then B then C", "choice A before B and C", "choice A or BC")
+  expect freedoms("iron|salt|zinc|tin|{last}") == "ppp.p"
+}
+
 test "letters that may be the subject pin the choices that they might name" {
   expect freedoms("iron|folate|zinc|salt|A and C", "Which vitamins are in a carrot?") == "p.p.p"
   expect freedoms("the wet one|the hot one|the cold one|A and B", "Beaker A is hot.") == "pp.p"
@@ -70,5 +88,6 @@ test "none of the above is moved to the end" {
 
 test "it isn't moved if that could change what a letter means" {
   expect moved_to_end(read_choices("salt|None of these|iron|A and C rust"), 1, "") is none
+  expect moved_to_end(read_choices("salt|iron|None of these|The first two"), 2, "") is none
   expect moved_to_end(read_choices("None of these|iron"), 0, "Is choice A right?") is none
 }
