@@ -16,6 +16,10 @@ import ./sheets { Heading }
 import ./summary
 import ./versions { Dealer }
 
+// Files are only read, or written as a new folder, so nothing is overwritten.
+claim never uses files except [io.read, file_trees.save_tree_with, TreeWriter.add_file]
+claim before file_trees.save_tree_with(_, options, _) { not options.replace_target }
+
 // Makes shuffled test versions from loosely typed question banks.
 type Command =
   | make(files: Files, Make)  // write tests, their keys and a clean copy of the banks
