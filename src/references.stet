@@ -156,10 +156,13 @@ fn points_at_choices(found: [Word], at: Int) -> Bool {
 }
 
 fn is_none_of_the_above(text: Str) -> Bool {
+  // This is only for speed.
+  if not text.lower_ascii().contains("none") { return false }
+
   found = words.split(text)
-  is_bare =
-    found.all(word => word.is_among(linking_words)) and not has_any(found, "following below")
-  opens_with_none_of(found) and (has_any(found, "above") or is_bare)
+  if not opens_with_none_of(found) { return false }
+  has_any(found, "above")
+    or found.all(word => word.is_among(linking_words)) and not has_any(found, "following below")
 }
 
 fn opens_with_none_of(found: [Word]) -> Bool {
