@@ -94,6 +94,7 @@ pub fn pick(groups: [Group], quotas: [Quota], edit rng: random.Rng) -> List<Grou
     picked.append(pick_from_topic(groups, quota, edit rng))
   }
 
+  // A group is in just one topic, so it's counted under at most one quota.
   prove every number: Int { uses_under(groups, quotas, number) <= uses(groups, number) }
 
   picked
