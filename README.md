@@ -42,16 +42,23 @@ See [examples/](examples). Wrapped lines are joined, and lists and tables keep t
 
 ## What's proved, and what's tested
 These are proved, for the questions as they were read:
-- Every version has just the picked questions. A passage's questions stay with it, in their order.
-- A shuffle loses and repeats no choice, and each keeps its words and its star. The answers that are worked out for a key are exactly the starred choices of that version.
+- Picking gives each `--topic` exactly its quota, and no question is picked without its passage. Every version has just the picked questions, and none of the bank's twice. A passage's questions stay with it, in their order.
+- A shuffle loses and repeats no choice, and each keeps its words and its star.
 - Letters that were recognized as naming other choices name the same ones afterward.
-- A choice that was recognized as having to stay, such as "none of the above", keeps its letter. One like "all of the above" also has the same choices above it.
-- Picking gives each topic exactly its quota, and no question is picked without its passage.
+- A choice that was recognized as having to stay keeps its letter in a shuffle. One like "all of the above" also has the same choices above it.
+- Moving a "none of the above" puts it last. The other choices keep their order, words and stars, and letters that were recognized name the same choices. No shuffle then puts an ordinary choice below it.
+- A version's test and key are printed from one layout. In it the questions are numbered from 1 and the choices lettered from A, each question's answers are exactly the letters beside its starred choices, and a passage is given the numbers of the questions beneath it. The proof stops there, before the text is wrapped and the key's table is drawn.
+- The program only reads files and saves a folder, and never asks to replace one.
+
+These are checked on every question as it's read, which is set aside otherwise:
+- It has an answer, and no ordinary choice is left below a "none of the above".
+- Its passage wasn't found to be missing.
 
 These are only tested:
-- All of the reading: finding the stems, answers and passages, and recognizing which choices mention others. It rests on English wording and on guesses, so read the warnings.
-- That no question is lost inside another, or goes on a test when its passage is known to be missing, within the limits above.
-- The printed sheets, including their letters and numbers. Generated banks are run through the whole program, and the tests are marked against their keys from the printed text.
-- That no question is picked twice, and that a passage is cut short only when a quota needs it.
+- All of the reading: finding the stems, answers and passages, recognizing which choices mention others or say "none of the above", noticing that a passage is missing or a question is a repeat, and gathering the questions into one bank. It rests on English wording and on guesses, so read the warnings.
+- That no question is lost inside another without a warning, within the limits above. Generated files have any numbers, in any order and mix of styles.
+- That letters which might name choices keep their meaning when they aren't rewritten.
+- The printed sheets, and that each test is saved with its own key. Generated banks of several files and topics, with flawed and repeated questions, are run through the whole program, and the tests are marked against their keys from the printed text.
+- That a passage is cut short only when a quota needs it.
 - That the clean copy reads back as the same bank.
-- That the folder is written whole or not at all, even after a crash or with two runs at once.
+- That a folder which is in use is refused, and a new one is written whole or not at all, even after a crash or with two runs at once.
