@@ -11,8 +11,9 @@ fn key_of(typed: Str) -> Text? {
 
 test "an answer line is read whole" {
   (answer, key) = each(("A-C", "ABC"), ("A,\nC", "AC"), ("it gets hot\nand boils", "B"))
-  expect key_of("1. Why?\na. it gets hot\nb. it gets hot and boils\nc. it melts\nAnswer: {answer}")
-    == key
+  expect key_of(
+    "1. Why?\na. it gets hot\nb. it gets hot and boils\nc. it melts\nd. it cools\nAnswer: {answer}"
+  ) == key
 }
 
 // Some of these begin as another does, and some could be taken for letters.

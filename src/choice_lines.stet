@@ -1,7 +1,10 @@
 // Finds where a question's choices begin, and sorts the lines from there on.
 import ./conventions { Conventions }
+import ./letters
 import ./lines { Label, Line }
 import ./prose
+
+pub type Part = choice | answer | note
 
 pub data Tail {
   choices: List<Label> = [],  // These are in the order typed, with their wrapped lines added.
@@ -9,7 +12,7 @@ pub data Tail {
   notes: List<Text> = [],
   doubts: List<Text> = [],
   is_tangled: Bool = false,  // There's a wrapped line below columns, so it could belong to any.
-  is_in_note: Bool = false,  // The latest prefix was a note's or an answer's.
+  latest: Part = :choice,  // What a wrapped line would belong to.
   letter_column: Int = 0,  // Where the latest choice's letter is.
   possible_passage: Int? = none,  // The first line joined to that choice that may not belong to it.
 }
@@ -83,11 +86,11 @@ pub fn sort_out(typed: [Line], conventions: Conventions) -> Tail {
       }
       :answer(value) => {
         if marks_answer(line) { tail.answers.push(value) }
-        tail.is_in_note = true
+        tail.latest = if marks_answer(line) { :answer } else { :note }
       }
       :note(text) => {
         tail.notes.push(prose.single_spaced(text))
-        tail.is_in_note = true
+        tail.latest = :note
       }
       else => tail.add_wrapped(line)
     }
@@ -102,7 +105,7 @@ fn Tail.is_choice(self, label: Label, line: Line, previous: Line, habits: Habits
   if label.is_starred { return true }
 
   is_usual = habits.styles.has(label.style)
-  if @is_in_note { return is_usual and label.place == @choices.size }
+  if @latest is not :choice { return is_usual and label.place == @choices.size }
 
   may_be_wrapped = previous.is_full() and line.number == previous.number + 1
   is_outdented = line.indent < habits.text_column
@@ -120,13 +123,19 @@ fn Tail.add_choices(edit self, line: Line, take labels: List<Label>) {
   letter = prefix.bytes.find_last_where(byte => byte.is_letter()) else panic("it has a label")
   @letter_column = line.indent + prefix[..letter].char_count()
   @possible_passage = none
-  @is_in_note = false
+  @latest = :choice
   @choices.append(labels)
 }
 
 fn Tail.add_wrapped(edit self, line: Line) {
   text = if line.kind is :verbatim(kept) { kept[..] } else { line.text[..] }
-  if @is_in_note {
+  if @latest is :answer and @is_rest_of_answer(text) {
+    prose.add_wrapped(edit @answers[@answers.size - 1], text)
+    return
+  }
+
+  if @latest is not :choice {
+    @latest = :note
     if @notes.is_empty() { @notes.push("Note:") }
     prose.add_wrapped(edit @notes[@notes.size - 1], text)
     return
@@ -145,6 +154,16 @@ fn Tail.add_wrapped(edit self, line: Line) {
   }
 
   prose.add_wrapped(edit @choices[@choices.size - 1].rest, text)
+}
+
+// Whether the text has more of the answer's letters or words, and isn't a remark on it.
+fn Tail.is_rest_of_answer(self, text: Str) -> Bool {
+  if letters.find(text).is_list() { return true }
+
+  var joined = copy @answers[@answers.size - 1]
+  prose.add_wrapped(edit joined, text)
+  wording = (lines.label(joined)?.rest else joined).lower_ascii()
+  @choices.any(choice => choice.rest.lower_ascii().starts_with(wording.trim_suffix(".")))
 }
 
 // A line such as "a. like b. but hot" is only split if the question would be short of letters.

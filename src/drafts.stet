@@ -62,6 +62,14 @@ pub fn read(prefix: Numbered, typed: [Line], passage: Str, conventions: Conventi
   if marked.any(choice => choice.text.is_empty()) { fail Flaw.empty_choice }
   if marked.any(choice => cites_question(choice.text)) { fail Flaw.cites_question }
 
+  for value in tail.answers {
+    if find_wording(marked, value) is some(place) and not marked[place].is_correct {
+      doubts.push(
+        "the answer \"{value}\" is taken for a letter, though it's what choice {question.letter(place)} says"
+      )
+    }
+  }
+
   context = "{passage}\n{stem}"
   var choices = references.choices(marked, context)
   if references.misplaced_none(choices) is some(place) {
@@ -194,19 +202,19 @@ fn starred(label: Label, reads_last_stars: Bool) -> TypedChoice {
 
 // An answer line may give letters, a choice's words, or a letter and then its words.
 fn named_places(value: Str, choices: [TypedChoice]) -> List<Place>? {
+  if lines.label(value) is some(label) and find_wording(choices, label.rest) == label.place {
+    return [label.place]
+  }
+
   found = letters.find(value)
-  places = found.letters.map(letter => letter.place)
-  is_only_letters = places.size > 0
-    and places.size + found.words.count(word => word.text == "and") == found.words.size
-    and places.all(place => place < choices.size)
+  places = found.possible_places()
+  is_only_letters =
+    found.is_list() and places.size > 0 and places.all(place => place < choices.size)
   spelled = find_wording(choices, value)
 
   // "Answer: A and C" means the choice that says so, if there is one.
-  if is_only_letters and (places.size == 1 or spelled is none) { return places }
-  if spelled is some(place) { return [place] }
-
-  label = try lines.label(value)
-  if find_wording(choices, label.rest) == label.place { [label.place] } else { none }
+  if is_only_letters and (found.letters.size == 1 or spelled is none) { return places }
+  [try spelled]
 }
 
 // Case can be all that tells two choices apart, as with "Tt" and "TT", so an exact match comes

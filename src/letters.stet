@@ -68,6 +68,11 @@ pub fn Lettered.is_bare(self) -> Bool {
     and @words.count(word => word.is_among(linking_words)) + @letters.size == @words.size
 }
 
+// Whether it has no words but letters and "and", as "A, B and D" has.
+pub fn Lettered.is_list(self) -> Bool {
+  not @words.is_empty() and @letters.size + @words.count(word => word.text == "and") == @words.size
+}
+
 pub fn Lettered.follows_word_for_choice(self, letter: Letter) -> Bool {
   is_among(@words, letter.word - 1, words_for_choice)
 }
