@@ -66,3 +66,23 @@ test "\"none of the following\" stays above the choices that it means" {
   expect wordings(found.groups[0].questions[0].choices) == ["None of the following", "tin", "iron"]
   expect found.warnings.is_empty()
 }
+
+// The choices of a dozen versions. `typed` has a bar between its choices.
+fn dealt(typed: Str) -> List<List<Text>> {
+  var file = "1. Which?\n*"
+  for place, wording in typed.split('|').list() {
+    file.add("{question.letter(place)}. {wording}\n")
+  }
+
+  found = read_checked(file)
+  var rng = random.new(1), dealer = Dealer()
+  List.filled_by(
+    12,
+    _ => wordings(dealer.deal(found.groups, edit rng).groups[0].questions[0].choices),
+  )
+}
+
+test "\"none of the statements above\" stays last" {
+  last = "None of the statements above"
+  expect dealt("tin|iron|{last}").all(printed => printed[2] == last)
+}
