@@ -86,3 +86,27 @@ test "\"none of the statements above\" stays last" {
   last = "None of the statements above"
   expect dealt("tin|iron|{last}").all(printed => printed[2] == last)
 }
+
+test "a choice about all those above it stays below them, whatever it calls them" {
+  how_many = each("None of the", "all of the", "All", "all the", "Any of the", "Every one of the")
+  them = each(
+    "statements above",
+    "metals above will rust",
+    "reasons given above are true",
+    "metals listed",
+    "things mentioned",
+    "statements are true",
+    "aforementioned",
+    "three metals",
+  )
+  last = each("{how_many} {them}", "Everything above", "Nothing above")
+  expect dealt("tin|iron|zinc|{last}").all(printed => printed[3] == last)
+}
+
+test "and such a \"none\" is moved there, while one about science isn't" {
+  first = each("None of the reasons above", "None of the aforementioned")
+  expect dealt("{first}|tin|iron").all(printed => printed[2] == first)
+
+  other = each("None of the ice is above 0 °C", "all life above the clouds")
+  expect Set.of(dealt("{other}|tin|iron").map(printed => printed[0])).size == 3
+}
