@@ -8,7 +8,7 @@ pub const words_for_choice = "choice choices answer answers option options respo
 // science.
 pub const linking_words = "and or nor but not except both either neither only alone together all "
   + "none any each of the these those them above below preceding foregoing following other others "
-  + "listed given is are be would correct incorrect true false right wrong apply "
+  + "listed given is are be would correct incorrect true false right wrong apply aforementioned "
   + words_for_choice
 
 // The article "a" is never followed by one of these.

@@ -103,7 +103,10 @@ type Reach =
   | particular  // "The first two answers" doesn't.
 
 const groups =
-  "above these those them preceding foregoing following below others " + words_for_choice
+  "above these those them preceding foregoing following below others aforementioned statements "
+    + words_for_choice
+
+const quantifiers = "all none any each every both neither either everything nothing"
 
 const positions = "first second third fourth fifth last previous preceding next former latter"
 const counts = "one two three four five some more than at least only exactly"
@@ -129,9 +132,10 @@ fn reach(found: [Word], place: Int) -> Reach {
   }
 
   for at, word in found {
-    is_quantifier = word.text is "all" | "none" | "any" | "each" | "both" | "neither" | "either"
-    if is_quantifier and is_of_group(found, at) { return :sweeping }
+    if word.is_among(quantifiers) and is_of_group(found, at) { return :sweeping }
   }
+
+  if opens_with_none_of(found) or sweeps_by_name(found) { return :sweeping }
 
   for at, word in found {
     if word.is_among("above below") and points_at_choices(found, at) { return :particular }
@@ -145,8 +149,20 @@ fn has_any(found: [Word], list: Str) -> Bool { found.any(word => word.is_among(l
 // Whether the words after this one are like "of the above" or "of these".
 fn is_of_group(found: [Word], at: Int) -> Bool {
   var next = at + 1
-  while is_among(found, next, "of the") { next += 1 }
+  while is_among(found, next, "one of the") { next += 1 }
   is_among(found, next, groups)
+}
+
+// Whether it's like "all the metals above" or "all three metals", and not "all life above the sea".
+fn sweeps_by_name(found: [Word]) -> Bool {
+  first = found.find_where(word => word.is_among(quantifiers)) else return false
+  rest = found[first + 1..]
+  for at, word in rest {
+    has_object = is_among(rest, at + 1, "the a an") or rest.get(at + 1)?.text.to_u64() is not none
+    if word.is_among("above listed mentioned") and not has_object { return true }
+  }
+
+  rest.first_where(word => not word.is_among("one of the"))?.is_among("two three four five") == true
 }
 
 // Tells "same as above" from "above the water table" and "100 °C or above".
@@ -166,7 +182,9 @@ fn is_none_of_the_above(text: Str) -> Bool {
 }
 
 fn opens_with_none_of(found: [Word]) -> Bool {
-  found.first() is some(word) and word.text == "none" and is_of_group(found, 0)
+  found.first() is some(word)
+    and word.text == "none"
+    and (is_of_group(found, 0) or found[found.size - 1].text == "above")
 }
 
 // Whether each "none of the above" has only others like it below it.
