@@ -110,3 +110,8 @@ test "and such a \"none\" is moved there, while one about science isn't" {
   other = each("None of the ice is above 0 °C", "all life above the clouds")
   expect Set.of(dealt("{other}|tin|iron").map(printed => printed[0])).size == 3
 }
+
+test "\"A...C\" still has B in it" {
+  expect dealt("tin|iron|zinc|lead|A...C")
+    .all(printed => printed[1] == "iron" and printed[4] == "A...C")
+}
