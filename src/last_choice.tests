@@ -115,3 +115,20 @@ test "\"A...C\" still has B in it" {
   expect dealt("tin|iron|zinc|lead|A...C")
     .all(printed => printed[1] == "iron" and printed[4] == "A...C")
 }
+
+test "a choice that names others in loose words is printed as typed, and so are they" {
+  link = each("-", "‑", " − ", "—", "--", "...", " … ", " until ", " through ")
+  (last, named) = each(
+    ("A{link}C", "ABC"),
+    ("C{link}A", "ABC"),
+    ("anything between A and C", "ABC"),
+    ("choice A through choice C", "ABC"),
+    ("A applies", "A"),
+    ("same as a above", "A"),
+    ("A correct", "A"),
+  )
+  for printed in dealt("{metals.join("|")}|{last}") {
+    expect printed.has(last)
+    for name in named.bytes { expect printed[name - 'A'] == metals[name - 'A'] }
+  }
+}
