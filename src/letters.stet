@@ -13,7 +13,7 @@ pub const linking_words = "and or nor but not except both either neither only al
 
 // The article "a" is never followed by one of these.
 const words_after_a_letter = "and or nor but except only alone is are was has with without plus "
-  + "because if then to through thru"
+  + "because if then to through thru until above applies does too also"
 
 // A letter that stands alone. Its span includes any brackets of its own, as in "(a)".
 pub data Letter { place: Place, word: Size, start: Size, end: Size }
@@ -54,6 +54,7 @@ fn is_article(text: Str, found: [Word], at: Int) -> Bool {
     and gap_before(text, found, at + 1) == " "
     and not is_among(found, at + 1, words_after_a_letter)
     and not is_among(found, at - 1, words_for_choice)
+    and not (at + 2 == found.size and is_among(found, at + 1, "correct incorrect true false wrong"))
 }
 
 // As in "25 °C" or "2 A".
@@ -84,12 +85,24 @@ fn Lettered.link_before(self, at: Int) -> Text {
 
 const link_padding = ascii_set(" ,.")
 
+// Whether this letter and the one before it stand for those between them too.
+fn Lettered.ends_range(self, at: Int) -> Bool {
+  (first, last) = (@letters[at - 1], @letters[at])
+  between = @text[first.end..last.start]
+  words.is_dash(@link_before(at))
+    or between.contains("..")
+    or between.contains("…")
+    or is_among(@words, first.word + 1, "to through thru until")
+    or is_among(@words, first.word - 1, "between")
+}
+
 // Every choice that the text could mean, including those inside a range such as "A through C".
 pub fn Lettered.possible_places(self) -> List<Place> {
   var places = @letters.map(letter => letter.place)
   for at in 1..@letters.size {
-    if @link_before(at) is "-" | "–" | "—" | "to" | "through" | "thru" {
-      for place in @letters[at - 1].place..@letters[at].place { places.push(place) }
+    if @ends_range(at) {
+      (from, to) = (@letters[at - 1].place, @letters[at].place)
+      for place in min(from, to)..max(from, to) { places.push(place) }
     }
   }
 
@@ -120,6 +133,8 @@ pub fn Lettered.as_mentions(self) -> Choice? {
 
   var mentions: List<Mention> = [Mention { places: [first.place], conjunction: "", following: "" }]
   for at in 1..@letters.size {
+    if @ends_range(at) { return none }
+
     letter = @letters[at]
     link = @link_before(at)
     edit last = mentions[mentions.size - 1]

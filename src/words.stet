@@ -36,6 +36,11 @@ pub fn gap_before(text: Str, words: [Word], at: Int) -> Str {
   text[(words.get(at - 1)?.end else 0)..(words.get(at)?.start else text.size)]
 }
 
+// Word processors have many dashes, which all look alike.
+pub fn is_dash(text: Str) -> Bool {
+  not text.is_empty() and text.chars.all(char => char is '-' | '\u{2010}'..='\u{2015}' | '\u{2212}')
+}
+
 test "words keep their positions" {
   text = "(Émile's) 25 °C!"
   words = split(text)
