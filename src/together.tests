@@ -16,3 +16,34 @@ test "a unit at the start of a line doesn't hide a passage" {
   found = read_checked("4. Who?{choices}\n{text}\n\n5. Why?{choices}6. How?{choices}")
   expect stems_under(found, "25 m. Then") == ["Why?", "How?"] and found.warnings.is_empty()
 }
+
+test "a passage keeps its questions, whatever is above it and whatever its lines begin with" {
+  above = each(
+    "4. Who?{choices}",
+    "4. Who?\na. x\nb. y\n",
+    "4. Who?\nA. w\nB. x\nC. y\nD. z\nAnswer: B\n",
+    "4. Who?\n*a. x   b. y\n",
+    "4. Explain.\n",
+  )
+  first = each(5, 1)
+  heading =
+    each("Use this for questions {first}-{first + 1}.", "For the next two questions, read this.")
+  body = each(
+    "Ana drops a ball, and it falls from a height of 25\nm. Then it's timed.",
+    "Ana heats some water until it is at 25 degrees\nC. Then it's timed.",
+    "Ana grows a culture of the yeast that's known as\nS. pombe. Then it's timed.",
+    "X: salt water\nY: pure water\nEach is timed.",
+    "A. salt water\nB. pure water\nEach is timed.",
+    "1. Mix.\n2. Heat.\nEach is timed.",
+  )
+  questions = "{first}. Why?{choices}{first + 1}. How?{choices}{first + 2}. What?{choices}"
+  found = read_checked("{above}{each("\n", "")}{heading}\n{body}\n\n{questions}")
+  expect stems_under(found, "timed") == ["Why?", "How?"]
+  expect found.flawed == read_checked(above).flawed
+}
+
+test "so does one that has only a blank line for a heading" {
+  found =
+    read_checked("4. Who?{choices}\nAna fills two jars.\nX: salt\nY: sand\n\n5. Why?{choices}END")
+  expect stems_under(found, "sand") == ["Why?"] and found.warnings.is_empty()
+}
