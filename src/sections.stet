@@ -1,6 +1,7 @@
 // Cuts a file into questions, headings and the loose text between them.
+import ./choice_lines
 import ./conventions { Conventions }
-import ./lines { Kind, Line, Numbered }
+import ./lines { Kind, Label, Line, Numbered }
 import ./passage
 import ./prose
 
@@ -48,7 +49,8 @@ data ListItem { prefix: Numbered, indent: Int, follows_gap: Bool }
 data Open {
   section: Section,
   has_choices: Bool = false,
-  is_marked: Bool = false,  // It has a star or an answer line.
+  is_marked: Bool = false,    // It has a star or an answer line.
+  last_label: Label? = none,  // The latest of the labels that run in order from A.
   list: ListItem? = none,
 }
 
@@ -83,7 +85,45 @@ pub fn split(lines: [Line], conventions: Conventions) -> List<Section> {
   }
 
   if open is some(current) { sections.push(trimmed(current.section)) }
-  rejoined(sections)
+  with_passages_freed(rejoined(sections))
+}
+
+// Until a question has ended with no answer, a passage below it could have been part of its stem.
+fn with_passages_freed(take sections: List<Section>) -> List<Section> {
+  var kept = List<Section>()
+  for section in take sections {
+    if kept.last()?.start_of_passage() is some(at) {
+      above = kept.remove(kept.size - 1)
+      kept.push(trimmed(Section { ..above, lines: above.lines[..at] }))
+      kept.push(Section { role: :loose_text, lines: above.lines[at..] })
+    }
+
+    kept.push(section)
+  }
+
+  kept
+}
+
+fn Section.start_of_passage(self) -> Int? {
+  if @role is not :question(_) or @lines.any(line => choice_lines.marks_answer(line)) {
+    return none
+  }
+
+  // "Experiment 1:" above some choices is the stem's own.
+  first_choice = choice_lines.start(@lines) else 0
+  for at, line in @lines {
+    if line.kind is not :plain or not prose.begins_with_capital(line.text) { continue }
+
+    names_several = match passage.find_phrase(line.text)?.scope {
+      some(:numbers(first, last)) => first < last
+      some(:next(count)) => count > 1
+      else => false
+    }
+
+    if names_several or at > first_choice and passage.has_label(line.text) { return at }
+  }
+
+  none
 }
 
 // What may be a wrapped line is one if the question after it has the same number.
@@ -145,7 +185,8 @@ fn trimmed(take section: Section) -> Section {
 fn Open.add(edit self, around: Surroundings) {
   line = around.line
   match line.kind {
-    :lettered(_) => {
+    :lettered(label) => {
+      if label.place == 0 or @last_label?.place == label.place - 1 { @last_label = label }
       @has_choices = true
       @is_marked = @is_marked or line.text.has('*')
     }
@@ -274,10 +315,17 @@ fn Open.is_stem_after_stem(
     or around.follows_gap() and (is_next or is_usual)
 }
 
+// Whether the next label is this question's, and not a passage's "S. pombe" or wrapped "m.".
+fn Open.has_choice_below(self, around: Surroundings) -> Bool {
+  some(:lettered(next)) = around.upcoming?.kind else return false
+  last = @last_label else return next.place > 0
+  next.place > 0 and next.is_starred or next.place == last.place + 1 and next.style == last.style
+}
+
 // A stem may have its own "Experiment 1:", so only one that another stem follows begins a passage.
 fn Open.announces_passage(self, own: Numbered, around: Surroundings) -> Bool {
   could_begin = if @has_choices {
-    not around.leads_to_later_choice()
+    not @has_choice_below(around)
   } else {
     around.upcoming?.kind is some(:numbered(next)) and next.number != 1
   }
@@ -302,11 +350,10 @@ fn Open.is_loose_text(self, own: Numbered, around: Surroundings) -> Bool {
   }
 
   // The lettered lines so far may be a list in the stem, with the real choices still to come.
-  if around.leads_to_later_choice() or around.leads_to_first_choice() and not @is_marked {
-    return false
-  }
+  if around.leads_to_first_choice() and not @is_marked { return false }
+  if around.follows_gap() { return not @has_choice_below(around) }
 
-  around.follows_gap()
-    or not prose.looks_wrapped(around.previous, around.line)
-      and not around.line.is_deeper_than(around.previous)
+  not around.leads_to_later_choice()
+    and not prose.looks_wrapped(around.previous, around.line)
+    and not around.line.is_deeper_than(around.previous)
 }
