@@ -47,3 +47,10 @@ test "so does one that has only a blank line for a heading" {
     read_checked("4. Who?{choices}\nAna fills two jars.\nX: salt\nY: sand\n\n5. Why?{choices}END")
   expect stems_under(found, "sand") == ["Why?"] and found.warnings.is_empty()
 }
+
+const three_questions = "\n1. Why?{choices}2. How?{choices}3. Who?{choices}End of passage"
+
+test "a student's own question isn't one of the test's" {
+  text = "A student asked the following question: does salt melt ice?"
+  expect stems_under(read_checked("Passage: {text}{three_questions}"), text).size == 3
+}
