@@ -54,3 +54,28 @@ test "a student's own question isn't one of the test's" {
   text = "A student asked the following question: does salt melt ice?"
   expect stems_under(read_checked("Passage: {text}{three_questions}"), text).size == 3
 }
+
+test "an experiment that has a research question keeps its words and its questions" {
+  lead = each(
+    "Ana asked the following question.",
+    "Ana investigates the question below.",
+    "Ana plans a lab to answer the following question:",
+    "Her lab was meant to answer the following two questions:",
+  )
+  text = "{lead}{each(" ", "\n", "\n\n")}Does 2.5 g of salt melt ice? She tries it."
+  typed = each(
+    text,
+    "Passage: {text}",
+    "Use this for questions 1-3. {text}",
+    "{text} Use this for questions 1-3.",
+  )
+  found = read_checked(typed + three_questions)
+  expect stems_under(found, lead) == ["Why?", "How?", "Who?"] and found.warnings.is_empty()
+}
+
+test "a heading may still end in a colon" {
+  found = read_checked(
+    "Use this for the following two questions:\nIce melts. Or does it?{three_questions}"
+  )
+  expect stems_under(found, "Use this for questions 1-2:") == ["Why?", "How?"]
+}
