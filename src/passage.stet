@@ -122,7 +122,9 @@ pub fn worded_phrases(text: Str) -> List<Phrase> {
   var worded = List<Phrase>()
   for at, word in found {
     if not word.is_among("question questions") { continue }
-    worded.push(numbered_phrase(text, found, at) else relative_phrase(found, at) else continue)
+    worded.push(
+      numbered_phrase(text, found, at) else relative_phrase(text, found, at) else continue
+    )
   }
 
   worded
@@ -168,7 +170,7 @@ fn spelled_number_at(found: [Word], at: Int) -> Int? {
   1 + try number_words.find((try found.get(at)).text)
 }
 
-fn relative_phrase(found: [Word], noun: Int) -> Phrase? {
+fn relative_phrase(text: Str, found: [Word], noun: Int) -> Phrase? {
   stated = number_at(found, noun - 1) else spelled_number_at(found, noun - 1)
   var first = if stated is none { noun } else { noun - 1 }, last = noun
   if is_among(found, first - 1, "next following") {
@@ -183,12 +185,27 @@ fn relative_phrase(found: [Word], noun: Int) -> Phrase? {
   }
 
   if is_among(found, first - 1, "the") { first -= 1 }
+  is_researched =
+    is_among(found, first - 1, asking_words) or quotes_question(text[found[last].end..])
+  if is_researched and not found[first..noun].any(word => word.text == "next") { return none }
+
   count = if found[noun].text == "question" { 1 } else { stated else 0 }
   Phrase {
     start: found[first].start,
     end: found[last].end,
     scope: if count > 0 { :next(count) } else { :unstated },
   }
+}
+
+// After one of these, "the following question" is an experiment's, and not one of the test's.
+const asking_words = "ask asks asked pose poses posed investigate investigates investigated"
+
+// Whether it's a colon and then a question.
+fn quotes_question(rest: Str) -> Bool {
+  quoted = rest.strip_prefix(":") else return false
+  quoted.trim_start().cut('?') is (asked, some(_))
+    and not asked.has('\n')
+    and not asked.contains(". ")
 }
 
 // Whether the line is like "Passage:" or "Experiment 2".
