@@ -79,3 +79,8 @@ test "a heading may still end in a colon" {
   )
   expect stems_under(found, "Use this for questions 1-2:") == ["Why?", "How?"]
 }
+
+test "a word processor's hyphen makes a range too" {
+  found = read_checked("Use this for questions 1\u{2011}3. Ice melts.{three_questions}")
+  expect stems_under(found, "questions 1-2. Ice melts.").size == 3 and found.warnings.is_empty()
+}
