@@ -84,3 +84,26 @@ test "a word processor's hyphen makes a range too" {
   found = read_checked("Use this for questions 1\u{2011}3. Ice melts.{three_questions}")
   expect stems_under(found, "questions 1-2. Ice melts.").size == 3 and found.warnings.is_empty()
 }
+
+test "a passage has every question that it names and no old number, or else a warning" {
+  named = each(
+    "questions 11{each("‐", "‒", " − ", "~", "/", " or ", "...")}14",
+    "questions 11-12 and 14",
+    "questions 11, 13 and 14",
+    "questions 11-12, 14",
+    "questions 11-4",
+    "the next four questions (11-14)",
+    "the following questions, #11-14",
+  )
+  heading = each("Use this for {named}.", "For {named}, read on.", "Here {named} refer to ice.")
+  questions = List.filled_by(4, at => "{11 + at}. Is it {"so ".repeat(at)}cold?{choices}")
+  found = read_checked("{heading} Ice melts.\n{questions.join("")}END")
+  expect stems_under(found, "Ice").size == 4 and stems_under(found, "4").is_empty()
+    or found.warnings.any(warning => warning.starts_with("file1:1: "))
+}
+
+test "an amount after a passage's numbers has no warning" {
+  amount =
+    each(", 20 seeds", " - 20 seeds", ", 2.5 g of seeds", ", 10-15 seeds", ", 20% of seeds", ". 20")
+  expect read_checked("For questions 1-3{amount} grow.{three_questions}").warnings.is_empty()
+}
