@@ -179,6 +179,11 @@ fn Gatherer.cluster_for(edit self, lines: [Line], text: Str) -> Cluster {
       lines,
       "this passage gives question numbers twice, and only the first are kept up to date",
     )
+  } else if own.has_more_numbers() {
+    @doubt(
+      lines,
+      "only some of this passage's question numbers could be read, so give them as one range",
+    )
   }
 
   cluster

@@ -62,6 +62,26 @@ fn Passage.with_phrase(self, phrase: Str, is_plural: Bool) -> Text {
   "{@before}{cased}{after}"
 }
 
+// Whether numbers go on after the phrase, as in "questions 1-2 and 4", and aren't an amount.
+pub fn Passage.has_more_numbers(self) -> Bool {
+  found = words.split(@after)
+  var has_number = false
+  for at, word in found {
+    gap = gap_before(@after, found, at)
+    if gap.contains(". ") or gap.has(':') or gap.has('\n') { break }
+
+    if number_at(found, at) is not none {
+      has_number = true
+    } else if not word.is_among("and or to through thru") {
+      is_amount =
+        gap is " " | "% " | " °" | "°" and not word.is_among(pointing_words) or word.text == "of"
+      return has_number and not is_amount
+    }
+  }
+
+  has_number
+}
+
 // The phrase is left out, since the clean copy words it differently.
 pub fn Passage.only_points_back(self) -> Bool { points_back("{@before} {@after}") }
 
@@ -150,7 +170,7 @@ fn numbers_at(text: Str, found: [Word], first_at: Int, start: Size) -> Phrase? {
     next = number_at(found, next_at) else break
 
     // The 20 of "For questions 4-6, 20 seeds were planted" isn't a question.
-    is_range = last == first and (is_worded or link is "-" | "–" | "—" | "--" | "&")
+    is_range = last == first and (is_worded or words.is_dash(link) or link == "&")
     is_listed = next == last + 1 and (is_worded or link is "," | "&")
     if next < last or not (is_range or is_listed) { break }
     last = next
