@@ -22,3 +22,35 @@ test "a choice that's wrapped before \"source:\" doesn't lose its end without a 
     read_checked("1. Why?\na. the plant gets all of its energy from one\nsource: the sun\n*b. soil")
   expect found.warnings.size == 1 and found.warnings[0].starts_with("file1:3: ")
 }
+
+test "wherever a choice or a note is wrapped, it's read the same or that line has a warning" {
+  start = each("b.", "b. iron\nExplanation:") + " it is much like the one that we all saw"
+  said = each(
+    "in the experiment",
+    "against a dark background",
+    "at the end of passage",
+    "in chapter 3",
+    "in Unit 3: Cells",
+    "with one source: the sun",
+    "in this solution: 5% salt",
+    "but has another atomic # and mass",
+    "as we went on to the next question",
+  )
+    .words()
+    .list()
+  at = each(0..said.size)
+  above = "1. Why?\n*a. tin\n{start} {said[..at].join(" ")}"
+  rest = said[at..].join(" ") + second
+  found = read_checked("{above}\n{each("", "   ")}{rest}")
+  expect found.groups == read_checked("{above} {rest}").groups
+    or found.warnings.any(
+      warning => warning.contains("line {above.count("\n") + 2} may be wrapped")
+    )
+}
+
+test "a heading or a note that plainly begins afresh has no warning" {
+  below =
+    each("Topic: Ice", "## Ice", "Note: hard", "END", "Use ice for question 2.", "\ntopic: ice")
+  typed = "1. Why?\n*a. tin\nb. it is much like the one that we all saw\n{below}{second}"
+  expect read_checked(typed).warnings.is_empty()
+}
