@@ -3,6 +3,7 @@ import unicode
 import ./choice_lines
 import ./clusters { Cluster, Doubt, Entry }
 import ./conventions { Conventions }
+import ./cut_lines
 import ./decoding { Decoded, Encoding }
 import ./drafts
 import ./lines { Line }
@@ -90,7 +91,7 @@ fn Reader.add_file(edit self, source: Source) {
   habits = conventions.recognize(typed)
   parts = sections.split(typed, habits)
   found = clusters.gather(parts, source.topic)
-  @doubts = found.doubts
+  @doubts = found.doubts + cut_lines.find(parts)
   for stray in strays.find(parts) {
     @doubts.push(Doubt { line: stray.lines[0], message: stray.message() })
   }

@@ -130,6 +130,14 @@ pub fn looks_wrapped(previous: Line, line: Line) -> Bool {
     or line.text.chars.first() is some(char) and unicode.is_lower(char)
 }
 
+// Whether `line` reads as the rest of an unfinished sentence, whatever its prefix looks like.
+pub fn is_mid_sentence(previous: Line, line: Line) -> Bool {
+  if line.number != previous.number + 1 or ends_sentence(previous.text) { return false }
+
+  initial = line.text.bytes.first_where(byte => byte.is_letter())
+  ends_midway(previous.text) or previous.is_full() and initial is some('a'..='z')
+}
+
 // Whether it ends as a sentence hardly ever does.
 pub fn ends_midway(text: Str) -> Bool {
   (_, last_word) = text.cut_last(' ')

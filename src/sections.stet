@@ -30,6 +30,12 @@ fn Surroundings.follows_break(self) -> Bool {
   @follows_gap() or not @previous.is_full() or prose.ends_sentence(@previous.text)
 }
 
+fn Surroundings.is_plainly_wrapped(self) -> Bool {
+  prose.is_mid_sentence(@previous, @line)
+    and not prose.begins_with_capital(@line.text)
+    and (@line.is_deeper_than(@previous) or @line.text.bytes.all(byte => byte.is_letter()))
+}
+
 fn Surroundings.leads_to_first_choice(self) -> Bool {
   @upcoming?.kind is some(:lettered(label)) and label.place == 0
 }
@@ -330,7 +336,9 @@ fn Open.announces_passage(self, own: Numbered, around: Surroundings) -> Bool {
     around.upcoming?.kind is some(:numbered(next)) and next.number != 1
   }
 
-  could_begin and (passage.is_announced_by(around.line.text) or @is_hashed_heading(own, around))
+  could_begin
+    and not around.is_plainly_wrapped()
+    and (passage.is_announced_by(around.line.text) or @is_hashed_heading(own, around))
 }
 
 // A choice or a note may say "for #2 and #3" of beakers. So the line also has to name the question
