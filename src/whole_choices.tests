@@ -54,3 +54,8 @@ test "a heading or a note that plainly begins afresh has no warning" {
   typed = "1. Why?\n*a. tin\nb. it is much like the one that we all saw\n{below}{second}"
   expect read_checked(typed).warnings.is_empty()
 }
+
+test "the last two choices may share a line" {
+  expect listed(read_checked("1. Why?\n*a. tin\nb. iron\nc. zinc d. none of the above"))
+    == ["*tin", "iron", "zinc", "none of the above"]
+}
