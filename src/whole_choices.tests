@@ -59,3 +59,22 @@ test "the last two choices may share a line" {
   expect listed(read_checked("1. Why?\n*a. tin\nb. iron\nc. zinc d. none of the above"))
     == ["*tin", "iron", "zinc", "none of the above"]
 }
+
+test "however choices are spread over lines, they're read the same or there's a warning" {
+  labels = each("a. b. c. d.", "A. B. C. D.", "a) b) c) d)", "(a) (b) (c) (d)").words().list()
+  var typed = "1. Why?\n*{labels[0]} tin"
+  for at, metal in ["iron", "zinc", "lead"] {
+    typed.add("{each("\n", " ", "   ")}{labels[at + 1]} {metal}")
+  }
+
+  found = read_checked(typed)
+  expect (listed(found) == ["*tin", "iron", "zinc", "lead"]) == found.warnings.is_empty()
+}
+
+test "a wide gap shows which of two like letters begins a choice" {
+  (typed, expected) = each(
+    ("*A. vitamin B.  B. vitamin C.  C. iron", "*vitamin B.|vitamin C.|iron"),
+    ("*(a) tin  (b) either (a) or (c)  (c) zinc", "*tin|either A or C|zinc"),
+  )
+  expect listed(read_checked("1. Why?\n{typed}")).join("|") == expected
+}
