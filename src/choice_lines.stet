@@ -77,12 +77,16 @@ pub fn sort_out(typed: [Line], conventions: Conventions) -> Tail {
   }
 
   is_crowded = has_several_on_a_line(typed)
+  last_labeled = typed.find_last_where(line => line.kind is :lettered(_))
   var tail = Tail {}, previous = 0
   for at, line in typed {
     match line.kind {
       :blank | :divider => continue
       :lettered(label) if at == 0 or tail.is_choice(label, line, typed[previous], habits) => {
-        tail.add_choices(line, if is_crowded { split_line(label, tail.choices) } else { [label] })
+        // In other styles, the next letter may be the "C." of "vitamin C." or a symbol in brackets.
+        is_split = is_crowded
+          or at == last_labeled and label.style is "a." | "a)" and may_hold_another(label)
+        tail.add_choices(line, if is_split { split_line(label, tail.choices) } else { [label] })
       }
       :answer(value) => {
         if marks_answer(line) { tail.answers.push(value) }
@@ -96,6 +100,13 @@ pub fn sort_out(typed: [Line], conventions: Conventions) -> Tail {
     }
 
     previous = at
+  }
+
+  if tail.doubts.is_empty()
+      and tail.choices.last() is some(last)
+      and last.place + 1 == tail.choices.size
+      and may_hold_another(last) {
+    tail.doubts.push("its last choice may have another in it, which would need a line of its own")
   }
 
   tail
@@ -169,11 +180,21 @@ fn Tail.is_rest_of_answer(self, text: Str) -> Bool {
 // A line such as "a. like b. but hot" is only split if the question would be short of letters.
 fn has_several_on_a_line(typed: [Line]) -> Bool {
   labels = typed.filter_map(line => label_of(line))
+  for at in 1..labels.size {
+    if labels[at].place > labels[at - 1].place + 1 and may_hold_another(labels[at - 1]) {
+      return true
+    }
+  }
+
   labels.size < 2
     or labels[1].place > 1
     or labels.any(
       label => next_on_line(label, []) is some((at, _)) and label.rest[..at].ends_with("  ")
     )
+}
+
+fn may_hold_another(label: Label) -> Bool {
+  next_on_line(label, []) is some((_, next)) and not next.rest.is_empty()
 }
 
 fn split_line(label: Label, earlier: [Label]) -> List<Label> {
@@ -190,6 +211,7 @@ fn split_line(label: Label, earlier: [Label]) -> List<Label> {
 // Finds a later label in the same style, and where it begins in this one's text.
 fn next_on_line(label: Label, earlier: [Label]) -> (Int, Label)? {
   text = label.rest
+  var found: (Int, Int)? = none
   for at in 1..text.size {
     if text[at - 1] != ' ' or text[at] == ' ' or text[at..].starts_with("* ") { continue }
 
@@ -199,9 +221,12 @@ fn next_on_line(label: Label, earlier: [Label]) -> (Int, Label)? {
     if next.style == label.style
         and (next.place == label.place + 1 or is_spaced and next.place > label.place)
         and not earlier.any(other => other.place == next.place) {
-      return (at, try lines.label(text[at..]))
+      // Of two with the same letter, the first may be a mention, as in "(a) or (c)  (c) zinc".
+      if found is none or is_spaced and found?.1 == next.place { found = (at, next.place) }
+      if is_spaced { break }
     }
   }
 
-  none
+  (begin, _) = try found
+  (begin, try lines.label(text[begin..]))
 }
