@@ -170,6 +170,10 @@ fn Gatherer.cluster_for(edit self, lines: [Line], text: Str) -> Cluster {
     return Cluster { ..cluster, passage: earlier }
   }
 
+  if lines[0].kind is :note(_) {
+    @doubt(lines, "this note is read as a passage, and is printed on the tests")
+  }
+
   if passage.begins_by_pointing_back(text) {
     @doubt(lines, "this seems to build on an earlier passage, but is printed without it")
   }

@@ -62,14 +62,7 @@ pub fn read(prefix: Numbered, typed: [Line], passage: Str, conventions: Conventi
   if marked.any(choice => choice.text.is_empty()) { fail Flaw.empty_choice }
   if marked.any(choice => cites_question(choice.text)) { fail Flaw.cites_question }
 
-  for value in tail.answers {
-    if find_wording(marked, value) is some(place) and not marked[place].is_correct {
-      doubts.push(
-        "the answer \"{value}\" is taken for a letter, though it's what choice {question.letter(place)} says"
-      )
-    }
-  }
-
+  doubts.append(marking_doubts(marked, tail.answers))
   context = "{passage}\n{stem}"
   var choices = references.choices(marked, context)
   if references.misplaced_none(choices) is some(place) {
@@ -187,6 +180,43 @@ fn with_answers(take choices: List<TypedChoice>, answer_lines: [Text]) -> List<T
   if choices.all(choice => choice.is_correct) { fail Flaw.all_starred }
   choices
 }
+
+fn marking_doubts(choices: [TypedChoice], answer_lines: [Text]) -> List<Text> {
+  var doubts = List<Text>()
+  for value in answer_lines {
+    if find_wording(choices, value) is some(place) and not choices[place].is_correct {
+      doubts.push(
+        "the answer \"{value}\" is taken for a letter, though it's what choice {question.letter(place)} says"
+      )
+    }
+  }
+
+  with_stars = choices.filter(choice => has_loose_star(choice.text))
+  if with_stars.size == 1 or with_stars.size > 1 and with_stars.all(choice => choice.is_correct) {
+    doubts.push("a star is read as part of a choice, and is printed on the tests")
+  }
+
+  if choices.any(
+    choice => choice.text.lower_ascii().words().any(word => word is "answer:" | "ans:")
+  ) {
+    doubts.push(
+      "what may be an answer line is read as part of a choice, and is printed on the tests"
+    )
+  }
+
+  doubts
+}
+
+// Whether it has a star that isn't inside a word, as in "m*v", or one of a pair around italics.
+fn has_loose_star(text: Str) -> Bool {
+  if not text.has('*') { return false }
+
+  parts = text.words().map(word => word.trim_chars(punctuation))
+  parts.any(part => part == "*" or part.contains("**"))
+    or parts.count(part => part.starts_with("*")) != parts.count(part => part.ends_with("*"))
+}
+
+const punctuation = ascii_set(".,;()")
 
 // A star that touches the last word may be part of it, as in "π*" or "*E. coli*".
 fn starred(label: Label, reads_last_stars: Bool) -> TypedChoice {

@@ -48,6 +48,14 @@ fn Surroundings.leads_to_number(self, number: Int) -> Bool {
   @upcoming?.kind is some(:numbered(next)) and next.number == number
 }
 
+// Whether the line names a question that has already been asked.
+fn Surroundings.looks_back(self, own: Numbered) -> Bool {
+  passage.find_phrase(@line.text)?.scope is some(:numbers(first, last))
+    and first == last
+    and first <= own.number
+    and not @leads_to_number(first)
+}
+
 // The latest item of a numbered list inside a stem or a passage.
 data ListItem { prefix: Numbered, indent: Int, follows_gap: Bool }
 
@@ -216,7 +224,8 @@ fn Open.ends_before(self, around: Surroundings, conventions: Conventions) -> Boo
     :question(own) => match kind {
       :numbered(prefix) if @has_choices => @is_stem_after_choices(own, prefix, around, conventions)
       :numbered(prefix) => @is_stem_after_stem(own, prefix, around, conventions)
-      :note(_) => around.line.text.starts_with("Note") and @announces_passage(own, around)
+      :note(text) =>
+        text.starts_with("Note") and not around.looks_back(own) and @announces_passage(own, around)
       :plain if @announces_passage(own, around) => true
       :plain | :verbatim(_) => @is_loose_text(own, around)
       else => false
