@@ -126,3 +126,8 @@ test "a passage reads back the same, whatever follows its numbers" {
   questions = "26. Why?\n*a. x\nb. y\n27. How?\n{second}\n28. Who?\n*a. x\nb. y"
   expect_round_trip("{heading}{link}{each(1, 2, 3, 20)} beans are planted.\n{questions}")
 }
+
+test "a choice with a column, a stray bracket or two stars reads back the same" {
+  last = each("round    S. aureus", "Both (A) and  B)", "zinc * *")
+  expect_round_trip("1. Why?\na. tin\nb. iron\n*c. {last}")
+}
