@@ -131,3 +131,10 @@ test "a choice with a column, a stray bracket or two stars reads back the same" 
   last = each("round    S. aureus", "Both (A) and  B)", "zinc * *")
   expect_round_trip("1. Why?\na. tin\nb. iron\n*c. {last}")
 }
+
+const odd_words: List<Text> = ["tin", "   ", "D.", "S. aureus", "*", "(A) and", "B)", "(B))", "("]
+
+test "so does a choice that's any jumble of words" {
+  last = "{each(odd_words)} {each(odd_words)} {each(odd_words)}"
+  expect_round_trip("1. Why?\n*a. tin\nb. iron\nc) {each("", "both ", "\n   ")}{last}")
+}
