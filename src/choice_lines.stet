@@ -164,7 +164,12 @@ fn Tail.add_wrapped(edit self, line: Line) {
     if choice.place != at { @is_tangled = true }
   }
 
-  prose.add_wrapped(edit @choices[@choices.size - 1].rest, text)
+  edit last = @choices[@choices.size - 1]
+  if last.rest.is_empty() and not last.is_starred {
+    last = last.with_words(prose.single_spaced(text))
+  } else {
+    prose.add_wrapped(edit last.rest, text)
+  }
 }
 
 // Whether the text has more of the answer's letters or words, and isn't a remark on it.

@@ -218,13 +218,20 @@ fn has_loose_star(text: Str) -> Bool {
 
 const punctuation = ascii_set(".,;()")
 
+const star_or_space = ascii_set("* ")
+
 // A star that touches the last word may be part of it, as in "π*" or "*E. coli*".
 fn starred(label: Label, reads_last_stars: Bool) -> TypedChoice {
-  text = if prose.has_columns(label.rest) { label.rest } else { prose.single_spaced(label.rest) }
+  // In the clean copy, a column such as "S. aureus" would be taken for another choice.
+  keeps_columns = prose.has_columns(label.rest)
+    and label.rest.split_text("  ")[1..].all(cell => lines.label(cell) is none)
+  text = if keeps_columns { label.rest } else { prose.single_spaced(label.rest) }
   bare = text.trim_end_chars("*")
   is_mark = bare.ends_with(" ") or reads_last_stars and text.count("*") % 2 == 1
   if bare.size < text.size and is_mark {
-    TypedChoice { text: bare.trim_end(), is_correct: true }
+    // Any more stars that stand by themselves are marks too.
+    words_end = bare.trim_end_chars(star_or_space).size
+    TypedChoice { text: bare[..bare.bytes.skip(words_end, "*")], is_correct: true }
   } else {
     TypedChoice { text, is_correct: label.is_starred }
   }

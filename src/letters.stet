@@ -25,18 +25,27 @@ pub fn find(text: Str) -> Lettered {
   claim result.text == text and result.words == words.split(text)
 
   found = words.split(text)
-  var letters = List<Letter>()
+  var letters = List<Letter>(), depth = 0
   for at, word in found {
+    for byte in gap_before(text, found, at).bytes {
+      if byte == '(' { depth += 1 }
+      if byte == ')' and depth > 0 { depth -= 1 }
+    }
+
     if word.text.size != 1 or is_article(text, found, at) or is_unit(text, found, at) { continue }
     place = Place.of(Int(word.text[0]) - Int('a')) else continue
 
-    is_closed = text.get(word.end) == ')'
-    (start, end) = if is_closed and text.get(word.start - 1) == '(' {
-      (word.start - 1, word.end + 1)
-    } else if is_closed and not text.has('(') {
-      (word.start, word.end + 1)
+    is_bracketed = text.get(word.start - 1) == '(' and text.get(word.end) == ')'
+    start = if is_bracketed { word.start - 1 } else { word.start }
+
+    // A bracket that closes nothing is the letter's own, as in "a) and c)".
+    is_outermost = depth == if is_bracketed { 1 } else { 0 }
+    end = if is_outermost {
+      text.bytes.skip(word.end, ")")
+    } else if is_bracketed {
+      word.end + 1
     } else {
-      (word.start, word.end)
+      word.end
     }
 
     letters.push(Letter { place, word: at, start, end })

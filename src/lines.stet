@@ -165,10 +165,14 @@ pub fn label(text: Str) -> Label? {
     return Label { place, style, is_starred: true, rest: rest.trim() }
   }
 
-  // The stars of "a. *Homo sapiens*" are italics.
-  bare = rest.trim().trim_start_chars(stars)
-  is_starred = rest.trim().starts_with("*") and (bare.starts_with(" ") or not bare.has('*'))
-  Label { place, style, is_starred, rest: if is_starred { bare.trim() } else { rest.trim() } }
+  Label { place, style, is_starred: false, rest: "" }.with_words(rest.trim())
+}
+
+// The words may begin with the answer's star, but the stars of "*Homo sapiens*" are italics.
+pub fn Label.with_words(self, text: Str) -> Label {
+  bare = text.trim_start_chars(stars)
+  is_starred = text.starts_with("*") and (bare.starts_with(" ") or not bare.has('*'))
+  Label { ..self, is_starred, rest: if is_starred { bare.trim() } else { text } }
 }
 
 // Whether it's long enough that its typist may have wrapped it.
