@@ -83,3 +83,9 @@ test "a passage may point at its own words" {
   found = read_checked("{text}\n1. Why?{choices}")
   expect stems(found) == ["Why?"] and found.warnings.is_empty()
 }
+
+test "\"the experiment described above\" doesn't go on the test alone" {
+  found =
+    read_checked("1. Ice melts. Why?{choices}2. In the experiment described above, how?{choices}")
+  expect stems(found) == ["Ice melts. Why?"] and found.flawed == 1
+}
