@@ -89,3 +89,28 @@ test "\"the experiment described above\" doesn't go on the test alone" {
     read_checked("1. Ice melts. Why?{choices}2. In the experiment described above, how?{choices}")
   expect stems(found) == ["Ice melts. Why?"] and found.flawed == 1
 }
+
+test "a stem that points at something above it is usable just when it has a passage" {
+  owner = each("the", "Dr. Lee's")
+  thing = each("experiment", "investigation", "graph", "chart", "data table")
+  how = each("", "described ", "shown ", "that is given ")
+  asked = "1. In {owner} {thing} {how}above, what melts?{choices}"
+  expect read_checked(asked).groups.is_empty() and read_checked(asked).flawed == 1
+  expect stems(read_checked("Question 1 is about ice.\n{asked}")).size == 1
+}
+
+test "questions that lean on each other's stems are never left to a shuffle" {
+  (first, second, kept) = each(
+    ("Ice melts. Why?", "In the previous problem, how?", 3),
+    ("Use this for the next two questions. Ice melts. Why?", "How?", 1),
+    ("For this and the next 2 questions, ice melts. Why?", "How?", 1),
+    (
+      "Which of the following two questions can be tested?",
+      "Who solved the problem 50 years ago?",
+      4,
+    ),
+  )
+  found = read_checked("1. {first}{choices}2. {second}{choices}3. Who?{choices}4. Last?{choices}")
+  expect stems(found).size == kept and stems(found).last() == "Last?"
+  expect found.flawed == 4 - kept and found.warnings.size == found.flawed
+}
