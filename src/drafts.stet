@@ -110,7 +110,13 @@ pub fn end_of_own_run(prefix: Numbered, typed: [Line]) -> Int? {
 
   stem = stem_of(prefix, typed[..choice_lines.start(typed) else typed.size])
   ends = worded_phrases(stem).filter_map(phrase => {
-    if phrase.scope is :numbers(first, last) and first == prefix.number { last } else { none }
+    match phrase.scope {
+      :numbers(first, last) if first == prefix.number => last
+
+      // "The next two questions" may or may not count this one, so the longer run is taken.
+      :next(count) if cites_question(stem[phrase.start..phrase.end]) => prefix.number + count
+      else => none
+    }
   })
 
   ends.max()
@@ -120,7 +126,12 @@ pub fn end_of_own_run(prefix: Numbered, typed: [Line]) -> Int? {
 fn cites_question(text: Str) -> Bool {
   found = words.split(text)
   for at, word in found {
+    if word.text is "problem" | "item" and words.is_among(found, at - 1, "previous preceding") {
+      return true
+    }
+
     if not word.is_among("question questions") { continue }
+    if word.text == "questions" and words.is_among(found, at - 2, "next") { return true }
     if words.is_among(found, at - 1, "previous preceding prior last") { return true }
     if words.is_among(found, at + 1, "above") { return true }
     if found.get(at + 1) is some(next)
@@ -133,17 +144,29 @@ fn cites_question(text: Str) -> Bool {
   false
 }
 
-const shared_things = "experiment passage data table diagram graph figure information results"
+const shared_things = "experiment investigation setup scenario passage data table chart diagram "
+  + "graph figure information results"
 
 // Whether it has words such as "the experiment above", with nothing above them in the stem itself.
 fn needs_passage(stem: Str) -> Bool {
   (first_line, _) = stem.cut('\n')
-  (first_sentence, _) = first_line.cut_text(". ")
-  found = words.split(first_sentence)
+  found = words.split(first_line)
   for at, word in found {
-    is_pointed_at = words.is_among(found, at - 1, "above previous preceding")
-      or words.is_among(found, at + 1, "above")
-    if word.is_among(shared_things) and is_pointed_at { return true }
+    if at > 0
+        and words.gap_before(first_line, found, at).contains(". ")
+        and not prose.is_title(first_line, found[at - 1]) {
+      break
+    }
+
+    if not word.is_among(shared_things) { continue }
+
+    var next = at + 1
+    while words.is_among(found, next, "that is was described shown given pictured") { next += 1 }
+    is_verb = words.is_among(found, next - 1, "is was")
+    if words.is_among(found, at - 1, "above previous preceding")
+        or words.is_among(found, next, "above") and not is_verb {
+      return true
+    }
   }
 
   false

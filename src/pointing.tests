@@ -114,3 +114,8 @@ test "questions that lean on each other's stems are never left to a shuffle" {
   expect stems(found).size == kept and stems(found).last() == "Last?"
   expect found.flawed == 4 - kept and found.warnings.size == found.flawed
 }
+
+test "a thing that just is above another needs no passage" {
+  expect read_checked("1. Why does it flood if the water table is above the road?{choices}").flawed
+    == 0
+}

@@ -100,10 +100,12 @@ pub fn first_sentence(text: Str) -> Str {
 // Case matters in these, since "5 ms." may end a sentence.
 const titles = "Dr Mr Mrs Ms Prof Fig vs approx"
 
+pub fn is_title(text: Str, word: Word) -> Bool { titles.words().has(text[word.start..word.end]) }
+
 fn is_sentence_break(text: Str, before: Word, after: Word) -> Bool {
   gap = text[before.end..after.start]
   if gap.has('?') or gap.has('!') { return true }
-  if not gap.has('.') or titles.words().has(text[before.start..before.end]) { return false }
+  if not gap.has('.') or is_title(text, before) { return false }
 
   is_capital = begins_with_capital(text[after.start..])
   is_initial = before.text.size == 1 and before.text[0].is_letter()
