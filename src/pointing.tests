@@ -1,4 +1,5 @@
 // A heading that only points back at a passage is never printed in its place.
+import ./bank { Bank }
 import ./samples { read_checked, stems }
 
 const choices = "\n*a. x\nb. y\n"
@@ -118,4 +119,13 @@ test "questions that lean on each other's stems are never left to a shuffle" {
 test "a thing that just is above another needs no passage" {
   expect read_checked("1. Why does it flood if the water table is above the road?{choices}").flawed
     == 0
+}
+
+// Two topics, each with one question below this heading.
+fn under_twice(heading: Str) -> Bank {
+  read_checked("# Cells\n{heading}\n1. Why?{choices}END\n# Rocks\n{heading}\n1. How?{choices}END")
+}
+
+test "questions about two diagrams aren't put beneath one" {
+  expect under_twice("Use the diagram for question 1.").groups.size == 2
 }
