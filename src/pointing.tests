@@ -129,3 +129,20 @@ fn under_twice(heading: Str) -> Bank {
 test "questions about two diagrams aren't put beneath one" {
   expect under_twice("Use the diagram for question 1.").groups.size == 2
 }
+
+test "passages are only merged if they say something, and have a warning if they don't" {
+  heading = each(
+    "Use the following for question 1.",
+    "Question 1 refers to the graph shown below.",
+    "Base your answers to the following questions on this picture.",
+    "For the next question, see the map.",
+  )
+  bare = under_twice(heading)
+  expect bare.groups.map(group => group.topic) == ["Cells", "Rocks"] and bare.flawed == 0
+  expect bare.warnings == [2, 8].map(
+    line => "file1:{line}: this passage is only a heading, so a picture may be missing"
+  )
+
+  full = under_twice("{heading}\n{each("Ice melts.", "1    2\n2    4")}")
+  expect full.groups.size == 1 and full.warnings.is_empty()
+}
