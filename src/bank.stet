@@ -138,7 +138,9 @@ fn Reader.add_cluster(edit self, cluster: Cluster, habits: Conventions) {
   }
 
   if questions.is_empty() { return }
-  if cluster.passage is some(text) {
+
+  // Two bare headings may be alike, and still be for different pictures.
+  if cluster.passage is some(text) and not text.is_bare_heading() {
     index = copy @passages.get_or_insert(text, @bank.groups.size)
     if edit @bank.groups.get(index) is some(earlier) {
       earlier.questions.append(questions)

@@ -211,6 +211,10 @@ fn Gatherer.close(edit self, is_marked: Bool = false) {
     return
   }
 
+  if cluster.passage?.is_bare_heading() == true {
+    @doubt(cluster.passage_lines, "this passage is only a heading, so a picture may be missing")
+  }
+
   if open.expects_more() or open.scope is :unstated and not is_marked {
     @doubt(
       cluster.passage_lines,

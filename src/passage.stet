@@ -85,6 +85,11 @@ pub fn Passage.has_more_numbers(self) -> Bool {
 // The phrase is left out, since the clean copy words it differently.
 pub fn Passage.only_points_back(self) -> Bool { points_back("{@before} {@after}") }
 
+// Whether it's only something like "Use the diagram for questions 9-10".
+pub fn Passage.is_bare_heading(self) -> Bool {
+  words.split("{@before} {@after}").all(word => word.is_among(pointing_words))
+}
+
 pub fn begins_by_pointing_back(text: Str) -> Bool { points_back(prose.first_sentence(text)) }
 
 // Whether it's only something like "Use the same experiment for questions 9-10".
@@ -104,7 +109,7 @@ const pointing_words = "use using see read refer refers relate relates base base
   + "your also again as before the this these for to on in of from and through answer answers "
   + "question questions next following below that follow described shown given "
   + "experiment investigation lab setup scenario passage data results table chart diagram graph "
-  + "figure information"
+  + "figure picture drawing map information"
 
 pub fn find_phrase(text: Str) -> Phrase? { phrases(text).first() }
 
