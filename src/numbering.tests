@@ -141,3 +141,9 @@ test "each question is its own in the bank, is set aside, or has its line in a w
     expect not is_set_aside or not found.warnings.is_empty()
   }
 }
+
+test "written-answer questions don't pass for steps without a warning" {
+  found =
+    read_checked("Passage: Ice melts.\n1. Explain why.\n2. Define heat.\n1. Who?{choices}\nEND")
+  expect found.warnings.any(warning => mentions_line(warning, 2))
+}
