@@ -147,3 +147,22 @@ test "written-answer questions don't pass for steps without a warning" {
     read_checked("Passage: Ice melts.\n1. Explain why.\n2. Define heat.\n1. Who?{choices}\nEND")
   expect found.warnings.any(warning => mentions_line(warning, 2))
 }
+
+test "nor for a list in anything else, however they begin" {
+  above = each("Passage: Ice melts.", "7. Explain ice.", "7. Who?{choices}\nNote: see these:")
+  verb = each(
+    "Explain",
+    "Define",
+    "describe",
+    "Name",
+    "List",
+    "Compare",
+    "Calculate",
+    "Why is",
+    "What is",
+  )
+  below = each("", "\n3. Tin is a{choices}", "\n1. Tin is a{choices}")
+  found = read_checked("{above}\n1. {verb} <heat>.\n2. {verb} mass.{below}")
+  expect found.comments.any(comment => comment.contains("<heat>"))
+    or found.warnings.any(warning => mentions_line(warning, above.count("\n") + 2))
+}
