@@ -5,6 +5,7 @@
 import ./lines { Line, Numbered }
 import ./prose
 import ./sections { Section }
+import ./words
 
 // `lines` has the numbers of one section's stray lines, and is never empty.
 pub data Strays { owner: Text, lines: List<Int> }
@@ -54,6 +55,10 @@ fn Run.is_list(self, neighbors: Neighbors) -> Bool {
   @could_be_list and @lines.size > 1 and not neighbors.skip(@last.number)
 }
 
+// A written-answer question often has no question mark, but begins with one of these.
+const question_openers = "explain define describe discuss name list state identify compare "
+  + "calculate predict why what how which"
+
 // Has every numbered line after the first, unless it's indented or plainly wrapped.
 fn runs_in(typed: [Line], neighbors: Neighbors) -> List<Run> {
   var runs = List<Run>(), parent = 0
@@ -74,7 +79,10 @@ fn runs_in(typed: [Line], neighbors: Neighbors) -> List<Run> {
     edit run = runs[runs.size - 1]
     run.lines.push(line.number)
     run.last = prefix
-    if asks_something(typed[at..]) { run.could_be_list = false }
+    if asks_something(typed[at..])
+        or words.is_among(words.split(prefix.rest), 0, question_openers) {
+      run.could_be_list = false
+    }
   }
 
   runs
