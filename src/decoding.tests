@@ -21,3 +21,7 @@ test "documents that aren't plain text are refused" {
   expect decode(each("PK\u{3}\u{4}\u{0}", "\{\\rtf1 hello}", "%PDF-1.4")) is none
   expect decode([0xff, 0xfe, 'a']) is none
 }
+
+test "a word processor's soft return ends a line" {
+  expect lines_of("b. tin\u{b}c. iron") == ["b. tin", "c. iron"]
+}
