@@ -25,3 +25,8 @@ test "documents that aren't plain text are refused" {
 test "a word processor's soft return ends a line" {
   expect lines_of("b. tin\u{b}c. iron") == ["b. tin", "c. iron"]
 }
+
+test "so does each of Unicode's line breaks" {
+  ending = each("\n", "\r", "\r\n", "\u{b}", "\u{c}", "\u{85}", "\u{2028}", "\u{2029}")
+  expect lines_of("b. tin{ending}2. Explain.") == ["b. tin", "2. Explain."]
+}
