@@ -8,12 +8,25 @@ pub table Encoding | label: Str {
 
 pub data Decoded { lines: List<Text>, encoding: Encoding }
 
+// They're replaced in this order. A page break at the start of a line doesn't add another.
+const line_endings: List<Text> = [
+  "\r\n",
+  "\r",
+  "\n\u{c}",
+  "\u{c}",
+  "\u{b}",
+  "\u{85}",
+  "\u{2028}",
+  "\u{2029}",
+]
+
 // Returns none for a file that isn't text, such as a word processor's.
 pub fn decode(bytes: [u8]) -> Decoded? {
   (text, encoding) = try to_text(bytes)
   if text.has(0) or text.starts_with("\{\\rtf") or text.starts_with("%PDF") { return none }
 
-  unix = text.replace("\r\n", "\n").replace("\r", "\n")
+  var unix = copy text
+  for ending in line_endings { unix = unix.replace(ending, "\n") }
   Decoded { lines: unix.lines().map(line => tidied(line)), encoding }
 }
 
@@ -57,7 +70,7 @@ fn windows_char(byte: u8) -> Char {
 fn tidied(line: Str) -> Text {
   var text = "", column = 0
   for char in line.chars {
-    if char is '\u{feff}' | '\u{200b}' | '\u{ad}' | '\u{c}' { continue }
+    if char is '\u{feff}' | '\u{200b}' | '\u{ad}' { continue }
 
     if char == '\t' {
       width = 8 - column % 8
