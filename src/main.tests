@@ -191,3 +191,13 @@ test "the printed sheets keep every rule, however the banks were typed" (
     }
   })
 }
+
+fn expect_quota_for(topic: Str) {
+  with_banks(() => {
+    write_file("laws.txt", "Topic: {topic}\n1. Why?\n*a. x\nb. y\n")
+    expect run_command("make laws.txt biology.txt -o quiz --seed 1 '--topic={topic}=1'")
+      == CommandResult { stdout: "Wrote 2 versions of 1 question to quiz (seed 1).\n" }
+  })
+}
+
+test "a topic with an equals sign can have a quota" with scenarios { expect_quota_for("F = ma") }
