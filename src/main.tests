@@ -201,3 +201,7 @@ fn expect_quota_for(topic: Str) {
 }
 
 test "a topic with an equals sign can have a quota" with scenarios { expect_quota_for("F = ma") }
+
+test "and so can one with any other punctuation" with scenarios {
+  expect_quota_for("pH{each("=", "==", ",", ":", " - ", "/", "#", "é")}7")
+}
