@@ -27,11 +27,11 @@ type Command =
   | clean(files: Files)       // print a clean copy of the banks
 
 data Make {
-  out: cli.File,                // the new folder to write
-  topics: List<(Text, Count)>,  // pick this many questions from a topic (with none, all are used)
-  versions: Count = 2,          // how many versions to write
-  title: Text = "Test",         // what to print at the top of each sheet
-  seed: u32?,                   // repeat an earlier run, whose seed is on its keys
+  out: cli.File,         // the new folder to write
+  topics: List<Text>,    // pick this many questions from a topic (with none, all are used)
+  versions: Count = 2,   // how many versions to write
+  title: Text = "Test",  // what to print at the top of each sheet
+  seed: u32?,            // repeat an earlier run, whose seed is on its keys
 }
 
 Command is cli.Cli
@@ -72,6 +72,17 @@ fn print(text: Str) {
   io.write_stdout(text) catch e {
     fail Refusal { message: "the output is incomplete: {e.unquoted()}" }
   }
+}
+
+// A topic's name may have an equals sign of its own.
+fn read_quota(typed: Str) -> (Text, Count) {
+  if typed.cut_last('=') is (name, some(digits))
+      and digits.trim().to_int() is some(count)
+      and count >= 1 {
+    return (name, count)
+  }
+
+  fail Refusal { message: "--topic takes NAME=COUNT, with a count of at least 1" }
 }
 
 fn pick_questions(found: Bank, topics: [(Text, Count)], edit rng: random.Rng) -> List<Group> {
@@ -119,7 +130,7 @@ fn make(found: Bank, options: Make) {
 
   seed = Int(options.seed else u32(Random.below(1_000_000_000)))
   var rng = random.new(seed), dealer = Dealer()
-  picked = pick_questions(found, options.topics, edit rng)
+  picked = pick_questions(found, options.topics.map(typed => read_quota(typed)), edit rng)
 
   new_folder = system.TreeOptions {
     max_total_bytes: Size.largest(),
