@@ -88,6 +88,10 @@ fn read_quota(typed: Str) -> (Text, Count) {
 fn pick_questions(found: Bank, topics: [(Text, Count)], edit rng: random.Rng) -> List<Group> {
   claim if succeeds and has_no_repeats(found.groups) { has_no_repeats(result) }
 
+  // With no --topic, every question is used.
+  claim if topics.is_empty() and not found.groups.is_empty() { succeeds }
+  claim if succeeds and topics.is_empty() { result == found.groups }
+
   // Each --topic gets its count, under the bank's spelling of its name.
   claim if succeeds {
     every (name, count) in topics {
