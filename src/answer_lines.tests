@@ -57,3 +57,7 @@ test "a letter that's also another choice's wording has a warning" {
   ]
   expect read_checked("1. Which point?\na. A\nb. B\nAnswer: B").warnings.is_empty()
 }
+
+test "a chain of hyphens is a list, and not two ranges" {
+  expect key_of(with_answer("A-B-E")) == "ABE"
+}

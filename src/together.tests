@@ -107,3 +107,9 @@ test "an amount after a passage's numbers has no warning" {
     each(", 20 seeds", " - 20 seeds", ", 2.5 g of seeds", ", 10-15 seeds", ", 20% of seeds", ". 20")
   expect read_checked("For questions 1-3{amount} grow.{three_questions}").warnings.is_empty()
 }
+
+test "an indented heading in lower case isn't a wrapped line if it names several questions" {
+  above = "4. Who?\n*a. x\nb. it is much like the one that we all saw"
+  found = read_checked("{above}\n   use this for questions 1-3. Ice melts.{three_questions}")
+  expect stems_under(found, "Ice").size == 3 and found.flawed == 0
+}
