@@ -230,6 +230,8 @@ fn marking_doubts(choices: [TypedChoice], answer_lines: [Text]) -> List<Text> {
   doubts
 }
 
+const punctuation = ascii_set(".,;()")
+
 // Whether it has a star that isn't inside a word, as in "m*v", or one of a pair around italics.
 fn has_loose_star(text: Str) -> Bool {
   if not text.has('*') { return false }
@@ -239,15 +241,13 @@ fn has_loose_star(text: Str) -> Bool {
     or parts.count(part => part.starts_with("*")) != parts.count(part => part.ends_with("*"))
 }
 
-const punctuation = ascii_set(".,;()")
-
 const star_or_space = ascii_set("* ")
 
 // A star that touches the last word may be part of it, as in "π*" or "*E. coli*".
 fn starred(label: Label, reads_last_stars: Bool) -> TypedChoice {
   // In the clean copy, a column such as "S. aureus" would be taken for another choice.
   keeps_columns = prose.has_columns(label.rest)
-    and label.rest.split_text("  ")[1..].all(cell => lines.label(cell) is none)
+    and label.rest.split_text("  ")[1..].all(cell => lines.label(cell.trim()) is none)
   text = if keeps_columns { label.rest } else { prose.single_spaced(label.rest) }
   bare = text.trim_end_chars("*")
   is_mark = bare.ends_with(" ") or reads_last_stars and text.count("*") % 2 == 1
@@ -267,7 +267,15 @@ fn named_places(value: Str, choices: [TypedChoice]) -> List<Place>? {
   }
 
   found = letters.find(value)
-  places = found.possible_places()
+
+  // "A-B-D" is a list, and not two ranges.
+  is_chain = found.letters.size > 2 and value.count("-") + 1 == found.letters.size
+  places = if is_chain {
+    found.letters.map(letter => letter.place)
+  } else {
+    found.possible_places()
+  }
+
   is_only_letters =
     found.is_list() and places.size > 0 and places.all(place => place < choices.size)
   spelled = find_wording(choices, value)

@@ -113,6 +113,14 @@ const pointing_words = "use using see read refer refers relate relates base base
 
 pub fn find_phrase(text: Str) -> Phrase? { phrases(text).first() }
 
+pub fn names_several(text: Str) -> Bool {
+  match find_phrase(text)?.scope {
+    some(:numbers(first, last)) => first < last
+    some(:next(count)) => count > 1
+    else => false
+  }
+}
+
 // Finds a passage's phrases of both kinds, in order.
 pub fn phrases(text: Str) -> List<Phrase> {
   var found = worded_phrases(text)

@@ -33,6 +33,7 @@ fn Surroundings.follows_break(self) -> Bool {
 fn Surroundings.is_plainly_wrapped(self) -> Bool {
   prose.is_mid_sentence(@previous, @line)
     and not prose.begins_with_capital(@line.text)
+    and not passage.names_several(@line.text)
     and (@line.is_deeper_than(@previous) or @line.text.bytes.all(byte => byte.is_letter()))
 }
 
@@ -128,13 +129,9 @@ fn Section.start_of_passage(self) -> Int? {
   for at, line in @lines {
     if line.kind is not :plain or not prose.begins_with_capital(line.text) { continue }
 
-    names_several = match passage.find_phrase(line.text)?.scope {
-      some(:numbers(first, last)) => first < last
-      some(:next(count)) => count > 1
-      else => false
+    if passage.names_several(line.text) or at > first_choice and passage.has_label(line.text) {
+      return at
     }
-
-    if names_several or at > first_choice and passage.has_label(line.text) { return at }
   }
 
   none
