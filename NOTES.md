@@ -1,11 +1,14 @@
 # Notes
 
 ## Open questions about the spec
-- **Is "A and C" always about other choices?** It can mean vitamins, blood types or beakers. Where that isn't sure, the words are left alone and choices A and C keep their letters, which is right on either reading.
+- **Is "A and C" always about other choices?** It can mean vitamins, blood types or beakers. Where that isn't sure, the words are left alone and choices A and C keep their letters, which is right on either reading. But if nothing else in the question hints at it, a "B and C" that means boron and carbon is relettered. The alternative is never to reletter, which shuffles less.
 - **What if "none of the above" isn't typed last?** It's moved to the end, with a warning, even past an "all of the above". If that could change what a letter means, the question is set aside. So is one that has a second "none" which would still be above an ordinary choice. "None of the following" isn't moved.
 - **May a test use only some of a passage's questions?** Only if no mix of whole passages and single questions meets the quota, and then with a warning.
 - **Do versions have the same questions?** Yes, so that they're equally hard. Only the order differs.
-- **Should every numbered list in a stem get a warning?** Only a doubtful one does, so that warnings stay worth reading. So written-answer questions numbered `1.` and `2.`, with no blank lines, can still pass for a list in the stem or the passage above them. So can a next question that has no question mark and is the file's last.
+- **Should every numbered list in a stem get a warning?** Only a doubtful one does, so that warnings stay worth reading. So written-answer questions numbered `1.` and `2.`, with no blank lines, can still pass for a list in the stem or the passage above them, if they have no question mark and don't begin with a word such as "Explain". So can a like question that's the file's last.
+- **Should questions whose picture may be missing go on a test?** They do, with a warning, so that the picture can be pasted in. The alternative is to set them aside.
+- **Should a stem that names only later questions take them with it?** "2. Use this for questions 3-4" is set aside, but 3 and 4 stay, since a run has to begin with the stem's own number. "For #1-3", "in #5" and "problem 5" in a stem are only words. Reading more into these would set aside some sound questions.
+- **What does a passage for "questions 1 and 3" have?** All of 1 to 3, with no warning. For "1-2 and 4" it has 1 and 2, with a warning. The alternative is to gather just those named.
 
 ## Rules that must always hold
 1. Each key matches its own version exactly.
@@ -21,7 +24,13 @@
 ## Other rules
 - A choice that talks about other choices keeps its letter, and no choice is shuffled past it.
 - Choices aren't shuffled at all if they're just true and false, or yes and no, or if one points at others by position, as "the first two" does.
-- Rewritten letters are capitals, in alphabetical order.
+- Rewritten letters are capitals, in alphabetical order. A range such as "A through C" isn't rewritten, and every choice in it keeps its letter.
+- "Answer: C" means the letter, with a warning if another choice says just "C". A line below an answer is part of it if it has more letters or more of a choice's words.
+- A star that may be part of a choice is printed, with a warning if it sets one choice or the answers apart. So is an "Answer:" in the middle of a choice's line.
+- A note is printed if it's above the choices. So is a "Note:" that names a later question or a range, which is taken for a passage, with a warning.
+- If only the last line of choices holds several, with no wide gap, it's split in the styles `a.` and `a)`. In others it gets a warning.
+- Passages with the same words are merged under the first one's topic, unless they're bare headings.
+- "The following question" in a passage is left as typed if someone asks it, or a colon and a question follow it.
 - A passage's questions keep their order, and all have the topic of the first. If a passage is cut short, its first questions are the ones used.
 - A passage keeps its wording, but the question numbers in it are those of each version.
 - Sentences between questions are taken for a passage even without a heading. One that doesn't say where it ends runs to the next passage or topic, with a warning.
@@ -39,5 +48,5 @@
 - Versions get different keys, unless 50 shuffles can't find a new one, and then there's a warning.
 - The clean copy is sorted by topic and numbered afresh, and keys give those numbers. Comments, and all that was set aside, are at its end as comments.
 - The clean copy says "the next 2 questions" where a passage's new numbers would be misread, as in "For questions 1-2, 3 beans are planted". The tests always give the numbers.
-- Files may be UTF-8, UTF-16 with a byte-order mark, or Windows-1252. What's written is UTF-8.
-- `--out` may be an empty folder, and the folder that holds it has to exist.
+- Files may be UTF-8, UTF-16 with a byte-order mark, or Windows-1252. What's written is UTF-8. A soft return or a page break ends a line.
+- `--out` may be an empty folder, though not `.` or a link, and the folder that holds it has to exist.

@@ -22,7 +22,7 @@ See [examples/](examples). Wrapped lines are joined, and lists and tables keep t
 |-|-|
 | Stem | `1.` `1)` `(1)` `Q1:` `Question 1:` `____ 1.` |
 | Choice | `a.` `A)` `(a)` `[a]` `A:`, one or several to a line, below the stem |
-| Answer | `*b. ice` `b. *ice` `b. ice*`, or a line `Answer: B` or `ANS: ice` |
+| Answer | `*b. ice` `b. *ice` `b. ice*`, or a line `Answer: B`, `Answer: A-C` or `ANS: ice` |
 | Topic | `Topic: Cells` `# Cells` `== Cells ==` `Unit 3: Cells`. Until the first, it's the file's name |
 | Passage | Text that says `questions 4-6`, `for #4-6` or `the next three questions`, or text from `Passage:` to `End of passage` |
 | Your own note | `Note:` or `Explanation:` below the choices. It stays off the tests |
@@ -33,21 +33,24 @@ See [examples/](examples). Wrapped lines are joined, and lists and tables keep t
 - **A number below a stem that has no choices yet** starts a question if it's the next number, in the file's style and indented no deeper. It stays in the stem if it's part of a numbered list there (as any `1.` that a `2.` follows is), or if it looks wrapped and the question after it has that same number. To be safe, leave a blank line after a written-answer question and indent any list in it. To keep a wrapped line in its stem, indent it by two spaces.
 - **A number straight under the choices** starts a question if it's the next one, or if it's any other in the file's style, unless that one looks wrapped, is indented or is part of a list.
 - **A `1.` with no choices below a passage** is the start of a list, unless the passage names question 1 and the numbers go straight on from there.
-- **A numbered line that stays in a stem, a choice, a note or a passage** gets a warning, since it may be a question. There's none if it's indented by two spaces, or is part of a list from `1.` on that asks nothing and doesn't end at a number that the file skips. Nor is there one in a stem or a passage if the line above stops at a word such as "of" and the next question has the same number.
-- **An experiment typed in a stem,** as in `1. Use this for questions 1-3`, sets aside that question and the rest of its run, each with a warning. The run has to follow the word `questions` and begin with the stem's own number, so `the next three questions` or `for #1-3` in a stem isn't noticed. Move the experiment above the stem.
-- **"Use the same experiment for questions 3-4",** or a like heading that says nothing more, stands for the latest passage in that file. If there's none, or it was typed in a stem, has an answer in it or had no questions, those questions are set aside. A heading that goes on to say more is printed as it is, with a warning. One in unusual words isn't noticed, and nor is a missing picture.
+- **A numbered line that stays in a stem, a choice, a note or a passage** gets a warning, since it may be a question. There's none if it's indented by two spaces, or is part of a list from `1.` on that asks nothing (by a question mark, or a first word such as "Explain") and doesn't end at a number that the file skips. Nor is there one in a stem or a passage if the line above stops at a word such as "of" and the next question has the same number.
+- **An experiment typed in a stem,** as in `1. Use this for questions 1-3`, sets aside that question and the rest of its run, each with a warning. The run has to follow the word `questions` and begin with the stem's own number, or be like `the next three questions`, so `for #1-3` in a stem isn't noticed. Move the experiment above the stem.
+- **"Use the same experiment for questions 3-4",** or a like heading that says nothing more, stands for the latest passage in that file. If there's none, or it was typed in a stem, has an answer in it or had no questions, those questions are set aside. A heading that goes on to say more is printed as it is, with a warning. One in unusual words isn't noticed.
+- **A heading with nothing below it,** such as "Use the diagram for questions 1-2", gets a warning that a picture may be missing, and its questions are used. A picture that's missing from a stem isn't noticed.
+- **A stem that leans on another question** is set aside if it has words like "question 5", "the previous problem" or "the graph shown above". "In #5", "problem 5" and "the reaction above" aren't noticed.
+- **A wrapped line that looks like a note or a heading,** such as `source: the sun` or `chapter 3`, is read as one. There's a warning if it's in lower case below a long, unfinished line, or if the line above stops at a word such as "in".
 - **"In this experiment" or "In the same experiment"** sets a question aside if it opens a stem of one sentence that has no passage. A longer stem stays, even if its second sentence is only "Choose one.", and so does one that has those words elsewhere. Common abbreviations such as "Dr." and "E. coli" don't end a sentence, but a rare one may.
 - **A passage with no heading, straight under a long last choice,** looks like a wrapped line and is read as one. There's a warning if the line begins with a capital letter, has five words or more and is indented no deeper than that choice's letter. Put a blank line above a passage, or indent a wrapped line.
 - **"For #6-7" or "for #6 and #7"** names questions only in a passage's first sentence, and there it always does, even if you meant beakers. With one number, write "for question 6". If there's no blank line above it, it has to name the next question and be indented no deeper than the stem above, or it may be read as part of that question.
 
 ## What's proved, and what's tested
 These are proved, for the questions as they were read:
-- Picking gives each `--topic` exactly its quota, and no question is picked without its passage. Every version has just the picked questions, and none of the bank's twice. A passage's questions stay with it, in their order.
+- Picking gives each `--topic` exactly its quota, or with no `--topic` takes every question, and no question is picked without its passage. Every version has just the picked questions, and none of the bank's twice. A passage's questions stay with it, in their order.
 - A shuffle loses and repeats no choice, and each keeps its words and its star.
 - Letters that were recognized as naming other choices name the same ones afterward.
 - A choice that was recognized as having to stay keeps its letter in a shuffle. One like "all of the above" also has the same choices above it.
 - Moving a "none of the above" puts it last. The other choices keep their order, words and stars, and letters that were recognized name the same choices. No shuffle then puts an ordinary choice below it.
-- A version's test and key are printed from one layout. In it the questions are numbered from 1 and the choices lettered from A, each question's answers are exactly the letters beside its starred choices, and a passage is given the numbers of the questions beneath it. The proof stops there, before the text is wrapped and the key's table is drawn.
+- A version's test and key are printed from one layout. In it the questions are numbered from 1 and the choices lettered from A, each question's answers are exactly the letters beside its starred choices, and a passage is given the numbers of the questions beneath it. The proof stops there. Writing the letters into "both A and C" and the numbers into "questions 4-6", wrapping the text and drawing the key's table are only tested.
 - The program only reads files and saves a folder, and never asks to replace one.
 
 These are checked on every question as it's read, which is set aside otherwise:
@@ -59,6 +62,7 @@ These are only tested:
 - That no question is lost inside another without a warning, within the limits above. Generated files have any numbers, in any order and mix of styles.
 - That letters which might name choices keep their meaning when they aren't rewritten.
 - The printed sheets, and that each test is saved with its own key. Generated banks of several files and topics, with flawed and repeated questions, are run through the whole program, and the tests are marked against their keys from the printed text.
+- Reading each `--topic` from the command line, and that versions really are shuffled.
 - That a passage is cut short only when a quota needs it.
 - That the clean copy reads back as the same bank.
 - That a folder which is in use is refused, and a new one is written whole or not at all, even after a crash or with two runs at once.
