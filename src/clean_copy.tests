@@ -128,7 +128,13 @@ test "a passage reads back the same, whatever follows its numbers" {
 }
 
 test "a choice with a column, a stray bracket or two stars reads back the same" {
-  last = each("round    S. aureus", "round   * S. aureus", "Both (A) and  B)", "zinc * *")
+  last = each(
+    "round    S. aureus",
+    "round   * S. aureus",
+    "round     ** S. aureus",
+    "Both (A) and  B)",
+    "zinc * *",
+  )
   expect_round_trip("1. Why?\na. tin\nb. iron\n*c. {last}")
 }
 
