@@ -1,14 +1,7 @@
 # Notes
 
 ## Open questions about the spec
-- **Is "A and C" always about other choices?** It can mean vitamins, blood types or beakers. Where that isn't sure, the words are left alone and choices A and C keep their letters, which is right on either reading. But if nothing else in the question hints at it, a "B and C" that means boron and carbon is relettered. The alternative is never to reletter, which shuffles less.
-- **What if "none of the above" isn't typed last?** It's moved to the end, with a warning, even past an "all of the above". If that could change what a letter means, the question is set aside. So is one that has a second "none" which would still be above an ordinary choice. "None of the following" isn't moved.
-- **May a test use only some of a passage's questions?** Only if no mix of whole passages and single questions meets the quota, and then with a warning.
-- **Do versions have the same questions?** Yes, so that they're equally hard. Only the order differs.
-- **Should every numbered list in a stem get a warning?** Only a doubtful one does, so that warnings stay worth reading. So written-answer questions numbered `1.` and `2.`, with no blank lines, can still pass for a list in the stem or the passage above them, if they have no question mark and don't begin with a word such as "Explain". So can a like question that's the file's last.
-- **Should questions whose picture may be missing go on a test?** They do, with a warning, so that the picture can be pasted in. The alternative is to set them aside.
-- **Should a stem that names only later questions take them with it?** "2. Use this for questions 3-4" is set aside, but 3 and 4 stay, since a run has to begin with the stem's own number. "For #1-3", "in #5" and "problem 5" in a stem are only words. Reading more into these would set aside some sound questions.
-- **What does a passage for "questions 1 and 3" have?** All of 1 to 3, with no warning. For "1-2 and 4" it has 1 and 2, with a warning. The alternative is to gather just those named.
+None.
 
 ## Rules that must always hold
 1. Each key matches its own version exactly.
@@ -22,6 +15,14 @@
 9. A question whose passage is known to be missing never goes on a test.
 
 ## Other rules
+- "A and C" can mean vitamins, blood types or beakers. Where that isn't sure, the words are left alone and choices A and C keep their letters. If nothing in the question hints at it, they're relettered.
+- A "none of the above" that isn't typed last is moved to the end, with a warning, even past an "all of the above". If that could change what a letter means, the question is set aside. So is one that has a second "none" which would still be above an ordinary choice. "None of the following" isn't moved.
+- A test uses only some of a passage's questions just if no mix of whole passages and single questions meets the quota, and then with a warning.
+- All versions have the same questions. Only the order differs.
+- Only a doubtful numbered list gets a warning. So written-answer questions numbered `1.` and `2.`, with no blank lines, can pass for a list in the stem or the passage above them, if they have no question mark and don't begin with a word such as "Explain". So can a like question that's the file's last.
+- Questions whose picture may be missing go on a test, with a warning.
+- "For #1-3", "in #5" and "problem 5" in a stem are only words.
+- A passage for "questions 1 and 3" has all of 1 to 3, with no warning. For "1-2 and 4" it has 1 and 2, with a warning.
 - A choice that talks about other choices keeps its letter, and no choice is shuffled past it.
 - Choices aren't shuffled at all if they're just true and false, or yes and no, or if one points at others by position, as "the first two" does.
 - Rewritten letters are capitals, in alphabetical order. A range such as "A through C" isn't rewritten, and every choice in it keeps its letter.
