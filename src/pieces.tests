@@ -448,3 +448,31 @@ test "a \"#\" anywhere else is only part of the words" {
   expect clean_copy.write(found) == clean_copy.write(unhashed).replace("@", "#")
   expect found.warnings == unhashed.warnings and found.flawed == 0
 }
+
+test "a stem that names the questions after it takes them with it" {
+  found = read_checked("""
+    1. Which is a gas?
+    a. iron
+    *b. neon
+
+    2. A bean is grown in the dark. Use this for questions 3-4.
+
+    3. What is the variable?
+    *a. light
+    b. water
+
+    4. What is the control?
+    *a. a lit bean
+    b. a dry bean
+
+    5. Which is a metal?
+    *a. iron
+    b. neon
+    """)
+  expect stems(found) == ["Which is a gas?", "Which is a metal?"] and found.flawed == 3
+  expect found.warnings == [
+    "file1:5: question 2 is set aside: it doesn't have two or more lettered choices",
+    "file1:7: question 3 is set aside: its passage is in question 2, which is set aside",
+    "file1:11: question 4 is set aside: its passage is in question 2, which is set aside",
+  ]
+}
