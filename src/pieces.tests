@@ -476,3 +476,36 @@ test "a stem that names the questions after it takes them with it" {
     "file1:11: question 4 is set aside: its passage is in question 2, which is set aside",
   ]
 }
+
+test "no question that a stem is for goes on the test, however that stem is wrapped" {
+  (named, last) = each(
+    ("questions 2-4", 4),
+    ("questions 3-4", 4),
+    ("questions 3, 4 and 5", 5),
+    ("question 3", 3),
+    ("the next two questions", 4),
+  )
+  said = "the dark. Use this for {named}. It turns pale.".words().list()
+  at = each(0..said.size)
+  (above, below) = (said[..at].join(" "), said[at..].join(" "))
+
+  // With no indent, only an unfinished sentence shows that the line isn't a passage.
+  link = each(" ", "\n   ", if above.ends_with(".") { "\n  " } else { "\n" })
+  stem = "A bean is put in a pot of soil and grown in {above}".trim_end() + link + below
+  ending = each(two_choices, "\na. tin\nb. iron\n", "\n", "\n\n")
+  later = List.filled_by(4, index => "{index + 3}. Is it {index + 3}?{two_choices}")
+  found = read_checked("1. Is it 1?{two_choices}2. {stem}{ending}{later.join("")}")
+
+  kept = [1, 3, 4, 5, 6].filter(number => number == 1 or number > last)
+  expect stems(found) == kept.map(number => "Is it {number}?") and found.flawed == last - 1
+  for number in 2..=last {
+    expect found.warnings.any(warning => warning.contains("question {number} is set aside"))
+  }
+}
+
+test "a passage of its own below a written-answer question is still a passage" {
+  above = each("Explain.\n", "Explain.\n\n   ", "Name {gases} (5 points)\n", "Name {gases}\n\n")
+  heading = each("For questions 3-4, think of ice.", "for questions 3-4, think of ice.")
+  found = read_checked("2. {above}{heading}\n3. Why?{two_choices}4. How?{two_choices}")
+  expect passages(found).map(((_, size)) => size) == [2] and found.flawed == 1
+}
