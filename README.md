@@ -34,7 +34,7 @@ See [examples/](examples). Wrapped lines are joined, and lists and tables keep t
 - **A number straight under the choices** starts a question if it's the next one, or if it's any other in the file's style, unless that one looks wrapped, is indented or is part of a list.
 - **A `1.` with no choices below a passage** is the start of a list, unless the passage names question 1 and the numbers go straight on from there.
 - **A numbered line that stays in a stem, a choice, a note or a passage** gets a warning, since it may be a question. There's none if it's indented by two spaces, or is part of a list from `1.` on that asks nothing (by a question mark, or a first word such as "Explain") and doesn't end at a number that the file skips. Nor is there one in a stem or a passage if the line above stops at a word such as "of" and the next question has the same number.
-- **An experiment typed in a stem,** as in `1. Use this for questions 1-3`, sets aside that question and the rest of its run, each with a warning. The run has to follow the word `questions` and begin with the stem's own number, or be like `the next three questions`, so `for #1-3` in a stem isn't noticed. Move the experiment above the stem.
+- **An experiment typed in a stem,** as in `1. Use this for questions 1-3`, sets aside that question and the rest of its run, each with a warning. The run has to follow the word `questions` and begin with the stem's own number or the next one, or be like `the next three questions`, so `for #1-3` and a run that begins further on aren't noticed. The stem needn't have choices, but then a later line that names the run is only the stem's if it's indented by two spaces or plainly goes on with a sentence. Otherwise that line begins a passage, which is printed without the lines above it. Move the experiment above the stem.
 - **"Use the same experiment for questions 3-4",** or a like heading that says nothing more, stands for the latest passage in that file. If there's none, or it was typed in a stem, has an answer in it or had no questions, those questions are set aside. A heading that goes on to say more is printed as it is, with a warning. One in unusual words isn't noticed.
 - **A heading with nothing below it,** such as "Use the diagram for questions 1-2", gets a warning that a picture may be missing, and its questions are used. A picture that's missing from a stem isn't noticed.
 - **A stem that leans on another question** is set aside if it has words like "question 5", "the previous problem" or "the graph shown above". "In #5", "problem 5" and "the reaction above" aren't noticed.

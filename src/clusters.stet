@@ -38,8 +38,8 @@ pub data Clustered {
 // A passage that may take more questions.
 data Open { cluster: Cluster, scope: Scope }
 
-// The questions that a stem names, from its own number on. A run is apart from any open passage,
-// which may begin or end in the middle of it.
+// A stem, and the questions after it that it names. A run is apart from any open passage, which may
+// begin or end in the middle of it.
 data Run { first: Int, last: Int }
 
 data Gatherer {

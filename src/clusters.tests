@@ -92,7 +92,8 @@ test "one run may begin in another" {
   expect dependencies("{naming(1, "1-4")};{naming(2, "2-3")};3;4;5") == [0, 1, 1, 1, 0]
 }
 
-test "only a stem that names its own number first begins a run" {
-  expect dependencies("{naming(2, each("1-3", "3-4"))};3;4") == [0, 0, 0]
+test "only a stem that names its own number or the next one first begins a run" {
+  expect dependencies("{naming(2, "3-4")};3;4") == [0, 2, 2]
+  expect dependencies("{naming(2, each("1-3", "4-5"))};3;4") == [0, 0, 0]
   expect dependencies("2. Why?;*a. x;b. y;Explanation: as in questions 2-3;;3") == [0, 0]
 }

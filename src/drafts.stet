@@ -102,8 +102,8 @@ fn stem_of(prefix: Numbered, typed: [Line]) -> Text {
   prose.unwrapped(body)
 }
 
-// If the stem names a run that begins with its own number, as in "1. Use this for questions 1-3",
-// returns the run's last number. `read` refuses any such question.
+// If the stem names a run that begins with its own number or the next, as in "1. Use this for
+// questions 2-3", returns the run's last number. `read` refuses any such question.
 pub fn end_of_own_run(prefix: Numbered, typed: [Line]) -> Int? {
   // This is only for speed.
   if not typed.any(line => line.text.lower_ascii().contains("question")) { return none }
@@ -111,7 +111,7 @@ pub fn end_of_own_run(prefix: Numbered, typed: [Line]) -> Int? {
   stem = stem_of(prefix, typed[..choice_lines.start(typed) else typed.size])
   ends = worded_phrases(stem).filter_map(phrase => {
     match phrase.scope {
-      :numbers(first, last) if first == prefix.number => last
+      :numbers(first, last) if prefix.number <= first <= prefix.number + 1 => last
 
       // "The next two questions" may or may not count this one, so the longer run is taken.
       :next(count) if cites_question(stem[phrase.start..phrase.end]) => prefix.number + count

@@ -1,6 +1,7 @@
 // Cuts a file into questions, headings and the loose text between them.
 import ./choice_lines
 import ./conventions { Conventions }
+import ./drafts
 import ./lines { Kind, Label, Line, Numbered }
 import ./passage
 import ./prose
@@ -100,7 +101,36 @@ pub fn split(lines: [Line], conventions: Conventions) -> List<Section> {
   }
 
   if open is some(current) { sections.push(trimmed(current.section)) }
-  with_passages_freed(rejoined(sections))
+  with_stems_whole(with_passages_freed(rejoined(sections)))
+}
+
+// A stem that's wrapped just before the questions that it names hasn't ended in a passage.
+fn with_stems_whole(take sections: List<Section>) -> List<Section> {
+  var kept = List<Section>()
+  for section in take sections {
+    if kept.last()?.names_run_in(section) == true {
+      kept[kept.size - 1].lines.append(section.lines)
+    } else {
+      kept.push(section)
+    }
+  }
+
+  kept
+}
+
+// Whether the text below is plainly wrapped from this stem, which then names a run.
+fn Section.names_run_in(self, below: Section) -> Bool {
+  :question(own) = @role else return false
+  if below.role is not :loose_text or choice_lines.start(@lines) is not none { return false }
+
+  (last, next) = (@lines[@lines.size - 1], below.lines[0])
+  is_indented = next.number == last.number + 1 and next.is_deeper_than(@lines[0])
+
+  // A tag such as "(2 points)" ends a stem.
+  is_unfinished = prose.is_mid_sentence(last, next) and not last.text.ends_with(")")
+  paragraph_size = below.lines.find_where(line => line.kind is :blank) else below.lines.size
+  (is_indented or is_unfinished)
+    and drafts.end_of_own_run(own, @lines + below.lines[..paragraph_size]) is not none
 }
 
 // Until a question has ended with no answer, a passage below it could have been part of its stem.
