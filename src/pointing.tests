@@ -146,3 +146,32 @@ test "passages are only merged if they say something, and have a warning if they
   full = under_twice("{heading}\n{each("Ice melts.", "1    2\n2    4")}")
   expect full.groups.size == 1 and full.warnings.is_empty()
 }
+
+test "\"the reaction above\" doesn't go on the test alone" {
+  asked: List<Text> = [
+    "In the reaction above, what is oxidized?",
+    "Which gas is most common in the air above the ocean?",
+    "Iron rusts in damp air. In the reaction above, what is oxidized?",
+    "What is the above-ground part of a carrot?",
+  ]
+  found = read_checked(List.filled_by(4, at => "{at + 1}. {asked[at]}{choices}").join("\n"))
+  expect stems(found) == asked[1..] and found.flawed == 1
+  expect found.warnings
+    == ["file1:1: question 1 is set aside: it refers to something above it, but has no passage"]
+}
+
+test "nor does it once its passage has ended" {
+  asked: List<Text> = [
+    "In the reaction above, what is oxidized?",
+    "Which gas comes from the above reaction?",
+    "Which bulb is lit in the circuit shown above?",
+    "In the above equation, what does m stand for?",
+    "Zn + 2HCl -> ZnCl2 + H2\nIn the equation above, which is a salt?",
+  ]
+  found = read_checked(
+    "Use this for questions 1-2. Zinc is dropped in acid, and a gas forms.\n\n"
+      + List.filled_by(5, at => "{at + 1}. {asked[at]}{choices}").join("\n")
+  )
+  expect stems(found) == [asked[0], asked[1], asked[4]] and found.flawed == 2
+  expect found.warnings.map(warning => warning.cut(' ').0) == ["file1:11:", "file1:15:"]
+}
