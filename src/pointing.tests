@@ -175,3 +175,61 @@ test "nor does it once its passage has ended" {
   expect stems(found) == [asked[0], asked[1], asked[4]] and found.flawed == 2
   expect found.warnings.map(warning => warning.cut(' ').0) == ["file1:11:", "file1:15:"]
 }
+
+fn any_pointer() -> Text {
+  each("the @ above", "the @ shown above", "the above @", "THE @ ABOVE", "the @\nabove")
+}
+
+fn any_thing() -> Text { each("reaction", "Pedigree", "half-cell", "équation") }
+
+test "anything that's said to be above is read as an experiment would be" {
+  typed = each(
+    "1. In #, what melts?",
+    "1. What melts in #?",
+    "1. Look at #. What melts?",
+    "1. If m = 2.5 g in #, what melts?",
+    "1. As Dr. Lee says (in #, at least), what melts?",
+    "1. Ice is warmed. In #, what melts?",
+    "Question 1 is about ice.\n1. In #, what melts?",
+    "Question 1 refers to #.\n1. What melts?",
+    "For question 1, use #. Now it's dark.\n1. What melts?",
+    "Question 7 is about ice.\n7. Why?{choices}For question 8, see #.\n8. What melts?",
+    "Ice is warmed.\n\nQuestion 1 refers to #.\n1. What melts?",
+  ).replace("#", any_pointer())
+  thing = any_thing()
+  found = read_checked(typed.replace("@", thing) + choices)
+  model = read_checked(typed.replace("@", "experiment") + choices)
+  expect found.warnings == model.warnings and found.flawed == model.flawed
+  expect stems(found).map(stem => stem.replace(thing, "experiment").replace("\n", " "))
+    == stems(model).map(stem => stem.replace("\n", " "))
+  expect found.groups.size == model.groups.size
+}
+
+test "a stem that has its own sentence or equation first needs no passage" {
+  own = each(
+    "Iron rusts.",
+    "Have you seen iron rust?",
+    "F = ma",
+    "2H2 + O2 → 2H2O",
+    "N2 + 3H2 ⇌ 2NH3",
+    "6CO2 + 6H2O + light energy -> C6H12O6 + 6O2",
+    "kinetic energy = 1/2 × mass × speed × speed",
+  )
+  pointer = any_pointer().replace("@", "equation")
+  found = read_checked("1. {own}{each(" ", "\n", "\n\n")}In {pointer}, what changes?{choices}")
+  expect stems(found).size == 1 and found.warnings.is_empty()
+}
+
+test "nor does one in which \"above\" is about science" {
+  stem = each(
+    "What is in the air above the ocean?",
+    "What is in the air above 2,000 m?",
+    "Which is the above-ground part?",
+    "Which part is the above-ground?",
+    "Why is the above average rainfall good?",
+    "If the oil floats above, which is denser?",
+    "Which is seen from above?",
+  )
+  found = read_checked("1. {stem}{choices}")
+  expect stems(found) == [stem] and found.warnings.is_empty()
+}
