@@ -4,6 +4,7 @@ import ./conventions { Conventions }
 import ./letters
 import ./lines { Label, Line, Numbered }
 import ./passage { worded_phrases }
+import ./pointing
 import ./prose
 import ./question { Place, Question }
 import ./references { TypedChoice }
@@ -45,9 +46,7 @@ pub fn read(prefix: Numbered, typed: [Line], passage: Str, conventions: Conventi
   stem = stem_of(prefix, typed[..start])
   if stem.is_empty() { fail Flaw.no_stem }
   if cites_question(stem) { fail Flaw.cites_question }
-  if passage.is_empty() and (needs_passage(stem) or only_points_at_experiment(stem)) {
-    fail Flaw.lost_passage
-  }
+  if passage.is_empty() and needs_passage(stem) { fail Flaw.lost_passage }
 
   var doubts = tail.doubts
   has_other_mark = labels.any(label => label.is_starred or label.rest.ends_with(" *"))
@@ -144,11 +143,18 @@ fn cites_question(text: Str) -> Bool {
   false
 }
 
+fn needs_passage(stem: Str) -> Bool {
+  reworded = pointing.as_experiments(stem)
+  names_thing_above(stem)
+    or reworded != stem and names_thing_above(prose.first_sentence(reworded))
+    or only_points_at_experiment(stem)
+}
+
 const shared_things = "experiment investigation setup scenario passage data table chart diagram "
   + "graph figure information results"
 
 // Whether it has words such as "the experiment above", with nothing above them in the stem itself.
-fn needs_passage(stem: Str) -> Bool {
+fn names_thing_above(stem: Str) -> Bool {
   (first_line, _) = stem.cut('\n')
   found = words.split(first_line)
   for at, word in found {

@@ -1,4 +1,5 @@
 // Text that several questions share, and the phrase in it that says which they are.
+import ./pointing
 import ./prose
 import ./words { Word, gap_before, is_among }
 
@@ -94,7 +95,7 @@ pub fn begins_by_pointing_back(text: Str) -> Bool { points_back(prose.first_sent
 
 // Whether it's only something like "Use the same experiment for questions 9-10".
 fn points_back(text: Str) -> Bool {
-  found = words.split(text)
+  found = words.split(pointing.as_experiments(text))
   found.any(word => word.is_among(backward_words)) and found.all(word => {
     word.is_among(backward_words)
       or word.is_among(pointing_words)
