@@ -78,3 +78,17 @@ test "a wide gap shows which of two like letters begins a choice" {
   )
   expect listed(read_checked("1. Why?\n{typed}")).join("|") == expected
 }
+
+fn label_warning(line: Int) -> Text {
+  "file1:1: question 1: line {line} is read as part of the choice above it, and not as a new one"
+}
+
+test "a mistyped last label doesn't join the choice above without a warning" {
+  (typed, joined, line) = each(
+    ("a. neon\n*b. zinc\nc. sulfur\nd none of the above", "sulfur d none of the above", 5),
+    ("*a. yeast\nb. moss\nc.E. coli", "moss c.E. coli", 4),
+  )
+  found = read_checked("1. Which?\n{typed}\n{second}")
+  expect listed(found).last() == joined and found.flawed == 0
+  expect found.warnings == [label_warning(line)]
+}
