@@ -92,3 +92,47 @@ test "a mistyped last label doesn't join the choice above without a warning" {
   expect listed(found).last() == joined and found.flawed == 0
   expect found.warnings == [label_warning(line)]
 }
+
+const long = "it is much like the one that we all saw"
+
+test "however the last label is mistyped, it's a choice or its line has one warning" {
+  (choices, letter) = each(
+    ("a. tin\nb. iron", "c"),
+    ("a. tin\nb. {long}\nin the lab", "c"),
+    ("A. tin\nB. {long}", "C"),
+    ("(a) tin\n(b) {long}", "c"),
+    ("  a) tin\n  b) iron\n  c) {long}", "d"),
+    ("a. tin    b. iron", "c"),
+  )
+  margin = " ".repeat(each(0, choices.bytes.skip(0, ascii_set(" ("))))
+  label = margin + letter + each(" ", ", ", ",", ".", ". ", " . ")
+  last = label + each("4", "E. coli", "none of the five above")
+  above = "1. Why?\n{choices}\n"
+
+  // With the second answer, or none, the question may be set aside.
+  answer = each("\nAnswer: A", "\nAnswer: {letter}", "")
+  found = read_checked("{above}{last}{answer}")
+  is_choice = read_checked("{above}{last}\nAnswer: {letter}").flawed == 0
+  told =
+    found.warnings.filter(warning => warning.contains(" line ") and not warning.contains("aside"))
+  expect told == if is_choice { [] } else { [label_warning(above.count("\n") + 1)] }
+  expect found.flawed == 0 or answer != "\nAnswer: A"
+}
+
+test "a wrapped line that isn't like the next label has no warning" {
+  below = each(
+    "b. {long}\n c orbitals",
+    "b. {long}\nC atoms",
+    "b. {long}\nd orbitals",
+    "b. {long}\nc-shaped",
+    "b. {long}\n\\ c orbitals",
+    "b. {long}\nc orbitals\nc. iron",
+    "b. iron\nNote: {long}\nc orbitals",
+  )
+  expect read_checked("1. Why?\n*a. tin\n{below}").warnings.is_empty()
+}
+
+test "a whole label that's joined to an earlier choice still has that warning" {
+  found = read_checked("1. Why?\n*(a) tin\n(b) {long}\nc. Then\n(c) iron")
+  expect listed(found).size == 3 and found.warnings == [label_warning(4)]
+}
