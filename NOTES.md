@@ -39,7 +39,7 @@ None.
 - A question is set aside if it has no choices or no answer, skips a letter, has answers that disagree, mentions another question, or mentions "the experiment above" without having a passage.
 - A run that a stem names, from its own number or the next, is set aside even if it's one question, and even if the stem's own warning is for another flaw, such as having no choices. The run ends at the first question whose number isn't in the rest of it.
 - A tag such as "(2 points)" at the end of a stem isn't counted as a second sentence, but a list or a table is.
-- The warning that a line in the last choice may be a passage is given once for a question, even one that's set aside, and doesn't change the exit code. A line that looks like the next choice gets the warning for that instead.
+- The warning that a line in the last choice may be a passage is given once for a question, even one that's set aside, and doesn't change the exit code. A line that looks like the next choice gets the warning for that instead. Each line that may be a mistyped last label gets its own, also in a question that's set aside.
 - A question or a passage gets one warning for all of its stray numbered lines, even if it's set aside, and that doesn't change the exit code. Below the choices, a list needs a colon above it to go without one.
 - After "for #", the numbers may be joined in any way that they may after "questions", as in "for #6 through #8".
 - A stem that's indented by just one more space than the one above isn't counted as deeper.

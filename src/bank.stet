@@ -152,12 +152,13 @@ fn Reader.add_cluster(edit self, cluster: Cluster, habits: Conventions) {
   @bank.groups.push(Group { topic, passage: cluster.passage, questions })
 }
 
-// This is for a question that's set aside too, since the next one loses its passage either way.
+// This is for a question that's set aside too, since the next one loses its passage either way,
+// and a lost choice may be why it has no answer.
 fn Reader.doubt_last_choice(edit self, entry: Entry, habits: Conventions) {
-  joined = choice_lines.possible_passage(entry.lines, habits) else return
-  message = "question {entry.prefix.number}: line {joined} is read as part of the last choice, "
-    + "and a blank line above it would make it a passage"
-  @doubts.push(Doubt { line: entry.lines[0].number, message })
+  for doubt in choice_lines.last_choice_doubts(entry.lines, habits) {
+    message = "question {entry.prefix.number}: {doubt}"
+    @doubts.push(Doubt { line: entry.lines[0].number, message })
+  }
 }
 
 // Returns none if the question is set aside.

@@ -15,6 +15,8 @@ pub data Tail {
   latest: Part = :choice,  // What a wrapped line would belong to.
   letter_column: Int = 0,  // Where the latest choice's letter is.
   possible_passage: Int? = none,  // The first line joined to that choice that may not belong to it.
+  // The lines joined to it that may be the next choice, mistyped.
+  possible_labels: List<Line> = [],
 }
 
 // How choices are labeled in this question and in its file, and where their text begins.
@@ -55,13 +57,39 @@ pub fn marks_answer(line: Line) -> Bool {
   }
 }
 
-// Returns the number of a line that's joined to the question's last choice, but may begin a
-// passage.
-pub fn possible_passage(typed: [Line], conventions: Conventions) -> Int? {
+// The doubts about lines that are joined to the question's last choice, but may not belong to it.
+pub fn last_choice_doubts(typed: [Line], conventions: Conventions) -> List<Text> {
   // This is only for speed.
-  if not typed[1..].any(line => reads_like_passage(line)) { return none }
+  if not has_doubtful_line(typed) { return [] }
 
-  sort_out(typed[try start(typed)..], conventions).possible_passage
+  first = start(typed) else return []
+  tail = sort_out(typed[first..], conventions)
+  var doubts = tail.possible_labels.map(line => joined_label_doubt(line))
+  if tail.possible_passage is some(number) {
+    doubts.push(
+      "line {number} is read as part of the last choice, and a blank line above it would make it a passage"
+    )
+  }
+
+  doubts
+}
+
+// A whole label is only joined to the line above it if that one is full.
+fn has_doubtful_line(typed: [Line]) -> Bool {
+  for at in 1..typed.size {
+    may_be_joined = typed[at].kind is not :lettered(_) or typed[at - 1].is_full()
+    if reads_like_passage(typed[at]) or may_be_joined and reads_like_label(typed[at]) {
+      return true
+    }
+  }
+
+  false
+}
+
+fn reads_like_label(line: Line) -> Bool { line.text.get(1) is some(' ' | ',' | '.') }
+
+fn joined_label_doubt(line: Line) -> Text {
+  "line {line.number} is read as part of the choice above it, and not as a new one"
 }
 
 fn reads_like_passage(line: Line) -> Bool {
@@ -103,6 +131,7 @@ pub fn sort_out(typed: [Line], conventions: Conventions) -> Tail {
   }
 
   if tail.doubts.is_empty()
+      and tail.possible_labels.is_empty()
       and tail.choices.last() is some(last)
       and last.place + 1 == tail.choices.size
       and may_hold_another(last) {
@@ -134,6 +163,13 @@ fn Tail.add_choices(edit self, line: Line, take labels: List<Label>) {
   letter = prefix.bytes.find_last_where(byte => byte.is_letter()) else panic("it has a label")
   @letter_column = line.indent + prefix[..letter].char_count()
   @possible_passage = none
+
+  // Above another choice, only a whole label is a doubt.
+  for joined in @possible_labels {
+    if joined.kind is :lettered(_) { @doubts.push(joined_label_doubt(joined)) }
+  }
+
+  @possible_labels.clear()
   @latest = :choice
   @choices.append(labels)
 }
@@ -152,8 +188,10 @@ fn Tail.add_wrapped(edit self, line: Line) {
     return
   }
 
-  if line.kind is :lettered(label) and label.place == @choices.size {
-    @doubts.push("line {line.number} is read as part of the choice above it, and not as a new one")
+  if @may_be_next_label(line) {
+    @possible_labels.push(line)
+  } else if line.kind is :lettered(label) and label.place == @choices.size {
+    @doubts.push(joined_label_doubt(line))
   } else if @possible_passage is none
       and line.indent <= @letter_column
       and reads_like_passage(line) {
@@ -170,6 +208,16 @@ fn Tail.add_wrapped(edit self, line: Line) {
   } else {
     prose.add_wrapped(edit last.rest, text)
   }
+}
+
+// Whether it's like "d none of the above" or "d, sulfur" below choice c.
+fn Tail.may_be_next_label(self, line: Line) -> Bool {
+  last = @choices[@choices.size - 1]
+  first_letter = if last.style.has('a') { 'a' } else { 'A' }
+  reads_like_label(line)
+    and line.text[0].is_letter()
+    and Int(line.text[0]) == Int(first_letter) + last.place + 1
+    and line.indent <= @letter_column
 }
 
 // Whether the text has more of the answer's letters or words, and isn't a remark on it.
