@@ -132,3 +132,10 @@ test "a choice that names others in loose words is printed as typed, and so are 
     for name in named.bytes { expect printed[name - 'A'] == metals[name - 'A'] }
   }
 }
+
+// Whether a dozen versions all have the choices just as they're typed.
+fn is_never_changed(typed: Str) -> Bool { dealt(typed).all(printed => printed.join("|") == typed) }
+
+test "\"B and up\" and \"B onward\" keep their meaning" {
+  expect is_never_changed("neon|zinc|iron|{each("choices B and up", "B onward")}")
+}
