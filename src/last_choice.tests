@@ -139,3 +139,15 @@ fn is_never_changed(typed: Str) -> Bool { dealt(typed).all(printed => printed.jo
 test "\"B and up\" and \"B onward\" keep their meaning" {
   expect is_never_changed("neon|zinc|iron|{each("choices B and up", "B onward")}")
 }
+
+test "a range that's open at one end is printed as typed, among choices that never move" {
+  letter = each("A", "a", "B", "(c)", "choice A", "answer b")
+  range = each("@ and up", "@ onward", "@ onwards", "after @", "Before @").replace("@", letter)
+  wording = each("@", "all of those @", "@ are metals", "any choice but @").replace("@", range)
+  expect is_never_changed(each("tin|iron|zinc|lead|{wording}", "tin|iron|zinc|{wording}|lead|gold"))
+}
+
+test "the same words about science don't stop the shuffle" {
+  other = each("after a storm", "Before a meal", "5 V and up", "10 °C and up", "from 1950 onward")
+  expect Set.of(dealt("{other}|tin|iron").map(printed => printed[0])).size == 3
+}
