@@ -24,7 +24,7 @@ None.
 - "For #1-3", "in #5" and "problem 5" in a stem are only words.
 - A passage for "questions 1 and 3" has all of 1 to 3, with no warning. For "1-2 and 4" it has 1 and 2, with a warning.
 - A choice that talks about other choices keeps its letter, and no choice is shuffled past it.
-- Choices aren't shuffled at all if they're just true and false, or yes and no, or if one points at others by position, as "the first two" does.
+- Choices aren't shuffled at all if they're just true and false, or yes and no, or if one points at others by position, as "the first two" and "B onward" do.
 - Rewritten letters are capitals, in alphabetical order. A range such as "A through C" isn't rewritten, and every choice in it keeps its letter.
 - "Answer: C" means the letter, with a warning if another choice says just "C". A line below an answer is part of it if it has more letters or more of a choice's words.
 - A star that may be part of a choice is printed, with a warning if it sets one choice or the answers apart. So is an "Answer:" in the middle of a choice's line.

@@ -13,7 +13,7 @@ pub const linking_words = "and or nor but not except both either neither only al
 
 // The article "a" is never followed by one of these.
 const words_after_a_letter = "and or nor but except only alone is are was has with without plus "
-  + "because if then to through thru until above applies does too also"
+  + "because if then to through thru until above applies does too also onward onwards"
 
 // A letter that stands alone. Its span includes any brackets of its own, as in "(a)".
 pub data Letter { place: Place, word: Size, start: Size, end: Size }
@@ -105,6 +105,16 @@ fn Lettered.ends_range(self, at: Int) -> Bool {
     or is_among(@words, first.word - 1, "between")
 }
 
+// Whether it has a range with only one end, such as "B and up" or "after choice B".
+pub fn Lettered.has_open_range(self) -> Bool {
+  @letters.any(letter => {
+    first = if @follows_word_for_choice(letter) { letter.word - 1 } else { letter.word }
+    is_among(@words, first - 1, "after before")
+      or is_among(@words, letter.word + 1, "onward onwards")
+      or is_among(@words, letter.word + 1, "and") and is_among(@words, letter.word + 2, "up")
+  })
+}
+
 // Every choice that the text could mean, including those inside a range such as "A through C".
 pub fn Lettered.possible_places(self) -> List<Place> {
   var places = @letters.map(letter => letter.place)
@@ -138,7 +148,7 @@ pub fn Lettered.as_mentions(self) -> Choice? {
   first = try @letters.first()
   is_bare = @is_bare() and @letters.size > 1
   if @words.any(word => is_run_of_letters(@text[word.start..word.end].bytes)) { return none }
-  if not is_bare and not @follows_word_for_choice(first) { return none }
+  if not is_bare and not @follows_word_for_choice(first) or @has_open_range() { return none }
 
   var mentions: List<Mention> = [Mention { places: [first.place], conjunction: "", following: "" }]
   for at in 1..@letters.size {

@@ -25,7 +25,10 @@ pub fn choices(typed: [TypedChoice], context: Str) -> Choices {
   around = letters.find(context)
   var found = sure_mentions(texts, around) else pinned_by_letters(texts, around)
 
-  reaches = List.filled_by(texts.size, place => reach(texts[place].words, place))
+  reaches = List.filled_by(texts.size, place => {
+    if texts[place].has_open_range() { Reach.particular } else { reach(texts[place].words, place) }
+  })
+
   keeps_order = reaches.has(:particular)
     or typed.all(
       choice => choice.text.lower_ascii().trim_suffix(".") is "true" | "false" | "yes" | "no"
@@ -96,11 +99,11 @@ fn pinned_by_letters(texts: [Lettered], context: Lettered) -> List<Choice> {
   })
 }
 
-// How a choice refers to others without using their letters.
+// How a choice refers to others that it doesn't name by their letters.
 type Reach =
   | nothing
   | sweeping    // "All of the above" means the same however those above are arranged.
-  | particular  // "The first two answers" doesn't.
+  | particular  // "The first two answers" doesn't, and nor does "B onward".
 
 const groups =
   "above these those them preceding foregoing following below others aforementioned statements "

@@ -39,8 +39,9 @@ test "each list of letters follows its own choices" {
 }
 
 test "letters whose order or grouping may matter aren't rewritten" {
-  last = each("A and B or C", "A then B then C", "choice A before B and C", "choice A or BC")
+  last = each("A and B or C", "A then B then C", "choice A or BC")
   expect freedoms("iron|salt|zinc|tin|{last}") == "ppp.p"
+  expect freedoms("iron|salt|zinc|tin|choice A before B and C") == "ppppp"
 }
 
 test "letters that may be the subject pin the choices that they might name" {
