@@ -151,3 +151,7 @@ test "the same words about science don't stop the shuffle" {
   other = each("after a storm", "Before a meal", "5 V and up", "10 °C and up", "from 1950 onward")
   expect Set.of(dealt("{other}|tin|iron").map(printed => printed[0])).size == 3
 }
+
+test "boron and carbon aren't relettered" {
+  expect is_never_changed("Na and Mg|K and Ca|Fe and Co|B and C")
+}
