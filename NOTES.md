@@ -1,7 +1,7 @@
 # Notes
 
 ## Open questions about the spec
-None.
+- **May a shuffle print "B and C" beside chemical symbols?** "A and C" can't be symbols, so it's still relettered there, and a student could take its new letters for boron and carbon. The key is right for the choices that it names. The alternative is never to reletter beside symbols.
 
 ## Rules that must always hold
 1. Each key matches its own version exactly.
@@ -25,6 +25,7 @@ None.
 - A passage for "questions 1 and 3" has all of 1 to 3, with no warning. For "1-2 and 4" it has 1 and 2, with a warning.
 - A choice that talks about other choices keeps its letter, and no choice is shuffled past it.
 - Choices aren't shuffled at all if they're just true and false, or yes and no, or if one points at others by position, as "the first two" and "B onward" do.
+- Beside chemical symbols, "b and c" is as unsure as "B and C", since it would be rewritten in capitals. So is a "C and D" once moving a "none of the above" has made it "B and C".
 - Rewritten letters are capitals, in alphabetical order. A range such as "A through C" isn't rewritten, and every choice in it keeps its letter.
 - "Answer: C" means the letter, with a warning if another choice says just "C". A line below an answer is part of it if it has more letters or more of a choice's words.
 - A star that may be part of a choice is printed, with a warning if it sets one choice or the answers apart. So is an "Answer:" in the middle of a choice's line.

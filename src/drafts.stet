@@ -1,6 +1,7 @@
 // Makes a question from its lines, or says why it isn't fit for a test.
 import ./choice_lines { Tail }
 import ./conventions { Conventions }
+import ./elements
 import ./letters
 import ./lines { Label, Line, Numbered }
 import ./passage { worded_phrases }
@@ -69,6 +70,13 @@ pub fn read(prefix: Numbered, typed: [Line], passage: Str, conventions: Conventi
     prove moved.any(choice => choice.is_correct)
     choices = moved.map(choice => choice.with_letters_sorted())
     doubts.push("\"none of the above\" is moved to the end")
+
+    // If "C and D" has become "B and C" beside symbols, it's read as the clean copy will be.
+    retyped =
+      choices.map(choice => TypedChoice { text: choice.wording(), is_correct: choice.is_correct })
+    if elements.may_be_named(retyped.map(choice => letters.find(choice.text))) {
+      choices = references.choices(retyped, context)
+    }
   }
 
   if not references.is_none_last(choices) { fail Flaw.two_nones }

@@ -170,6 +170,7 @@ test "beside any symbols, letters that could be symbols stay as typed and keep t
 test "other letters, and letters beside other words, still follow their choices" {
   (first, named) = each(
     ("Na", "A and C"),
+    ("K and Ca", "A and C"),
     ("Na", "B and D"),
     ("Na", "choices B and C"),
     ("NaCl", "B and C"),

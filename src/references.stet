@@ -3,6 +3,7 @@
 // A wrong guess must only cost some shuffling. So letters are rewritten only when they surely name
 // choices, and otherwise the choices that they might name stay where they are.
 import ./choice_order { Order, is_rearranged }
+import ./elements
 import ./letters { Lettered, linking_words, words_for_choice }
 import ./question { Choice, Choices, Freedom, Place }
 import ./words { Word, is_among }
@@ -55,6 +56,7 @@ fn sure_mentions(texts: [Lettered], context: Lettered) -> List<Choice>? {
 
   if context.words.any(word => word.is_among(lettered_subjects)) { return none }
   if context.letters.any(letter => letter.place < texts.size) { return none }
+  if elements.may_be_named(texts) { return none }
 
   has_letters = texts.map(text => {
     text.is_bare() or text.possible_places().any(place => place < texts.size)
