@@ -136,3 +136,25 @@ test "a whole label that's joined to an earlier choice still has that warning" {
   found = read_checked("1. Why?\n*(a) tin\n(b) {long}\nc. Then\n(c) iron")
   expect listed(found).size == 3 and found.warnings == [label_warning(4)]
 }
+
+test "a blank that's wrapped from a choice is printed" {
+  found = read_checked("""
+    1. Which frame is for a hypothesis?
+    *a. If I add light, then the height of the plant will
+    ____
+    b. My favorite plant is
+       ____
+       because it is green
+    c. Plants are alive
+    ____________
+    2. Which is a gas?
+    a. iron
+    *b. neon
+    """)
+  expect listed(found) == [
+    "*If I add light, then the height of the plant will ____",
+    "My favorite plant is ____ because it is green",
+    "Plants are alive",
+  ]
+  expect found.groups.size == 2 and found.warnings.is_empty()
+}
