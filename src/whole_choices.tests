@@ -158,3 +158,24 @@ test "a blank that's wrapped from a choice is printed" {
   ]
   expect found.groups.size == 2 and found.warnings.is_empty()
 }
+
+test "wherever a choice above the last is wrapped, it keeps its blanks" {
+  blank = each("__", "___", "_ _ _", "_".repeat(45))
+  wording = each("@", "the plant will @", "@ grows", "it is @ because it is @")
+  wrapped = wording.replace("@", "{each(" ", "\n", "\n   ")}{blank}{each(" ", "\n")}")
+  at = each(0, 1)
+  var typed: List<Text> = ["tin", "iron"]
+  var expected = copy typed
+  typed[at] = wrapped.trim_end()
+  expected[at] = wording.replace("@", blank)
+
+  found = read_checked("1. Why?\na. {typed[0]}\nb. {typed[1]}\n*c. zinc{second}")
+  expect listed(found) == expected + ["*zinc"] and found.warnings.is_empty()
+}
+
+test "any other divider is still left out" {
+  above = "1. Why?\n*a. tin\n{each("", "-----\n", "====\n")}b. iron\n"
+  below = each("", "\nExplanation: since\na. is soft", "\nJ. Dalton", "\nAnswer: A") + second
+  expect read_checked("{above}____{below}").groups
+    == read_checked("1. Why?\n*a. tin\nb. iron{below}").groups
+}
