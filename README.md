@@ -45,6 +45,7 @@ See [examples/](examples). Wrapped lines are joined, and lists and tables keep t
 - **A mistyped last label,** such as `d none of the above`, `d, sulfur` or `c.E. coli`, is read as a wrapped line of the choice above. There's a warning if it begins with the next letter in that choice's case, then a space, a comma or a full stop, and is indented no deeper than that choice's letter. So a wrapped `d orbitals` gets one too, unless you indent it, while `d; sulfur`, `dsulfur` and `d` alone don't.
 - **"B and up", "B onward", "after B" and "before choice B"** are printed as typed, and that question's choices aren't shuffled. Any letter that stands alone counts, as in "after S phase", but not the article in "after a storm", a unit, or an `a` that looks like the article. Other wordings, such as "choices B and higher" or "from B on", aren't noticed, and can change their meaning.
 - **"B and C" beside a choice that's only chemical symbols,** such as "Na" or "K and Ca", may be boron and carbon. It's printed as typed, and choices B and C keep their letters. That goes for any list whose letters are all symbols, in either case, but not for "A and C" or "choices B and C". Beside only formulas or names, such as "NaCl" or "sodium", it's relettered.
+- **A line of only underscores** is a blank in the choice above it if another choice of that question follows. Below the last choice it's a divider, and is left out with no warning, so keep that choice's blank on the same line as its words. So is a line with other marks, such as `-----` or `____ + ____`.
 - **"For #6-7" or "for #6 and #7"** names questions only in a passage's first sentence, and there it always does, even if you meant beakers. With one number, write "for question 6". If there's no blank line above it, it has to name the next question and be indented no deeper than the stem above, or it may be read as part of that question.
 
 ## What's proved, and what's tested

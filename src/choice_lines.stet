@@ -13,6 +13,7 @@ pub data Tail {
   doubts: List<Text> = [],
   is_tangled: Bool = false,  // There's a wrapped line below columns, so it could belong to any.
   latest: Part = :choice,  // What a wrapped line would belong to.
+  choice_line: Int = 0,  // The number of the latest choice's first line.
   letter_column: Int = 0,  // Where the latest choice's letter is.
   possible_passage: Int? = none,  // The first line joined to that choice that may not belong to it.
   // The lines joined to it that may be the next choice, mistyped.
@@ -98,6 +99,20 @@ fn reads_like_passage(line: Line) -> Bool {
 
 // `typed` begins with choice A.
 pub fn sort_out(typed: [Line], conventions: Conventions) -> Tail {
+  // Until the last choice is found, a "____" could be a divider below it.
+  tail = sort_lines(typed, conventions, blanks_end: 0)
+  if not typed.any(line => is_blank_to_fill(line)) { return tail }
+  sort_lines(typed, conventions, blanks_end: tail.choice_line)
+}
+
+const underscores = ascii_set("_ ")
+
+fn is_blank_to_fill(line: Line) -> Bool {
+  line.kind is :divider and line.text.trim_chars(underscores).is_empty()
+}
+
+// A "____" is wrapped from its choice if it's above the line numbered `blanks_end`.
+fn sort_lines(typed: [Line], conventions: Conventions, blanks_end: Int) -> Tail {
   first = label_of(typed[0]) else panic("the first line is a choice")
   habits = Habits {
     styles: [first.style, conventions.choice_style else first.style],
@@ -109,7 +124,14 @@ pub fn sort_out(typed: [Line], conventions: Conventions) -> Tail {
   var tail = Tail {}, previous = 0
   for at, line in typed {
     match line.kind {
-      :blank | :divider => continue
+      :blank => continue
+      :divider => {
+        if line.number < blanks_end and tail.latest is :choice and is_blank_to_fill(line) {
+          tail.add_wrapped(line)
+        }
+
+        continue
+      }
       :lettered(label) if at == 0 or tail.is_choice(label, line, typed[previous], habits) => {
         // In other styles, the next letter may be the "C." of "vitamin C." or a symbol in brackets.
         is_split = is_crowded
@@ -161,6 +183,7 @@ fn Tail.is_choice(self, label: Label, line: Line, previous: Line, habits: Habits
 fn Tail.add_choices(edit self, line: Line, take labels: List<Label>) {
   prefix = line.text.trim_suffix(labels[labels.size - 1].rest)
   letter = prefix.bytes.find_last_where(byte => byte.is_letter()) else panic("it has a label")
+  @choice_line = line.number
   @letter_column = line.indent + prefix[..letter].char_count()
   @possible_passage = none
 
