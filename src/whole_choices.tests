@@ -179,3 +179,15 @@ test "any other divider is still left out" {
   expect read_checked("{above}____{below}").groups
     == read_checked("1. Why?\n*a. tin\nb. iron{below}").groups
 }
+
+fn topic_warning(line: Int) -> Text {
+  "file1:{line}: line {line} may be wrapped from the one above, but is read as a topic. "
+    + "Join the two, or put a blank line between them"
+}
+
+test "a wrapped \"Chapter 3\" doesn't start a topic without a warning" {
+  last = "c. the yellow element that we studied in the lab, see textbook\nChapter 3"
+  found = read_checked("1. Which is a metal?\na. neon\n*b. zinc\n{last}\n{second}")
+  expect found.groups.map(group => group.topic) == ["file1", "Chapter 3"] and found.flawed == 0
+  expect found.warnings == [topic_warning(5)]
+}
