@@ -191,3 +191,25 @@ test "a wrapped \"Chapter 3\" doesn't start a topic without a warning" {
   expect found.groups.map(group => group.topic) == ["file1", "Chapter 3"] and found.flawed == 0
   expect found.warnings == [topic_warning(5)]
 }
+
+test "a heading with no title has a warning just where it may be wrapped, whatever its case" {
+  heading = each("chapter 3", "Chapter 3", "CHAPTER 12", "Chapter 3:", "Unit 3", "UNIT  3 :")
+  (above, may_be_wrapped) = each(
+    ("b. {long}", true),
+    ("b. iron\nExplanation: {long}", true),
+    ("b. iron\n7. Explain why {long}", true),
+    ("b. iron\n\nPassage: {long}", true),
+    ("b. see the", true),
+    ("b. {long}.", false),
+    ("b. {long}\n", false),
+    ("b. iron", false),
+  )
+  found = read_checked("1. Why?\n*a. tin\n{above}\n{each("", "   ")}{heading}{second}")
+  expect found.warnings.has(topic_warning(above.count("\n") + 4)) == may_be_wrapped
+  expect found.groups.map(group => group.topic == "file1") == [true, false]
+}
+
+test "one with a title or a mark of its own has none" {
+  heading = each("Chapter 3: Cells", "UNIT 3: Chapter 4", "Topic: Chapter 3", "## Chapter 3")
+  expect read_checked("1. Why?\n*a. tin\nb. {long}\n{heading}{second}").warnings.is_empty()
+}
