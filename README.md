@@ -39,7 +39,7 @@ See [examples/](examples). Wrapped lines are joined, and lists and tables keep t
 - **A heading with nothing below it,** such as "Use the diagram for questions 1-2", gets a warning that a picture may be missing, and its questions are used. A picture that's missing from a stem isn't noticed.
 - **A stem that leans on another question** is set aside if it has words like "question 5", "the previous problem" or "the graph shown above". "In #5" and "problem 5" aren't noticed.
 - **"The reaction above",** "the reaction shown above" and "the above reaction" are read like "the experiment above", in a stem or a heading, with any one word for "reaction". A comma, a full stop or a question mark has to follow, so "the air above the ocean" stays, but "What is in the sky above?" is set aside. "The reaction above is fast", "the redox reaction above," and "Use the reaction above for questions 3-4" aren't noticed. A stem stays if it first has its own line, sentence or equation. An equation needs an arrow, or an `=` that isn't followed by a plain number.
-- **A wrapped line that looks like a note or a heading,** such as `source: the sun` or `chapter 3`, is read as one. There's a warning if it's in lower case below a long, unfinished line, or if the line above stops at a word such as "in".
+- **A wrapped line that looks like a note or a heading,** such as `source: the sun` or `chapter 3`, is read as one. There's a warning if it's in lower case below a long, unfinished line, or if the line above stops at a word such as "in". A heading with no title, such as `Chapter 3` or `UNIT 3`, needn't be in lower case, so put a blank line above one that you mean. A wrapped `Chapter 3: Cells` can still start a topic with no warning.
 - **"In this experiment" or "In the same experiment"** sets a question aside if it opens a stem of one sentence that has no passage. A longer stem stays, even if its second sentence is only "Choose one.", and so does one that has those words elsewhere. Common abbreviations such as "Dr." and "E. coli" don't end a sentence, but a rare one may.
 - **A passage with no heading, straight under a long last choice,** looks like a wrapped line and is read as one. There's a warning if the line begins with a capital letter, has five words or more and is indented no deeper than that choice's letter. Put a blank line above a passage, or indent a wrapped line.
 - **A mistyped last label,** such as `d none of the above`, `d, sulfur` or `c.E. coli`, is read as a wrapped line of the choice above. There's a warning if it begins with the next letter in that choice's case, then a space, a comma or a full stop, and is indented no deeper than that choice's letter. So a wrapped `d orbitals` gets one too, unless you indent it, while `d; sulfur`, `dsulfur` and `d` alone don't.

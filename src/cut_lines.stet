@@ -19,7 +19,7 @@ pub fn find(all: [Section]) -> List<Doubt> {
     }
 
     next = all.get(at + 1) else continue
-    if not prose.is_mid_sentence(typed[typed.size - 1], next.lines[0]) { continue }
+    if not may_be_wrapped(typed[typed.size - 1], next.lines[0]) { continue }
     match next.role {
       :topic(_) => found.push(doubt(next.lines[0], "a topic"))
       :passage_end => found.push(doubt(next.lines[0], "the end of a passage"))
@@ -29,6 +29,12 @@ pub fn find(all: [Section]) -> List<Doubt> {
   }
 
   found
+}
+
+// "Chapter 3" has its capital even in the middle of a sentence.
+fn may_be_wrapped(previous: Line, line: Line) -> Bool {
+  text = if line.is_untitled_heading() { line.text.lower_ascii() } else { line.text }
+  prose.is_mid_sentence(previous, Line { ..line, text })
 }
 
 fn doubt(line: Line, reading: Str) -> Doubt {

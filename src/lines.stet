@@ -175,6 +175,11 @@ pub fn Label.with_words(self, text: Str) -> Label {
   Label { ..self, is_starred, rest: if is_starred { bare.trim() } else { text } }
 }
 
+// Whether it's a heading such as "Chapter 3", whose topic is the whole line.
+pub fn Line.is_untitled_heading(self) -> Bool {
+  @kind is :topic(name) and name.words().list() == @text.trim_suffix(":").words().list()
+}
+
 // Whether it's long enough that its typist may have wrapped it.
 pub fn Line.is_full(self) -> Bool { @indent + @text.char_count() >= 40 }
 
