@@ -97,6 +97,13 @@ const odd_lines: List<Text> = [
   "Use the same data.",
   "Use the same experiment for questions 2-3.",
   "2. In this experiment, why?",
+  "1. Beans grow in the dark, so use this for",
+  "questions 2-3.",
+  "Questions 2-3 refer to the reaction above.",
+  "____",
+  "c none",
+  "Chapter 3",
+  "3. Which?\n*a. Na\nb. Mg\nc. Al\nd. b and c",
   "1. What?\n*a. x\nb. y",
   "2. Who?\na. x\nb. y*\nc. all of the above",
 ]

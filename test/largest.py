@@ -81,3 +81,15 @@ assert run("clean", "long_run.txt", exit_code=1).count("its passage is in questi
 save("long_sentences.txt", "Use it " + "for #1 and\n" * 50_000 + "for #1-2.\n\n" + question(1) + question(2)
      + "3. In this experiment " + "and so\nWhy " * 50_000 + "\n*a. tin\nb. iron\n")
 assert "for questions 1-2." in run("clean", "long_sentences.txt", exit_code=1)
+
+save("later_run.txt", run_of_all.replace("questions 1-", "\n   questions 2-", 1))
+assert run("clean", "later_run.txt", exit_code=1).count("its passage is in question 1,") == 49_999
+
+save("things_above.txt", "1. Why " + "is the air above the sea, and\nthe x = 2 " * 50_000 + "in the cycle above?\n*a. tin\nb. iron\n")
+run("check", "things_above.txt", exit_code=1)
+
+save("blanks_and_labels.txt", "1. Why?\n*a. tin\n" + "____\n" * 50_000 + "b. iron\n" + "c none\n" * 50_000)
+assert run("clean", "blanks_and_labels.txt").count("____") == 50_000
+
+save("symbols.txt", "1. Why?\n*a. " + "Na and\n" * 50_000 + "Mg\nb. tin\nc. iron\nd. C and B\n")
+assert "C and B" in run("clean", "symbols.txt")
