@@ -45,7 +45,7 @@ See [examples/](examples). Wrapped lines are joined, and lists and tables keep t
 - **A mistyped last label,** such as `d none of the above`, `d, sulfur` or `c.E. coli`, is read as a wrapped line of the choice above. There's a warning if it begins with the next letter in that choice's case, then a space, a comma or a full stop, and is indented no deeper than that choice's letter. So a wrapped `d orbitals` gets one too, unless you indent it, while `d; sulfur`, `dsulfur` and `d` alone don't.
 - **"B and up", "B onward", "after B" and "before choice B"** are printed as typed, and that question's choices aren't shuffled. Any letter that stands alone counts, as in "after S phase", but not the article in "after a storm", a unit, or an `a` that looks like the article. Other wordings, such as "choices B and higher" or "from B on", aren't noticed, and can change their meaning.
 - **"B and C" beside a choice that's only chemical symbols,** such as "Na" or "K and Ca", may be boron and carbon. It's printed as typed, and choices B and C keep their letters. That goes for any list whose letters are all symbols, in either case, but not for "A and C" or "choices B and C". Beside only formulas or names, such as "NaCl" or "sodium", it's relettered.
-- **A line of only underscores** is a blank in the choice above it if another choice of that question follows. Below the last choice it's a divider, and is left out with no warning, so keep that choice's blank on the same line as its words. So is a line with other marks, such as `-----` or `____ + ____`.
+- **A line of only underscores** is a blank in the choice above it if another choice of that question follows. Below the last choice it's a divider, and is left out with no warning, so keep that choice's blank on the same line as its words. A line with other marks, such as `-----` or `____ + ____`, is a divider wherever it is among the choices.
 - **"For #6-7" or "for #6 and #7"** names questions only in a passage's first sentence, and there it always does, even if you meant beakers. With one number, write "for question 6". If there's no blank line above it, it has to name the next question and be indented no deeper than the stem above, or it may be read as part of that question.
 
 ## What's proved, and what's tested
@@ -54,7 +54,7 @@ These are proved, for the questions as they were read:
 - A shuffle loses and repeats no choice, and each keeps its words and its star.
 - Letters that were recognized as naming other choices name the same ones afterward.
 - A choice that was recognized as having to stay keeps its letter in a shuffle. One like "all of the above" also has the same choices above it.
-- Moving a "none of the above" puts it last. The other choices keep their order, words and stars, and letters that were recognized name the same choices. No shuffle then puts an ordinary choice below it.
+- Moving a "none of the above" puts it last. The other choices keep their order, words and stars, and letters that were recognized name the same choices. No shuffle then puts an ordinary choice below it. If the move leaves letters that could be chemical symbols, the choices are read again from their words, which is only tested.
 - A version's test and key are printed from one layout. In it the questions are numbered from 1 and the choices lettered from A, each question's answers are exactly the letters beside its starred choices, and a passage is given the numbers of the questions beneath it. The proof stops there. Writing the letters into "both A and C" and the numbers into "questions 4-6", wrapping the text and drawing the key's table are only tested.
 - The program only reads files and saves a folder, and never asks to replace one.
 
@@ -63,7 +63,7 @@ These are checked on every question as it's read, which is set aside otherwise:
 - Its passage wasn't found to be missing.
 
 These are only tested:
-- All of the reading: finding the stems, answers and passages, recognizing which choices mention others or say "none of the above", noticing that a passage is missing or a question is a repeat, and gathering the questions into one bank. It rests on English wording and on guesses, so read the warnings.
+- All of the reading: finding the stems, answers and passages, recognizing which choices mention others, have an open range, may be chemical symbols or say "none of the above", noticing that a passage is missing or a question is a repeat, and gathering the questions into one bank. It rests on English wording and on guesses, so read the warnings.
 - That no question is lost inside another without a warning, within the limits above. Generated files have any numbers, in any order and mix of styles.
 - That letters which might name choices keep their meaning when they aren't rewritten.
 - The printed sheets, and that each test is saved with its own key. Generated banks of several files and topics, with flawed and repeated questions, are run through the whole program, and the tests are marked against their keys from the printed text.

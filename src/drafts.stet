@@ -151,6 +151,7 @@ fn cites_question(text: Str) -> Bool {
   false
 }
 
+// A stem that begins with a sentence of its own may mean that by "the reaction above".
 fn needs_passage(stem: Str) -> Bool {
   reworded = pointing.as_experiments(stem)
   names_thing_above(stem)
