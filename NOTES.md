@@ -1,7 +1,7 @@
 # Notes
 
 ## Open questions about the spec
-- **May a shuffle print "B and C" beside chemical symbols?** "A and C" can't be symbols, so it's still relettered there, and a student could take its new letters for boron and carbon. The key is right for the choices that it names. The alternative is never to reletter beside symbols.
+- **Should a reworded question still count as the one on an earlier test?** It's known as a repeat is, so mending a typo in its stem, choices or passage makes it a new question. `--avoid` then warns that the old one is gone, and the new one can be on the retake unless it's skipped by number.
 
 ## Rules that must always hold
 1. Each key matches its own version exactly.
@@ -13,11 +13,13 @@
 7. My banks, and the tests and keys that I've already made, are never overwritten.
 8. The clean copy reads back as the same bank.
 9. A question whose passage is known to be missing never goes on a test.
+10. A question that I've left out is on no version, and one in my banks that I've asked for is on every version.
+11. The same files, options and seed give the same sheets. Without `--use`, `--skip`, `--keep` or `--avoid`, a seed gives what it did before they were added.
 
 ## Other rules
 - "A and C" can mean vitamins, blood types or beakers. Where that isn't sure, the words are left alone and choices A and C keep their letters. If nothing in the question hints at it, they're relettered.
 - A "none of the above" that isn't typed last is moved to the end, with a warning, even past an "all of the above". If that could change what a letter means, the question is set aside. So is one that has a second "none" which would still be above an ordinary choice. "None of the following" isn't moved.
-- A test uses only some of a passage's questions just if no mix of whole passages and single questions meets the quota, and then with a warning.
+- A passage's questions that are neither asked for nor left out are picked together. A test uses only some of them just if no mix of such sets and single questions meets the quota, and then with a warning.
 - All versions have the same questions. Only the order differs.
 - Only a doubtful numbered list gets a warning. So written-answer questions numbered `1.` and `2.`, with no blank lines, can pass for a list in the stem or the passage above them, if they have no question mark and don't begin with a word such as "Explain". So can a like question that's the file's last.
 - Questions whose picture may be missing go on a test, with a warning.
@@ -26,6 +28,7 @@
 - A choice that talks about other choices keeps its letter, and no choice is shuffled past it.
 - Choices aren't shuffled at all if they're just true and false, or yes and no, or if one points at others by position, as "the first two" and "B onward" do.
 - Beside chemical symbols, "b and c" is as unsure as "B and C", since it would be rewritten in capitals. So is a "C and D" once moving a "none of the above" has made it "B and C".
+- "A and C" is relettered even beside chemical symbols, so a shuffle may print it as "B and C" there.
 - Rewritten letters are capitals, in alphabetical order. A range such as "A through C" isn't rewritten, and every choice in it keeps its letter.
 - "Answer: C" means the letter, with a warning if another choice says just "C". A line below an answer is part of it if it has more letters or more of a choice's words.
 - A star that may be part of a choice is printed, with a warning if it sets one choice or the answers apart. So is an "Answer:" in the middle of a choice's line.
@@ -33,7 +36,7 @@
 - If only the last line of choices holds several, with no wide gap, it's split in the styles `a.` and `a)`. In others it gets a warning.
 - Passages with the same words are merged under the first one's topic, unless they're bare headings.
 - "The following question" in a passage is left as typed if someone asks it, or a colon and a question follow it.
-- A passage's questions keep their order, and all have the topic of the first. If a passage is cut short, its first questions are the ones used.
+- A passage's questions keep their order, and all have the topic of the first. If a quota cuts them short, the first of those that it could pick are used. However they got on a test, they're beneath one copy of the passage, and a passage with none of them isn't printed.
 - A passage keeps its wording, but the question numbers in it are those of each version.
 - Sentences between questions are taken for a passage even without a heading. One that doesn't say where it ends runs to the next passage or topic, with a warning.
 - If a passage's numbers don't match the questions below it, it gets as many as it names, with a warning.
@@ -47,6 +50,13 @@
 - A question may have several answers. Its key gives them all, with a warning unless the stem says "that apply".
 - A repeated question is used once, as it was first typed, even if its choices are in another order and "both A and C" was relettered to match. That only changes the exit code if the answers differ.
 - Topics are matched whatever their case. Once there's a quota, topics without one are left out.
+- `--use` and `--keep` ask for questions, and `--skip` and `--avoid` leave them out. A number outranks a folder. It's refused if `--use` and `--skip` name the same question, or if `--keep` and `--avoid` do and no number settles it. If that question is no longer in the banks, there's only the warning.
+- A list is like `3,7-9`, in the clean copy's numbers, and may have spaces around a number. One that can't be read, or has an empty part or a number that the clean copy lacks, is refused.
+- A question that's asked for counts toward its topic's quota. It's refused if that's more than the quota, if the topic has no quota while others do, or if too few are left. The number left counts those that are asked for.
+- With no quotas, `--use` or `--keep` makes a test of just what's asked for, and otherwise it's all that isn't left out. A test with no questions is refused, even if that's because all of a kept test is gone.
+- A question of an earlier test is known as a repeat is. Each that's no longer usable in the banks gets a warning, with the folder and its number in that bank.txt, which doesn't change the exit code.
+- An earlier test is read from its keys and from the numbers as they're typed in its bank.txt. One key that can be read is enough, and the test sheets needn't be there. The folder is refused if its keys disagree, if a question that they give is missing from bank.txt, damaged or there twice, or if its first test sheet plainly has other questions.
+- With `--skip` or `--avoid`, `check` has a last column, "Left", of each topic's questions that aren't left out.
 - Versions get different keys, unless 50 shuffles can't find a new one, and then there's a warning.
 - The clean copy is sorted by topic and numbered afresh, and keys give those numbers. Comments, and all that was set aside, are at its end as comments.
 - The clean copy says "the next 2 questions" where a passage's new numbers would be misread, as in "For questions 1-2, 3 beans are planted". The tests always give the numbers.
