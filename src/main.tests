@@ -95,6 +95,28 @@ test "the seed on a key repeats its run, even from the clean copy" with scenario
   })
 }
 
+// Each question's number in bank.txt, and then its answer, as in "2D 11C".
+fn key_in_brief(path: Str) -> Text {
+  rows = contents(path).lines()[4..].map(row => row.words().map(word => "{word}"))
+  rows.map(row => row[2] + row[1]).join(" ")
+}
+
+test "a seed on an old key still gives the same versions" with scenarios {
+  (options, first, second) = each(
+    (
+      "--seed 7",
+      "2D 11C 12B 4B 5A 6D 1C 7B 8A 13C 9D 3C 10B",
+      "10C 9D 13B 3C 4D 5B 6D 7B 11B 12A 1A 8A 2D",
+    ),
+    ("--seed 7 -t chemistry=3 -t Cells=4", "9D 1A 10C 4A 5C 6D 13C", "13C 9D 1B 10C 4A 5B 6D"),
+    ("--seed 8 -t Cells=5 -t Nutrition=1", "7B 4A 5A 6D 1A 3C", "7B 3C 4D 5A 6D 1A"),
+  )
+  with_banks(() => {
+    expect run_command("make biology.txt chemistry.txt -o quiz {options}").exit_code == 0
+    expect key_in_brief("quiz/key-1.txt") == first and key_in_brief("quiz/key-2.txt") == second
+  })
+}
+
 test "make says when it has had to compromise" with scenarios {
   with_banks(() => {
     write_file(
