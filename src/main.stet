@@ -10,11 +10,12 @@ import ./clean_copy
 import ./decoding
 import ./layout
 import ./prose
-import ./question { Group, has_no_repeats }
+import ./question { Group, has_no_repeats, uses }
 import ./quotas { Count, Quota }
 import ./sheets { Heading }
 import ./summary
 import ./versions { Dealer }
+import ./wishes { Wishes }
 
 // Files are only read, or written as a new folder, so nothing is overwritten.
 claim never uses files except [io.read, file_trees.save_tree_with, TreeWriter.add_file]
@@ -85,12 +86,30 @@ fn read_quota(typed: Str) -> (Text, Count) {
   fail Refusal { message: "--topic takes NAME=COUNT, with a count of at least 1" }
 }
 
-fn pick_questions(found: Bank, topics: [(Text, Count)], edit rng: random.Rng) -> List<Group> {
+fn pick_questions(
+  found: Bank,
+  topics: [(Text, Count)],
+  wished: Wishes,
+  edit rng: random.Rng,
+) -> List<Group> {
   claim if succeeds and has_no_repeats(found.groups) { has_no_repeats(result) }
 
-  // With no --topic, every question is used.
-  claim if topics.is_empty() and not found.groups.is_empty() { succeeds }
-  claim if succeeds and topics.is_empty() { result == found.groups }
+  // A question that's left out isn't on the test, and one that's asked for is.
+  claim if succeeds {
+    every number: Int {
+      match wished.about(number) {
+        :left_out => uses(result, number) == 0
+        :asked_for => uses(result, number) == uses(found.groups, number)
+        :open => true
+      }
+    }
+  }
+
+  // With no --topic, the rest are all used unless some are asked for. Only an empty test is
+  // refused.
+  claim if topics.is_empty() and quotas.pick_all(found.groups, wished) returns all {
+    if all.is_empty() { fails } else { succeeds and result == all }
+  }
 
   // Each --topic gets its count, under the bank's spelling of its name.
   claim if succeeds {
@@ -104,18 +123,23 @@ fn pick_questions(found: Bank, topics: [(Text, Count)], edit rng: random.Rng) ->
   }
 
   if found.groups.is_empty() { fail Refusal { message: "there are no usable questions" } }
-  if topics.is_empty() { return found.groups }
+  if topics.is_empty() {
+    all = quotas.pick_all(found.groups, wished)
+    if all.is_empty() { fail Refusal { message: "the test would have no questions" } }
+    return all
+  }
 
   wanted = topics.map(((topic, count)) => Quota { topic, count })
   picked = quotas.pick(
     found.groups,
     quotas.respelled(wanted, found.groups),
+    wished,
     edit rng,
   ) catch problem {
     fail Refusal { message: problem.message(found.groups) }
   }
 
-  for topic in quotas.topics_cut_short(picked, found.groups) {
+  for topic in quotas.topics_cut_short(picked, found.groups, wished) {
     io.print_error(
       "quizbank: to meet the quota for {topic}, a passage has only some of its questions"
     )
@@ -134,7 +158,8 @@ fn make(found: Bank, options: Make) {
 
   seed = Int(options.seed else u32(Random.below(1_000_000_000)))
   var rng = random.new(seed), dealer = Dealer()
-  picked = pick_questions(found, options.topics.map(typed => read_quota(typed)), edit rng)
+  picked =
+    pick_questions(found, options.topics.map(typed => read_quota(typed)), Wishes {}, edit rng)
 
   new_folder = system.TreeOptions {
     max_total_bytes: Size.largest(),

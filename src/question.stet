@@ -59,6 +59,15 @@ pub spec fn uses_in(group: Group, number: Int) -> Int {
   group.questions.count(asked => asked.number == number)
 }
 
+// How many times this passage would be printed.
+pub spec fn copies(groups: [Group], shared_text: Passage) -> Int {
+  groups.sum(group => copies_in(group, shared_text))
+}
+
+pub spec fn copies_in(group: Group, shared_text: Passage) -> Int {
+  if group.passage == shared_text { 1 } else { 0 }
+}
+
 pub spec fn has_no_repeats(groups: [Group]) -> Bool {
   every number: Int { uses(groups, number) <= 1 }
 }

@@ -1,7 +1,9 @@
 // Picks the questions for a test.
 import random
 import ./bank
-import ./question { Group, count_in, total, uses, uses_in }
+import ./passage { Passage }
+import ./question { Group, copies, copies_in, count_in, total, uses, uses_in }
+import ./wishes { Wish, Wishes }
 
 pub type Count = Int where it >= 1, "must be at least 1"
 
@@ -11,6 +13,8 @@ pub type Problem =
   | unknown_topic(Text)
   | repeated_topic(Text)
   | too_few(quota: Quota, available: Int)
+  | too_many(quota: Quota, asked_for: Int)
+  | no_quota(Text)
 
 pub fn Problem.message(self, groups: [Group]) -> Text {
   match self {
@@ -19,7 +23,14 @@ pub fn Problem.message(self, groups: [Group]) -> Text {
       "there's no topic \"{name}\". The topics are: {topics.join(", ")}"
     }
     :repeated_topic(name) => "{name} is given two quotas"
-    :too_few(quota, available) => "{quota.topic} has {available.with_noun("usable question", "usable questions")}, and its quota is {quota.count}"
+    :too_few(quota, available) => {
+      questions = available.with_noun("usable question", "usable questions")
+      is_all = available == total(groups.filter(group => group.topic == quota.topic))
+      "{quota.topic} has {questions}{if is_all { "" } else { " left" }}, and its quota is {quota.count}"
+    }
+    :too_many(quota, asked_for) =>
+      "{asked_for} questions are asked for from {quota.topic}, and its quota is {quota.count}"
+    :no_quota(topic) => "a question is asked for from {topic}, which has no quota"
   }
 }
 
@@ -39,15 +50,64 @@ pub fn respelled(quotas: [Quota], groups: [Group]) -> List<Quota> {
   })
 }
 
-// Whether `part` has the passage, the topic and the first few questions of `whole`.
-spec fn is_part_of(part: Group, whole: Group) -> Bool {
+// Whether `part` has the passage and the topic of `whole`, and in their order, its questions that
+// are asked for and the first few of its open ones.
+spec fn is_part_of(part: Group, whole: Group, wishes: Wishes) -> Bool {
   part.topic == whole.topic
     and part.passage == whole.passage
-    and part.questions.size <= whole.questions.size
-    and part.questions == whole.questions[..part.questions.size]
+    and any end in 0..=whole.questions.size {
+      part.questions
+        == whole.questions[..end].filter(asked => wishes.about(asked.number) is not :left_out)
+          + whole.questions[end..].filter(asked => wishes.about(asked.number) is :asked_for)
+    }
 }
 
-pub fn pick(groups: [Group], quotas: [Quota], edit rng: random.Rng) -> List<Group> {
+// A question never comes without its passage, or a passage without a question.
+spec fn are_parts_of(parts: [Group], groups: [Group], wishes: Wishes) -> Bool {
+  every part in parts {
+    not part.questions.is_empty() and any whole in groups { is_part_of(part, whole, wishes) }
+  }
+}
+
+// Whether a question that's there `offered` times may be picked `picked` times.
+pub spec fn grants(wish: Wish, picked: Int, offered: Int) -> Bool {
+  match wish {
+    :asked_for => picked == offered
+    :left_out => picked == 0
+    :open => picked <= offered
+  }
+}
+
+spec fn wished_in(groups: [Group], topic: Text, wishes: Wishes, wish: Wish) -> Int {
+  groups.sum(group => if group.topic == topic { Int(wishes.count(group, wish)) } else { 0 })
+}
+
+spec fn can_meet(quota: Quota, groups: [Group], wishes: Wishes) -> Bool {
+  asked_for = wished_in(groups, quota.topic, wishes, :asked_for)
+  asked_for <= quota.count <= asked_for + wished_in(groups, quota.topic, wishes, :open)
+}
+
+// Picks a test that has no quotas: just what's asked for, or else all that isn't left out.
+pub fn pick_all(groups: [Group], wishes: Wishes) -> List<Group> {
+  claim every number: Int {
+    uses(result, number) == match wishes.about(number) {
+      :asked_for => uses(groups, number)
+      :left_out => 0
+      :open => if wishes.is_asking { 0 } else { uses(groups, number) }
+    }
+  }
+
+  claim are_parts_of(result, groups, wishes)
+  claim every text: Passage { copies(result, text) <= copies(groups, text) }
+
+  parts = groups.map(group => {
+    part_of(group, wishes, if wishes.is_asking { 0 } else { group.questions.size })
+  })
+
+  parts.filter(part => not part.questions.is_empty())
+}
+
+pub fn pick(groups: [Group], quotas: [Quota], wishes: Wishes, edit rng: random.Rng) -> List<Group> {
   // Each quota is met exactly, and nothing else is added.
   claim if succeeds {
     every quota in quotas { count_in(result, quota.topic) == quota.count }
@@ -59,22 +119,32 @@ pub fn pick(groups: [Group], quotas: [Quota], edit rng: random.Rng) -> List<Grou
     }
   }
 
-  // A question never comes without its passage.
+  claim if succeeds { are_parts_of(result, groups, wishes) }
+
+  // Each wish is granted, and no question or passage is picked more often than the bank has it.
   claim if succeeds {
-    every part in result {
-      any whole in groups { is_part_of(part, whole) }
+    every number: Int {
+      grants(wishes.about(number), uses(result, number), uses(groups, number))
     }
   }
 
-  // No question is picked more often than the bank has it.
   claim if succeeds {
-    every number: Int { uses(result, number) <= uses(groups, number) }
+    every text: Passage { copies(result, text) <= copies(groups, text) }
   }
 
-  // Quotas that can be met are never refused.
-  claim fails == any at, quota in quotas {
-    count_in(groups, quota.topic) < quota.count
-      or quotas[..at].any(other => other.topic == quota.topic)
+  // Quotas and wishes that can be met are never refused.
+  claim fails
+    == ((any at, quota in quotas {
+      not can_meet(quota, groups, wishes) or quotas[..at].any(other => other.topic == quota.topic)
+    })
+      or any group in groups {
+        wishes.count(group, :asked_for) > 0 and not quotas.any(quota => quota.topic == group.topic)
+      })
+
+  for group in groups {
+    if wishes.count(group, :asked_for) > 0 and not quotas.any(quota => quota.topic == group.topic) {
+      fail Problem.no_quota(group.topic)
+    }
   }
 
   var picked = List<Group>()
@@ -84,14 +154,14 @@ pub fn pick(groups: [Group], quotas: [Quota], edit rng: random.Rng) -> List<Grou
     }
 
     invariant every number: Int {
-      uses(picked, number) <= uses_under(groups, quotas[..at], number)
+      grants(wishes.about(number), uses(picked, number), uses_under(groups, quotas[..at], number))
     }
 
     if quotas[..at].any(other => other.topic == quota.topic) {
       fail Problem.repeated_topic(quota.topic)
     }
 
-    picked.append(pick_from_topic(groups, quota, edit rng))
+    picked.append(pick_from_topic(groups, quota, wishes, edit rng))
   }
 
   // A group is in just one topic, so it's counted under at most one quota.
@@ -113,40 +183,48 @@ spec fn uses_in_topic(groups: [Group], topic: Text, number: Int) -> Int {
   groups.sum(group => if group.topic == topic { uses_in(group, number) } else { 0 })
 }
 
-// The topics in which a passage was picked without all of its questions.
-pub fn topics_cut_short(picked: [Group], groups: [Group]) -> List<Text> {
-  sizes = Map.of(groups, group => (group.questions[0].number, group.questions.size))
+// The topics in which only some of a passage's open questions were picked.
+pub fn topics_cut_short(picked: [Group], groups: [Group], wishes: Wishes) -> List<Text> {
+  wholes = Set.of(groups.map(group => open_numbers(group, wishes)))
   picked
-    .filter(part => sizes.get(part.questions[0].number) != part.questions.size)
+    .filter(part => wishes.count(part, :open) > 0 and not wholes.has(open_numbers(part, wishes)))
     .map(part => part.topic)
 }
 
-fn pick_from_topic(groups: [Group], quota: Quota, edit rng: random.Rng) -> List<Group> {
-  claim fails == (count_in(groups, quota.topic) < quota.count)
+fn open_numbers(group: Group, wishes: Wishes) -> List<Int> {
+  group.questions.map(asked => asked.number).filter(number => wishes.about(number) is :open)
+}
+
+fn pick_from_topic(
+  groups: [Group],
+  quota: Quota,
+  wishes: Wishes,
+  edit rng: random.Rng,
+) -> List<Group> {
+  claim fails == not can_meet(quota, groups, wishes)
   claim if succeeds { count_in(result, quota.topic) == quota.count }
   claim if succeeds {
     every part in result { part.topic == quota.topic }
   }
 
-  claim if succeeds {
-    every part in result {
-      any whole in groups { is_part_of(part, whole) }
-    }
-  }
-
+  claim if succeeds { are_parts_of(result, groups, wishes) }
   claim if succeeds {
     every number: Int {
-      uses(result, number) <= uses_in_topic(groups, quota.topic, number)
+      grants(wishes.about(number), uses(result, number), uses_in_topic(groups, quota.topic, number))
     }
   }
 
   var candidates = groups.filter(group => group.topic == quota.topic)
-  available = total(candidates)
+  asked_for = wishes.total(candidates, :asked_for)
+  available = wishes.left(candidates)
+  if asked_for > quota.count { fail Problem.too_many(quota, asked_for) }
   if available < quota.count { fail Problem.too_few(quota, available) }
 
+  needed = quota.count - asked_for
   rng.shuffle(edit candidates)
-  for front, index in best_fit(candidates.map(group => group.questions.size), quota.count) {
-    invariant candidates.sum(group => Int(group.questions.size)) == available
+  for front, index in best_fit(candidates.map(group => wishes.count(group, :open)), needed) {
+    invariant wishes.total(candidates, :asked_for) == asked_for
+    invariant wishes.left(candidates) == available
     invariant every number: Int {
       uses(candidates, number) == uses_in_topic(groups, quota.topic, number)
     }
@@ -158,25 +236,46 @@ fn pick_from_topic(groups: [Group], quota: Quota, edit rng: random.Rng) -> List<
     candidates.swap(front, index)
   }
 
-  first_questions(candidates, quota.count)
+  first_questions(candidates, wishes, needed)
 }
 
-// Takes whole groups from the front, and then as much of the next as is still needed.
-fn first_questions(groups: [Group], count: Count) -> List<Group> {
+// Takes every question that's asked for, and the first `count` open ones.
+fn first_questions(groups: [Group], wishes: Wishes, count: Size) -> List<Group> {
   claim result.sum(group => Int(group.questions.size))
-    == min(count, groups.sum(group => Int(group.questions.size)))
-  claim result.size <= groups.size and every at, part in result { is_part_of(part, groups[at]) }
-  claim every number: Int { uses(result, number) <= uses(groups, number) }
+    == wishes.total(groups, :asked_for) + min(count, wishes.total(groups, :open))
+  claim are_parts_of(result, groups, wishes)
+  claim every number: Int {
+    grants(wishes.about(number), uses(result, number), uses(groups, number))
+  }
 
-  var taken = List<Group>(), needed = Int(count)
+  var taken = List<Group>(), needed = count
   for group in groups {
-    if needed == 0 { break }
-    size = min(needed, group.questions.size)
-    taken.push(Group { ..group, questions: copy group.questions[..size] })
-    needed -= size
+    part = part_of(group, wishes, needed)
+    needed -= min(needed, wishes.count(group, :open))
+    if not part.questions.is_empty() { taken.push(part) }
   }
 
   taken
+}
+
+// The same for one group, whose questions keep their order.
+fn part_of(group: Group, wishes: Wishes, count: Size) -> Group {
+  claim is_part_of(result, group, wishes)
+  claim result.questions.size
+    == wishes.count(group, :asked_for) + min(count, wishes.count(group, :open))
+  claim every number: Int {
+    grants(wishes.about(number), uses_in(result, number), uses_in(group, number))
+  }
+
+  var end = 0, needed = count
+  while needed > 0 and end < group.questions.size {
+    if wishes.about(group.questions[end].number) is :open { needed -= 1 }
+    end += 1
+  }
+
+  questions = group.questions[..end].filter(asked => wishes.about(asked.number) is not :left_out)
+    + group.questions[end..].filter(asked => wishes.about(asked.number) is :asked_for)
+  Group { topic: group.topic, passage: group.passage, questions }
 }
 
 // Returns the indexes, in order, of sizes whose sum is as near to `limit` as it can be without
