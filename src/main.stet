@@ -15,7 +15,7 @@ import ./quotas { Count, Quota }
 import ./sheets { Heading }
 import ./summary
 import ./versions { Dealer }
-import ./wishes { Wishes }
+import ./wishes { Named, Wishes }
 
 // Files are only read, or written as a new folder, so nothing is overwritten.
 claim never uses files except [io.read, file_trees.save_tree_with, TreeWriter.add_file]
@@ -28,8 +28,11 @@ type Command =
   | clean(files: Files)       // print a clean copy of the banks
 
 data Make {
-  out: cli.File,         // the new folder to write
-  topics: List<Text>,    // pick this many questions from a topic (with none, all are used)
+  out: cli.File,  // the new folder to write
+  // pick this many questions from a topic (with none, all are used, or just those asked for)
+  topics: List<Text>,
+  use: List<Text>,       // ask for these questions, as in 3,7-9, by their numbers in the clean copy
+  skip: List<Text>,      // leave these questions out
   versions: Count = 2,   // how many versions to write
   title: Text = "Test",  // what to print at the top of each sheet
   seed: u32?,            // repeat an earlier run, whose seed is on its keys
@@ -38,7 +41,11 @@ data Make {
 Command is cli.Cli
 
 Make is cli.Cli {
-  out as "-o --out FOLDER", topics as "-t --topic NAME=COUNT", versions as "-n --versions"
+  out as "-o --out FOLDER",
+  topics as "-t --topic NAME=COUNT",
+  use as "--use LIST",
+  skip as "--skip LIST",
+  versions as "-n --versions"
 }
 
 type Files = List<cli.File> where it.size > 0
@@ -84,6 +91,28 @@ fn read_quota(typed: Str) -> (Text, Count) {
   }
 
   fail Refusal { message: "--topic takes NAME=COUNT, with a count of at least 1" }
+}
+
+fn read_lists(option: Str, lists: [Text], found: Bank) -> Set<Int> {
+  size = question.total(found.groups)
+  var numbers = Set<Int>()
+  for list in lists {
+    numbers.add_all(wishes.read_list(list, size) catch problem {
+      fail Refusal { message: "{option} \"{list}\": {problem.message()}" }
+    })
+  }
+
+  numbers
+}
+
+fn read_wishes(found: Bank, options: Make) -> Wishes {
+  named = Named {
+    used: read_lists("--use", options.use, found),
+    skipped: read_lists("--skip", options.skip, found),
+  }
+
+  by_number = wishes.settle(named) catch clash { fail Refusal { message: clash.message() } }
+  Wishes { by_number, is_asking: not options.use.is_empty() }
 }
 
 fn pick_questions(
@@ -158,8 +187,8 @@ fn make(found: Bank, options: Make) {
 
   seed = Int(options.seed else u32(Random.below(1_000_000_000)))
   var rng = random.new(seed), dealer = Dealer()
-  picked =
-    pick_questions(found, options.topics.map(typed => read_quota(typed)), Wishes {}, edit rng)
+  topics = options.topics.map(typed => read_quota(typed))
+  picked = pick_questions(found, topics, read_wishes(found, options), edit rng)
 
   new_folder = system.TreeOptions {
     max_total_bytes: Size.largest(),

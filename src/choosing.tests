@@ -1,0 +1,134 @@
+// Runs the real main with the options that choose what goes on a test.
+import server/scenarios { CommandResult, read_file, run_command, write_file }
+import ./main
+
+const bank = """
+  Topic: Cells
+
+  1. Which organelle makes proteins?
+  a. nucleus
+  *b. ribosome
+
+  2. Which does a plant cell have?
+  a. a wall
+  b. centrioles
+  c. chloroplasts
+  *d. both a and c
+
+  Use this for questions 3-5. Potato cubes are left in salt water for an hour.
+
+  3. What happens to the cubes?
+  *a. They shrink
+  b. They swell
+
+  4. What is measured?
+  *a. mass
+  b. color
+
+  5. What leaves the cells?
+  a. salt
+  *b. water
+
+  Topic: Forces
+
+  6. What does a newton measure?
+  *a. force
+  b. time
+
+  7. Which is a vector?
+  a. speed
+  *b. velocity
+
+  8. What slows a sliding box?
+  *a. friction
+  b. inertia
+
+  """
+
+fn with_bank(scene: fn()) {
+  scenarios.run(main.main, autostart: false, () => {
+    write_file("bank.txt", bank)
+    scene()
+  })
+}
+
+fn contents(path: Str) -> Text { read_file(path) else panic("{path} is missing") }
+
+// The numbers in bank.txt of a test's questions, which have to be the same on both versions.
+fn numbers_on(folder: Str) -> List<Int> {
+  keys = [1, 2].map(version => {
+    rows = contents("{folder}/key-{version}.txt").lines()[4..]
+    rows.filter_map(row => row.words().get(2)?.to_int()).sorted()
+  })
+
+  expect keys[0] == keys[1]
+  keys[0]
+}
+
+// Makes a test from bank.txt in a new folder, with no warning but that its keys may be alike.
+fn made(folder: Str, options: Str) -> List<Int> {
+  result = run_command("make bank.txt --out {folder} {options}")
+  expect result.exit_code == 0 and result.stderr.lines().all(line => line.ends_with("the same key"))
+  numbers_on(folder)
+}
+
+fn expect_refusal(options: Str, message: Str) {
+  expect run_command("make bank.txt --out refused {options}")
+    == CommandResult { exit_code: 2, stderr: "quizbank: {message}\n" }
+  expect read_file("refused/bank.txt") is none
+}
+
+test "with no quotas, a test is just what's asked for, and bank.txt is still whole" with scenarios {
+  with_bank(() => {
+    expect run_command("make bank.txt --out quiz --use 2,4-5 --use 6 --seed 1")
+      == CommandResult { stdout: "Wrote 2 versions of 4 questions to quiz (seed 1).\n" }
+    expect numbers_on("quiz") == [2, 4, 5, 6]
+    expect contents("quiz/bank.txt") == run_command("clean bank.txt").stdout
+
+    expect made("again", "--use 6,5,4 --use 2,4 --skip 1 --skip 1 --seed 1") == [2, 4, 5, 6]
+    expect contents("again/test-2.txt") == contents("quiz/test-2.txt")
+  })
+}
+
+test "a passage is printed once above the questions that it has, or not at all" with scenarios {
+  with_bank(() => {
+    expect made("ends", "--use 5,3") == [3, 5]
+    sheet = contents("ends/test-1.txt")
+    expect sheet.count("Potato") == 1 and sheet.contains("Use this for questions 1-2.")
+    expect sheet.contains("\n1. What happens") and sheet.contains("\n2. What leaves")
+
+    expect made("rest", "--skip 3-5") == [1, 2, 6, 7, 8]
+    expect not contents("rest/test-1.txt").contains("Potato")
+  })
+}
+
+test "what's asked for counts toward its quota, and only a quota's cut has a warning"
+    with scenarios {
+  with_bank(() => {
+    expect made("one", "--use 4 -t Cells=1") == [4]
+    expect made("two", "--use 7 --skip 1-2,4,6 -t Cells=2 -t Forces=2") == [3, 5, 7, 8]
+    expect run_command("make bank.txt -o cut --use 4 --skip 1-2 -t Cells=2").stderr
+      == "quizbank: to meet the quota for Cells, a passage has only some of its questions\n"
+    expect numbers_on("cut") == [3, 4]
+  })
+}
+
+test "numbers that can't be granted are refused" with scenarios {
+  with_bank(() => {
+    how = "a list is like 3,7-9, and its ranges go from low to high"
+    expect_refusal("--use x", "--use \"x\": {how}")
+    expect_refusal("--skip 1 --skip 8-7", "--skip \"8-7\": {how}")
+    expect_refusal("--use 2,9", "--use \"2,9\": the clean copy has no question 9")
+    expect_refusal("--use 1-3 --skip 3", "--use and --skip both name question 3")
+    expect_refusal("--skip 1-8", "the test would have no questions")
+    expect_refusal(
+      "--use 1-3 -t cells=2",
+      "3 questions are asked for from Cells, and its quota is 2",
+    )
+    expect_refusal("--use 7 -t Cells=2", "a question is asked for from Forces, which has no quota")
+    expect_refusal(
+      "--use 1 --skip 3-5 -t Cells=3",
+      "Cells has 2 usable questions left, and its quota is 3",
+    )
+  })
+}
