@@ -132,3 +132,23 @@ test "numbers that can't be granted are refused" with scenarios {
     )
   })
 }
+
+const bank_line =
+  "bank.txt: 8 questions, numbered \"1.\", lettered \"a.\", answers starred in front\n\n"
+
+test "check says how many of each topic are left" with scenarios {
+  rows = """
+    Topic   Questions  Passages  Left
+    Cells           5         1     2
+    Forces          3         0     0
+
+    """
+  with_bank(() => {
+    expect run_command("check bank.txt --skip 3-7 --skip 7-8")
+      == CommandResult { stdout: bank_line + rows }
+    expect run_command("check bank.txt --skip 9") == CommandResult {
+      exit_code: 2,
+      stderr: "quizbank: --skip \"9\": the clean copy has no question 9\n",
+    }
+  })
+}

@@ -23,9 +23,9 @@ claim before file_trees.save_tree_with(_, options, _) { not options.replace_targ
 
 // Makes shuffled test versions from loosely typed question banks.
 type Command =
-  | make(files: Files, Make)  // write tests, their keys and a clean copy of the banks
-  | check(files: Files)       // show how the banks are read, and what their topics are
-  | clean(files: Files)       // print a clean copy of the banks
+  | make(files: Files, Make)    // write tests, their keys and a clean copy of the banks
+  | check(files: Files, Check)  // show how the banks are read, and what their topics are
+  | clean(files: Files)         // print a clean copy of the banks
 
 data Make {
   out: cli.File,  // the new folder to write
@@ -38,7 +38,12 @@ data Make {
   seed: u32?,            // repeat an earlier run, whose seed is on its keys
 }
 
+data Check {
+  skip: List<Text>,  // show how many questions are left without these, as in 3,7-9
+}
+
 Command is cli.Cli
+Check is cli.Cli { skip as "--skip LIST" }
 
 Make is cli.Cli {
   out as "-o --out FOLDER",
@@ -105,14 +110,14 @@ fn read_lists(option: Str, lists: [Text], found: Bank) -> Set<Int> {
   numbers
 }
 
-fn read_wishes(found: Bank, options: Make) -> Wishes {
+fn read_wishes(found: Bank, use: [Text] = [], skip: [Text]) -> Wishes {
   named = Named {
-    used: read_lists("--use", options.use, found),
-    skipped: read_lists("--skip", options.skip, found),
+    used: read_lists("--use", use, found),
+    skipped: read_lists("--skip", skip, found),
   }
 
   by_number = wishes.settle(named) catch clash { fail Refusal { message: clash.message() } }
-  Wishes { by_number, is_asking: not options.use.is_empty() }
+  Wishes { by_number, is_asking: not use.is_empty() }
 }
 
 fn pick_questions(
@@ -188,7 +193,8 @@ fn make(found: Bank, options: Make) {
   seed = Int(options.seed else u32(Random.below(1_000_000_000)))
   var rng = random.new(seed), dealer = Dealer()
   topics = options.topics.map(typed => read_quota(typed))
-  picked = pick_questions(found, topics, read_wishes(found, options), edit rng)
+  wished = read_wishes(found, options.use, options.skip)
+  picked = pick_questions(found, topics, wished, edit rng)
 
   new_folder = system.TreeOptions {
     max_total_bytes: Size.largest(),
@@ -224,12 +230,22 @@ fn make(found: Bank, options: Make) {
   print("Wrote {count} of {size} to {options.out.text()} (seed {seed}).\n")
 }
 
+fn check(found: Bank, options: Check) {
+  wished: Wishes? = if options.skip.is_empty() {
+    none
+  } else {
+    read_wishes(found, skip: options.skip)
+  }
+
+  print(summary.describe(found, wished))
+}
+
 fn run(command: Command) -> Bank {
-  :make(files, _) | :check(files) | :clean(files) = command
+  :make(files, _) | :check(files, _) | :clean(files) = command
   found = read_bank(files)
   match command {
     :make(_, options) => make(found, options)
-    :check(_) => print(summary.describe(found))
+    :check(_, options) => check(found, options)
     :clean(_) => print(clean_copy.write(found))
   }
 

@@ -2,16 +2,21 @@
 import unicode
 import ./bank { Bank, FileSummary }
 import ./question
+import ./wishes { Wishes }
 
-pub fn describe(found: Bank) -> Text {
+// With wishes, the table also says how many questions they leave.
+pub fn describe(found: Bank, wished: Wishes?) -> Text {
   var rows: List<List<Text>> = [["Topic", "Questions", "Passages"]]
+  if wished is not none { rows[0].push("Left") }
   for topic, groups in found.groups.group_by(group => group.topic) {
     passages = groups.count(group => group.passage is not none)
-    rows.push([topic, "{question.total(groups)}", "{passages}"])
+    var row: List<Text> = [topic, "{question.total(groups)}", "{passages}"]
+    if wished?.left(groups) is some(left) { row.push("{left}") }
+    rows.push(row)
   }
 
   files = found.files.map(file => describe_file(file)).join("")
-  "{files}\n{unicode.format_table(rows, [:left, :right, :right])}"
+  "{files}\n{unicode.format_table(rows, [:left, :right, :right, :right])}"
 }
 
 fn describe_file(file: FileSummary) -> Text {
