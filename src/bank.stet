@@ -26,7 +26,7 @@ pub data Bank {
 }
 
 // Two questions with the same fingerprint differ only in the order of their choices.
-data Fingerprint { passage: Passage?, stem: Text, choices: List<Text> }
+pub data Fingerprint { passage: Passage?, stem: Text, choices: List<Text> }
 data Original { location: Text, answers: List<Text> }
 
 data Reader {
@@ -81,6 +81,20 @@ fn number_from(edit group: Group, first: Int) {
 }
 
 pub fn topic_key(name: Str) -> Text { unicode.name_key(name) }
+
+pub fn fingerprint_of(asked: Question, shared_text: Passage?) -> Fingerprint {
+  choices = asked.choices.map(choice => choice.meaning(asked.choices))
+  Fingerprint { passage: shared_text, stem: asked.stem, choices: choices.sorted() }
+}
+
+pub fn Bank.numbers_by_fingerprint(self) -> Map<Fingerprint, Int> {
+  var numbers = Map<Fingerprint, Int>()
+  for group in @groups {
+    for asked in group.questions { numbers[fingerprint_of(asked, group.passage)] = asked.number }
+  }
+
+  numbers
+}
 
 fn Reader.add_file(edit self, source: Source) {
   @file = source.name
@@ -171,8 +185,7 @@ fn Reader.usable(edit self, entry: Entry, cluster: Cluster, habits: Conventions)
   }
 
   name = "question {entry.prefix.number}"
-  context = cluster.passage?.for_questions(1, 2) else ""
-  draft = drafts.read(entry.prefix, entry.lines, context, habits) catch flaw {
+  draft = drafts.read(entry.prefix, entry.lines, cluster.context(), habits) catch flaw {
     @bank.flawed += 1
     @set_aside(entry.lines, "{name} is set aside: {flaw.message}")
     return none
@@ -200,12 +213,7 @@ fn Reader.usable(edit self, entry: Entry, cluster: Cluster, habits: Conventions)
   choices = draft.question.choices
   answers =
     choices.filter(choice => choice.is_correct).map(choice => choice.meaning(choices)).sorted()
-  fingerprint = Fingerprint {
-    passage: cluster.passage,
-    stem: draft.question.stem,
-    choices: choices.map(choice => choice.meaning(choices)).sorted(),
-  }
-
+  fingerprint = fingerprint_of(draft.question, cluster.passage)
   if @originals.get(fingerprint) is some(original) {
     if original.answers != answers { @bank.flawed += 1 }
     difference = if original.answers != answers { ", with a different answer" } else { "" }

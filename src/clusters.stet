@@ -27,6 +27,9 @@ pub fn Cluster.shows_answer(self) -> Bool {
   @passage_lines.any(line => choice_lines.marks_answer(line))
 }
 
+// The passage as its questions are read with it, which is empty if there's none.
+pub fn Cluster.context(self) -> Text { @passage?.for_questions(1, 2) else "" }
+
 pub data Doubt { line: Int, message: Text }
 
 pub data Clustered {
