@@ -1,5 +1,5 @@
 // Runs the real main with the options that choose what goes on a test.
-import server/scenarios { CommandResult, read_file, run_command, write_file }
+import server/scenarios { CommandResult, read_file, remove_file, run_command, write_file }
 import ./main
 
 const bank = """
@@ -150,5 +150,230 @@ test "check says how many of each topic are left" with scenarios {
       exit_code: 2,
       stderr: "quizbank: --skip \"9\": the clean copy has no question 9\n",
     }
+  })
+}
+
+// The same questions in other places, with one reworded, one relettered and one star moved.
+const later = """
+  Topic: Forces
+
+  1. Which is a vector?
+  a. speed
+  *b. velocity
+
+  2. What is measured in newtons?
+  *a. force
+  b. time
+
+  3. What slows a sliding box?
+  *a. friction
+  b. inertia
+
+  Topic: Plants
+
+  4. Which does a plant cell have?
+  a. centrioles
+  b. chloroplasts
+  c. a wall
+  *d. both b and c
+
+  Topic: Cells
+
+  5. Which organelle makes proteins?
+  a. nucleus
+  *b. ribosome
+
+  Use this for questions 6-8. Potato cubes are left in salt water for an hour.
+
+  6. What happens to the cubes?
+  *a. They shrink
+  b. They swell
+
+  7. What is measured?
+  a. mass
+  *b. color
+
+  8. What leaves the cells?
+  a. salt
+  *b. water
+
+  """
+
+fn with_quiz(scene: fn()) {
+  with_bank(() => {
+    expect made("quiz", "--use 2,4-6 --seed 1") == [2, 4, 5, 6]
+    scene()
+  })
+}
+
+fn gone(folder: Str, number: Int) -> Text {
+  "quizbank: {folder}: question {number} of its bank.txt is no longer a usable one in your banks\n"
+}
+
+test "an earlier test's questions are known in a bank that has changed" with scenarios {
+  expected = """
+    later.txt: 8 questions, numbered "1.", lettered "a.", answers starred in front
+
+    Topic   Questions  Passages  Left
+    Forces          3         0     3
+    Plants          1         0     0
+    Cells           4         1     2
+
+    """
+  with_quiz(() => {
+    write_file("later.txt", later)
+    expect run_command("check later.txt --avoid quiz")
+      == CommandResult { stdout: expected, stderr: gone("quiz", 6) }
+    expect run_command("make later.txt -o again --keep quiz --seed 1") == CommandResult {
+      stdout: "Wrote 2 versions of 3 questions to again (seed 1).\n",
+      stderr: gone("quiz", 6),
+    }
+
+    expect numbers_on("again") == [4, 7, 8]
+  })
+}
+
+test "a swap keeps a test but for what's skipped" with scenarios {
+  rows = """
+    Topic   Questions  Passages  Left
+    Cells           5         1     1
+    Forces          3         0     0
+
+    """
+  with_quiz(() => {
+    expect made("swap", "--keep quiz --skip 6 -t Cells=4 -t Forces=2 --skip 1 --seed 2")
+      == [2, 3, 4, 5, 7, 8]
+    expect run_command("check bank.txt --avoid swap --skip 6")
+      == CommandResult { stdout: bank_line + rows }
+  })
+}
+
+test "a retake has none of a test's questions, unless a number asks for one" with scenarios {
+  with_quiz(() => {
+    expect made("rest", "--avoid quiz --avoid quiz/") == [1, 3, 7, 8]
+    expect_refusal(
+      "--avoid quiz -t Cells=3",
+      "Cells has 2 usable questions left, and its quota is 3",
+    )
+    expect_refusal("--avoid quiz --avoid rest", "the test would have no questions")
+    expect made("retake", "--avoid quiz --use 5 -t Cells=3 --seed 3") == [1, 3, 5]
+
+    expect_refusal(
+      "--keep retake --avoid quiz",
+      "--keep and --avoid both name question 5, so settle it with --use or --skip",
+    )
+    expect made("with", "--keep retake --avoid quiz --use 5") == [1, 3, 5]
+    expect made("without", "--keep retake --avoid quiz --skip 5") == [1, 3]
+  })
+}
+
+test "keeping a test of which nothing is left never gives the rest of the bank" with scenarios {
+  with_quiz(() => {
+    expect_refusal("--keep quiz --skip 2,4-6", "the test would have no questions")
+
+    write_file("bank.txt", "1. Why?\n*a. x\nb. y\n")
+    warnings = [2, 4, 5, 6].map(number => gone("quiz", number)).join("")
+    expect run_command("make bank.txt -o again --keep quiz") == CommandResult {
+      exit_code: 2,
+      stderr: warnings + "quizbank: the test would have no questions\n",
+    }
+  })
+}
+
+test "a folder from before these options can be avoided" with scenarios {
+  elements = """
+    1. Which is a noble gas?
+    *a. argon
+    b. oxygen
+
+    2. Which is a halogen?
+    a. sodium
+    *b. iodine
+
+    3. Which is a gas?
+    a. iron
+    *b. neon
+
+    4. Which is a metal?
+    *a. tin
+    b. sulfur
+
+    5. Which is a liquid?
+    *a. mercury
+    b. zinc
+
+    """
+  clean_copy = """
+    Topic: elements
+
+    1. Which is a gas?
+       A. iron
+      *B. neon
+
+    2. Which is a metal?
+      *A. tin
+       B. sulfur
+
+    3. Which is a liquid?
+      *A. mercury
+       B. zinc
+
+    """
+  key = """
+    Test
+    Answer key for version 1 (seed 5)
+
+    Question  Answer  In bank.txt  Topic
+           1  A                 3  elements
+           2  A                 2  elements
+
+    """
+  sheet = """
+    Test
+    Version 1
+
+    Name: ________________________________________   Date: _____________________
+
+    1. Which is a liquid?
+       A. mercury
+       B. zinc
+
+    2. Which is a metal?
+       A. tin
+       B. sulfur
+
+    """
+  with_bank(() => {
+    write_file("elements.txt", elements)
+    write_file("old/bank.txt", clean_copy)
+    write_file("old/key-1.txt", key)
+    write_file("old/test-1.txt", sheet)
+    expect run_command("make elements.txt --out retake --avoid old --skip 2 --seed 4")
+      == CommandResult { stdout: "Wrote 2 versions of 2 questions to retake (seed 4).\n" }
+    expect numbers_on("retake") == [1, 3]
+  })
+}
+
+fn expect_unreadable(folder: Str, reason: Str) {
+  message = "can't tell which questions were on the test in {folder}: {reason}"
+  expect_refusal("--keep {folder}", message)
+  expect_refusal("--avoid {folder}", message)
+  expect run_command("check bank.txt --avoid {folder}")
+    == CommandResult { exit_code: 2, stderr: "quizbank: {message}\n" }
+}
+
+test "one key and bank.txt are enough, and a folder with less is refused" with scenarios {
+  with_quiz(() => {
+    expect_unreadable("gone", "gone: no such file or folder")
+
+    for name in ["test-1", "test-2"] { remove_file("quiz/{name}.txt") }
+    write_file("quiz/key-1.txt", "PK\u{0}")
+    write_file("quiz/key-2.txt", contents("quiz/key-2.txt").replace("\n", "\r\n"))
+    expect made("again", "--keep quiz") == [2, 4, 5, 6]
+
+    remove_file("quiz/key-2.txt")
+    expect_unreadable("quiz", "it has no answer key that can be read")
+    remove_file("again/bank.txt")
+    expect_unreadable("again", "again/bank.txt: no such file or folder")
   })
 }

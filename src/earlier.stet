@@ -21,6 +21,11 @@ pub fn Damage.message(self) -> Text {
   }
 }
 
+// Whether the name is like key-2.txt, for the kind "key".
+pub fn is_sheet(kind: Str, name: Str) -> Bool {
+  name.strip_prefix("{kind}-")?.strip_suffix(".txt")?.parse_digits(10) is not none
+}
+
 // Returns a key's numbers in bank.txt, sorted, or none if its table is damaged.
 pub fn numbers_on_key(key: [Text]) -> List<Int>? {
   // The title is above the table, and may say anything.

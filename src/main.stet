@@ -8,6 +8,7 @@ import system
 import ./bank { Bank, Source }
 import ./clean_copy
 import ./decoding
+import ./earlier { Printed }
 import ./layout
 import ./prose
 import ./question { Group, has_no_repeats, uses }
@@ -18,7 +19,13 @@ import ./versions { Dealer }
 import ./wishes { Named, Wishes }
 
 // Files are only read, or written as a new folder, so nothing is overwritten.
-claim never uses files except [io.read, file_trees.save_tree_with, TreeWriter.add_file]
+claim never uses files except [
+  io.read,
+  io.list_names,
+  file_trees.save_tree_with,
+  TreeWriter.add_file,
+]
+
 claim before file_trees.save_tree_with(_, options, _) { not options.replace_target }
 
 // Makes shuffled test versions from loosely typed question banks.
@@ -31,25 +38,30 @@ data Make {
   out: cli.File,  // the new folder to write
   // pick this many questions from a topic (with none, all are used, or just those asked for)
   topics: List<Text>,
-  use: List<Text>,       // ask for these questions, as in 3,7-9, by their numbers in the clean copy
-  skip: List<Text>,      // leave these questions out
-  versions: Count = 2,   // how many versions to write
+  use: List<Text>,  // ask for these questions, as in 3,7-9, by their numbers in the clean copy
+  skip: List<Text>,  // leave these questions out
+  keep: List<cli.File>,  // ask for the questions of the earlier test in this folder
+  avoid: List<cli.File>,  // leave out the questions of the earlier test in this folder
+  versions: Count = 2,  // how many versions to write
   title: Text = "Test",  // what to print at the top of each sheet
-  seed: u32?,            // repeat an earlier run, whose seed is on its keys
+  seed: u32?,  // repeat an earlier run, whose seed is on its keys
 }
 
 data Check {
-  skip: List<Text>,  // show how many questions are left without these, as in 3,7-9
+  skip: List<Text>,       // show how many questions are left without these, as in 3,7-9
+  avoid: List<cli.File>,  // or without those of the earlier test in this folder
 }
 
 Command is cli.Cli
-Check is cli.Cli { skip as "--skip LIST" }
+Check is cli.Cli { skip as "--skip LIST", avoid as "--avoid FOLDER" }
 
 Make is cli.Cli {
   out as "-o --out FOLDER",
   topics as "-t --topic NAME=COUNT",
   use as "--use LIST",
   skip as "--skip LIST",
+  keep as "--keep FOLDER",
+  avoid as "--avoid FOLDER",
   versions as "-n --versions"
 }
 
@@ -110,14 +122,66 @@ fn read_lists(option: Str, lists: [Text], found: Bank) -> Set<Int> {
   numbers
 }
 
-fn read_wishes(found: Bank, use: [Text] = [], skip: [Text]) -> Wishes {
+// A file that isn't text has no lines.
+fn read_lines(folder: cli.File, name: Str) -> List<Text> {
+  decoding.decode(io.read("{folder.path()}/{name}"))?.lines else []
+}
+
+fn read_earlier_test(folder: cli.File) -> List<Printed> {
+  names = io.list_names(folder.path())
+  keys = names
+    .filter(name => earlier.is_sheet("key", name))
+    .filter_map(name => earlier.numbers_on_key(read_lines(folder, name)))
+  earlier.read(keys, read_lines(folder, "bank.txt"))
+}
+
+// Returns the numbers that the questions of these tests have now, and warns of any that are gone.
+fn read_folders(folders: [cli.File], found: Bank) -> Set<Int> {
+  var numbers = Set<Int>()
+  if folders.is_empty() { return numbers }
+
+  known = found.numbers_by_fingerprint()
+  for folder in folders {
+    name = printf.replace_control_chars(folder.text())
+    questions = read_earlier_test(folder) catch problem {
+      reason = match problem {
+        io.Error(e) => e.unquoted()
+        earlier.Damage(damage) => damage.message()
+      }
+
+      fail Refusal { message: "can't tell which questions were on the test in {name}: {reason}" }
+    }
+
+    for printed in questions {
+      if printed.fingerprint is some(fingerprint) and known.get(fingerprint) is some(number) {
+        _ = numbers.add(number)
+      } else {
+        io.print_error(
+          "quizbank: {name}: question {printed.number} of its bank.txt is no longer a usable one in your banks"
+        )
+      }
+    }
+  }
+
+  numbers
+}
+
+fn read_wishes(
+  found: Bank,
+  use: [Text] = [],
+  skip: [Text],
+  keep: [cli.File] = [],
+  avoid: [cli.File],
+) -> Wishes {
   named = Named {
     used: read_lists("--use", use, found),
     skipped: read_lists("--skip", skip, found),
+    kept: read_folders(keep, found),
+    avoided: read_folders(avoid, found),
   }
 
   by_number = wishes.settle(named) catch clash { fail Refusal { message: clash.message() } }
-  Wishes { by_number, is_asking: not use.is_empty() }
+  Wishes { by_number, is_asking: not (use.is_empty() and keep.is_empty()) }
 }
 
 fn pick_questions(
@@ -193,7 +257,7 @@ fn make(found: Bank, options: Make) {
   seed = Int(options.seed else u32(Random.below(1_000_000_000)))
   var rng = random.new(seed), dealer = Dealer()
   topics = options.topics.map(typed => read_quota(typed))
-  wished = read_wishes(found, options.use, options.skip)
+  wished = read_wishes(found, options.use, options.skip, options.keep, options.avoid)
   picked = pick_questions(found, topics, wished, edit rng)
 
   new_folder = system.TreeOptions {
@@ -231,10 +295,10 @@ fn make(found: Bank, options: Make) {
 }
 
 fn check(found: Bank, options: Check) {
-  wished: Wishes? = if options.skip.is_empty() {
+  wished: Wishes? = if options.skip.is_empty() and options.avoid.is_empty() {
     none
   } else {
-    read_wishes(found, skip: options.skip)
+    read_wishes(found, skip: options.skip, avoid: options.avoid)
   }
 
   print(summary.describe(found, wished))

@@ -57,27 +57,50 @@ fn read_number(typed: Str, size: Int) -> Int {
 }
 
 // The questions that each option names.
-pub data Named { used: Set<Int> = Set(), skipped: Set<Int> = Set() }
+pub data Named { used: Set<Int>, skipped: Set<Int>, kept: Set<Int>, avoided: Set<Int> }
 
-pub data Clash { number: Int }
+pub type Clash = of_numbers(Int) | of_folders(Int)
 
-pub fn Clash.message(self) -> Text { "--use and --skip both name question {@number}" }
+pub fn Clash.message(self) -> Text {
+  match self {
+    :of_numbers(number) => "--use and --skip both name question {number}"
+    :of_folders(number) =>
+      "--keep and --avoid both name question {number}, so settle it with --use or --skip"
+  }
+}
+
+// A number outranks a folder.
+pub spec fn Named.asks_for(self, number: Int) -> Bool {
+  @used.has(number) or @kept.has(number) and not @skipped.has(number)
+}
+
+pub spec fn Named.leaves_out(self, number: Int) -> Bool {
+  @skipped.has(number) or @avoided.has(number) and not @used.has(number)
+}
 
 pub fn settle(named: Named) -> Map<Int, Wish> {
-  claim fails == any number in named.used { named.skipped.has(number) }
+  claim fails == any number: Int { named.asks_for(number) and named.leaves_out(number) }
   claim if succeeds {
     every number: Int {
-      (result.get(number) == Wish.asked_for) == named.used.has(number)
-        and (result.get(number) == Wish.left_out) == named.skipped.has(number)
+      (result.get(number) == Wish.asked_for) == named.asks_for(number)
+        and (result.get(number) == Wish.left_out) == named.leaves_out(number)
     }
   }
 
-  var by_number = Map<Int, Wish>()
-  for number in named.skipped { by_number[number] = :left_out }
   for number in named.used {
-    if named.skipped.has(number) { fail Clash { number } }
-    by_number[number] = :asked_for
+    if named.skipped.has(number) { fail Clash.of_numbers(number) }
   }
 
+  for number in named.kept {
+    is_settled = named.used.has(number) or named.skipped.has(number)
+    if named.avoided.has(number) and not is_settled { fail Clash.of_folders(number) }
+  }
+
+  // The numbers come last, so they replace what a folder said.
+  var by_number = Map<Int, Wish>()
+  for number in named.kept { by_number[number] = :asked_for }
+  for number in named.avoided { by_number[number] = :left_out }
+  for number in named.used { by_number[number] = :asked_for }
+  for number in named.skipped { by_number[number] = :left_out }
   by_number
 }
