@@ -377,3 +377,32 @@ test "one key and bank.txt are enough, and a folder with less is refused" with s
     expect_unreadable("again", "again/bank.txt: no such file or folder")
   })
 }
+
+test "a folder whose keys no longer lead to its test's questions is refused" with scenarios {
+  reason = "its test doesn't have the questions that its keys and bank.txt give"
+  with_quiz(() => {
+    expect made("cut", "--keep quiz") == [2, 4, 5, 6]
+    write_file("cut/key-1.txt", contents("cut/key-1.txt").lines()[..7].join("\n"))
+    expect_unreadable("cut", "its keys give different questions")
+    remove_file("cut/key-2.txt")
+    expect_unreadable("cut", reason)
+
+    write_file("later.txt", later)
+    write_file("quiz/bank.txt", run_command("clean later.txt").stdout)
+    expect_unreadable("quiz", reason)
+
+    write_file(
+      "quiz/bank.txt",
+      List.filled_by(8, at => "{at + 1}. Is {at} odd?\n*a. x\nb. y\n").join(""),
+    )
+    expect_unreadable("quiz", reason)
+  })
+}
+
+test "a test that was touched up for printing can still be kept" with scenarios {
+  with_quiz(() => {
+    sheet = contents("quiz/test-1.txt").replace("What is measured?", "What is weighed?")
+    write_file("quiz/test-1.txt", "No calculators.\n\n{sheet}\n5. Bonus: explain osmosis.\n")
+    expect made("again", "--keep quiz") == [2, 4, 5, 6]
+  })
+}

@@ -1,6 +1,9 @@
 import ./clean_copy
+import ./layout
 import ./paper
 import ./samples { bank_of, biology, chemistry }
+import ./sheets { Heading }
+import ./versions { Version }
 
 fn lines_of(text: Str) -> List<Text> { text.lines().map(line => "{line}") }
 
@@ -69,3 +72,21 @@ test "each question of the examples is known from its clean copy" {
 }
 
 test "and so is each of any bank" (typed: paper.Bank) { expect_all_known(typed.typed()) }
+
+test "a sheet that's as it was printed always agrees with its folder" {
+  stem = each(
+    "Which one is rich in vitamin A.",
+    "A. thaliana is what?",
+    "Why is {"a very ".repeat(20)}long stem about A. thaliana wrapped?",
+    "Why?\n\n   Say it in a word.",
+    "Why?\n   1. Boil it.\n   2. Stir it.\n",
+    "Salt    Mass\n   2%    10 g\n   Why?",
+  )
+  lead = each("", "Use these steps for question 1.\n\n  1. Heat it.\n  2. Cool it.\n\n")
+  found = bank_of(["{lead}1. {stem}{choices}2. Which?{choices}"])
+  expect samples.stems(found).size == 2
+
+  blocks = layout.lay_out(Version { groups: [found.groups[0]] })
+  sheet = sheets.test_sheet(blocks, Heading { title: "1. Which?", version: 1 })
+  expect read([[1]], lines_of(clean_copy.write(found)), lines_of(sheet)).size == 1
+}

@@ -132,7 +132,12 @@ fn read_earlier_test(folder: cli.File) -> List<Printed> {
   keys = names
     .filter(name => earlier.is_sheet("key", name))
     .filter_map(name => earlier.numbers_on_key(read_lines(folder, name)))
-  earlier.read(keys, read_lines(folder, "bank.txt"))
+  sheet = names.first_where(name => earlier.is_sheet("test", name))
+  earlier.read(
+    keys,
+    read_lines(folder, "bank.txt"),
+    sheet.map(name => read_lines(folder, name)) else [],
+  )
 }
 
 // Returns the numbers that the questions of these tests have now, and warns of any that are gone.
