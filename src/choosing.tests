@@ -1,6 +1,7 @@
 // Runs the real main with the options that choose what goes on a test.
 import server/scenarios { CommandResult, read_file, remove_file, run_command, write_file }
 import ./main
+import ./paper { Topic }
 
 const bank = """
   Topic: Cells
@@ -404,5 +405,89 @@ test "a test that was touched up for printing can still be kept" with scenarios 
     sheet = contents("quiz/test-1.txt").replace("What is measured?", "What is weighed?")
     write_file("quiz/test-1.txt", "No calculators.\n\n{sheet}\n5. Bonus: explain osmosis.\n")
     expect made("again", "--keep quiz") == [2, 4, 5, 6]
+  })
+}
+
+// Which options name a question. The tests that are kept and avoided have just those so marked.
+type Naming = nothing | use | skip | keep | avoid | keep_but_skip | avoid_but_use | both_but_use
+
+// The ids of a generated bank's questions, each with the number that it has in this text.
+fn numbers_by_id(text: Str) -> Map<Int, Int> {
+  Map.of_pairs(text.lines().filter_map(line => {
+    (number, id) = line.cut_text(". Which metal is in sample ")
+    (try (try id).trim_suffix("?").to_int(), try number.to_int())
+  }))
+}
+
+fn list_of(ids: [Int], clean_copy: Str) -> Text {
+  numbers = numbers_by_id(clean_copy)
+  ids.map(id => "{numbers.get(id) else panic("it's in the clean copy")}").join(",")
+}
+
+test "whatever is chosen, the printed sheets keep every rule" (
+  typed: paper.Bank,
+  namings: [Naming; 7],
+  extras: [u8; 3]?,
+  seed: u32,
+) with scenarios {
+  topics = Topic.all.map(topic => typed.ids_in(topic))
+  ids = topics.flatten()
+  used = ids.filter(id => namings[id % 7] is :use | :avoid_but_use | :both_but_use)
+  skipped = ids.filter(id => namings[id % 7] is :skip | :keep_but_skip)
+  kept = ids.filter(id => namings[id % 7] is :keep | :keep_but_skip | :both_but_use)
+  avoided = ids.filter(id => namings[id % 7] is :avoid | :avoid_but_use | :both_but_use)
+  wanted = used + ids.filter(id => namings[id % 7] is :keep)
+  open = ids.filter(id => namings[id % 7] is :nothing)
+
+  // Each quota can be met, and there are none if they'd all be 0.
+  counts = List.filled_by(3, at => {
+    room = topics[at].count(id => open.has(id))
+    extras.map(extra => topics[at].count(id => wanted.has(id)) + Int(extra[at]) % (room + 1)) else 0
+  })
+
+  scenarios.run(main.main, autostart: false, () => {
+    var files = List<Text>(), options = "--seed {seed}"
+    for at, text in typed.typed() {
+      write_file("bank{at}.txt", text)
+      files.push("bank{at}.txt")
+    }
+
+    clean = run_command("clean {files.join(" ")}").stdout
+    if not used.is_empty() { options.add(" --use {list_of(used, clean)}") }
+    if not skipped.is_empty() { options.add(" --skip {list_of(skipped, clean)}") }
+
+    // The earlier tests had the files in another order, and so other numbers.
+    reversed = files.reversed().join(" ")
+    for (option, named) in [("keep", kept), ("avoid", avoided)] {
+      if named.is_empty() { continue }
+      list = list_of(named, run_command("clean {reversed}").stdout)
+      expect run_command("make {reversed} -n 1 -o {option} --use {list}").exit_code < 2
+      options.add(" --{option} {option}")
+    }
+
+    for at, topic in Topic.all {
+      if counts[at] > 0 { options.add(" -t {topic.name}={counts[at]}") }
+    }
+
+    result = run_command("make {files.join(" ")} -o quiz {options}")
+    without_quotas = if used.is_empty() and kept.is_empty() { open } else { wanted }
+    if counts.sum() == 0 and without_quotas.is_empty() {
+      expect result.exit_code == 2 and read_file("quiz/bank.txt") is none
+      return
+    }
+
+    expect result.exit_code == if typed.has_flaws() { 1 } else { 0 }
+    expect not result.stderr.contains("no longer") and contents("quiz/bank.txt") == clean
+    for version in 1..=2 {
+      sheet = contents("quiz/test-{version}.txt")
+      printed = typed.mark(sheet, contents("quiz/key-{version}.txt"), clean)
+      expect Set.of(printed).size == printed.size and wanted.all(id => printed.has(id))
+      expect printed.all(id => wanted.has(id) or open.has(id))
+      if counts.sum() == 0 {
+        expect printed.sorted() == without_quotas.sorted()
+      } else {
+        expect topics.map(in_topic => Int(printed.count(id => in_topic.has(id)))) == counts
+      }
+    }
   })
 }

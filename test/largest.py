@@ -47,8 +47,22 @@ assert run("clean", "everything/bank.txt") == load("everything/bank.txt")
 run("make", "large.txt", "-o", "many", "-n", "200", "-t", "Unit 0=30", "-t", "Unit 49=20")
 assert len(os.listdir("many")) == 401
 
+
+def numbers_on(folder):
+    return {int(row.split()[2]) for row in load(f"{folder}/key-1.txt").splitlines()[4:]}
+
+
+run("make", "large.txt", "-o", "swap", "--keep", "everything", "--skip", "2,101-200")
+assert numbers_on("swap") == set(range(1, size + 1)) - {2, *range(101, 201)}
+run("make", "large.txt", "-o", "retake", "--avoid", "swap", "--use", "7", "-t", "Unit 0=102")
+assert numbers_on("retake") == {2, 7, *range(101, 201)}
+table = run("check", "large.txt", "--avoid", "many", "--skip", "1001-49000").splitlines()[3:]
+assert [row.split()[-1] for row in table] == ["970"] + ["0"] * 48 + ["980"]
+
 save("one_passage.txt", "Passage: Ore is heated.\n" + "".join(map(question, range(1, 20_001))))
 run("make", "one_passage.txt", "-o", "cut", "-t", "one_passage=10000")
+run("make", "one_passage.txt", "-o", "rest", "--avoid", "cut", "--use", "5", "-t", "one_passage=5001")
+assert numbers_on("rest") == {5, *range(10_001, 15_001)}
 
 save("long_stem.txt", "1. Why?\n" + "and a (b) 5. word\n" * 50_000 + "*a. tin\nb. iron\n")
 run("make", "long_stem.txt", "-o", "long_stem")
