@@ -2,7 +2,7 @@
 import random
 import ./bank
 import ./passage { Passage }
-import ./question { Group, copies, copies_in, count_in, total, uses, uses_in }
+import ./question { Group, Question, copies, copies_in, count_in, total, uses, uses_in }
 import ./wishes { Wish, Wishes }
 
 pub type Count = Int where it >= 1, "must be at least 1"
@@ -78,8 +78,16 @@ pub spec fn grants(wish: Wish, picked: Int, offered: Int) -> Bool {
   }
 }
 
+spec fn wished(questions: [Question], wishes: Wishes, wish: Wish) -> Int {
+  questions.count(asked => wishes.about(asked.number) == wish)
+}
+
+spec fn wished_among(groups: [Group], wishes: Wishes, wish: Wish) -> Int {
+  groups.sum(group => wished(group.questions, wishes, wish))
+}
+
 spec fn wished_in(groups: [Group], topic: Text, wishes: Wishes, wish: Wish) -> Int {
-  groups.sum(group => if group.topic == topic { Int(wishes.count(group, wish)) } else { 0 })
+  groups.sum(group => if group.topic == topic { wished(group.questions, wishes, wish) } else { 0 })
 }
 
 spec fn can_meet(quota: Quota, groups: [Group], wishes: Wishes) -> Bool {
@@ -100,11 +108,7 @@ pub fn pick_all(groups: [Group], wishes: Wishes) -> List<Group> {
   claim are_parts_of(result, groups, wishes)
   claim every text: Passage { copies(result, text) <= copies(groups, text) }
 
-  parts = groups.map(group => {
-    part_of(group, wishes, if wishes.is_asking { 0 } else { group.questions.size })
-  })
-
-  parts.filter(part => not part.questions.is_empty())
+  first_questions(groups, wishes, if wishes.is_asking { 0 } else { wishes.total(groups, :open) })
 }
 
 pub fn pick(groups: [Group], quotas: [Quota], wishes: Wishes, edit rng: random.Rng) -> List<Group> {
@@ -157,6 +161,10 @@ pub fn pick(groups: [Group], quotas: [Quota], wishes: Wishes, edit rng: random.R
       grants(wishes.about(number), uses(picked, number), uses_under(groups, quotas[..at], number))
     }
 
+    invariant every text: Passage {
+      copies(picked, text) <= copies_under(groups, quotas[..at], text)
+    }
+
     if quotas[..at].any(other => other.topic == quota.topic) {
       fail Problem.repeated_topic(quota.topic)
     }
@@ -166,6 +174,7 @@ pub fn pick(groups: [Group], quotas: [Quota], wishes: Wishes, edit rng: random.R
 
   // A group is in just one topic, so it's counted under at most one quota.
   prove every number: Int { uses_under(groups, quotas, number) <= uses(groups, number) }
+  prove every text: Passage { copies_under(groups, quotas, text) <= copies(groups, text) }
 
   picked
 }
@@ -181,6 +190,18 @@ spec fn uses_under(groups: [Group], quotas: [Quota], number: Int) -> Int {
 
 spec fn uses_in_topic(groups: [Group], topic: Text, number: Int) -> Int {
   groups.sum(group => if group.topic == topic { uses_in(group, number) } else { 0 })
+}
+
+spec fn copies_under(groups: [Group], quotas: [Quota], text: Passage) -> Int {
+  groups.sum(group => if quotas.any(quota => quota.topic == group.topic) {
+    copies_in(group, text)
+  } else {
+    0
+  })
+}
+
+spec fn copies_in_topic(groups: [Group], topic: Text, text: Passage) -> Int {
+  groups.sum(group => if group.topic == topic { copies_in(group, text) } else { 0 })
 }
 
 // The topics in which only some of a passage's open questions were picked.
@@ -214,6 +235,12 @@ fn pick_from_topic(
     }
   }
 
+  claim if succeeds {
+    every text: Passage {
+      copies(result, text) <= copies_in_topic(groups, quota.topic, text)
+    }
+  }
+
   var candidates = groups.filter(group => group.topic == quota.topic)
   asked_for = wishes.total(candidates, :asked_for)
   available = wishes.left(candidates)
@@ -223,8 +250,12 @@ fn pick_from_topic(
   needed = quota.count - asked_for
   rng.shuffle(edit candidates)
   for front, index in best_fit(candidates.map(group => wishes.count(group, :open)), needed) {
-    invariant wishes.total(candidates, :asked_for) == asked_for
-    invariant wishes.left(candidates) == available
+    invariant wished_among(candidates, wishes, :asked_for) == asked_for
+    invariant wished_among(candidates, wishes, :open) == available - asked_for
+    invariant every text: Passage {
+      copies(candidates, text) == copies_in_topic(groups, quota.topic, text)
+    }
+
     invariant every number: Int {
       uses(candidates, number) == uses_in_topic(groups, quota.topic, number)
     }
@@ -241,15 +272,31 @@ fn pick_from_topic(
 
 // Takes every question that's asked for, and the first `count` open ones.
 fn first_questions(groups: [Group], wishes: Wishes, count: Size) -> List<Group> {
+  spec open = wished_among(groups, wishes, :open)
   claim result.sum(group => Int(group.questions.size))
-    == wishes.total(groups, :asked_for) + min(count, wishes.total(groups, :open))
+    == wished_among(groups, wishes, :asked_for) + min(count, open)
   claim are_parts_of(result, groups, wishes)
+  claim every text: Passage { copies(result, text) <= copies(groups, text) }
   claim every number: Int {
-    grants(wishes.about(number), uses(result, number), uses(groups, number))
+    is_taken(wishes.about(number), uses(result, number), uses(groups, number), count, open)
   }
 
   var taken = List<Group>(), needed = count
-  for group in groups {
+  for at, group in groups {
+    invariant needed == count - min(count, wished_among(groups[..at], wishes, :open))
+    invariant taken.sum(part => Int(part.questions.size))
+      == wished_among(groups[..at], wishes, :asked_for) + count - needed
+    invariant every text: Passage { copies(taken, text) <= copies(groups[..at], text) }
+    invariant every number: Int {
+      is_taken(
+        wishes.about(number),
+        uses(taken, number),
+        uses(groups[..at], number),
+        count,
+        wished_among(groups[..at], wishes, :open),
+      )
+    }
+
     part = part_of(group, wishes, needed)
     needed -= min(needed, wishes.count(group, :open))
     if not part.questions.is_empty() { taken.push(part) }
@@ -258,24 +305,65 @@ fn first_questions(groups: [Group], wishes: Wishes, count: Size) -> List<Group> 
   taken
 }
 
+// As `grants`, when `count` of the `open` questions are taken, which may be none or all of them.
+spec fn is_taken(wish: Wish, picked: Int, offered: Int, count: Int, open: Int) -> Bool {
+  grants(wish, picked, offered)
+    and (if wish is :open and count == 0 { picked == 0 })
+    and (if wish is :open and count >= open { picked == offered })
+}
+
 // The same for one group, whose questions keep their order.
 fn part_of(group: Group, wishes: Wishes, count: Size) -> Group {
+  spec open = wished(group.questions, wishes, :open)
   claim is_part_of(result, group, wishes)
-  claim result.questions.size
-    == wishes.count(group, :asked_for) + min(count, wishes.count(group, :open))
+  claim result.questions.size == wished(group.questions, wishes, :asked_for) + min(count, open)
   claim every number: Int {
-    grants(wishes.about(number), uses_in(result, number), uses_in(group, number))
+    is_taken(wishes.about(number), uses_in(result, number), uses_in(group, number), count, open)
   }
 
   var end = 0, needed = count
   while needed > 0 and end < group.questions.size {
+    invariant needed == count - wished(group.questions[..end], wishes, :open)
+    invariant if count == 0 { end == 0 }
+
     if wishes.about(group.questions[end].number) is :open { needed -= 1 }
     end += 1
   }
 
-  questions = group.questions[..end].filter(asked => wishes.about(asked.number) is not :left_out)
-    + group.questions[end..].filter(asked => wishes.about(asked.number) is :asked_for)
-  Group { topic: group.topic, passage: group.passage, questions }
+  front = group.questions[..end]
+  back = group.questions[end..]
+  from_front = front.filter(asked => wishes.about(asked.number) is not :left_out)
+  from_back = back.filter(asked => wishes.about(asked.number) is :asked_for)
+  prove from_front.size == wished(front, wishes, :asked_for) + wished(front, wishes, :open)
+  prove from_back.size == wished(back, wishes, :asked_for)
+  prove every wish: Wish {
+    wished(group.questions, wishes, wish)
+      == wished(front, wishes, wish) + wished(back, wishes, wish)
+  }
+
+  prove every number: Int {
+    uses_in(group, number) == times(front, number) + times(back, number)
+  }
+
+  prove every number: Int {
+    times(from_front, number)
+      == if wishes.about(number) is :left_out { 0 } else { times(front, number) }
+  }
+
+  prove every number: Int {
+    times(from_back, number)
+      == if wishes.about(number) is :asked_for { times(back, number) } else { 0 }
+  }
+
+  prove every number: Int {
+    if wishes.about(number) is :open { times(back, number) <= wished(back, wishes, :open) }
+  }
+
+  Group { topic: group.topic, passage: group.passage, questions: from_front + from_back }
+}
+
+spec fn times(questions: [Question], number: Int) -> Int {
+  questions.count(asked => asked.number == number)
 }
 
 // Returns the indexes, in order, of sizes whose sum is as near to `limit` as it can be without

@@ -87,20 +87,24 @@ pub fn settle(named: Named) -> Map<Int, Wish> {
     }
   }
 
-  for number in named.used {
-    if named.skipped.has(number) { fail Clash.of_numbers(number) }
-  }
-
-  for number in named.kept {
-    is_settled = named.used.has(number) or named.skipped.has(number)
-    if named.avoided.has(number) and not is_settled { fail Clash.of_folders(number) }
-  }
-
-  // The numbers come last, so they replace what a folder said.
   var by_number = Map<Int, Wish>()
-  for number in named.kept { by_number[number] = :asked_for }
-  for number in named.avoided { by_number[number] = :left_out }
-  for number in named.used { by_number[number] = :asked_for }
-  for number in named.skipped { by_number[number] = :left_out }
+  all = named.used.union(named.skipped).union(named.kept).union(named.avoided)
+  for number in all {
+    invariant every other: Int {
+      is_done = all.has(other) and not _rest.has(other)
+      (by_number.get(other) == Wish.asked_for) == (is_done and named.asks_for(other))
+        and (by_number.get(other) == Wish.left_out) == (is_done and named.leaves_out(other))
+    }
+
+    is_numbered = named.used.has(number) or named.skipped.has(number)
+    is_asked_for = if is_numbered { named.used.has(number) } else { named.kept.has(number) }
+    is_left_out = if is_numbered { named.skipped.has(number) } else { named.avoided.has(number) }
+    if is_asked_for and is_left_out {
+      fail if is_numbered { Clash.of_numbers(number) } else { Clash.of_folders(number) }
+    }
+
+    by_number[number] = if is_asked_for { :asked_for } else { :left_out }
+  }
+
   by_number
 }
