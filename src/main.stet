@@ -185,8 +185,8 @@ fn read_wishes(
     avoided: read_folders(avoid, found),
   }
 
-  by_number = wishes.settle(named) catch clash { fail Refusal { message: clash.message() } }
-  Wishes { by_number, is_asking: not (use.is_empty() and keep.is_empty()) }
+  is_asking = not (use.is_empty() and keep.is_empty())
+  wishes.settle(named, is_asking) catch clash { fail Refusal { message: clash.message() } }
 }
 
 fn pick_questions(

@@ -95,6 +95,13 @@ spec fn can_meet(quota: Quota, groups: [Group], wishes: Wishes) -> Bool {
   asked_for <= quota.count <= asked_for + wished_in(groups, quota.topic, wishes, :open)
 }
 
+// Whether no wish is about these groups, none of which is empty.
+spec fn are_all_open(groups: [Group], wishes: Wishes) -> Bool {
+  every group in groups {
+    group.questions.size > 0 and group.questions.size == wished(group.questions, wishes, :open)
+  }
+}
+
 // Picks a test that has no quotas: just what's asked for, or else all that isn't left out.
 pub fn pick_all(groups: [Group], wishes: Wishes) -> List<Group> {
   claim every number: Int {
@@ -107,6 +114,7 @@ pub fn pick_all(groups: [Group], wishes: Wishes) -> List<Group> {
 
   claim are_parts_of(result, groups, wishes)
   claim every text: Passage { copies(result, text) <= copies(groups, text) }
+  claim if are_all_open(groups, wishes) and not wishes.is_asking { result == groups }
 
   first_questions(groups, wishes, if wishes.is_asking { 0 } else { wishes.total(groups, :open) })
 }
@@ -142,7 +150,8 @@ pub fn pick(groups: [Group], quotas: [Quota], wishes: Wishes, edit rng: random.R
       not can_meet(quota, groups, wishes) or quotas[..at].any(other => other.topic == quota.topic)
     })
       or any group in groups {
-        wishes.count(group, :asked_for) > 0 and not quotas.any(quota => quota.topic == group.topic)
+        wished(group.questions, wishes, :asked_for) > 0
+          and not quotas.any(quota => quota.topic == group.topic)
       })
 
   for group in groups {
@@ -281,8 +290,11 @@ fn first_questions(groups: [Group], wishes: Wishes, count: Size) -> List<Group> 
     is_taken(wishes.about(number), uses(result, number), uses(groups, number), count, open)
   }
 
+  claim if are_all_open(groups, wishes) and count >= open { result == groups }
+
   var taken = List<Group>(), needed = count
   for at, group in groups {
+    invariant if are_all_open(groups, wishes) and count >= open { taken == groups[..at] }
     invariant needed == count - min(count, wished_among(groups[..at], wishes, :open))
     invariant taken.sum(part => Int(part.questions.size))
       == wished_among(groups[..at], wishes, :asked_for) + count - needed
@@ -316,6 +328,7 @@ spec fn is_taken(wish: Wish, picked: Int, offered: Int, count: Int, open: Int) -
 fn part_of(group: Group, wishes: Wishes, count: Size) -> Group {
   spec open = wished(group.questions, wishes, :open)
   claim is_part_of(result, group, wishes)
+  claim if count >= open and open == group.questions.size { result == group }
   claim result.questions.size == wished(group.questions, wishes, :asked_for) + min(count, open)
   claim every number: Int {
     is_taken(wishes.about(number), uses_in(result, number), uses_in(group, number), count, open)

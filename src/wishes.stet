@@ -78,12 +78,12 @@ pub spec fn Named.leaves_out(self, number: Int) -> Bool {
   @skipped.has(number) or @avoided.has(number) and not @used.has(number)
 }
 
-pub fn settle(named: Named) -> Map<Int, Wish> {
+pub fn settle(named: Named, is_asking: Bool) -> Wishes {
   claim fails == any number: Int { named.asks_for(number) and named.leaves_out(number) }
   claim if succeeds {
     every number: Int {
-      (result.get(number) == Wish.asked_for) == named.asks_for(number)
-        and (result.get(number) == Wish.left_out) == named.leaves_out(number)
+      (result.about(number) is :asked_for) == named.asks_for(number)
+        and (result.about(number) is :left_out) == named.leaves_out(number)
     }
   }
 
@@ -106,5 +106,5 @@ pub fn settle(named: Named) -> Map<Int, Wish> {
     by_number[number] = if is_asked_for { :asked_for } else { :left_out }
   }
 
-  by_number
+  Wishes { by_number, is_asking }
 }
