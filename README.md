@@ -10,10 +10,31 @@ Reads loosely typed question banks, and writes shuffled test versions, their ans
     tmp/main clean examples/*.txt > tmp/clean.txt
 
 - `check` shows each file's conventions and how many questions each topic has.
-- `make` writes a new folder with test-1.txt, key-1.txt and so on, and the clean copy as bank.txt. It never overwrites anything. With no `--topic` it uses every question. Each key shows a seed, which `--seed` takes to repeat that run.
+- `make` writes a new folder with test-1.txt, key-1.txt and so on, and the clean copy as bank.txt. It never overwrites anything. With no `--topic` it uses every question, unless you choose some. Each key shows a seed, which `--seed` takes to repeat that run.
 - `clean` prints the clean copy alone.
 
 Each command warns, with a file and a line, about the guesses that you should look over, and about any question that it sets aside, such as one with no answer. The exit code is 0 if all went well, 1 if the job was done without some flawed questions, and 2 if it couldn't be done.
+
+## Choosing questions
+`make` has four options for this, and each can be repeated.
+
+| To | By number | By earlier test |
+|-|-|-|
+| Ask for questions | `--use 3,7-9` | `--keep FOLDER` |
+| Leave them out | `--skip 3,7-9` | `--avoid FOLDER` |
+
+The numbers are those that `clean` prints for the same files. The folder is one that `make` wrote. Here's a quiz, the same quiz with question 9 swapped for another, and a retake that has none of its questions:
+
+    tmp/main make examples/*.txt --out tmp/first --topic Cells=3 --topic chemistry=1 --seed 5
+    tmp/main make examples/*.txt --out tmp/swap --topic Cells=3 --topic chemistry=1 --keep tmp/first --skip 9
+    tmp/main make examples/*.txt --out tmp/retake --topic Cells=3 --topic chemistry=1 --avoid tmp/first
+
+- A number outranks a folder. It's refused if `--use` and `--skip` name the same question, or if `--keep` and `--avoid` do and no number settles it.
+- What you ask for counts toward its topic's quota, and the rest are picked from those that aren't left out. With no `--topic`, the test is just what you ask for, or if there's no `--use` or `--keep`, all that isn't left out.
+- A question brings its passage, but not the passage's other questions.
+- `check` takes `--skip` and `--avoid` too, and then shows how many questions each topic has left.
+- An earlier test's question is known as a repeat is, by its passage, stem and choices, whatever its number, file, topic, star or order of choices. If it's been deleted, set aside or reworded, there's a warning. A reworded one is a new question, so `--skip` it if you don't want it on a retake.
+- The folder needs its bank.txt and at least one key. It's refused if those no longer show which questions were on the test. Leave its bank.txt as it was written: one that's been replaced is only noticed if it lacks a key's number, or if the first test sheet is still there and has another of its questions or none of the key's.
 
 ## What a bank may look like
 See [examples/](examples). Wrapped lines are joined, and lists and tables keep their shape.
@@ -44,19 +65,20 @@ See [examples/](examples). Wrapped lines are joined, and lists and tables keep t
 - **A passage with no heading, straight under a long last choice,** looks like a wrapped line and is read as one. There's a warning if the line begins with a capital letter, has five words or more and is indented no deeper than that choice's letter. Put a blank line above a passage, or indent a wrapped line.
 - **A mistyped last label,** such as `d none of the above`, `d, sulfur` or `c.E. coli`, is read as a wrapped line of the choice above. There's a warning if it begins with the next letter in that choice's case, then a space, a comma or a full stop, and is indented no deeper than that choice's letter. So a wrapped `d orbitals` gets one too, unless you indent it, while `d; sulfur`, `dsulfur` and `d` alone don't.
 - **"B and up", "B onward", "after B" and "before choice B"** are printed as typed, and that question's choices aren't shuffled. Any letter that stands alone counts, as in "after S phase", but not the article in "after a storm", a unit, or an `a` that looks like the article. Other wordings, such as "choices B and higher" or "from B on", aren't noticed, and can change their meaning.
-- **"B and C" beside a choice that's only chemical symbols,** such as "Na" or "K and Ca", may be boron and carbon. It's printed as typed, and choices B and C keep their letters. That goes for any list whose letters are all symbols, in either case, but not for "A and C" or "choices B and C". Beside only formulas or names, such as "NaCl" or "sodium", it's relettered.
+- **"B and C" beside a choice that's only chemical symbols,** such as "Na" or "K and Ca", may be boron and carbon. It's printed as typed, and choices B and C keep their letters. That goes for any list whose letters are all symbols, in either case, but not for "A and C" or "choices B and C", which are relettered even if that makes them "B and C". Beside only formulas or names, such as "NaCl" or "sodium", it's relettered.
 - **A line of only underscores** is a blank in the choice above it if another choice of that question follows. Below the last choice it's a divider, and is left out with no warning, so keep that choice's blank on the same line as its words. A line with other marks, such as `-----` or `____ + ____`, is a divider wherever it is among the choices.
 - **"For #6-7" or "for #6 and #7"** names questions only in a passage's first sentence, and there it always does, even if you meant beakers. With one number, write "for question 6". If there's no blank line above it, it has to name the next question and be indented no deeper than the stem above, or it may be read as part of that question.
 
 ## What's proved, and what's tested
 These are proved, for the questions as they were read:
-- Picking gives each `--topic` exactly its quota, or with no `--topic` takes every question, and no question is picked without its passage. Every version has just the picked questions, and none of the bank's twice. A passage's questions stay with it, in their order.
+- Given the questions that each option names, one that's left out is never picked, and one that's asked for always is. A number outranks a folder, and a disagreement is refused just when no number settles it.
+- Picking gives each `--topic` exactly its quota. With no `--topic` it takes just what's asked for, or else every question that isn't left out. No question is picked without its passage, no passage without a question, and no passage more often than the bank has it. Every version has just the picked questions, and none of the bank's twice. A passage's questions stay with it, in their order.
 - A shuffle loses and repeats no choice, and each keeps its words and its star.
 - Letters that were recognized as naming other choices name the same ones afterward.
 - A choice that was recognized as having to stay keeps its letter in a shuffle. One like "all of the above" also has the same choices above it.
 - Moving a "none of the above" puts it last. The other choices keep their order, words and stars, and letters that were recognized name the same choices. No shuffle then puts an ordinary choice below it. If the move leaves letters that could be chemical symbols, the choices are read again from their words, which is only tested.
 - A version's test and key are printed from one layout. In it the questions are numbered from 1 and the choices lettered from A, each question's answers are exactly the letters beside its starred choices, and a passage is given the numbers of the questions beneath it. The proof stops there. Writing the letters into "both A and C" and the numbers into "questions 4-6", wrapping the text and drawing the key's table are only tested.
-- The program only reads files and saves a folder, and never asks to replace one.
+- The program only reads files, lists folders and saves a new folder, and never asks to replace one.
 
 These are checked on every question as it's read, which is set aside otherwise:
 - It has an answer, and no ordinary choice is left below a "none of the above".
@@ -67,7 +89,9 @@ These are only tested:
 - That no question is lost inside another without a warning, within the limits above. Generated files have any numbers, in any order and mix of styles.
 - That letters which might name choices keep their meaning when they aren't rewritten.
 - The printed sheets, and that each test is saved with its own key. Generated banks of several files and topics, with flawed and repeated questions, are run through the whole program, and the tests are marked against their keys from the printed text.
-- Reading each `--topic` from the command line, and that versions really are shuffled.
-- That a passage is cut short only when a quota needs it.
+- Reading each `--topic` and each list from the command line, and that versions really are shuffled.
+- Finding which questions were on an earlier test and which they are now, and the "Left" column.
+- That a passage is cut short only when a quota needs it, and the warning for that.
+- That a seed gives what it did before questions could be chosen.
 - That the clean copy reads back as the same bank.
 - That a folder which is in use is refused, and a new one is written whole or not at all, even after a crash or with two runs at once.
