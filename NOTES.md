@@ -1,11 +1,12 @@
 # Notes
 
 ## Open questions about the spec
-- **Should a reworded question still count as the one on an earlier test?** It's known as a repeat is, so mending a typo in its stem, choices or passage makes it a new question. `--avoid` then warns that the old one is gone, and the new one can be on the retake unless it's skipped by number.
+- **May a right "all of the above" lose choices above it under `--choices`?** Rule 3 says that it has the same ones, and outranks the ticket, so the question keeps more than N, with the warning.
+- **When "both A and C" is right, is A alone a wrong choice?** I took any choice without a star to be wrong. So `--choices 3` leaves those two and the "both", and nothing that's plainly false.
 
 ## Rules that must always hold
 1. Each key matches its own version exactly.
-2. A choice that names other choices still means the same ones after shuffling.
+2. A choice that names other choices still means the same ones after shuffling, and after any are dropped.
 3. "None of the above" stays last, and "all of the above" has the same choices above it.
 4. Questions that share a passage stay together beneath it.
 5. Every version has exactly the number of questions that I asked for from each topic, and none twice.
@@ -14,13 +15,14 @@
 8. The clean copy reads back as the same bank.
 9. A question whose passage is known to be missing never goes on a test.
 10. A question that I've left out is on no version, and one in my banks that I've asked for is on every version.
-11. The same files, options and seed give the same sheets. Without `--use`, `--skip`, `--keep` or `--avoid`, a seed gives what it did before they were added.
+11. The same files, options and seed give the same sheets. Without `--use`, `--skip`, `--keep`, `--avoid` or `--choices`, a seed gives what it did before they were added.
+12. A right answer is never dropped.
 
 ## Other rules
 - "A and C" can mean vitamins, blood types or beakers. Where that isn't sure, the words are left alone and choices A and C keep their letters. If nothing in the question hints at it, they're relettered.
 - A "none of the above" that isn't typed last is moved to the end, with a warning, even past an "all of the above". If that could change what a letter means, the question is set aside. So is one that has a second "none" which would still be above an ordinary choice. "None of the following" isn't moved.
 - A passage's questions that are neither asked for nor left out are picked together. A test uses only some of them just if no mix of such sets and single questions meets the quota, and then with a warning.
-- All versions have the same questions. Only the order differs.
+- All versions have the same questions and the same choices. Only the order differs.
 - Only a doubtful numbered list gets a warning. So written-answer questions numbered `1.` and `2.`, with no blank lines, can pass for a list in the stem or the passage above them, if they have no question mark and don't begin with a word such as "Explain". So can a like question that's the file's last.
 - Questions whose picture may be missing go on a test, with a warning.
 - "For #1-3", "in #5" and "problem 5" in a stem are only words.
@@ -55,8 +57,20 @@
 - A question that's asked for counts toward its topic's quota. It's refused if that's more than the quota, if the topic has no quota while others do, or if too few are left. The number left counts those that are asked for.
 - With no quotas, `--use` or `--keep` makes a test of just what's asked for, and otherwise it's all that isn't left out. A test with no questions is refused, even if that's because all of a kept test is gone.
 - A question of an earlier test is known as a repeat is. Each that's no longer usable in the banks gets a warning, with the folder and its number in that bank.txt, which doesn't change the exit code.
+- A reworded question is a new one, even if only a typo in its stem, choices or passage was mended. So it can be on a retake unless it's skipped by number.
 - An earlier test is read from its keys and from the numbers as they're typed in its bank.txt. One key that can be read is enough, and the test sheets needn't be there. The folder is refused if its keys disagree, if a question that they give is missing from bank.txt, damaged or there twice, or if its first test sheet plainly has other questions.
 - With `--skip` or `--avoid`, `check` has a last column, "Left", of each topic's questions that aren't left out.
+- `--choices N` takes a whole number of at least 2. Each picked question with more than N choices loses wrong ones at random until it has N, and the rest are lettered afresh. One wrong choice always stays. The option doesn't change which questions a seed picks, or bank.txt.
+- A question that has to keep more than N keeps as few as it can. It gets one warning, with its number in the clean copy, which doesn't change the exit code.
+- A choice that stays keeps those that it speaks of. If it's wrong, it may be dropped instead, and then so may they.
+  - "Both A and C" keeps those two, and is relettered.
+  - A letter that may name a choice and isn't rewritten keeps that choice and all above it, so that it has the same letter. So does a "choice B" in the stem or the passage. A choice's own letter doesn't count, and nor does one like "vitamin C" or "beaker B".
+  - "All of the above" keeps all above it. "All of these" and "all but A" keep the ordinary choices below them too.
+  - "Both" or "neither" below the first two choices keeps just those.
+  - "The first two" and "B onward" keep every choice. The one word "first" keeps none.
+  - "None of the above" keeps none, unless it counts them or there are two like it.
+- If choices that speak of each other can only go together, so that N can't be met exactly, the question has fewer than N, with no warning.
+- A choice that a shuffle wouldn't have moved still isn't moved once others are dropped, though its letter may be an earlier one.
 - Versions get different keys, unless 50 shuffles can't find a new one, and then there's a warning.
 - The clean copy is sorted by topic and numbered afresh, and keys give those numbers. Comments, and all that was set aside, are at its end as comments.
 - The clean copy says "the next 2 questions" where a passage's new numbers would be misread, as in "For questions 1-2, 3 beans are planted". The tests always give the numbers.
