@@ -6,6 +6,13 @@ pub type Place = Int where 0 <= it < 26
 
 pub fn letter(place: Place) -> Char { Char(u8(Int('A') + place)) }
 
+// The places of a question that has this many choices.
+pub fn first_places(size: Int) -> List<Place> {
+  require 0 <= size <= 26
+
+  List.filled_by(size, at => Place(at))
+}
+
 // Other choices that a choice names, such as the "A and C" of "Both A and C are true".
 pub data Mention {
   places: List<Place>,

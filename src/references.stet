@@ -26,10 +26,7 @@ pub fn choices(typed: [TypedChoice], context: Str) -> Choices {
   around = letters.find(context)
   var found = sure_mentions(texts, around) else pinned_by_letters(texts, around)
 
-  reaches = List.filled_by(texts.size, place => {
-    if texts[place].has_open_range() { Reach.particular } else { reach(texts[place].words, place) }
-  })
-
+  reaches = List.filled_by(texts.size, place => reach_of(texts[place], place))
   keeps_order = reaches.has(:particular)
     or typed.all(
       choice => choice.text.lower_ascii().trim_suffix(".") is "true" | "false" | "yes" | "no"
@@ -81,12 +78,14 @@ fn sure_mentions(texts: [Lettered], context: Lettered) -> List<Choice>? {
 
 // The choices that some letter might name.
 fn possibly_named(texts: [Lettered], context: Lettered) -> List<Place> {
-  var named = texts.flat_map(text => text.possible_places())
-  if context.letters.any(letter => context.follows_word_for_choice(letter)) {
-    named.append(context.possible_places())
-  }
-
+  named = texts.flat_map(text => text.possible_places()) + named_by_context(context)
   named.filter(place => place < texts.size)
+}
+
+// The letters of a stem or a passage that has words such as "choice B".
+pub fn named_by_context(context: Lettered) -> List<Place> {
+  names_choice = context.letters.any(letter => context.follows_word_for_choice(letter))
+  if names_choice { context.possible_places() } else { [] }
 }
 
 fn pinned_by_letters(texts: [Lettered], context: Lettered) -> List<Choice> {
@@ -102,7 +101,7 @@ fn pinned_by_letters(texts: [Lettered], context: Lettered) -> List<Choice> {
 }
 
 // How a choice refers to others that it doesn't name by their letters.
-type Reach =
+pub type Reach =
   | nothing
   | sweeping    // "All of the above" means the same however those above are arranged.
   | particular  // "The first two answers" doesn't, and nor does "B onward".
@@ -115,6 +114,10 @@ const quantifiers = "all none any each every both neither either everything noth
 
 const positions = "first second third fourth fifth last previous preceding next former latter"
 const counts = "one two three four five some more than at least only exactly"
+
+pub fn reach_of(text: Lettered, place: Int) -> Reach {
+  if text.has_open_range() { :particular } else { reach(text.words, place) }
+}
 
 fn reach(found: [Word], place: Int) -> Reach {
   claim if opens_with_none_of(found) { result is not :nothing }
@@ -149,7 +152,7 @@ fn reach(found: [Word], place: Int) -> Reach {
   :nothing
 }
 
-fn has_any(found: [Word], list: Str) -> Bool { found.any(word => word.is_among(list)) }
+pub fn has_any(found: [Word], list: Str) -> Bool { found.any(word => word.is_among(list)) }
 
 // Whether the words after this one are like "of the above" or "of these".
 fn is_of_group(found: [Word], at: Int) -> Bool {
@@ -176,7 +179,7 @@ fn points_at_choices(found: [Word], at: Int) -> Bool {
     or is_among(found, at + 1, words_for_choice)
 }
 
-fn is_none_of_the_above(text: Str) -> Bool {
+pub fn is_none_of_the_above(text: Str) -> Bool {
   // This is only for speed.
   if not text.lower_ascii().contains("none") { return false }
 
