@@ -79,3 +79,26 @@ fn relettered(choice: Choice, sources: [Place]) -> Choice {
 
   Choice { ..choice, mentions }
 }
+
+pub data Tally {
+  choices: Int = 0,    // How many were dropped.
+  questions: Int = 0,  // How many lost any.
+  // The number and the count of choices of each question that still has too many, in order.
+  over_limit: List<(Int, Int)> = [],
+}
+
+// `after` is what from_groups made of `before`.
+pub fn tally(before: [Group], after: [Group], limit: Limit) -> Tally {
+  var found = Tally {}
+  for group_at, group in after {
+    for at, asked in group.questions {
+      dropped = before[group_at].questions[at].choices.size - asked.choices.size
+      found.choices += dropped
+      if dropped > 0 { found.questions += 1 }
+      if asked.choices.size > limit { found.over_limit.push((asked.number, asked.choices.size)) }
+    }
+  }
+
+  found.over_limit.sort()
+  found
+}

@@ -8,6 +8,7 @@ import system
 import ./bank { Bank, Source }
 import ./clean_copy
 import ./decoding
+import ./dropping { Limit, Tally }
 import ./earlier { Printed }
 import ./layout
 import ./prose
@@ -42,6 +43,7 @@ data Make {
   skip: List<Text>,  // leave these questions out
   keep: List<cli.File>,  // ask for the questions of the earlier test in this folder
   avoid: List<cli.File>,  // leave out the questions of the earlier test in this folder
+  choices: Limit?,  // drop wrong choices from each question that has more than this many
   versions: Count = 2,  // how many versions to write
   title: Text = "Test",  // what to print at the top of each sheet
   seed: u32?,  // repeat an earlier run, whose seed is on its keys
@@ -62,6 +64,7 @@ Make is cli.Cli {
   skip as "--skip LIST",
   keep as "--keep FOLDER",
   avoid as "--avoid FOLDER",
+  choices as "--choices N",
   versions as "-n --versions"
 }
 
@@ -263,7 +266,15 @@ fn make(found: Bank, options: Make) {
   var rng = random.new(seed), dealer = Dealer()
   topics = options.topics.map(typed => read_quota(typed))
   wished = read_wishes(found, options.use, options.skip, options.keep, options.avoid)
-  picked = pick_questions(found, topics, wished, edit rng)
+  var picked = pick_questions(found, topics, wished, edit rng), tally: Tally? = none
+
+  // This follows picking, so that a seed picks the same questions, and it's done once for all
+  // versions.
+  if options.choices is some(limit) {
+    fewer = dropping.from_groups(picked, limit, edit rng)
+    tally = dropping.tally(picked, fewer, limit)
+    picked = fewer
+  }
 
   new_folder = system.TreeOptions {
     max_total_bytes: Size.largest(),
@@ -297,6 +308,16 @@ fn make(found: Bank, options: Make) {
   count = Int(options.versions).with_noun("version", "versions")
   size = question.total(picked).with_noun("question", "questions")
   print("Wrote {count} of {size} to {options.out.text()} (seed {seed}).\n")
+  if tally is some(dropped) { report_drops(dropped) }
+}
+
+fn report_drops(tally: Tally) {
+  for (number, size) in tally.over_limit {
+    io.print_error("quizbank: question {number} of the clean copy has to keep {size} choices")
+  }
+
+  choices = tally.choices.with_noun("choice", "choices")
+  print("Dropped {choices} from {tally.questions.with_noun("question", "questions")}.\n")
 }
 
 fn check(found: Bank, options: Check) {
