@@ -1,6 +1,7 @@
 // Runs the real main with --choices.
 import server/scenarios { CommandResult, read_file, run_command, write_file }
 import ./main
+import ./paper { Topic }
 import ./samples { biology, chemistry }
 
 const bank = """
@@ -161,6 +162,50 @@ test "a seed picks the same questions as without it, and repeats the same sheets
     expect run_command("make fewer/bank.txt --out again {options} --choices 2").exit_code == 0
     for name in ["test-1", "test-2", "key-1", "key-2", "bank"] {
       expect contents("again/{name}.txt") == contents("fewer/{name}.txt")
+    }
+  })
+}
+
+test "the printed sheets keep every rule, and every version loses the same choices" (
+  typed: paper.Bank,
+  extra: u8,
+  seed: u32,
+) with scenarios {
+  limit = 2 + Int(extra) % 4
+  ids = Topic.all.flat_map(topic => typed.ids_in(topic))
+  scenarios.run(main.main, autostart: false, () => {
+    var command = "make -o quiz --seed {seed} --choices {limit}"
+    for at, text in typed.typed() {
+      write_file("bank{at}.txt", text)
+      command.add(" bank{at}.txt")
+    }
+
+    result = run_command(command)
+    if ids.is_empty() {
+      expect result.exit_code == 2
+      return
+    }
+
+    expect result.exit_code == if typed.has_flaws() { 1 } else { 0 }
+    clean = contents("quiz/bank.txt")
+    sheets = [1, 2].map(version => contents("quiz/test-{version}.txt"))
+    for at, sheet in sheets {
+      expect typed.mark(sheet, contents("quiz/key-{at + 1}.txt"), clean, limit).sorted()
+        == ids.sorted()
+    }
+
+    expect paper.contents_of(sheets[0]) == paper.contents_of(sheets[1])
+
+    drops = typed.drops(ids, limit)
+    ["Dropped", choices, _, "from", questions, _] =
+      result.stdout.lines()[1].words().list() else panic("a count of what was dropped")
+    expect choices == "{drops.choices}" and questions == "{drops.questions}"
+
+    warned = result.stderr.lines().filter(line => line.contains("has to keep"))
+    expect warned.size == drops.over_limit.size
+    for id in drops.over_limit {
+      number = clean.cut_text(". Which metal is in sample {id}?").0.cut_last('\n').1 else ""
+      expect warned.any(line => line.contains(" question {number} "))
     }
   })
 }

@@ -46,6 +46,25 @@ fn Item.correct(self) -> List<Int> {
   List.filled_by(size, at => (Int(@answer) + at) % @choices().size).sorted()
 }
 
+// How many choices it should have with --choices.
+fn Item.size_within(self, limit: Int) -> Int {
+  var kept = Set.of(@correct())
+  if kept.has(3) {
+    spoken_of: List<Int> = match @extra {
+      :nothing => []
+      :both => [0, 2]
+      :neither => [1, 2]
+      :unsure => [0, 1]
+      :all_above => [0, 1, 2]
+    }
+
+    kept.extend(spoken_of)
+  }
+
+  fewest = max(kept.size, @correct().size + 1)
+  max(fewest, min(limit, @choices().size))
+}
+
 fn stem(id: Int) -> Text { "Which metal is in sample {id}?" }
 
 fn Habits.type_up(self, item: Item, id: Int, number: Int) -> Text {
@@ -165,8 +184,42 @@ fn meanings(choices: [Text]) -> List<List<Text>> {
   List.filled_by(choices.size, at => meaning(choices, at)).sorted()
 }
 
-// Checks one version, and returns the ids of its questions.
-pub fn Bank.mark(self, sheet: Str, key: Str, clean_copy: Str) -> List<Int> {
+// Once choices are dropped, "none of the above" has fewer above it.
+fn loosely(take said: List<List<Text>>) -> List<List<Text>> {
+  for edit meant in said {
+    if meant[0].starts_with("None of the above") { meant = ["None of the above"] }
+  }
+
+  said.sorted()
+}
+
+// Each question's stem and what its choices say, in an order that no shuffle changes.
+pub fn contents_of(sheet: Str) -> List<(Text, List<List<Text>>)> {
+  questions = sheet.split_text("\n\n")[2..].filter_map(paragraph => {
+    lines = paragraph.lines().map(line => line.trim())
+    ("{try lines[0].cut_text(". ").1}", meanings(lines[1..].map(line => "{line[3..]}")))
+  })
+
+  questions.sorted()
+}
+
+// What --choices should do to the questions with these ids.
+pub data Drops { choices: Int = 0, questions: Int = 0, over_limit: List<Int> = [] }
+
+pub fn Bank.drops(self, ids: [Int], limit: Int) -> Drops {
+  var drops = Drops {}
+  for known in @usable().filter(known => ids.has(known.id)) {
+    size = known.item.size_within(limit)
+    drops.choices += known.item.choices().size - size
+    if size < known.item.choices().size { drops.questions += 1 }
+    if size > limit { drops.over_limit.push(known.id) }
+  }
+
+  drops
+}
+
+// Checks one version, and returns the ids of its questions. `limit` is that of any --choices.
+pub fn Bank.mark(self, sheet: Str, key: Str, clean_copy: Str, limit: Int? = none) -> List<Int> {
   usable = Map.of(@usable(), known => (known.id, known))
   key_rows = key.lines()[4..].map(row => row.words().list())
   var ids = List<Int>(), ores_seen = Set<Int>(), ore: Int? = none, ore_ends = 0
@@ -191,8 +244,15 @@ pub fn Bank.mark(self, sheet: Str, key: Str, clean_copy: Str) -> List<Int> {
 
     for at, line in lines[1..] { expect line[0] == alphabet[at] }
     choices = lines[1..].map(line => "{line[3..]}")
-    expect meanings(choices) == meanings(item.choices())
-    expect not item.has_none or choices.last() == "None of the above"
+    if limit is some(most) {
+      kept = loosely(meanings(choices))
+      expect kept == loosely(meanings(item.choices())).filter(meant => kept.has(meant))
+      expect choices.size == item.size_within(most)
+      expect not choices[..choices.size - 1].has("None of the above")
+    } else {
+      expect meanings(choices) == meanings(item.choices())
+      expect not item.has_none or choices.last() == "None of the above"
+    }
 
     row = key_rows[number - 1]
     expect row[0] == "{number}" and row[row.size - 1].lower_ascii() == known.topic.name
@@ -203,7 +263,13 @@ pub fn Bank.mark(self, sheet: Str, key: Str, clean_copy: Str) -> List<Int> {
       meaning(choices, alphabet.bytes.find(letter) else panic("a letter"))
     })
 
-    expect answers.sorted() == item.correct().map(at => meaning(item.choices(), at)).sorted()
+    right = item.correct().map(at => meaning(item.choices(), at))
+    if limit is none {
+      expect answers.sorted() == right.sorted()
+    } else {
+      expect loosely(answers) == loosely(right)
+    }
+
     ids.push(id)
   }
 

@@ -59,9 +59,19 @@ assert numbers_on("retake") == {2, 7, *range(101, 201)}
 table = run("check", "large.txt", "--avoid", "many", "--skip", "1001-49000").splitlines()[3:]
 assert [row.split()[-1] for row in table] == ["970"] + ["0"] * 48 + ["980"]
 
+printed = run("make", "large.txt", "-o", "fewer", "--choices", "3")
+assert printed.endswith("Dropped 100,000 choices from 50,000 questions.\n")
+assert len(re.findall(r"A\. (?:tin|zinc)\n +B\. (?:tin|zinc)\n +C\. Both A and B\n", load("fewer/test-2.txt"))) == size
+
+# Each choice here needs all that are above it, and the answer needs more than are allowed.
+chain = "a. tin\n" + "".join(f"{'*' * (letter == 'm')}{letter}. All of the above\n" for letter in "bcdefghijklmnopqrstuvwxyz")
+save("chains.txt", "".join(f"{number}. Which is in sample {number}?\n{chain}\n" for number in range(1, 2001)))
+assert "Dropped 26,000 choices" in run("make", "chains.txt", "-o", "chains", "-n", "1", "--choices", "5")
+
 save("one_passage.txt", "Passage: Ore is heated.\n" + "".join(map(question, range(1, 20_001))))
 run("make", "one_passage.txt", "-o", "cut", "-t", "one_passage=10000")
 run("make", "one_passage.txt", "-o", "rest", "--avoid", "cut", "--use", "5", "-t", "one_passage=5001")
+run("make", "one_passage.txt", "-o", "cut_fewer", "--keep", "cut", "--choices", "4")
 assert numbers_on("rest") == {5, *range(10_001, 15_001)}
 
 save("long_stem.txt", "1. Why?\n" + "and a (b) 5. word\n" * 50_000 + "*a. tin\nb. iron\n")
@@ -69,6 +79,9 @@ run("make", "long_stem.txt", "-o", "long_stem")
 
 save("long_choice.txt", "1. Why?\n*a. tin\nb. iron\n" + "and b) or a)\n" * 50_000)
 run("make", "long_choice.txt", "-o", "long_choice")
+
+save("long_choices.txt", "1. Why?\n*a. tin\nb. zinc\nc. iron\n" + "and b) or a)\n" * 50_000)
+assert "Dropped 1 choice" in run("make", "long_choices.txt", "-o", "long_choices", "--choices", "2")
 
 save("no_stems.txt", "1. Why?\n" + "a. tin\nand iron\n" * 50_000)
 run("check", "no_stems.txt", exit_code=1)
