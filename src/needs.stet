@@ -8,6 +8,17 @@ import ./words { Word, is_among }
 
 // For each choice, those that have to stay if it does.
 pub fn of_choices(choices: Choices) -> List<List<Place>> {
+  claim result.size == choices.size
+  claim every others in result {
+    every other in others { other < choices.size }
+  }
+
+  claim every at, choice in choices {
+    every mention in choice.mentions {
+      every place in mention.places { result[at].has(place) }
+    }
+  }
+
   wordings = choices.map(choice => choice.wording())
   texts = wordings.map(wording => letters.find(wording))
   reaches = List.filled_by(texts.size, place => references.reach_of(texts[place], place))
@@ -38,6 +49,13 @@ pub fn of_context(context: Str, size: Int) -> List<Place> {
 
 // A letter that isn't rewritten only names the same choice if none above that one is dropped.
 fn holding_letters(named: [Place], size: Int) -> List<Place> {
+  claim every place in result { place < size }
+  claim every place in named {
+    if place < size {
+      every above in 0..=place { result.has(above) }
+    }
+  }
+
   last = named.filter(place => place < size).max() else return []
   question.first_places(last + 1)
 }
