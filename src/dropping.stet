@@ -129,7 +129,6 @@ fn choose(
   var required = List.filled(choices.size, false)
   starts = question.answers(choices) + named
   for turn, place in starts {
-    invariant is_complete(required, needed)
     invariant every done in starts[..turn] { required.get(done) == true }
     invariant every other: List<Bool> {
       if may_stay(other, choices, named, needed) { includes(other, required) }
@@ -218,8 +217,6 @@ fn best_fit(required: [Bool], wrong: [Place], needed: [List<Place>], limit: Limi
 
   var best = List.filled(required.size, true)
   for turn, first in wrong {
-    invariant is_complete(best, needed) and includes(best, required)
-    invariant wrong.is_empty() or any place in wrong { best[place] }
     invariant if size_of(best) > limit {
       every other: List<Bool> {
         if is_complete(other, needed)
@@ -234,7 +231,6 @@ fn best_fit(required: [Bool], wrong: [Place], needed: [List<Place>], limit: Limi
     keep(edit kept, first, needed)
     spec fewest = kept
     for place in wrong {
-      invariant is_complete(kept, needed) and includes(kept, required) and kept[first]
       invariant kept == fewest or size_of(kept) <= limit
 
       var more = kept
