@@ -87,8 +87,8 @@ fn extent_of(found: [Word], place: Int, reaches: [Reach], has_two_nones: Bool) -
   is_below_pair = place >= 2 and not reaches[2..place].has(:nothing)
   if is_below_pair and means_pair(found) { return :first_two }
 
-  // A lone "second" is an answer, as to which of Newton's laws it is.
-  if reaches[place] is :particular {
+  if reaches[place] is :particular and not means_all_before(found) {
+    // A lone "second" is an answer, as to which of Newton's laws it is.
     return if found.size == 1 { :nothing } else { :everything }
   }
 
@@ -97,8 +97,15 @@ fn extent_of(found: [Word], place: Int, reaches: [Reach], has_two_nones: Bool) -
   is_none = is_among(found, 0, "none") and not has_any(found, "two three four five")
   if is_none and not looks_down and not has_two_nones { return :nothing }
 
-  looks_up = has_any(found, "above preceding foregoing aforementioned")
+  looks_up = has_any(found, "above previous preceding foregoing aforementioned")
   if looks_up and not looks_down { :those_above } else { :the_others }
+}
+
+// Whether it's like "none of the preceding", which has a word of position but singles out no
+// choice.
+fn means_all_before(found: [Word]) -> Bool {
+  is_among(found, 0, "all none")
+    and found.all(word => word.is_among(linking_words) or word.text == "previous")
 }
 
 // Whether it's like "both" or "neither of these".

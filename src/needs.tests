@@ -68,6 +68,11 @@ test "\"none of the above\" needs no other, unless there are two" {
   expect needed("salt|iron|None of the above will rust|None of the above") == "||AB|ABC"
 }
 
+test "\"the preceding\" is like \"the above\"" {
+  group = each("preceding", "previous answers")
+  expect needed("salt|iron|zinc|All of the {group}|None of the {group}") == "|||ABC|"
+}
+
 test "a stem that names a choice needs it to keep its letter" {
   expect letters_of(of_context("If choice B is wrong, which is right?", 4)) == "AB"
   expect of_context(each("Which is in beaker B?", "Why is there no choice E?"), 4).is_empty()
