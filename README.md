@@ -36,6 +36,17 @@ The numbers are those that `clean` prints for the same files. The folder is one 
 - An earlier test's question is known as a repeat is, by its passage, stem and choices, whatever its number, file, topic, star or order of choices. If it's been deleted, set aside or reworded, there's a warning. A reworded one is a new question, so `--skip` it if you don't want it on a retake.
 - The folder needs its bank.txt and at least one key. It's refused if those no longer show which questions were on the test. Leave its bank.txt as it was written: one that's been replaced is only noticed if it lacks a key's number, or if the first test sheet is still there and has another of its questions or none of the key's.
 
+## Fewer choices
+`--choices N` is for students who are entitled to fewer choices. Here's their copy of the first quiz above:
+
+    tmp/main make examples/*.txt --out tmp/fewer --keep tmp/first --choices 3
+
+- A question with more than N choices loses wrong ones at random until it has N, and the rest are lettered from A. Every version loses the same ones, and `make` says how many. N is at least 2.
+- Right answers stay, and so does one wrong choice.
+- A choice that stays keeps those that it speaks of. So a right "both A and C" keeps those two and is relettered, and a right "all of the above" keeps all above it. "None of the above" needs no others.
+- A question that has to keep more than N keeps as few as it can, with a warning that gives its number in the clean copy. Look those over, since they still have too many.
+- The folder's bank.txt has every choice, and `--keep` and `--avoid` work on it as on any other. A seed picks the same questions as without the option, though their order may differ.
+
 ## What a bank may look like
 See [examples/](examples). Wrapped lines are joined, and lists and tables keep their shape.
 
@@ -66,6 +77,7 @@ See [examples/](examples). Wrapped lines are joined, and lists and tables keep t
 - **A mistyped last label,** such as `d none of the above`, `d, sulfur` or `c.E. coli`, is read as a wrapped line of the choice above. There's a warning if it begins with the next letter in that choice's case, then a space, a comma or a full stop, and is indented no deeper than that choice's letter. So a wrapped `d orbitals` gets one too, unless you indent it, while `d; sulfur`, `dsulfur` and `d` alone don't.
 - **"B and up", "B onward", "after B" and "before choice B"** are printed as typed, and that question's choices aren't shuffled. Any letter that stands alone counts, as in "after S phase", but not the article in "after a storm", a unit, or an `a` that looks like the article. Other wordings, such as "choices B and higher" or "from B on", aren't noticed, and can change their meaning.
 - **"B and C" beside a choice that's only chemical symbols,** such as "Na" or "K and Ca", may be boron and carbon. It's printed as typed, and choices B and C keep their letters. That goes for any list whose letters are all symbols, in either case, but not for "A and C" or "choices B and C", which are relettered even if that makes them "B and C". Beside only formulas or names, such as "NaCl" or "sodium", it's relettered.
+- **With `--choices`, letters that may name choices** and aren't rewritten keep every choice down to the last of them, so "A and D" in a question about vitamins can stop any from being dropped. "Vitamin D" and "beaker B" don't, but a rarer noun does, as in "rock B". A choice that speaks of others in unusual words, such as "both are metals", can lose them, and a count in a stem, as in "which of these five", is left as typed.
 - **A line of only underscores** is a blank in the choice above it if another choice of that question follows. Below the last choice it's a divider, and is left out with no warning, so keep that choice's blank on the same line as its words. A line with other marks, such as `-----` or `____ + ____`, is a divider wherever it is among the choices.
 - **"For #6-7" or "for #6 and #7"** names questions only in a passage's first sentence, and there it always does, even if you meant beakers. With one number, write "for question 6". If there's no blank line above it, it has to name the next question and be indented no deeper than the stem above, or it may be read as part of that question.
 
@@ -77,6 +89,8 @@ These are proved, for the questions as they were read:
 - Letters that were recognized as naming other choices name the same ones afterward.
 - A choice that was recognized as having to stay keeps its letter in a shuffle. One like "all of the above" also has the same choices above it.
 - Moving a "none of the above" puts it last. The other choices keep their order, words and stars, and letters that were recognized name the same choices. No shuffle then puts an ordinary choice below it. If the move leaves letters that could be chemical symbols, the choices are read again from their words, which is only tested.
+- `--choices` drops no right answer, leaves a wrong choice, and leaves alone a question that has N or fewer. The choices that stay keep their order, words and stars, letters that were recognized name the same ones, and "none of the above" is still last. The questions and their passages are unchanged.
+- Given which choices each choice and the stem need, none that's needed is dropped, and a question only keeps more than N if no fewer would do.
 - A version's test and key are printed from one layout. In it the questions are numbered from 1 and the choices lettered from A, each question's answers are exactly the letters beside its starred choices, and a passage is given the numbers of the questions beneath it. The proof stops there. Writing the letters into "both A and C" and the numbers into "questions 4-6", wrapping the text and drawing the key's table are only tested.
 - The program only reads files, lists folders and saves a new folder, and never asks to replace one.
 
@@ -91,6 +105,7 @@ These are only tested:
 - The printed sheets, and that each test is saved with its own key. Generated banks of several files and topics, with flawed and repeated questions, are run through the whole program, and the tests are marked against their keys from the printed text.
 - Reading each `--topic` and each list from the command line, and that versions really are shuffled.
 - Finding which questions were on an earlier test and which they are now, and the "Left" column.
+- For `--choices`: finding which choices are needed by "all of the above", a stem or a letter that isn't rewritten, that a question keeps as many as N allows, that the wrong ones go at random and the same on every version, the count and the warnings, and that a seed picks the same questions.
 - That a passage is cut short only when a quota needs it, and the warning for that.
 - That a seed gives what it did before questions could be chosen.
 - That the clean copy reads back as the same bank.
