@@ -82,28 +82,40 @@ See [examples/](examples). Wrapped lines are joined, and lists and tables keep t
 - **"For #6-7" or "for #6 and #7"** names questions only in a passage's first sentence, and there it always does, even if you meant beakers. With one number, write "for question 6". If there's no blank line above it, it has to name the next question and be indented no deeper than the stem above, or it may be read as part of that question.
 
 ## What's proved, and what's tested
-These are proved, for the questions as they were read:
-- Given the questions that each option names, one that's left out is never picked, and one that's asked for always is. A number outranks a folder, and a disagreement is refused just when no number settles it.
-- Picking gives each `--topic` exactly its quota. With no `--topic` it takes just what's asked for, or else every question that isn't left out. No question is picked without its passage, no passage without a question, and no passage more often than the bank has it. Every version has just the picked questions, and none of the bank's twice. A passage's questions stay with it, in their order.
-- A shuffle loses and repeats no choice, and each keeps its words and its star.
-- Letters that were recognized as naming other choices name the same ones afterward.
-- A choice that was recognized as having to stay keeps its letter in a shuffle. One like "all of the above" also has the same choices above it.
-- Moving a "none of the above" puts it last. The other choices keep their order, words and stars, and letters that were recognized name the same choices. No shuffle then puts an ordinary choice below it. If the move leaves letters that could be chemical symbols, the choices are read again from their words, which is only tested.
-- `--choices` drops no right answer, leaves a wrong choice, and leaves alone a question that has N or fewer. The choices that stay keep their order, words and stars, letters that were recognized name the same ones, and "none of the above" is still last. The questions and their passages are unchanged.
-- Given which choices each choice and the stem need, none that's needed is dropped, and a question only keeps more than N if no fewer would do.
-- A version's test and key are printed from one layout. In it the questions are numbered from 1 and the choices lettered from A, each question's answers are exactly the letters beside its starred choices, and a passage is given the numbers of the questions beneath it. The proof stops there. Writing the letters into "both A and C" and the numbers into "questions 4-6", wrapping the text and drawing the key's table are only tested.
+The proofs are about the questions as they were read. Reading is only tested, so a star that's misread gives a wrong key, and a choice is only protected if it was recognized as speaking of others. Each step below is proved by itself. Joining the steps up and printing the sheets are only tested.
+
+Proved of picking:
+- A question that's left out is never picked, and one that's asked for always is. A number outranks a folder, and options that disagree are refused just when no number settles it.
+- Each `--topic` gets exactly its quota. With no `--topic`, the test is just what's asked for, or else every question that isn't left out.
+- No question is picked without its passage, no passage without a question, and no passage more often than the bank has it.
+
+Proved of shuffling:
+- Every version has just the picked questions, each once. A passage's questions stay with it, in their order.
+- No choice is lost or repeated, and each keeps its words and its star.
+- Letters that are rewritten, as in "both A and C", name the same choices afterward. They're printed alphabetically, so an order such as "B, C, A" is lost.
+- A choice that has to stay in place keeps its letter. One like "all of the above" also has the same choices above it.
+- Moving a "none of the above" to the end leaves the other choices in order, with their words and stars, and naming the same choices. No shuffle then puts an ordinary choice below it.
+
+Proved of `--choices`:
+- No right answer is dropped, and a wrong choice stays. A question with N or fewer choices loses none.
+- The choices that stay keep their words and stars, rewritten letters name the same choices, and "none of the above" is still last. Stems and passages are unchanged.
+- A choice isn't dropped if it was found to be needed by the stem or by a choice that stays. A question keeps more than N only if these rules allow no fewer.
+
+Proved of keys and files:
+- A version's questions are numbered from 1 and their choices lettered from A. Each question's answers are exactly the letters of its starred choices, and a passage is given the numbers of the questions beneath it.
 - The program only reads files, lists folders and saves a new folder, and never asks to replace one.
 
 These are checked on every question as it's read, which is set aside otherwise:
-- It has an answer, and no ordinary choice is left below a "none of the above".
+- It has an answer, and no ordinary choice is left below one that was recognized as "none of the above". "None of these metals" isn't recognized, and stays where it was typed.
 - Its passage wasn't found to be missing.
 
 These are only tested:
 - All of the reading: finding the stems, answers and passages, recognizing which choices mention others, have an open range, may be chemical symbols or say "none of the above", noticing that a passage is missing or a question is a repeat, and gathering the questions into one bank. It rests on English wording and on guesses, so read the warnings.
 - That no question is lost inside another without a warning, within the limits above. Generated files have any numbers, in any order and mix of styles.
 - That letters which might name choices keep their meaning when they aren't rewritten.
-- The printed sheets, and that each test is saved with its own key. Generated banks of several files and topics, with flawed and repeated questions, are run through the whole program, and the tests are marked against their keys from the printed text.
-- Reading each `--topic` and each list from the command line, and that versions really are shuffled.
+- Reading a question's choices again, when moving a "none of the above" leaves letters that could be chemical symbols.
+- The printed sheets: writing the letters into "both A and C" and the numbers into "questions 4-6", wrapping the text, drawing the key's table, and saving each test with its own key. Generated banks of several files and topics, with flawed and repeated questions, are run through the whole program, and the tests are marked against their keys from the printed text.
+- Reading the options from the command line, and that versions really are shuffled.
 - Finding which questions were on an earlier test and which they are now, and the "Left" column.
 - For `--choices`: finding which choices are needed by "all of the above", a stem or a letter that isn't rewritten, that a question keeps as many as N allows, that the wrong ones go at random and the same on every version, the count and the warnings, and that a seed picks the same questions.
 - That a passage is cut short only when a quota needs it, and the warning for that.
