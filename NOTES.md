@@ -1,12 +1,11 @@
 # Notes
 
 ## Open questions about the spec
-- **May a right "all of the above" lose choices above it under `--choices`?** Rule 3 says that it has the same ones, and outranks the ticket, so the question keeps more than N, with the warning.
-- **When "both A and C" is right, is A alone a wrong choice?** I took any choice without a star to be wrong. So `--choices 3` leaves those two and the "both", and nothing that's plainly false.
+None.
 
 ## Rules that must always hold
-1. Each key matches its own version exactly.
-2. A choice that names other choices still means the same ones after shuffling, and after any are dropped.
+1. Each key matches its own version exactly, and gives the choice that I starred.
+2. A choice means on every version, and in the clean copy, what it meant in my bank. One that names other choices still means the same ones after shuffling, and after any are dropped.
 3. "None of the above" stays last, and "all of the above" has the same choices above it.
 4. Questions that share a passage stay together beneath it.
 5. Every version has exactly the number of questions that I asked for from each topic, and none twice.
@@ -61,11 +60,12 @@
 - An earlier test is read from its keys and from the numbers as they're typed in its bank.txt. One key that can be read is enough, and the test sheets needn't be there. The folder is refused if its keys disagree, if a question that they give is missing from bank.txt, damaged or there twice, or if its first test sheet plainly has other questions.
 - With `--skip` or `--avoid`, `check` has a last column, "Left", of each topic's questions that aren't left out.
 - `--choices N` takes a whole number of at least 2. Each picked question with more than N choices loses wrong ones at random until it has N, and the rest are lettered afresh. One wrong choice always stays. The option doesn't change which questions a seed picks, or bank.txt.
+- Any choice without a star is wrong, even one that a right "both A and C" names. So `--choices 3` may leave just those two and the "both".
 - A question that has to keep more than N keeps as few as it can. It gets one warning, with its number in the clean copy, which doesn't change the exit code.
 - A choice that stays keeps those that it speaks of. If it's wrong, it may be dropped instead, and then so may they.
   - "Both A and C" keeps those two, and is relettered.
   - A letter that may name a choice and isn't rewritten keeps that choice and all above it, so that it has the same letter. So does a "choice B" in the stem or the passage. A choice's own letter doesn't count, and nor does one like "vitamin C" or "beaker B".
-  - "All of the above" keeps all above it. "All of these" and "all but A" keep the ordinary choices below them too.
+  - "All of the above" keeps all above it, so a right one loses none of them, even if that leaves more than N. "All of these" and "all but A" keep the ordinary choices below them too.
   - "Both" or "neither" below the first two choices keeps just those.
   - "The first two" and "B onward" keep every choice. The one word "first" keeps none.
   - "None of the above" keeps none, unless it counts them or there are two like it.
