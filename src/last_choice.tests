@@ -1,7 +1,7 @@
 // "None of the above" is last on every version, and moving it there changes no other choice.
 import random
 import ./question { Choices }
-import ./samples { read_checked }
+import ./samples { dealt, is_never_changed, read_checked }
 import ./versions { Dealer }
 
 const metals: List<Text> = ["tin", "iron", "zinc", "lead", "gold"]
@@ -67,21 +67,6 @@ test "\"none of the following\" stays above the choices that it means" {
   expect found.warnings.is_empty()
 }
 
-// The choices of a dozen versions. `typed` has a bar between its choices.
-fn dealt(typed: Str) -> List<List<Text>> {
-  var file = "1. Which?\n*"
-  for place, wording in typed.split('|').list() {
-    file.add("{question.letter(place)}. {wording}\n")
-  }
-
-  found = read_checked(file)
-  var rng = random.new(1), dealer = Dealer()
-  List.filled_by(
-    12,
-    _ => wordings(dealer.deal(found.groups, edit rng).groups[0].questions[0].choices),
-  )
-}
-
 test "\"none of the statements above\" stays last" {
   last = "None of the statements above"
   expect dealt("tin|iron|{last}").all(printed => printed[2] == last)
@@ -132,9 +117,6 @@ test "a choice that names others in loose words is printed as typed, and so are 
     for name in named.bytes { expect printed[name - 'A'] == metals[name - 'A'] }
   }
 }
-
-// Whether a dozen versions all have the choices just as they're typed.
-fn is_never_changed(typed: Str) -> Bool { dealt(typed).all(printed => printed.join("|") == typed) }
 
 test "\"B and up\" and \"B onward\" keep their meaning" {
   expect is_never_changed("neon|zinc|iron|{each("choices B and up", "B onward")}")

@@ -1,7 +1,10 @@
 // Helpers that several modules' tests share.
+import random
 import ./bank { Bank, Source }
 import ./clean_copy
 import ./decoding
+import ./question
+import ./versions { Dealer }
 
 // The files are named file1, file2 and so on, and so are their first topics.
 pub fn bank_of(files: [Text]) -> Bank {
@@ -22,6 +25,33 @@ pub fn read_checked(typed: Str) -> Bank {
 
 pub fn stems(found: Bank) -> List<Text> {
   found.groups.flat_map(group => group.questions.map(question => question.stem))
+}
+
+// The choices of a dozen versions. `typed` has a bar between its choices.
+pub fn dealt(typed: Str) -> List<List<Text>> {
+  var file = "1. Which?\n*"
+  for place, wording in typed.split('|').list() {
+    file.add("{question.letter(place)}. {wording}\n")
+  }
+
+  found = read_checked(file)
+  var rng = random.new(1), dealer = Dealer()
+  List.filled_by(12, _ => {
+    asked = dealer.deal(found.groups, edit rng).groups[0].questions[0]
+    asked.choices.map(choice => choice.wording())
+  })
+}
+
+// Whether a dozen versions all have the choices just as they're typed.
+pub fn is_never_changed(typed: Str) -> Bool {
+  dealt(typed).all(printed => printed.join("|") == typed)
+}
+
+// The first question's choices, with a star before each answer.
+pub fn listed(found: Bank) -> List<Text> {
+  found.groups[0].questions[0].choices.map(
+    choice => (if choice.is_correct { "*" } else { "" }) + choice.wording()
+  )
 }
 
 pub const biology: Str = embed "../examples/biology.txt"

@@ -1,13 +1,5 @@
 // A choice is printed with all of its own words and nothing else, or else the teacher is told.
-import ./bank { Bank }
-import ./samples { read_checked }
-
-// The first question's choices, with a star before each answer.
-fn listed(found: Bank) -> List<Text> {
-  found.groups[0].questions[0].choices.map(
-    choice => (if choice.is_correct { "*" } else { "" }) + choice.wording()
-  )
-}
+import ./samples { listed, read_checked }
 
 const second = "\n2. How?\n*a. x\nb. y"
 
