@@ -142,6 +142,71 @@ fn is_run_of_letters(word: [u8]) -> Bool {
   word.size > 1 and word.is_sorted() and word.all(byte => byte is 'A'..='F')
 }
 
+const plain_marks = " ,.;:!?()&*\"“”—…"
+
+// Whether no letter is part of a symbol or an abbreviation, as in "B₁₂", "A+" and "A.C.".
+fn Lettered.has_letters_apart(self) -> Bool {
+  for at in 1..@letters.size {
+    if @text[@letters[at - 1].end..@letters[at].start] is "" | "." | ". " { return false }
+  }
+
+  @letters.all(letter => {
+    before = @text[(@words.get(letter.word - 1)?.end else 0)..letter.start].char_list().last()
+    after = @text[letter.end..].chars.first()
+    [before, after].all(mark => plain_marks.chars.has(mark else ' '))
+  })
+}
+
+// Whether each letter that comes after a word for a choice is a name, as in "choice B is right",
+// and doesn't begin something else, as in "the response B cells make".
+fn Lettered.has_only_names(self) -> Bool {
+  var noun = 0
+  for letter in @letters {
+    if @follows_word_for_choice(letter) {
+      noun = letter.word - 1
+      if not @text[@words[noun].end..letter.start].trim_chars(name_openers).is_empty() {
+        return false
+      }
+
+      // Science has many kinds of response.
+      is_qualified = noun > 0 and not is_among(@words, noun - 1, words_before_a_name)
+      if is_among(@words, noun, "response responses") and is_qualified { return false }
+    }
+
+    if not @ends_name(letter) and not @is_plain_name(noun, letter) { return false }
+  }
+
+  true
+}
+
+const name_openers = ascii_set(" (\"")
+const words_before_a_name = "as in like than from with and or nor but not only both either neither"
+
+// Whether the letter can't belong to the word after it.
+fn Lettered.ends_name(self, letter: Letter) -> Bool {
+  next = @words.get(letter.word + 1) else return true
+  gap = @text[letter.end..next.start]
+  next.is_among(words_after_a_letter)
+    or next.text.size == 1 and next.text[0].is_letter()
+    or gap.chars.any(char => char is ',' | ';' | ':' | ')' | '!' | '?' | '—')
+    or gap.has('.') and @text[next.start] is 'A'..='Z'
+}
+
+// Whether it's like "choice B explains it" or "answers A and C agree", and not "the choice B cells
+// make", "choices B cells make" or "answer a question". `noun` is the index of "choice".
+fn Lettered.is_plain_name(self, noun: Int, letter: Letter) -> Bool {
+  next = @words[letter.word + 1]
+  is_list = letter.word > noun + 1
+  (is_among(@words, noun, "choice answer option")
+      or is_list and is_among(@words, noun, "choices answers options"))
+    and not [noun - 2, noun - 1].any(at => is_among(@words, at, determiners))
+    and @text[letter.start] != 'a'
+    and not @text[letter.end..next.start].has('.')
+    and @text[next.start] is not 'A'..='Z'
+}
+
+const determiners = "the a an each every any this that one its their no"
+
 // Reads every letter as the name of a choice. Returns none unless the wording says that they are,
 // and would mean the same with each list's letters in another order.
 pub fn Lettered.as_mentions(self) -> Choice? {
@@ -149,6 +214,7 @@ pub fn Lettered.as_mentions(self) -> Choice? {
   is_bare = @is_bare() and @letters.size > 1
   if @words.any(word => is_run_of_letters(@text[word.start..word.end].bytes)) { return none }
   if not is_bare and not @follows_word_for_choice(first) or @has_open_range() { return none }
+  if not @has_letters_apart() or not @is_bare() and not @has_only_names() { return none }
 
   var mentions: List<Mention> = [Mention { places: [first.place], conjunction: "", following: "" }]
   for at in 1..@letters.size {

@@ -27,6 +27,7 @@ test "a letter that may belong to the words after it is left alone, and so is it
   (rest, letters) = each(
     ("a plant makes", "A"),
     ("a correct guess brings", "A"),
+    ("a 5 year old gives", "A"),
     ("a (green) plant makes", "A"),
     ("B cells make", "B"),
     ("B-cells make", "B"),
