@@ -75,3 +75,16 @@ test "a letter that surely names a choice still follows it" {
     expect printed[4] == wording.replace("@", "ABCD"[place..place + 1])
   }
 }
+
+test "two orders of the same choices stay different" {
+  found = read_checked("1. Order:\na. organ\nb. cell\nc. tissue\n*d. B, C, A\ne. A, C, B")
+  expect listed(found) == ["organ", "cell", "tissue", "*B, C, A", "A, C, B"]
+}
+
+test "they stay so when a \"none\" is moved, while \"both c and a\" isn't an order" {
+  typed = "a. steam\nb. none of the above\nc. ice\nd. water\ne. A, D, C\n*f. C, D, A"
+  expect listed(read_checked("1. Order:\n{typed}"))
+    == ["steam", "ice", "water", "A, C, B", "*B, C, A", "none of the above"]
+  expect listed(read_checked("1. Metals?\na. iron\nb. neon\nc. zinc\n*d. both c and a"))
+    == ["iron", "neon", "zinc", "*both A and C"]
+}
