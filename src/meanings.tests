@@ -1,4 +1,7 @@
 // A choice means on every version, and in the clean copy, what it meant in the bank.
+import random
+import ./bank { Bank }
+import ./dropping
 import ./samples { dealt, listed, read_checked }
 
 test "an answer's own words aren't relettered" {
@@ -87,4 +90,80 @@ test "they stay so when a \"none\" is moved, while \"both c and a\" isn't an ord
     == ["steam", "ice", "water", "A, C, B", "*B, C, A", "none of the above"]
   expect listed(read_checked("1. Metals?\na. iron\nb. neon\nc. zinc\n*d. both c and a"))
     == ["iron", "neon", "zinc", "*both A and C"]
+}
+
+// What a choice says, with each letter replaced by the choice that it names.
+fn spelled_out(wording: Str, all: [Text]) -> List<Text> {
+  wording.replace(",", "").words().map(word => {
+    if word.size == 1 { copy all[word[0] - 'A'] } else { "{word}" }
+  })
+}
+
+test "a question's lists keep their order on every version, if any isn't alphabetical" {
+  (first, second, third) = each(("A", "C", "B"), ("B", "A", "D"), ("C", "D", "A"), ("D", "B", "A"))
+  order = each(
+    "{first}, {second}, {third}",
+    "{first}, {second} and {third}",
+    "choices {first}, {second}, {third}, in turn",
+    "D, but not C, A",
+    "Choices D and A, respectively",
+  )
+  other = each("A, B, C", "B and D", "D, C, B, A")
+  typed: List<Text> = metals + [order, "{other}"]
+  moved = "None of the above|{metals.join("|")}|{moved_down(order)}|{moved_down(other)}"
+  for printed in dealt(each(typed.join("|"), moved)) {
+    for at in 4..6 {
+      expect spelled_out(printed[at], printed) == spelled_out(typed[at], typed)
+    }
+  }
+}
+
+// The same list, in a question that has one more choice at its top.
+fn moved_down(wording: Str) -> Text {
+  var moved = " {wording} "
+  for (from, to) in [("D", "E"), ("C", "D"), ("B", "C"), ("A", "B")] {
+    moved = moved.replace(" {from} ", " {to} ").replace(" {from},", " {to},")
+  }
+
+  moved.trim()
+}
+
+test "so does one that says that it's an order" {
+  last = each("Choices A and D, respectively", "choices A, B, D, in that order")
+  for printed in dealt("{metals.join("|")}|{last}") {
+    expect spelled_out(printed[4], printed) == spelled_out(last, metals)
+  }
+}
+
+test "an order is kept when choices are dropped" {
+  found = read_checked("1. Order:\na. tin\nb. iron\nc. zinc\nd. lead\n*e. D, A, C\nf. A, C, D")
+  var rng = random.new(each(1..=8))
+  groups = dropping.from_groups(found.groups, 4, edit rng)
+  expect listed(Bank { groups }) == ["tin", "zinc", "lead", "*C, A, B"]
+}
+
+test "other lists are printed alphabetically" {
+  lists = each(
+    "A and C|B, C, D",
+    "Both C and A|A, B",
+    "neither D nor A|either C or B",
+    "both choices C and A|C and A are both correct",
+    "B, C, A|Both C and A",
+  )
+  for printed in dealt("{metals.join("|")}|{lists}") {
+    for wording in printed[if lists.starts_with("B, C, A") { 5 } else { 4 }..] {
+      expect wording.replace(",", "").words().filter(word => word.size == 1).is_sorted()
+    }
+  }
+}
+
+test "a question is only a repeat if its orders are of the same choices" {
+  first = "1. Order:\na. organ\nb. cell\nc. tissue\n*d. B, C, A\ne. A, C, B\n"
+  (lists, size) = each(("*d. A, B, C\ne. C, B, A", 1), ("*d. A, B, C\ne. B, A, C", 2))
+  found = read_checked("{first}2. Order:\na. cell\nb. tissue\nc. organ\n{lists}")
+  expect found.groups.size == size and found.flawed == 0
+}
+
+test "an order that has a misplaced \"none\" in it is set aside" {
+  expect read_checked("1. Order:\na. None of the above\nb. tin\nc. iron\n*d. B, C, A").flawed == 1
 }
