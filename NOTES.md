@@ -1,7 +1,7 @@
 # Notes
 
 ## Open questions about the spec
-None.
+- **Is a lone "A, B, C" an order if the stem says "put these in order"?** The ticket says that lists stay alphabetical unless one in the question isn't, so I took it for a plain list, and a shuffle can make it false. I made one exception, for a choice that itself says "respectively" or "in that order", since rule 2 must hold.
 
 ## Rules that must always hold
 1. Each key matches its own version exactly, and gives the choice that I starred.
@@ -30,7 +30,7 @@ None.
 - Choices aren't shuffled at all if they're just true and false, or yes and no, or if one points at others by position, as "the first two" and "B onward" do.
 - Beside chemical symbols, "b and c" is as unsure as "B and C", since it would be rewritten in capitals. So is a "C and D" once moving a "none of the above" has made it "B and C".
 - "A and C" is relettered even beside chemical symbols, so a shuffle may print it as "B and C" there.
-- Rewritten letters are capitals, in alphabetical order. A range such as "A through C" isn't rewritten, and every choice in it keeps its letter.
+- Rewritten letters are capitals. A range such as "A through C" isn't rewritten, and every choice in it keeps its letter.
 - "Answer: C" means the letter, with a warning if another choice says just "C". A line below an answer is part of it if it has more letters or more of a choice's words.
 - A star that may be part of a choice is printed, with a warning if it sets one choice or the answers apart. So is an "Answer:" in the middle of a choice's line.
 - A note is printed if it's above the choices. So is a "Note:" that names a later question or a range, which is taken for a passage, with a warning.
@@ -49,7 +49,7 @@ None.
 - After "for #", the numbers may be joined in any way that they may after "questions", as in "for #6 through #8".
 - A stem that's indented by just one more space than the one above isn't counted as deeper.
 - A question may have several answers. Its key gives them all, with a warning unless the stem says "that apply".
-- A repeated question is used once, as it was first typed, even if its choices are in another order and "both A and C" was relettered to match. That only changes the exit code if the answers differ.
+- A repeated question is used once, as it was first typed, even if its choices are in another order and "both A and C" was relettered to match. An order, such as "B, C, A", only matches the same order of the same choices. That only changes the exit code if the answers differ.
 - Topics are matched whatever their case. Once there's a quota, topics without one are left out.
 - `--use` and `--keep` ask for questions, and `--skip` and `--avoid` leave them out. A number outranks a folder. It's refused if `--use` and `--skip` name the same question, or if `--keep` and `--avoid` do and no number settles it. If that question is no longer in the banks, there's only the warning.
 - A list is like `3,7-9`, in the clean copy's numbers, and may have spaces around a number. One that can't be read, or has an empty part or a number that the clean copy lacks, is refused.

@@ -76,6 +76,7 @@ See [examples/](examples). Wrapped lines are joined, and lists and tables keep t
 - **A passage with no heading, straight under a long last choice,** looks like a wrapped line and is read as one. There's a warning if the line begins with a capital letter, has five words or more and is indented no deeper than that choice's letter. Put a blank line above a passage, or indent a wrapped line.
 - **A mistyped last label,** such as `d none of the above`, `d, sulfur` or `c.E. coli`, is read as a wrapped line of the choice above. There's a warning if it begins with the next letter in that choice's case, then a space, a comma or a full stop, and is indented no deeper than that choice's letter. So a wrapped `d orbitals` gets one too, unless you indent it, while `d; sulfur`, `dsulfur` and `d` alone don't.
 - **A letter is only relettered if it surely names a choice:** among words such as "both", "and" and "only", or straight after "choice", "answer", "option" or "response". Otherwise it's printed as typed, and the choice with that letter keeps it. That goes for a letter that touches a symbol, as in "B₁₂" or "A+", for "A.C.", and for one that may belong to the next word, as in "the response a plant makes" or "the choice B cells make". "Choice B explains it" is relettered, but "the choice B explains it", "choice a explains it" and "response B explains it" aren't. A bare "A and C" or "response B" is still relettered if it means something else and nothing in the question hints at that.
+- **An order, such as "B, C, A",** is known by not being alphabetical, or by "respectively" or "in that order" after it. All of that question's lists then keep their order when they're relettered. A list with "both", "either" or "neither" is never an order, but a plain "C and A" is. In other questions, lists are printed alphabetically, so if "A, B, C" is an order and is the question's only list, type its choices another way round.
 - **"B and up", "B onward", "after B" and "before choice B"** are printed as typed, and that question's choices aren't shuffled. Any letter that stands alone counts, as in "after S phase", but not the article in "after a storm", a unit, or an `a` that looks like the article. Other wordings, such as "choices B and higher" or "from B on", aren't noticed, and can change their meaning.
 - **"B and C" beside a choice that's only chemical symbols,** such as "Na" or "K and Ca", may be boron and carbon. It's printed as typed, and choices B and C keep their letters. That goes for any list whose letters are all symbols, in either case, but not for "A and C" or "choices B and C", which are relettered even if that makes them "B and C". Beside only formulas or names, such as "NaCl" or "sodium", it's relettered.
 - **With `--choices`, letters that may name choices** and aren't rewritten keep every choice down to the last of them, so "A and D" in a question about vitamins can stop any from being dropped. "Vitamin D" and "beaker B" don't, but a rarer noun does, as in "rock B". A choice that speaks of others in unusual words, such as "both are metals", can lose them, and a count in a stem, as in "which of these five", is left as typed.
@@ -93,13 +94,13 @@ Proved of picking:
 Proved of shuffling:
 - Every version has just the picked questions, each once. A passage's questions stay with it, in their order.
 - No choice is lost or repeated, and each keeps its words and its star.
-- Letters that are rewritten, as in "both A and C", name the same choices afterward. They're printed alphabetically, so an order such as "B, C, A" is lost.
+- Letters that are rewritten, as in "both A and C", name the same choices afterward. A list that was read as an order names them in the same order.
 - A choice that has to stay in place keeps its letter. One like "all of the above" also has the same choices above it.
 - Moving a "none of the above" to the end leaves the other choices in order, with their words and stars, and naming the same choices. No shuffle then puts an ordinary choice below it.
 
 Proved of `--choices`:
 - No right answer is dropped, and a wrong choice stays. A question with N or fewer choices loses none.
-- The choices that stay keep their words and stars, rewritten letters name the same choices, and "none of the above" is still last. Stems and passages are unchanged.
+- The choices that stay keep their words and stars, rewritten letters name the same choices in the same order, and "none of the above" is still last. Stems and passages are unchanged.
 - A choice isn't dropped if it was found to be needed by the stem or by a choice that stays. A question keeps more than N only if these rules allow no fewer.
 
 Proved of keys and files:

@@ -39,6 +39,7 @@ pub spec fn is_same_choice(before: Choice, after: Choice, order: Order) -> Bool 
 spec fn is_same_mention(before: Mention, after: Mention, order: Order) -> Bool {
   after.conjunction == before.conjunction
     and after.following == before.following
+    and after.is_ordered == before.is_ordered
     and after.places.size == before.places.size
     and every at, place in after.places { order.sources.get(place) == before.places[at] }
 }

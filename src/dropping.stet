@@ -31,6 +31,7 @@ spec fn is_same_choice(before: Choice, after: Choice, sources: [Place]) -> Bool 
 spec fn is_same_mention(before: Mention, after: Mention, sources: [Place]) -> Bool {
   after.conjunction == before.conjunction
     and after.following == before.following
+    and after.is_ordered == before.is_ordered
     and after.places.size == before.places.size
     and every at, place in after.places { sources.get(place) == before.places[at] }
 }

@@ -208,7 +208,7 @@ fn Lettered.is_plain_name(self, noun: Int, letter: Letter) -> Bool {
 const determiners = "the a an each every any this that one its their no"
 
 // Reads every letter as the name of a choice. Returns none unless the wording says that they are,
-// and would mean the same with each list's letters in another order.
+// and would mean the same with other letters. Each list that could be an order is taken for one.
 pub fn Lettered.as_mentions(self) -> Choice? {
   first = try @letters.first()
   is_bare = @is_bare() and @letters.size > 1
@@ -236,8 +236,13 @@ pub fn Lettered.as_mentions(self) -> Choice? {
   }
 
   mentions[mentions.size - 1].following = @text[@letters[@letters.size - 1].end..]
-  for edit mention in mentions { mention.places.sort() }
-  Choice { opening: @text[..first.start], mentions }
+
+  // A word such as "both" makes a list a pair, in no order.
+  opening = @text[..first.start]
+  is_pair = words.split(if is_bare { @text } else { opening })
+    .any(word => word.is_among("both either neither"))
+  for edit mention in mentions { mention.is_ordered = not is_pair }
+  Choice { opening, mentions }
 }
 
 fn is_contrast(link: Str) -> Bool {

@@ -16,8 +16,9 @@ pub fn first_places(size: Int) -> List<Place> {
 // Other choices that a choice names, such as the "A and C" of "Both A and C are true".
 pub data Mention {
   places: List<Place>,
-  conjunction: Text,  // It's empty if there are only commas.
-  following: Text,    // The words up to the next mention, or to the end of the choice.
+  conjunction: Text,         // It's empty if there are only commas.
+  following: Text,           // The words up to the next mention, or to the end of the choice.
+  is_ordered: Bool = false,  // The order of `places` is part of what it says, as in "B, C, A".
 }
 
 // How far a shuffle may move a choice.
@@ -79,9 +80,16 @@ pub spec fn has_no_repeats(groups: [Group]) -> Bool {
   every number: Int { uses(groups, number) <= 1 }
 }
 
-// Lists the letters in alphabetical order, since "Both D and A" would look like a misprint.
+// Any list that isn't an order is alphabetical, since "Both D and A" would look like a misprint.
+fn Mention.printed_places(self) -> List<Place> {
+  claim is_permutation(result, @places)
+  claim if @is_ordered { result == @places }
+
+  if @is_ordered { @places } else { @places.sorted() }
+}
+
 pub fn Mention.letters(self) -> Text {
-  names = @places.sorted().map(place => "{letter(place)}")
+  names = @printed_places().map(place => "{letter(place)}")
   if @conjunction.is_empty() or names.size < 2 { return names.join(", ") }
 
   comma = if names.size > 2 { "," } else { "" }
@@ -95,7 +103,8 @@ pub fn Choice.wording(self) -> Text {
 // Its wording with the choices that it names in place of their letters, so no shuffle changes it.
 pub fn Choice.meaning(self, all: Choices) -> Text {
   spelled = @mentions.map(mention => {
-    named = mention.places.map(place => all[place].opening).sorted()
+    var named = mention.places.map(place => all[place].opening)
+    if not mention.is_ordered { named.sort() }
     "{named} {mention.conjunction}{mention.following}"
   })
 
@@ -108,9 +117,10 @@ pub fn Choice.with_letters_sorted(self) -> Choice {
   claim result.mentions.size == @mentions.size and every at, mention in result.mentions {
     is_permutation(mention.places, @mentions[at].places)
       and mention == Mention { ..@mentions[at], places: mention.places }
+      and if mention.is_ordered { mention.places == @mentions[at].places }
   }
 
-  mentions = @mentions.map(mention => Mention { ..mention, places: mention.places.sorted() })
+  mentions = @mentions.map(mention => Mention { ..mention, places: mention.printed_places() })
   Choice { ..self, mentions }
 }
 

@@ -5,7 +5,7 @@
 import ./choice_order { Order, is_rearranged }
 import ./elements
 import ./letters { Lettered, linking_words, words_for_choice }
-import ./question { Choice, Choices, Freedom, Place }
+import ./question { Choice, Choices, Freedom, Mention, Place }
 import ./words { Word, is_among }
 
 pub data TypedChoice { text: Text, is_correct: Bool = false }
@@ -73,7 +73,20 @@ fn sure_mentions(texts: [Lettered], context: Lettered) -> List<Choice>? {
     found.push(Choice { ..try text.as_mentions(), freedom: :fence })
   }
 
+  has_order = found.any(choice => choice.mentions.any(mention => shows_order(mention)))
+  for edit choice in found {
+    for edit mention in choice.mentions { mention.is_ordered = mention.is_ordered and has_order }
+    choice = choice.with_letters_sorted()
+  }
+
   found
+}
+
+// If one of a question's lists is plainly an order, so is an "A, B, C" beside it.
+fn shows_order(mention: Mention) -> Bool {
+  following = mention.following.lower_ascii()
+  is_said = following.contains("respectively") or following.contains("in that order")
+  mention.is_ordered and (is_said or not mention.places.is_sorted())
 }
 
 // The choices that some letter might name.
@@ -269,6 +282,10 @@ pub fn moved_to_end(choices: Choices, place: Place, context: Str) -> Choices? {
   openings = choices.map(choice => letters.find(choice.opening))
   if possibly_named(openings, letters.find(context)).any(named => named >= place) { return none }
   if choices[place..].any(choice => choice.freedom is :pinned) { return none }
+
+  // An order that has this choice in it could become alphabetical, and pass for a plain list.
+  mentions = choices.flat_map(choice => choice.mentions)
+  if mentions.any(mention => mention.is_ordered and mention.places.has(place)) { return none }
 
   var order = Order.unchanged(choices.size)
   for next in place + 1..choices.size { order.swap(next - 1, next) }
