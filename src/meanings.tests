@@ -2,7 +2,7 @@
 import random
 import ./bank { Bank }
 import ./dropping
-import ./samples { dealt, listed, read_checked }
+import ./samples { dealt, is_never_changed, listed, read_checked }
 
 test "an answer's own words aren't relettered" {
   last = each(
@@ -166,4 +166,14 @@ test "a question is only a repeat if its orders are of the same choices" {
 
 test "an order that has a misplaced \"none\" in it is set aside" {
   expect read_checked("1. Order:\na. None of the above\nb. tin\nc. iron\n*d. B, C, A").flawed == 1
+}
+
+test "\"choices 1 and 2\" stays below the two that it names" {
+  expect is_never_changed("iron|copper|sulfur|neon|choices 1 and 2")
+}
+
+test "and --choices doesn't drop them" {
+  found = read_checked("1. Metals?\na. iron\nb. copper\nc. sulfur\nd. neon\n*e. choices 1 and 2")
+  var rng = random.new(1)
+  expect dropping.from_groups(found.groups, 3, edit rng) == found.groups
 }
