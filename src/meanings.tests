@@ -177,3 +177,56 @@ test "and --choices doesn't drop them" {
   var rng = random.new(1)
   expect dropping.from_groups(found.groups, 3, edit rng) == found.groups
 }
+
+// The choices that are left with --choices 3, if the last is right.
+fn left_of(last: Str) -> List<Text> {
+  found = read_checked("1. Which?\na. tin\nb. iron\nc. zinc\nd. lead\n*e. {last}")
+  var rng = random.new(1)
+  listed(Bank { groups: dropping.from_groups(found.groups, 3, edit rng) })
+}
+
+test "however choices are named by number or by place, none moves and none is dropped" {
+  noun = each("choice", "Answer", "option", "response")
+  named = each(
+    "{noun}s 1 and 2",
+    "{noun} 2",
+    "{noun}s #1, #3",
+    "{noun}s (1) or (4)",
+    "{noun}s 1-3",
+    "{noun} number 3",
+    "{noun}s one and two",
+    "the 1st and 3rd {noun}s",
+    "the top {noun}",
+    "the top two",
+    "the bottom 3",
+    "the two in the middle",
+    "the first 2",
+    "the 1st two",
+    "1 and 3",
+    "the 2nd or the 4th",
+  )
+  last = each(named, "both {named}", "{named} only", "all but {named}.")
+  expect is_never_changed("{metals.join("|")}|{last}") and left_of(last).size == 5
+}
+
+test "that goes for one that says more about them too" {
+  last = each("Choice 2 explains it", "as in answer two, but hot", "the top two choices are metals")
+  expect is_never_changed("{metals.join("|")}|{last}") and left_of(last).size == 5
+}
+
+test "numbers and places that are about science don't stop the shuffle" {
+  typed = each(
+    "1 only|2 only|both 1 and 2",
+    "1, 2, 3|2, 3, 1|3, 2, 1",
+    "1st|2nd|1st and 2nd",
+    "Option 1|Option 2|Option 3",
+    "the top|the middle|the bottom one",
+    "tin|iron|the top two layers",
+    "tin|iron|1 second",
+    "tin|iron|17 and 18",
+    "tin|iron|a response 2 hours later",
+    "tin|iron|the 2nd response is faster",
+    "tin|iron|answer two questions",
+  )
+  expect Set.of(dealt(typed).map(printed => printed[2])).size == 3
+}
