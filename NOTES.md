@@ -27,7 +27,7 @@
 - "For #1-3", "in #5" and "problem 5" in a stem are only words.
 - A passage for "questions 1 and 3" has all of 1 to 3, with no warning. For "1-2 and 4" it has 1 and 2, with a warning.
 - A choice that talks about other choices keeps its letter, and no choice is shuffled past it.
-- Choices aren't shuffled at all if they're just true and false, or yes and no, or if one points at others by position, as "the first two" and "B onward" do.
+- Choices aren't shuffled at all if they're just true and false, or yes and no, or if one points at others by position, as "the first two", "the top two", "choices 1 and 2" and "B onward" do.
 - Beside chemical symbols, "b and c" is as unsure as "B and C", since it would be rewritten in capitals. So is a "C and D" once moving a "none of the above" has made it "B and C".
 - "A and C" is relettered even beside chemical symbols, so a shuffle may print it as "B and C" there.
 - Rewritten letters are capitals. A range such as "A through C" isn't rewritten, and every choice in it keeps its letter.
@@ -67,7 +67,7 @@
   - A letter that may name a choice and isn't rewritten keeps that choice and all above it, so that it has the same letter. So does a "choice B" in the stem or the passage. A choice's own letter doesn't count, and nor does one like "vitamin C" or "beaker B".
   - "All of the above" keeps all above it, so a right one loses none of them, even if that leaves more than N. "All of these" and "all but A" keep the ordinary choices below them too.
   - "Both" or "neither" below the first two choices keeps just those.
-  - "The first two" and "B onward" keep every choice. The one word "first" keeps none.
+  - "The first two", "the top two", "choices 1 and 2" and "B onward" keep every choice. The one word "first" keeps none.
   - "None of the above" keeps none, unless it counts them or there are two like it.
 - If choices that speak of each other can only go together, so that N can't be met exactly, the question has fewer than N, with no warning.
 - A choice that a shuffle wouldn't have moved still isn't moved once others are dropped, though its letter may be an earlier one.

@@ -77,6 +77,7 @@ See [examples/](examples). Wrapped lines are joined, and lists and tables keep t
 - **A mistyped last label,** such as `d none of the above`, `d, sulfur` or `c.E. coli`, is read as a wrapped line of the choice above. There's a warning if it begins with the next letter in that choice's case, then a space, a comma or a full stop, and is indented no deeper than that choice's letter. So a wrapped `d orbitals` gets one too, unless you indent it, while `d; sulfur`, `dsulfur` and `d` alone don't.
 - **A letter is only relettered if it surely names a choice:** among words such as "both", "and" and "only", or straight after "choice", "answer", "option" or "response". Otherwise it's printed as typed, and the choice with that letter keeps it. That goes for a letter that touches a symbol, as in "B₁₂" or "A+", for "A.C.", and for one that may belong to the next word, as in "the response a plant makes" or "the choice B cells make". "Choice B explains it" is relettered, but "the choice B explains it", "choice a explains it" and "response B explains it" aren't. A bare "A and C" or "response B" is still relettered if it means something else and nothing in the question hints at that.
 - **An order, such as "B, C, A",** is known by not being alphabetical, or by "respectively" or "in that order" after it. All of that question's lists then keep their order when they're relettered. A list with "both", "either" or "neither" is never an order, but a plain "C and A" is. In other questions, lists are printed alphabetically, so if "A, B, C" is an order and is the question's only list, type its choices another way round.
+- **"Choices 1 and 2", "the 1st and 3rd choices" and "the top two"** are like "the first two": that question's choices aren't shuffled, and none is dropped while that choice stays. A bare "1 and 2" counts only if those choices are above it and have no numbers of their own, so "both 1 and 2" below "1 only" is shuffled. "The top two are metals", "the top one", a bare "1, 2" and a "choice 2" in the stem aren't noticed, and can change their meaning.
 - **"B and up", "B onward", "after B" and "before choice B"** are printed as typed, and that question's choices aren't shuffled. Any letter that stands alone counts, as in "after S phase", but not the article in "after a storm", a unit, or an `a` that looks like the article. Other wordings, such as "choices B and higher" or "from B on", aren't noticed, and can change their meaning.
 - **"B and C" beside a choice that's only chemical symbols,** such as "Na" or "K and Ca", may be boron and carbon. It's printed as typed, and choices B and C keep their letters. That goes for any list whose letters are all symbols, in either case, but not for "A and C" or "choices B and C", which are relettered even if that makes them "B and C". Beside only formulas or names, such as "NaCl" or "sodium", it's relettered.
 - **With `--choices`, letters that may name choices** and aren't rewritten keep every choice down to the last of them, so "A and D" in a question about vitamins can stop any from being dropped. "Vitamin D" and "beaker B" don't, but a rarer noun does, as in "rock B". A choice that speaks of others in unusual words, such as "both are metals", can lose them, and a count in a stem, as in "which of these five", is left as typed.

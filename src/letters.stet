@@ -12,8 +12,9 @@ pub const linking_words = "and or nor but not except both either neither only al
   + words_for_choice
 
 // The article "a" is never followed by one of these.
-const words_after_a_letter = "and or nor but except only alone is are was has with without plus "
-  + "because if then to through thru until above applies does too also onward onwards"
+pub const words_after_a_letter =
+  "and or nor but except only alone is are was has with without plus "
+    + "because if then to through thru until above applies does too also onward onwards"
 
 // A letter that stands alone. Its span includes any brackets of its own, as in "(a)".
 pub data Letter { place: Place, word: Size, start: Size, end: Size }

@@ -197,6 +197,7 @@ test "however choices are named by number or by place, none moves and none is dr
     "{noun}s one and two",
     "the 1st and 3rd {noun}s",
     "the top {noun}",
+    "the {noun} at the bottom",
     "the top two",
     "the bottom 3",
     "the two in the middle",
@@ -222,6 +223,7 @@ test "numbers and places that are about science don't stop the shuffle" {
     "Option 1|Option 2|Option 3",
     "the top|the middle|the bottom one",
     "tin|iron|the top two layers",
+    "tin|iron|the best option for the middle of a lake",
     "tin|iron|1 second",
     "tin|iron|17 and 18",
     "tin|iron|a response 2 hours later",

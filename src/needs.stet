@@ -21,7 +21,7 @@ pub fn of_choices(choices: Choices) -> List<List<Place>> {
 
   wordings = choices.map(choice => choice.wording())
   texts = wordings.map(wording => letters.find(wording))
-  reaches = List.filled_by(texts.size, place => references.reach_of(texts[place], place))
+  reaches = List.filled_by(texts.size, place => references.reach_of(texts, place))
   has_two_nones = wordings.count(wording => is_none_of_the_above(wording)) > 1
 
   List.filled_by(choices.size, place => {

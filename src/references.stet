@@ -5,6 +5,7 @@
 import ./choice_order { Order, is_rearranged }
 import ./elements
 import ./letters { Lettered, linking_words, words_for_choice }
+import ./places
 import ./question { Choice, Choices, Freedom, Mention, Place }
 import ./words { Word, is_among }
 
@@ -26,7 +27,7 @@ pub fn choices(typed: [TypedChoice], context: Str) -> Choices {
   around = letters.find(context)
   var found = sure_mentions(texts, around) else pinned_by_letters(texts, around)
 
-  reaches = List.filled_by(texts.size, place => reach_of(texts[place], place))
+  reaches = List.filled_by(texts.size, place => reach_of(texts, place))
   keeps_order = reaches.has(:particular)
     or typed.all(
       choice => choice.text.lower_ascii().trim_suffix(".") is "true" | "false" | "yes" | "no"
@@ -128,8 +129,9 @@ const quantifiers = "all none any each every both neither either everything noth
 const positions = "first second third fourth fifth last previous preceding next former latter"
 const counts = "one two three four five some more than at least only exactly"
 
-pub fn reach_of(text: Lettered, place: Int) -> Reach {
-  if text.has_open_range() { :particular } else { reach(text.words, place) }
+pub fn reach_of(texts: [Lettered], place: Int) -> Reach {
+  if texts[place].has_open_range() or places.names_others(texts, place) { return :particular }
+  reach(texts[place].words, place)
 }
 
 fn reach(found: [Word], place: Int) -> Reach {
