@@ -66,20 +66,14 @@ fn windows_char(byte: u8) -> Char {
   if 0x80 <= byte <= 0x9f { windows_extras[byte - 0x80] } else { Char(byte) }
 }
 
-// Leaves plain spaces as the only kind of blank, with none at the end.
+// Leaves plain spaces and tabs as the only kinds of blank, with none at the end.
 fn tidied(line: Str) -> Text {
-  var text = "", column = 0
+  var text = ""
   for char in line.chars {
     if char is '\u{feff}' | '\u{200b}' | '\u{ad}' { continue }
 
-    if char == '\t' {
-      width = 8 - column % 8
-      text.add(" ".repeat(width))
-      column += width
-    } else {
-      text.push_char(if char.is_space() or char.is_unsafe_to_print() { ' ' } else { char })
-      column += 1
-    }
+    is_odd = char != '\t' and (char.is_space() or char.is_unsafe_to_print())
+    text.push_char(if is_odd { ' ' } else { char })
   }
 
   text.trim_end()

@@ -5,8 +5,8 @@ test "every kind of line ending is read" {
     == ["a", "", "b"]
 }
 
-test "tabs, hard spaces and control characters become spaces" {
-  expect lines_of("a.\t5\u{a0}g\u{1b}x  ") == ["a.      5 g x"]
+test "hard spaces and control characters become spaces, and tabs stay" {
+  expect lines_of("a.\t5\u{a0}g\u{1b}x  ") == ["a.\t5 g x"]
 }
 
 test "older encodings are read" {

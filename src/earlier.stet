@@ -1,6 +1,7 @@
 // Finds out which questions were on an earlier test, from the files that make wrote for it.
 import ./bank { Fingerprint }
 import ./clusters
+import ./columns
 import ./conventions
 import ./drafts
 import ./lines
@@ -36,7 +37,10 @@ pub fn numbers_on_key(key: [Text]) -> List<Int>? {
 
   var numbers = Set<Int>()
   for line in key[header + 1..] {
-    cells = line.split_text("  ").map(cell => cell.trim()).filter(cell => not cell.is_empty())
+    cells = columns.expanded(line)
+      .split_text("  ")
+      .map(cell => cell.trim())
+      .filter(cell => not cell.is_empty())
     position = cells.first()?.to_int() else continue
     _ = numbers.add(try (try cells.get(2)).to_int())
     if position != numbers.size { return none }
@@ -65,11 +69,17 @@ pub fn read(keys: [List<Int>], clean_copy: [Text], sheet: [Text] = []) -> List<P
 // This notices a bank.txt that was replaced or renumbered. A sheet may well have been touched up
 // for printing, so it only counts if it has another of the questions, or none of the test's.
 fn has_other_questions(sheet: [Text], on_test: [Printed], all: [Printed]) -> Bool {
-  shown = Set.of(sheet.join("\n").split_text("\n\n").filter_map(paragraph => {
-    (label, rest) = paragraph.trim().cut_text(". ")
-    _ = try label.to_int()
-    opening(try rest)
-  }))
+  shown = Set.of(
+    sheet
+      .map(line => columns.expanded(line))
+      .join("\n")
+      .split_text("\n\n")
+      .filter_map(paragraph => {
+        (label, rest) = paragraph.trim().cut_text(". ")
+        _ = try label.to_int()
+        opening(try rest)
+      })
+  )
 
   expected = openings(on_test)
   shown.difference(expected).has_any(openings(all))

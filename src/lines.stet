@@ -1,12 +1,14 @@
 // Says what each line looks like, going only by its prefix. A wrapped line can look like anything,
 // so it's for the sections module to say what a line really is.
+import ./columns { Cell }
 import ./question { Place }
 import ./words
 
 pub data Line {
   number: Int,
   indent: Size,
-  text: Text,  // This has the prefix, but not the indent.
+  text: Text,   // This has the prefix, but not the indent, and has spaces in place of tabs.
+  typed: Text,  // This has the indent and the tabs.
   kind: Kind,
 }
 
@@ -33,10 +35,59 @@ pub const comment_mark = "//"
 pub const verbatim_mark = "\\ "
 
 pub fn read_all(texts: [Text]) -> List<Line> {
-  List.filled_by(texts.size, at => {
-    text = texts[at].trim_start()
-    Line { number: at + 1, indent: texts[at].size - text.size, text, kind: kind_of(text) }
+  var found = List.filled_by(texts.size, at => {
+    spaced = columns.expanded(texts[at])
+    text = spaced.trim_start()
+    Line {
+      number: at + 1,
+      indent: spaced.size - text.size,
+      text,
+      typed: texts[at],
+      kind: kind_of(text),
+    }
   })
+
+  var first = 0
+  for at in 1..=found.size {
+    if at < found.size and found[at - 1].is_choice_row() and found[at].is_choice_row() { continue }
+    part_columns(edit found[first..at])
+    first = at
+  }
+
+  found
+}
+
+// The words in which a narrow tab would change how the line is read. A table's are left to the
+// prose module, which knows where it begins and ends.
+fn Line.fields(self) -> Str {
+  match @kind {
+    :lettered(found) => @text[@text.size - found.rest.size..]
+    :answer(_) => @text
+    :topic(_) if @text.starts_with("# ") => @text
+    else => ""
+  }
+}
+
+fn Line.field_cells(self) -> List<Cell> {
+  if @typed.has('\t') { columns.cells(@typed, @fields()) } else { [] }
+}
+
+// Whether it's one choice with several cells, as in a question that asks which row is right.
+fn Line.is_choice_row(self) -> Bool {
+  cells = @field_cells()
+  @kind is :lettered(_) and cells.size > 1 and cells[1..].all(cell => label(cell.text) is none)
+}
+
+// `run` is one line, or else choices whose cells belong under each other.
+fn part_columns(edit run: [Line]) {
+  rows = run.map(line => line.field_cells())
+  if not rows.any(row => columns.is_cramped(row)) { return }
+
+  for at, fields in columns.lined_up(rows) {
+    edit line = run[at]
+    line.text = line.text.trim_suffix(line.fields()) + fields
+    line.kind = kind_of(line.text)
+  }
 }
 
 const divider_marks = ascii_set("-=_*~+| ")
