@@ -18,3 +18,39 @@ test "one that's as near to both sets its question aside" {
   expect found.warnings
     == ["file1:5: question 2 is set aside: a star is as near to one choice as to the next"]
 }
+
+// From nearest to farthest.
+const gaps: List<Text> = [" ", "  ", "     ", "          ", "\t", "\t ", "\t\t"]
+
+test "a star between two choices is the nearer one's, or else the question is set aside" {
+  (before, after) = (each(0..gaps.size), each(0..gaps.size))
+  between = gaps[before] + each("*", "**") + gaps[after]
+
+  // These lengths make a tab as narrow and as wide as it can be.
+  metal = each("zinc", "mercury", "steel")
+  (typed, left, right) = each(
+    ("a. {metal}{between}b. tin    c. iron    d. lead", 0, 1),
+    ("a. {metal}    b. tin\nc. iron{between}d. lead", 2, 3),
+    ("(a) {metal}{between}(c) iron\n(b) tin    (d) lead", 0, 2),
+  )
+  found = read_checked("1. Which?\n{typed}")
+  if before == after {
+    expect found.groups.is_empty() and found.flawed == 1
+    return
+  }
+
+  var expected: List<Text> = [metal, "tin", "iron", "lead"]
+  expected[if before < after { left } else { right }].insert(0, "*")
+  expect listed(found) == expected and found.warnings.is_empty()
+}
+
+test "each of two stars has its own choice, and one that touches a word is that word's" {
+  (between, expected) = each(
+    (" *    * ", "*tin|*iron|lead"),
+    (" *    *", "*tin|*iron|lead"),
+    ("* ", "*tin|iron|lead"),
+    (" *", "tin|*iron|lead"),
+  )
+  found = read_checked("1. Mark all that apply.\na. tin{between}b. iron    c. lead")
+  expect listed(found).join("|") == expected
+}
