@@ -1,4 +1,5 @@
 // Finds where a question's choices begin, and sorts the lines from there on.
+import ./columns
 import ./conventions { Conventions }
 import ./letters
 import ./lines { Label, Line }
@@ -12,6 +13,7 @@ pub data Tail {
   notes: List<Text> = [],
   doubts: List<Text> = [],
   is_tangled: Bool = false,  // There's a wrapped line below columns, so it could belong to any.
+  has_unclear_star: Bool = false,  // A star is as near to one choice as to the next.
   latest: Part = :choice,  // What a wrapped line would belong to.
   choice_line: Int = 0,  // The number of the latest choice's first line.
   letter_column: Int = 0,  // Where the latest choice's letter is.
@@ -136,7 +138,9 @@ fn sort_lines(typed: [Line], conventions: Conventions, blanks_end: Int) -> Tail 
         // In other styles, the next letter may be the "C." of "vitamin C." or a symbol in brackets.
         is_split = is_crowded
           or at == last_labeled and label.style is "a." | "a)" and may_hold_another(label)
-        tail.add_choices(line, if is_split { split_line(label, tail.choices) } else { [label] })
+        row = if is_split { split_line(line, label, tail.choices) } else { Row { labels: [label] } }
+        if row.has_unclear_star { tail.has_unclear_star = true }
+        tail.add_choices(line, row.labels)
       }
       :answer(value) => {
         if marks_answer(line) { tail.answers.push(value) }
@@ -265,7 +269,7 @@ fn has_several_on_a_line(typed: [Line]) -> Bool {
   labels.size < 2
     or labels[1].place > 1
     or labels.any(
-      label => next_on_line(label, []) is some((at, _)) and label.rest[..at].ends_with("  ")
+      label => next_on_line(label, []) is some((at, _)) and ends_in_wide_gap(label.rest[..at])
     )
 }
 
@@ -273,27 +277,53 @@ fn may_hold_another(label: Label) -> Bool {
   next_on_line(label, []) is some((_, next)) and not next.rest.is_empty()
 }
 
-fn split_line(label: Label, earlier: [Label]) -> List<Label> {
-  var found: List<Label> = [label]
-  while next_on_line(found[found.size - 1], earlier) is some((at, next)) {
-    edit last = found[found.size - 1]
-    last.rest = "{last.rest[..at].trim_end()}"
-    found.push(next)
+// The choices on one line.
+data Row { labels: List<Label>, has_unclear_star: Bool = false }
+
+fn split_line(line: Line, label: Label, earlier: [Label]) -> Row {
+  var row = Row { labels: [label] }
+  while next_on_line(row.labels[row.labels.size - 1], earlier) is some((at, next)) {
+    edit last = row.labels[row.labels.size - 1]
+    end = words_end(last.rest[..at])
+    stars = last.rest[end..at].words().count()
+    gaps = columns.gaps(line.typed, last.rest[end..])[..stars + 1]
+
+    // Each spaced star belongs to the nearer choice, so only the outer two can tell anything new.
+    var is_last_starred = false, is_next_starred = next.is_starred
+    for star in [1, stars].filter(_ => stars > 0) {
+      (back, ahead) = (columns.distance(gaps[..star]), columns.distance(gaps[star..]))
+      if back < ahead { is_last_starred = true }
+      if back > ahead { is_next_starred = true }
+      if back == ahead { row.has_unclear_star = true }
+    }
+
+    last.rest = "{last.rest[..end]}{if is_last_starred { " *" } else { "" }}"
+    row.labels.push(Label { ..next, is_starred: is_next_starred })
   }
 
-  found
+  row
 }
+
+const star_or_space = ascii_set("* ")
+
+// Where the text would end without the spaces, and the stars that stand by themselves, at its end.
+pub fn words_end(text: Str) -> Size {
+  text.bytes.skip(text.trim_end_chars(star_or_space).size, "*")
+}
+
+fn ends_in_wide_gap(text: Str) -> Bool { text[words_end(text)..].contains("  ") }
 
 // Finds a later label in the same style, and where it begins in this one's text.
 fn next_on_line(label: Label, earlier: [Label]) -> (Int, Label)? {
   text = label.rest
   var found: (Int, Int)? = none
   for at in 1..text.size {
-    if text[at - 1] != ' ' or text[at] == ' ' or text[at..].starts_with("* ") { continue }
+    // A spaced star isn't taken for part of the label, since it may be the earlier choice's.
+    if text[at - 1] != ' ' or text.get(text.bytes.skip(at, "*")) == ' ' { continue }
 
     // The first few bytes show whether it's a label, without copying the rest of a long line.
     next = lines.label(text[at..].first_bytes(24)) else continue
-    is_spaced = text[..at].ends_with("  ")
+    is_spaced = ends_in_wide_gap(text[..at])
     if next.style == label.style
         and (next.place == label.place + 1 or is_spaced and next.place > label.place)
         and not earlier.any(other => other.place == next.place) {

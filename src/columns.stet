@@ -22,6 +22,11 @@ pub fn expanded(typed: Str) -> Text {
 // What was typed before a word.
 pub data Gap { tabs: Int = 0, spaces: Int = 0 }
 
+// A tab is farther than any number of spaces, since no two editors agree on its width.
+pub fn distance(across: [Gap]) -> (Int, Int) {
+  (across.sum(gap => gap.tabs), across.sum(gap => gap.spaces))
+}
+
 // The gap before each word of `ending`, which is how the line ends, but may be spaced otherwise.
 pub fn gaps(typed: Str, ending: Str) -> List<Gap> {
   var found = List<Gap>(), gap: Gap? = Gap {}

@@ -17,6 +17,7 @@ pub table Flaw    | message: Str {
   out_of_sequence | "its choices skip or repeat a letter"
   empty_choice    | "one of its choices is empty"
   tangled         | "its choices are in columns, and it isn't clear which a wrapped line belongs to"
+  unclear_star    | "a star is as near to one choice as to the next"
   no_answer       | "no answer is marked"
   all_starred     | "every choice is marked as the answer"
   unknown_answer  | "its answer line doesn't name one of its choices"
@@ -98,6 +99,7 @@ fn checked_labels(tail: Tail) -> List<Label> {
   }
 
   if tail.is_tangled { fail Flaw.tangled }
+  if tail.has_unclear_star { fail Flaw.unclear_star }
   labels
 }
 
@@ -256,8 +258,6 @@ fn has_loose_star(text: Str) -> Bool {
     or parts.count(part => part.starts_with("*")) != parts.count(part => part.ends_with("*"))
 }
 
-const star_or_space = ascii_set("* ")
-
 // A star that touches the last word may be part of it, as in "π*" or "*E. coli*".
 fn starred(label: Label, reads_last_stars: Bool) -> TypedChoice {
   // In the clean copy, a column such as "S. aureus" would be taken for another choice.
@@ -268,8 +268,7 @@ fn starred(label: Label, reads_last_stars: Bool) -> TypedChoice {
   is_mark = bare.ends_with(" ") or reads_last_stars and text.count("*") % 2 == 1
   if bare.size < text.size and is_mark {
     // Any more stars that stand by themselves are marks too.
-    words_end = bare.trim_end_chars(star_or_space).size
-    TypedChoice { text: bare[..bare.bytes.skip(words_end, "*")], is_correct: true }
+    TypedChoice { text: bare[..choice_lines.words_end(bare)], is_correct: true }
   } else {
     TypedChoice { text, is_correct: label.is_starred }
   }
