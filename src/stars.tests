@@ -1,5 +1,6 @@
 // The key gives the choice that was starred, and no star is printed in a passage.
-import ./samples { listed, read_checked }
+import ./bank { Bank }
+import ./samples { listed, read_checked, stems }
 
 const first = "1. Which is a gas?\n  a. iron\n* b. neon\n\n"
 
@@ -53,4 +54,31 @@ test "each of two stars has its own choice, and one that touches a word is that 
   )
   found = read_checked("1. Mark all that apply.\na. tin{between}b. iron    c. lead")
   expect listed(found).join("|") == expected
+}
+
+// Question 2's second line names the two after it.
+fn with_run_in_stem(choices: Str) -> Bank {
+  read_checked("""
+    1. Which is a gas?
+    a. neon*
+    b. iron
+
+    2. A bean is planted in a pot and kept in a dark closet for two weeks.
+    Use this for questions 3-4. What does it need to sprout?
+    {choices}
+
+    3. What color are its leaves?
+    a. pale*
+    b. dark green
+
+    4. What is its stem like?
+    a. long and thin*
+    b. short and thick
+    """)
+}
+
+test "a stem's second line and its starred choices aren't a passage for the next questions" {
+  found = with_run_in_stem("a. water*\nb. salt")
+  expect stems(found) == ["Which is a gas?"] and found.flawed == 3
+  expect found.warnings == with_run_in_stem("*a. water\nb. salt").warnings
 }
