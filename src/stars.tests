@@ -82,3 +82,57 @@ test "a stem's second line and its starred choices aren't a passage for the next
   expect stems(found) == ["Which is a gas?"] and found.flawed == 3
   expect found.warnings == with_run_in_stem("*a. water\nb. salt").warnings
 }
+
+// Every way in which a question's own choices may be starred.
+fn any_starred_choices() -> Text {
+  each(
+    "a. water*\nb. salt",
+    "a. water\nb. salt *",
+    "a. water\nb. salt **",
+    "a. water\nb. *E. coli* in salt*",
+    "a. water*    b. salt",
+    "a. water *    b. salt",
+    "a. water    *b. salt",
+    "a. water\t* b. salt",
+    "a. water b. *salt",
+    "(a) water\t(c) sand*\n(b) salt\t(d) oil",
+    "a. water and\nlight*\nb. salt",
+    "a. water\nb. salt\n   Lake brine *",
+    "a.\n*water\nb. salt",
+  )
+}
+
+test "wherever choices are typed, it makes no difference how they're starred" {
+  choices = any_starred_choices()
+  expect read_checked("1. Why?\n{choices}").flawed == 0
+
+  typed = each(
+    "2. A bean is planted.\nUse this for questions 3-4. What does it need?\n@",
+    "Use this for questions 3-4. What does a bean need?\n@",
+    "Passage: A bean is planted.\n\nWhat does it need?\n@",
+    "1. Which?\n*a. tin\nb. iron\n\nWhat does a bean need?\n@",
+    "Use this for questions 1-4. Beans grow.\n1. Which?\n*a. tin\nb. iron\n\nWhat do they need?\n@",
+    "What does a bean need?\n@",
+  ) + "\n\n3. How?\na. pale*\nb. green\n4. Where?\na. pot*\nb. jar\n5. When?\na. now*\nb. later"
+  found = read_checked(typed.replace("@", choices))
+  model = read_checked(typed.replace("@", "*a. water\nb. salt"))
+  expect found.groups == model.groups and found.flawed == model.flawed and found.flawed > 0
+  expect found.groups.all(group => group.passage?.after.has('*') != true)
+}
+
+test "nor are starred choices printed in a stem, as a list above the real ones" {
+  found = read_checked("1. Why?\nA. water*\nB. salt\na) pale*\nb) green")
+  expect found.groups.is_empty() and found.flawed == 1
+}
+
+test "a list in a passage may have stars that mark nothing" {
+  list = each(
+    "a. *E. coli*\nb. yeast",
+    "a. a π* orbital\nb. m * v",
+    "a. sand\nb. clay\nBoth were dry.*",
+    "\\ a. control*\nb. salt",
+  )
+  found = read_checked("Use this for question 1. Ice melts.\n{list}\n\n1. Why?\n*a. x\nb. y")
+  expect stems(found) == ["Why?"] and found.warnings.is_empty()
+  expect read_checked("1. Which?\nA. π*\nB. σ\n*a) the one\nb) the other").flawed == 0
+}
