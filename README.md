@@ -82,6 +82,7 @@ See [examples/](examples). Wrapped lines are joined, and lists and tables keep t
 - **"B and C" beside a choice that's only chemical symbols,** such as "Na" or "K and Ca", may be boron and carbon. It's printed as typed, and choices B and C keep their letters. That goes for any list whose letters are all symbols, in either case, but not for "A and C" or "choices B and C", which are relettered even if that makes them "B and C". Beside only formulas or names, such as "NaCl" or "sodium", it's relettered.
 - **With `--choices`, letters that may name choices** and aren't rewritten keep every choice down to the last of them, so "A and D" in a question about vitamins can stop any from being dropped. "Vitamin D" and "beaker B" don't, but a rarer noun does, as in "rock B". A choice that speaks of others in unusual words, such as "both are metals", can lose them, and a count in a stem, as in "which of these five", is left as typed.
 - **A spaced star between two choices on a line,** as in `a. neon    * b. chlorine`, belongs to the nearer. A tab is farther than any number of spaces, and two tabs are farther than one. If it's as near to both, as in `a. neon * b. chlorine`, the question is set aside, whatever the file's habit or an answer line says.
+- **A lettered line with a star, in a passage,** is taken for the answer of a question that has lost its number, so the passage and its questions are set aside. That goes for a star at either end of any choice on the line, or at the end of a line that's wrapped from it, but not for italics or `m * v`. To keep a footnote such as `a. control*`, begin its line with `\ `. Choices in the middle of a sentence's line aren't noticed.
 - **A tab in a line of choices** always parts it, as a wide gap does. What follows is another choice if it has a later letter, and otherwise is a cell of the same one. Such cells are lined up from choice to choice only if a tab would have left less than three spaces.
 - **A line of only underscores** is a blank in the choice above it if another choice of that question follows. Below the last choice it's a divider, and is left out with no warning, so keep that choice's blank on the same line as its words. A line with other marks, such as `-----` or `____ + ____`, is a divider wherever it is among the choices.
 - **"For #6-7" or "for #6 and #7"** names questions only in a passage's first sentence, and there it always does, even if you meant beakers. With one number, write "for question 6". If there's no blank line above it, it has to name the next question and be indented no deeper than the stem above, or it may be read as part of that question.

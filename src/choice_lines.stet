@@ -52,12 +52,50 @@ fn label_of(line: Line) -> Label? {
   if line.kind is :lettered(label) { label } else { none }
 }
 
+// Whether the line marks an answer by itself, and beyond doubt.
 pub fn marks_answer(line: Line) -> Bool {
   match line.kind {
     :lettered(label) => label.is_starred or label.rest.ends_with(" *")
     :answer(value) => not value.trim_chars("_").is_empty()
     else => false
   }
+}
+
+// Whether these lines would have an answer if they were a question's, so that they can't be
+// printed.
+pub fn shows_answer(typed: [Line], reads_last_stars: Bool = true) -> Bool {
+  if typed.any(line => marks_answer(line)) { return true }
+
+  // This is only for speed.
+  if not typed.any(line => line.text.has('*')) { return false }
+
+  var labels = List<Label>(), is_open = false
+  for at, line in typed {
+    if line.kind is :lettered(label) {
+      row = split_line(line, label, [])
+      if row.has_unclear_star { return true }
+
+      // The last is tried both as it stands, and with any lines that are wrapped from it.
+      labels.append(row.labels + [row.labels[row.labels.size - 1]])
+      is_open = true
+    } else if is_open and line.kind is :plain and may_go_on(typed[at - 1], line) {
+      add_words(edit labels[labels.size - 1], line.text)
+    } else {
+      is_open = false
+    }
+  }
+
+  labels.any(label => label.is_starred or ends_in_mark(label.rest, reads_last_stars))
+}
+
+fn may_go_on(previous: Line, line: Line) -> Bool {
+  prose.looks_wrapped(previous, line) or line.is_deeper_than(previous) or line.text.starts_with("*")
+}
+
+// A star that touches the last word may be part of it, as in "π*" or "*E. coli*".
+pub fn ends_in_mark(text: Str, reads_last_stars: Bool) -> Bool {
+  bare = text.trim_end_chars("*")
+  bare.size < text.size and (bare.ends_with(" ") or reads_last_stars and text.count("*") % 2 == 1)
 }
 
 // The doubts about lines that are joined to the question's last choice, but may not belong to it.
@@ -229,11 +267,14 @@ fn Tail.add_wrapped(edit self, line: Line) {
     if choice.place != at { @is_tangled = true }
   }
 
-  edit last = @choices[@choices.size - 1]
-  if last.rest.is_empty() and not last.is_starred {
-    last = last.with_words(prose.single_spaced(text))
+  add_words(edit @choices[@choices.size - 1], text)
+}
+
+fn add_words(edit label: Label, wrapped: Str) {
+  if label.rest.is_empty() and not label.is_starred {
+    label = label.with_words(prose.single_spaced(wrapped))
   } else {
-    prose.add_wrapped(edit last.rest, text)
+    prose.add_wrapped(edit label.rest, wrapped)
   }
 }
 

@@ -43,22 +43,23 @@ pub fn read(prefix: Numbered, typed: [Line], passage: Str, conventions: Conventi
   tail = choice_lines.sort_out(typed[start..], conventions)
   labels = checked_labels(tail)
 
+  has_other_mark = labels.any(label => label.is_starred or label.rest.ends_with(" *"))
+    or not tail.answers.is_empty()
+  is_habit = conventions.marking == :trailing_star
+  reads_last_stars = not has_other_mark or is_habit and not labels.any(label => label.is_starred)
+
   // An answer above the choices would be printed on the test.
-  if typed[..start].any(line => choice_lines.marks_answer(line)) { fail Flaw.out_of_sequence }
+  if choice_lines.shows_answer(typed[..start], reads_last_stars) { fail Flaw.out_of_sequence }
   stem = stem_of(prefix, typed[..start])
   if stem.is_empty() { fail Flaw.no_stem }
   if cites_question(stem) { fail Flaw.cites_question }
   if passage.is_empty() and needs_passage(stem) { fail Flaw.lost_passage }
 
   var doubts = tail.doubts
-  has_other_mark = labels.any(label => label.is_starred or label.rest.ends_with(" *"))
-    or not tail.answers.is_empty()
-  is_habit = conventions.marking == :trailing_star
   if not has_other_mark and not is_habit {
     doubts.push("the star at the end of a choice is taken to mark the answer")
   }
 
-  reads_last_stars = not has_other_mark or is_habit and not labels.any(label => label.is_starred)
   marked = with_answers(labels.map(label => starred(label, reads_last_stars)), tail.answers)
   if marked.any(choice => choice.text.is_empty()) { fail Flaw.empty_choice }
   if marked.any(choice => cites_question(choice.text)) { fail Flaw.cites_question }
@@ -258,16 +259,14 @@ fn has_loose_star(text: Str) -> Bool {
     or parts.count(part => part.starts_with("*")) != parts.count(part => part.ends_with("*"))
 }
 
-// A star that touches the last word may be part of it, as in "π*" or "*E. coli*".
 fn starred(label: Label, reads_last_stars: Bool) -> TypedChoice {
   // In the clean copy, a column such as "S. aureus" would be taken for another choice.
   keeps_columns = prose.has_columns(label.rest)
     and label.rest.split_text("  ")[1..].all(cell => lines.label(cell.trim()) is none)
   text = if keeps_columns { label.rest } else { prose.single_spaced(label.rest) }
-  bare = text.trim_end_chars("*")
-  is_mark = bare.ends_with(" ") or reads_last_stars and text.count("*") % 2 == 1
-  if bare.size < text.size and is_mark {
+  if choice_lines.ends_in_mark(text, reads_last_stars) {
     // Any more stars that stand by themselves are marks too.
+    bare = text.trim_end_chars("*")
     TypedChoice { text: bare[..choice_lines.words_end(bare)], is_correct: true }
   } else {
     TypedChoice { text, is_correct: label.is_starred }

@@ -160,7 +160,7 @@ fn Section.start_of_passage(self) -> Int? {
     if line.kind is not :plain or not prose.begins_with_capital(line.text) { continue }
 
     if passage.names_several(line.text) or at > first_choice and passage.has_label(line.text) {
-      return at
+      return if choice_lines.shows_answer(@lines[at..]) { none } else { at }
     }
   }
 
