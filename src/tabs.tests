@@ -53,3 +53,19 @@ test "a tab after a number or a label is only a space" {
   typed = "{margin}1.\tWhich is a\n\t\tmetal?\n{margin}*a.\ttin\n{margin}b.\tneon"
   expect read_checked(typed).groups == read_checked("1. Which is a metal?\n*a. tin\nb. neon").groups
 }
+
+// What's printed of a passage that has this table below its heading.
+fn passage_table(typed: Str) -> Text {
+  found = read_checked("Use the table for question 1.\n\n{typed}\n\n1. Why?\n*a. x\nb. y")
+  expect found.warnings.is_empty()
+  found.groups[0].passage?.after.trim_prefix(".\n\n") else panic("it has a passage")
+}
+
+test "a table that's typed with tabs keeps its rows" {
+  expect passage_table("Liquid\tMass\nvinegar\t10 g\nalcohol\t8 g")
+    == "Liquid    Mass\nvinegar   10 g\nalcohol   8 g"
+}
+
+test "a header with just two spaces keeps them" {
+  expect passage_table("Day  Height\n1    2 cm") == "Day  Height\n1    2 cm"
+}
