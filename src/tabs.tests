@@ -1,5 +1,9 @@
 // Columns stay apart, however they're spaced.
+import ./columns
+import ./layout
 import ./samples { listed, read_checked }
+import ./sheets { Heading }
+import ./versions { Version }
 
 test "two columns of choices that are typed with tabs are four choices" {
   expect listed(read_checked("1. Which is a liquid?\na. gold\tc. lead\nb. iron\td. mercury*"))
@@ -68,4 +72,120 @@ test "a table that's typed with tabs keeps its rows" {
 
 test "a header with just two spaces keeps them" {
   expect passage_table("Day  Height\n1    2 cm") == "Day  Height\n1    2 cm"
+}
+
+// Checks that each cell is printed, in its row and at the same place as the rest of its column.
+fn expect_lined_up(printed: Str, rows: [List<Text>]) {
+  expect printed.lines().size == rows.size
+  var starts = Map<Int, Int>()
+  for at, line in printed.lines() {
+    filled =
+      List.filled_by(rows[at].size, column => column).filter(column => rows[at][column] != "")
+    expect cells(line).map(cell => cell.1) == filled.map(column => rows[at][column])
+    for index, (start, _) in cells(line) {
+      expect starts.get_or_insert(filled[index], start) == start
+    }
+  }
+}
+
+// What's printed on a test of a table that's typed in a passage, or else in a stem.
+fn on_sheet(table_text: Str, is_in_stem: Bool) -> Text {
+  lead = if is_in_stem { "1. Look:" } else { "Use this for question 1." }
+  asked = if is_in_stem { "Why is that?" } else { "\n1. Why is that?" }
+  found = read_checked("{lead}\n{table_text}\n{asked}\n*a. x\nb. y")
+  expect found.warnings.is_empty()
+
+  blocks = layout.lay_out(Version { groups: found.groups })
+  lines = sheets.test_sheet(blocks, Heading { title: "", version: 1 }).lines()
+  top = lines.find(lead) else panic("the lead is printed")
+  lines[top + 1..]
+    .split_where(line => line.starts_with("---") or line.contains("Why"))[0]
+    .join("\n")
+}
+
+type Length = Int where 2 <= it <= 26
+type Ending = nothing | period | colon | unit
+type Entry { length: Length, ending: Ending }
+type Rows = List<[Entry; 3]> where 1 <= it.size <= 4
+
+fn Entry.text(self, letter: Str) -> Text {
+  word(letter, @length) + match @ending {
+    :nothing => ""
+    :period => "."
+    :colon => ":"
+    :unit => " °C"
+  }
+}
+
+test "any table that's typed with tabs is printed with its rows, and its columns lined up" (
+  header: [Entry; 3],
+  body: Rows,
+  has_two_columns: Bool,
+  has_corner: Bool,
+  has_hole: Bool,
+  is_indented: Bool,
+  is_in_stem: Bool,
+) {
+  width = if has_two_columns { 2 } else { 3 }
+  var rows = ([header].list() + body).map(row => {
+    List.filled_by(width, at => row[at].text("wxy"[at..at + 1]))
+  })
+
+  // Two columns that begin "Student 1:" are a script, and not a table.
+  if has_two_columns { rows[0][0] = rows[0][0].trim_suffix(":") }
+  if not has_two_columns and not has_corner { rows[0][0] = "" }
+  if not has_two_columns and has_hole and rows.size > 2 { rows[2][1] = "" }
+  typed = rows.map(row => (if is_indented { "\t" } else { "" }) + row.join("\t"))
+  expect_lined_up(on_sheet(typed.join("\n"), is_in_stem), rows)
+}
+
+test "so is one that's spaced by eye, or in more ways than one" {
+  (typed, expected) = each(
+    ("Liquid\t\tMass\nrubbing alcohol\t8 g", "Liquid|Mass;rubbing alcohol|8 g"),
+    (
+      "Gas\t\tMass\tRank\nwet water vapor\t8 g\t1\nair\t\t5 g",
+      "Gas|Mass|Rank;wet water vapor|8 g|1;air|5 g",
+    ),
+    ("Name\tYes\tNo\nelephants\tX\nant\tX", "Name|Yes|No;elephants||X;ant|X"),
+    ("\tT\tt\nT\t\tTt\nt\tTt", "|T|t;T||Tt;t|Tt"),
+    ("Liquid  Mass\nvinegar\t10 g\noil     5 g", "Liquid|Mass;vinegar|10 g;oil|5 g"),
+    ("Attempt\tMass\n1.\t10 g\n2.\t12 g", "Attempt|Mass;1.|10 g;2.|12 g"),
+    ("# seeds\tMass\n12\t10 g", "# seeds|Mass;12|10 g"),
+    ("mass:\t10 g\nvolume:\t5 mL", "mass:|10 g;volume:|5 mL"),
+    ("\\ Gas\tMass\n\\ argon\t8 g", "Gas|Mass;argon|8 g"),
+    ("vinegar\talcohol", "vinegar|alcohol"),
+    ("Liquid\tMass\n\nrubbing alcohol\t8 g\n\noil\t5 g", "Liquid|Mass;rubbing alcohol|8 g;oil|5 g"),
+  )
+  rows = expected.split(';').map(row => row.split('|').map(cell => "{cell}"))
+  expect_lined_up(passage_table(typed).replace("\n\n", "\n"), rows)
+}
+
+test "a table that's lined up with spaces is printed as typed, however narrow its gaps are" {
+  first =
+    each("Day", "No.", "Time since the seeds were first planted, in the cold room by the stairs")
+  header = "{first}  {each("Height", "Temp.")}"
+  rule = each("", "=======\n")
+  rows = each(["1", "22"], ["333", "1"], ["333", "444"]).map(cell => {
+    cell.pad_start(first.size - 3 + cell.size, '9').pad_end(first.size) + "  2 cm"
+  })
+
+  typed = "{header}\n{rule}{rows.join("\n")}"
+  expect on_sheet(typed, is_in_stem: false) == typed
+}
+
+test "a table that was wide enough isn't moved, and nor is the one below it" {
+  typed = "Day\tHeight\nMonday\t2 cm\n\nSubstance\tMass\tRank\nice\t\t5 g\t1"
+  expect passage_table(typed) == columns.expanded(typed)
+}
+
+test "a tab or a double space in a sentence or a list is still only a space" {
+  typed = each(
+    "Ana put\tthe ice in a pot by the window, and\nthen she left.",
+    "It melts.\tThen it boils.",
+    "It melts.  It boils.\nIt cools.  It froze.",
+    "1)  melt it\n2)  boil it",
+    "I.\tmelt it\nII.\tboil it",
+    "Student 1:\tIt melts.\nStudent 2:\tIt boils.",
+  )
+  expect passage_table(typed) == passage_table(typed.replace("\t", " ").replace("  ", " "))
 }
