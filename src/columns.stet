@@ -46,6 +46,28 @@ pub fn gaps(typed: Str, ending: Str) -> List<Gap> {
   found.last_items(ending.words().count())
 }
 
+// Where a word begins after two spaces or more.
+pub data Edge { column: Int, follows_sentence: Bool }
+
+pub fn edges(row: Str) -> List<Edge> {
+  var found = List<Edge>(), column = 0, previous = ""
+  for part in row.split_text("  ") {
+    text = part.trim_start()
+    if not text.is_empty() {
+      follows_sentence = prose.ends_sentence(previous)
+      if not previous.is_empty() {
+        found.push(Edge { column: column + part.size - text.size, follows_sentence })
+      }
+
+      previous = text
+    }
+
+    column += part.char_count() + 2
+  }
+
+  found
+}
+
 // `start` is its column in the editor, and `tabs` counts those just before it.
 pub data Cell { text: Text, start: Int, tabs: Int }
 
@@ -112,10 +134,15 @@ pub fn lined_up(rows: [List<Cell>], gap: Int = wide_gap) -> List<Text> {
 // For each cell, the index of its column. It only takes a guess in a row that has empty cells.
 fn columns_of(rows: [List<Cell>]) -> List<List<Int>> {
   first_end = rows.map(row => row[0].end()).min() else return []
-  margin = rows.map(row => row[0].tabs).min() else return []
+  leftmost = rows.min_by(row => row[0].start) else return []
+  margin = leftmost[0]
 
   // A row that begins past the first column has an empty cell there, as a header may.
-  insets = rows.map(row => if row[0].start >= first_end { 1 } else { 0 })
+  insets = rows.map(row => {
+    is_tabbed_in = row[0].tabs > margin.tabs and row[0].start > margin.start
+    if is_tabbed_in or row[0].start >= first_end { 1 } else { 0 }
+  })
+
   widths = List.filled_by(rows.size, at => insets[at] + rows[at].size)
   width = widths.max() else return []
   fullest = widths.find(width) else panic("it's one of them")
@@ -135,7 +162,7 @@ fn columns_of(rows: [List<Cell>]) -> List<List<Int>> {
       } else if is_by_eye or cell.tabs == 0 {
         insets[fullest] + starts.partition_point(start => start <= cell.start) - 1
       } else if index == 0 {
-        cell.tabs - margin
+        cell.tabs - margin.tabs
       } else {
         previous + cell.tabs
       }

@@ -58,7 +58,7 @@ pub fn read_all(texts: [Text]) -> List<Line> {
 }
 
 // The words in which a narrow tab would change how the line is read. A table's are left to the
-// prose module, which knows where it begins and ends.
+// tables module, which knows where it begins and ends.
 fn Line.fields(self) -> Str {
   match @kind {
     :lettered(found) => @text[@text.size - found.rest.size..]

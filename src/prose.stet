@@ -1,11 +1,13 @@
 // Undoes the wrapping of a stem or a passage, while keeping its paragraphs, lists and tables.
 import unicode
 import ./lines { Line }
+import ./tables
 import ./words { Word }
 
 // Returns text with a line for each paragraph, list item and table row.
-pub fn unwrapped(typed: [Line]) -> Text {
-  rows = table_rows(typed)
+pub fn unwrapped(as_typed: [Line]) -> Text {
+  rows = tables.rows(as_typed)
+  typed = tables.lined_up(as_typed, rows)
   var margin = Int.max_value()
   for at, line in typed {
     if rows[at] { margin = min(margin, line.indent) }
@@ -52,23 +54,6 @@ pub fn add_wrapped(edit text: Text, line: Str) {
 }
 
 pub fn single_spaced(text: Str) -> Text { text.words().list().join(" ") }
-
-// A row that has no wide gap still counts if it's under one that does, and isn't a sentence.
-fn table_rows(typed: [Line]) -> List<Bool> {
-  var rows = List<Bool>()
-  for line in typed {
-    rows.push(match line.kind {
-      :blank | :verbatim(_) => false
-      :divider => true
-      :numbered(item) => has_columns(item.rest)
-      :lettered(item) => has_columns(item.rest)
-      else => has_columns(line.text)
-        or rows.last() == true and not line.is_full() and not ends_sentence(line.text)
-    })
-  }
-
-  rows
-}
 
 pub fn has_columns(text: Str) -> Bool {
   cells = text.trim().split_text("   ")
@@ -153,7 +138,7 @@ pub fn begins_with_capital(text: Str) -> Bool {
 
 const roman_digits = ascii_set("IVXivx")
 
-fn is_list_item(line: Line) -> Bool {
+pub fn is_list_item(line: Line) -> Bool {
   (marker, _) = line.text.cut(' ')
   line.kind is :numbered(_) | :lettered(_)
     or marker is "-" | "*" | "•"

@@ -128,7 +128,7 @@ test "any table that's typed with tabs is printed with its rows, and its columns
 ) {
   width = if has_two_columns { 2 } else { 3 }
   var rows = ([header].list() + body).map(row => {
-    List.filled_by(width, at => row[at].text("wxy"[at..at + 1]))
+    List.filled_by(width, at => row[at].text("wyz"[at..at + 1]))
   })
 
   // Two columns that begin "Student 1:" are a script, and not a table.
@@ -136,7 +136,27 @@ test "any table that's typed with tabs is printed with its rows, and its columns
   if not has_two_columns and not has_corner { rows[0][0] = "" }
   if not has_two_columns and has_hole and rows.size > 2 { rows[2][1] = "" }
   typed = rows.map(row => (if is_indented { "\t" } else { "" }) + row.join("\t"))
+
+  // If the table looks lined up in an editor, a cell beside an empty one stays where it's seen.
+  starts = typed.map(row => starts_in_editor(row))
+  fullest = starts.max_by(row => row.size) else panic("it has rows")
+  if rows.get(2)?.has("") == true
+      and starts.all(row => row.all(start => fullest.has(start)))
+      and starts[2][1] == fullest[1] {
+    rows[2].swap(1, 2)
+  }
+
   expect_lined_up(on_sheet(typed.join("\n"), is_in_stem), rows)
+}
+
+fn starts_in_editor(row: Str) -> List<Int> {
+  var starts = List<Int>(), column = 0
+  for cell in row.split('\t') {
+    if not cell.is_empty() { starts.push(column) }
+    column += cell.char_count() / 8 * 8 + 8
+  }
+
+  starts
 }
 
 test "so is one that's spaced by eye, or in more ways than one" {
@@ -147,6 +167,7 @@ test "so is one that's spaced by eye, or in more ways than one" {
       "Gas|Mass|Rank;wet water vapor|8 g|1;air|5 g",
     ),
     ("Name\tYes\tNo\nelephants\tX\nant\tX", "Name|Yes|No;elephants||X;ant|X"),
+    ("\tWet\tDry\nmagnesium\t1\t2", "|Wet|Dry;magnesium|1|2"),
     ("\tT\tt\nT\t\tTt\nt\tTt", "|T|t;T||Tt;t|Tt"),
     ("Liquid  Mass\nvinegar\t10 g\noil     5 g", "Liquid|Mass;vinegar|10 g;oil|5 g"),
     ("Attempt\tMass\n1.\t10 g\n2.\t12 g", "Attempt|Mass;1.|10 g;2.|12 g"),
@@ -175,7 +196,7 @@ test "a table that's lined up with spaces is printed as typed, however narrow it
 
 test "a table that was wide enough isn't moved, and nor is the one below it" {
   typed = "Day\tHeight\nMonday\t2 cm\n\nSubstance\tMass\tRank\nice\t\t5 g\t1"
-  expect passage_table(typed) == columns.expanded(typed)
+  expect passage_table(typed) == typed.lines().map(line => columns.expanded(line)).join("\n")
 }
 
 test "a tab or a double space in a sentence or a list is still only a space" {
