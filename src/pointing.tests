@@ -233,3 +233,34 @@ test "nor does one in which \"above\" is about science" {
   found = read_checked("1. {stem}{choices}")
   expect stems(found) == [stem] and found.warnings.is_empty()
 }
+
+test "questions about two circuits aren't put beneath one" {
+  found = read_checked("""
+    Topic: Series
+    Use the circuit below to answer questions 1-2.
+
+    1. What is the total resistance?
+    *a. 6 ohms
+    b. 2 ohms
+
+    2. What is the current?
+    *a. 2 amps
+    b. 6 amps
+
+    Topic: Parallel
+    Use the circuit below to answer questions 3-4.
+
+    3. What is the total resistance?
+    *a. 1.5 ohms
+    b. 6 ohms
+
+    4. What is the current?
+    *a. 8 amps
+    b. 2 amps
+    """)
+  expect found.groups.map(group => (group.topic, Int(group.questions.size)))
+    == [("Series", 2), ("Parallel", 2)]
+  expect found.warnings == [2, 13].map(
+    line => "file1:{line}: this passage is only a heading, so a picture may be missing"
+  )
+}
