@@ -35,7 +35,7 @@
 - A star that may be part of a choice is printed, with a warning if it sets one choice or the answers apart. So is an "Answer:" in the middle of a choice's line.
 - A note is printed if it's above the choices. So is a "Note:" that names a later question or a range, which is taken for a passage, with a warning.
 - If only the last line of choices holds several, with no wide gap, it's split in the styles `a.` and `a)`. In others it gets a warning.
-- Passages with the same words are merged under the first one's topic, unless they're bare headings.
+- Passages with the same words are merged under the first one's topic, unless they're bare headings, whatever those name. "The same experiment" after a bare heading repeats that heading and its warning.
 - "The following question" in a passage is left as typed if someone asks it, or a colon and a question follow it.
 - A passage's questions keep their order, and all have the topic of the first. If a quota cuts them short, the first of those that it could pick are used. However they got on a test, they're beneath one copy of the passage, and a passage with none of them isn't printed.
 - A passage keeps its wording, but the question numbers in it are those of each version.

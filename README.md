@@ -68,9 +68,9 @@ See [examples/](examples). Wrapped lines are joined, and lists and tables keep t
 - **A numbered line that stays in a stem, a choice, a note or a passage** gets a warning, since it may be a question. There's none if it's indented by two spaces, or is part of a list from `1.` on that asks nothing (by a question mark, or a first word such as "Explain") and doesn't end at a number that the file skips. Nor is there one in a stem or a passage if the line above stops at a word such as "of" and the next question has the same number.
 - **An experiment typed in a stem,** as in `1. Use this for questions 1-3`, sets aside that question and the rest of its run, each with a warning. The run has to follow the word `questions` and begin with the stem's own number or the next one, or be like `the next three questions`, so `for #1-3` and a run that begins further on aren't noticed. The stem needn't have choices, but then a later line that names the run is only the stem's if it's indented by two spaces or plainly goes on with a sentence. Otherwise that line begins a passage, which is printed without the lines above it. Move the experiment above the stem.
 - **"Use the same experiment for questions 3-4",** or a like heading that says nothing more, stands for the latest passage in that file. If there's none, or it was typed in a stem, has an answer in it or had no questions, those questions are set aside. A heading that goes on to say more is printed as it is, with a warning. One in unusual words isn't noticed.
-- **A heading with nothing below it,** such as "Use the diagram for questions 1-2", gets a warning that a picture may be missing, and its questions are used. A picture that's missing from a stem isn't noticed.
+- **A heading with nothing below it,** such as "Use the diagram for questions 1-2", gets a warning that a picture may be missing, and its questions are used. Two such headings are never merged. It may name anything, such as a circuit, a food web or "Figure 3", after words like "use", "see" or "refer to the", or before "below". One that tells something too, such as an equation, an amount or a second sentence, is a passage, and so are "Questions 1-2 refer to a falling ball" and "are about the water cycle". A question that's word for word the same under two like headings is still taken for a repeat, with a warning, so give the pictures different names. A picture that's missing from a stem isn't noticed.
 - **A stem that leans on another question** is set aside if it has words like "question 5", "the previous problem" or "the graph shown above". "In #5" and "problem 5" aren't noticed.
-- **"The reaction above",** "the reaction shown above" and "the above reaction" are read like "the experiment above", in a stem or a heading, with any one word for "reaction". A comma, a full stop or a question mark has to follow, so "the air above the ocean" stays, but "What is in the sky above?" is set aside. "The reaction above is fast", "the redox reaction above," and "Use the reaction above for questions 3-4" aren't noticed. A stem stays if it first has its own line, sentence or equation. An equation needs an arrow, or an `=` that isn't followed by a plain number.
+- **"The reaction above",** "the reaction shown above" and "the above reaction" are read like "the experiment above", in a stem or a heading, with any one word for "reaction". A comma, a full stop or a question mark has to follow, so "the air above the ocean" stays, but "What is in the sky above?" is set aside. "The reaction above is fast", "the redox reaction above," and "Use the reaction above for questions 3-4" aren't noticed, though the last gets the warning that a picture may be missing. A stem stays if it first has its own line, sentence or equation. An equation needs an arrow, or an `=` that isn't followed by a plain number.
 - **A wrapped line that looks like a note or a heading,** such as `source: the sun` or `chapter 3`, is read as one. There's a warning if it's in lower case below a long, unfinished line, or if the line above stops at a word such as "in". A heading with no title, such as `Chapter 3` or `UNIT 3`, needn't be in lower case, so put a blank line above one that you mean. A wrapped `Chapter 3: Cells` can still start a topic with no warning.
 - **"In this experiment" or "In the same experiment"** sets a question aside if it opens a stem of one sentence that has no passage. A longer stem stays, even if its second sentence is only "Choose one.", and so does one that has those words elsewhere. Common abbreviations such as "Dr." and "E. coli" don't end a sentence, but a rare one may.
 - **A passage with no heading, straight under a long last choice,** looks like a wrapped line and is read as one. There's a warning if the line begins with a capital letter, has five words or more and is indented no deeper than that choice's letter. Put a blank line above a passage, or indent a wrapped line.

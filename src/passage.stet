@@ -1,4 +1,5 @@
 // Text that several questions share, and the phrase in it that says which they are.
+import ./pictures
 import ./pointing
 import ./prose
 import ./words { Word, gap_before, is_among }
@@ -86,9 +87,10 @@ pub fn Passage.has_more_numbers(self) -> Bool {
 // The phrase is left out, since the clean copy words it differently.
 pub fn Passage.only_points_back(self) -> Bool { points_back("{@before} {@after}") }
 
-// Whether it's only something like "Use the diagram for questions 9-10".
+// Whether it's only something like "Use the circuit for questions 9-10".
 pub fn Passage.is_bare_heading(self) -> Bool {
   words.split("{@before} {@after}").all(word => word.is_among(pointing_words))
+    or pictures.only_names_one("{@before}questions{@after}") and not @only_points_back()
 }
 
 pub fn begins_by_pointing_back(text: Str) -> Bool { points_back(prose.first_sentence(text)) }
@@ -106,7 +108,7 @@ fn points_back(text: Str) -> Bool {
 
 const backward_words = "above same previous preceding earlier"
 
-const pointing_words = "use using see read refer refers relate relates base based is are about "
+pub const pointing_words = "use using see read refer refers relate relates base based is are about "
   + "your also again as before the this these for to on in of from and through answer answers "
   + "question questions next following below that follow described shown given "
   + "experiment investigation lab setup scenario passage data results table chart diagram graph "

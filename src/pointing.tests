@@ -321,8 +321,8 @@ test "one that tells something of its own is still a passage" {
       "Use the circuit for question 1. It has two bulbs.",
       "Use the circuit below for question 1.\n\n--[bulb]--",
       "Use the circuit below for question 1.\n\n--/\\/\\/--|",
-    "Use this for question 1. A study of beans found faster growth.",
-    "Use this equation for question 1: F = ma",
+      "Use this for question 1. A study of beans found faster growth.",
+      "Use this equation for question 1: F = ma",
       "Use the equation F = ma for question 1.",
       "Use the reaction Zn + S → ZnS for question 1.",
       "Use a mass of 5 kg for question 1.",

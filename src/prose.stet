@@ -87,7 +87,7 @@ const titles = "Dr Mr Mrs Ms Prof Fig vs approx"
 
 pub fn is_title(text: Str, word: Word) -> Bool { titles.words().has(text[word.start..word.end]) }
 
-fn is_sentence_break(text: Str, before: Word, after: Word) -> Bool {
+pub fn is_sentence_break(text: Str, before: Word, after: Word) -> Bool {
   gap = text[before.end..after.start]
   if gap.has('?') or gap.has('!') { return true }
   if not gap.has('.') or is_title(text, before) { return false }

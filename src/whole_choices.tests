@@ -41,8 +41,14 @@ test "wherever a choice or a note is wrapped, it's read the same or that line ha
 }
 
 test "a heading or a note that plainly begins afresh has no warning" {
-  below =
-    each("Topic: Ice", "## Ice", "Note: hard", "END", "Use ice for question 2.", "\ntopic: ice")
+  below = each(
+    "Topic: Ice",
+    "## Ice",
+    "Note: hard",
+    "END",
+    "Use this for question 2. Ice melts.",
+    "\ntopic: ice",
+  )
   typed = "1. Why?\n*a. tin\nb. it is much like the one that we all saw\n{below}{second}"
   expect read_checked(typed).warnings.is_empty()
 }
