@@ -84,7 +84,7 @@ See [examples/](examples). Wrapped lines are joined, and lists and tables keep t
 - **A spaced star between two choices on a line,** as in `a. neon    * b. chlorine`, belongs to the nearer. A tab is farther than any number of spaces, and two tabs are farther than one. If it's as near to both, as in `a. neon * b. chlorine`, the question is set aside, whatever the file's habit or an answer line says.
 - **A lettered line with a star, in a passage,** is taken for the answer of a question that has lost its number, so the passage and its questions are set aside. That goes for a star at either end of any choice on the line, or at the end of a line that's wrapped from it, but not for italics or `m * v`. To keep a footnote such as `a. control*`, begin its line with `\ `. Choices in the middle of a sentence's line aren't noticed.
 - **A tab in a line of choices** always parts it, as a wide gap does. What follows is another choice if it has a later letter, and otherwise is a cell of the same one. Such cells are lined up from choice to choice only if a tab would have left less than three spaces.
-- **A table that's typed with tabs,** in a passage or a stem, keeps its rows, and its columns are moved right until they line up and none touch. In a row with an empty cell, each tab is one column, unless the table already looks lined up with tab stops every 8 columns or has extra tabs for padding, and then a cell goes where it's seen. A lone tab in a sentence, after a list's number or after "Student 1:" is only a space, unless it's beside a table's rows. A header of one cell isn't moved.
+- **A table that's typed with tabs,** in a passage or a stem, keeps its rows, and its columns are moved right until they line up and none touch. In a row with an empty cell, each tab is one column, unless the table already looks lined up with tab stops every 8 columns or has extra tabs for padding, and then a cell goes where it's seen. A lone tab in a sentence doesn't make a row unless it's beside another. Nor does one between sentences, after a list's number or after "Student 1:", unless it's below one. A header of one cell isn't moved.
 - **Two spaces part columns** in a line that's next to a table's row, if it lines up with that row, or is short and isn't a sentence. So they do in lines whose gaps all line up with each other's. Single spaces never do, and a table that's typed with spaces alone is never moved.
 - **A line of only underscores** is a blank in the choice above it if another choice of that question follows. Below the last choice it's a divider, and is left out with no warning, so keep that choice's blank on the same line as its words. A line with other marks, such as `-----` or `____ + ____`, is a divider wherever it is among the choices.
 - **"For #6-7" or "for #6 and #7"** names questions only in a passage's first sentence, and there it always does, even if you meant beakers. With one number, write "for question 6". If there's no blank line above it, it has to name the next question and be indented no deeper than the stem above, or it may be read as part of that question.

@@ -8,7 +8,8 @@ type Tabbing =
   | nothing
   | marker     // Only a list's number or letter, from its item.
   | speaker    // Only words like "Student 1:", from a sentence.
-  | sentences  // Perhaps just the words of a paragraph.
+  | paragraph  // Only whole sentences.
+  | unsure     // They're cells if there's another row, and otherwise the tab is a slip.
   | cells
 
 fn reads_as_sentence(line: Line) -> Bool { line.is_full() or ends_sentence(line.text) }
@@ -28,11 +29,14 @@ fn tabbing_of(line: Line) -> Tabbing {
   }
 
   if not reads_as_sentence(line) {
-    return if parted.all(text => ends_sentence(text)) { :sentences } else { :cells }
+    return if parted.all(text => ends_sentence(text)) { :unsure } else { :cells }
   }
 
-  if parted.size == 1 and cells[0].text.ends_with(":") { return :speaker }
-  if parted.count(text => not ends_sentence(text)) > 1 { :cells } else { :sentences }
+  said = cells[cells.size - 1].text
+  is_speech = line.is_full() or said.has(' ') and not said.ends_with(":")
+  if parted.size == 1 and cells[0].text.ends_with(":") and is_speech { return :speaker }
+  if parted.all(text => ends_sentence(text) and text.count(" ") > 1) { return :paragraph }
+  if parted.count(text => not ends_sentence(text)) > 1 { :cells } else { :unsure }
 }
 
 fn edges_of(line: Line) -> List<Edge> {
@@ -40,7 +44,11 @@ fn edges_of(line: Line) -> List<Edge> {
 
   marker_size = if prose.is_list_item(line) { line.text.cut(' ').0.size } else { 0 }
   item = line.text[marker_size..].trim_start()
-  columns.edges(" ".repeat(line.indent + line.text.char_count() - item.char_count()) + item)
+  found = columns.edges(" ".repeat(line.indent + line.text.char_count() - item.char_count()) + item)
+
+  // Two spaces may be typed after each sentence, but "No.  Temp." has too few words for that.
+  is_prose = found.all(edge => edge.follows_sentence) and item.words().count() > 2 * found.size + 2
+  if is_prose { [] } else { found }
 }
 
 // A line, and what its spacing shows.
@@ -61,7 +69,10 @@ fn Spacing.is_row(self) -> Bool {
 
 // Whether the two are rows just because they're spaced alike.
 fn Spacing.matches(self, below: Spacing) -> Bool {
-  @tabbing is :sentences | :cells and below.tabbing is :sentences | :cells
+  @tabbing is :unsure | :cells and below.tabbing is :unsure | :cells
+    or @tabbing is :paragraph
+      and below.tabbing is :paragraph
+      and @line.number + 1 == below.line.number
     or @edges.map(edge => edge.column) == below.edges.map(edge => edge.column)
       and (@has_plain_edge() or below.has_plain_edge())
 }
@@ -76,7 +87,7 @@ fn Spacing.joins(self, row: Spacing) -> Bool {
 // Whether its tabs make it a header for the line just below, though it has a sentence's marks.
 fn Spacing.heads(self, below: Spacing) -> Bool {
   match @tabbing {
-    :sentences => below.tabbing is not :nothing or not below.edges.is_empty() and below.is_row()
+    :unsure => below.tabbing is not :nothing or not below.edges.is_empty() and below.is_row()
     :speaker => below.tabbing is not :nothing and @line.is_deeper_than(below.line)
     else => false
   }
@@ -91,7 +102,7 @@ fn Spacing.goes_under(self, row: Spacing) -> Bool {
     :note(_) => not reads_as_sentence(@line)
     else => not reads_as_sentence(@line)
       or is_tabbed_alike and @tabbing is not :marker
-      or @tabbing is :sentences and not row.edges.is_empty()
+      or @tabbing is :unsure and not row.edges.is_empty()
       or @joins(row)
   }
 }
@@ -140,7 +151,7 @@ pub fn lined_up(typed: [Line], is_row: [Bool]) -> List<Line> {
   if not typed.any(line => line.typed.has('\t')) { return result }
 
   for members in tables_in(typed, is_row) {
-    if members.any(at => tabbing_of(typed[at]) is :sentences | :cells) {
+    if members.any(at => tabbing_of(typed[at]) is :paragraph | :unsure | :cells) {
       line_up(edit result, members)
     }
   }

@@ -174,6 +174,11 @@ test "so is one that's spaced by eye, or in more ways than one" {
     ("# seeds\tMass\n12\t10 g", "# seeds|Mass;12|10 g"),
     ("mass:\t10 g\nvolume:\t5 mL", "mass:|10 g;volume:|5 mL"),
     ("\\ Gas\tMass\n\\ argon\t8 g", "Gas|Mass;argon|8 g"),
+    (
+      "The ice melts.\tIt's wet.\nIt is dry.\tIt's hot.",
+      "The ice melts.|It's wet.;It is dry.|It's hot.",
+    ),
+    ("Liquid:\tMass (g):\nvinegar\t10", "Liquid:|Mass (g):;vinegar|10"),
     ("vinegar\talcohol", "vinegar|alcohol"),
     ("Liquid\tMass\n\nrubbing alcohol\t8 g\n\noil\t5 g", "Liquid|Mass;rubbing alcohol|8 g;oil|5 g"),
   )
@@ -197,6 +202,12 @@ test "a table that's lined up with spaces is printed as typed, however narrow it
 test "a table that was wide enough isn't moved, and nor is the one below it" {
   typed = "Day\tHeight\nMonday\t2 cm\n\nSubstance\tMass\tRank\nice\t\t5 g\t1"
   expect passage_table(typed) == typed.lines().map(line => columns.expanded(line)).join("\n")
+}
+
+test "a paragraph with a gap between its sentences isn't the header of the table below it" {
+  expect passage_table(
+    "Ana grew peas.{each("\t", "  ")}She weighed them.\nTime passed\tMass\n1\t\t2 g"
+  ) == "Ana grew peas. She weighed them.\nTime passed     Mass\n1               2 g"
 }
 
 test "a tab or a double space in a sentence or a list is still only a space" {
