@@ -104,6 +104,16 @@ const odd_lines: List<Text> = [
   "c none",
   "Chapter 3",
   "3. Which?\n*a. Na\nb. Mg\nc. Al\nd. b and c",
+  "Liquid\tMass",
+  "\tvinegar\t\t10 g",
+  "\\ oil\t5 g",
+  "Day  Height",
+  "a. x\t* b. y",
+  "c. oval\tgreen",
+  "Use the circuit for questions 1-2.",
+  "3. Order:\na. tin\nb. None of the above\nc. iron\n*d. C, A\ne. A, C",
+  "d. the response a plant makes",
+  "d. choices 1 and 2",
   "1. What?\n*a. x\nb. y",
   "2. Who?\na. x\nb. y*\nc. all of the above",
 ]
@@ -150,4 +160,14 @@ const odd_words: List<Text> = ["tin", "   ", "D.", "S. aureus", "*", "(A) and", 
 test "so does a choice that's any jumble of words" {
   last = "{each(odd_words)} {each(odd_words)} {each(odd_words)}"
   expect_round_trip("1. Why?\n*a. tin\nb. iron\nc) {each("", "both ", "\n   ")}{last}")
+}
+
+const talk: List<Text> = [
+  "choice", "the response", "both", "and", "a", "B", "(c)", "C,", "A.", "cells", "is", "₂", "2",
+]
+
+test "and one that's any jumble of talk about choices" (picks: [u8; 5], has_none: Bool) {
+  last = picks.map(pick => talk[Int(pick) % talk.size]).join(" ")
+  second = if has_none { "None of the above" } else { "iron" }
+  expect_round_trip("1. Why?\n*a. tin\nb. {second}\nc. zinc\nd. {last}")
 }

@@ -120,3 +120,24 @@ assert run("clean", "blanks_and_labels.txt").count("____") == 50_000
 
 save("symbols.txt", "1. Why?\n*a. " + "Na and\n" * 50_000 + "Mg\nb. tin\nc. iron\nd. C and B\n")
 assert "C and B" in run("clean", "symbols.txt")
+
+save("long_table.txt", "Use this for question 1.\nLiquid\tMass\n" + "vinegar\t10 g\n" * 50_000 + "\n" + question(1))
+run("make", "long_table.txt", "-o", "long_table", "-n", "1")
+assert load("long_table/test-1.txt").count("\nvinegar   10 g") == 50_000
+
+save("wide_table.txt", "Use this for question 1.\n" + ("vinegar\t" * 50_000 + "\n") * 2 + "\n" + question(1))
+run("make", "wide_table.txt", "-o", "wide_table", "-n", "1")
+assert load("wide_table/test-1.txt").count("vinegar   ") == 2 * 49_999
+
+save("tabs.txt", "".join(
+    f"Use the circuit for question {number}.\n{number}. Order sample {number}:\na. gold\tc. lead\t* e. C, A, B\nb. iron\td. tin\n\n"
+    for number in range(1, 50_001)))
+run("make", "tabs.txt", "-o", "tabs", "-n", "1")
+found = re.findall(r"A\. (\w+)\n +B\. (\w+)\n +C\. (\w+)\n +D\. (\w+)\n +E\. (\w), (\w), (\w)", load("tabs/test-1.txt"))
+assert [[row["ABCD".index(letter)] for letter in row[4:]] for row in found] == [["lead", "gold", "iron"]] * 50_000
+
+save("many_stars.txt", "1. Why?\na. tin" + " *" * 50_000 + "\tb. iron\nc. " + "choice 1 or choice A or " * 50_000)
+run("check", "many_stars.txt")
+
+save("long_heading.txt", "Use the " + "food web 1 " * 50_000 + "for question 1.\n" + question(1))
+run("check", "long_heading.txt")
