@@ -14,12 +14,12 @@
 8. The clean copy reads back as the same bank.
 9. A question whose passage is known to be missing never goes on a test.
 10. A question that I've left out is on no version, and one in my banks that I've asked for is on every version.
-11. The same files, options and seed give the same sheets. Without `--use`, `--skip`, `--keep`, `--avoid` or `--choices`, a seed gives what it did before they were added.
+11. The same files, options and seed give the same sheets. Without `--use`, `--skip`, `--keep`, `--avoid` or `--choices`, a seed gives what it did before they were added, unless the bank was misread then.
 12. A right answer is never dropped.
 
 ## Other rules
 - "A and C" can mean vitamins, blood types or beakers. Where that isn't sure, the words are left alone and choices A and C keep their letters. If nothing in the question hints at it, they're relettered.
-- A "none of the above" that isn't typed last is moved to the end, with a warning, even past an "all of the above". If that could change what a letter means, the question is set aside. So is one that has a second "none" which would still be above an ordinary choice. "None of the following" isn't moved.
+- A "none of the above" that isn't typed last is moved to the end, with a warning, even past an "all of the above". If that could change what a letter means, or an order such as "B, C, A" names it, the question is set aside. So is one that has a second "none" which would still be above an ordinary choice. "None of the following" isn't moved.
 - A passage's questions that are neither asked for nor left out are picked together. A test uses only some of them just if no mix of such sets and single questions meets the quota, and then with a warning.
 - All versions have the same questions and the same choices. Only the order differs.
 - Only a doubtful numbered list gets a warning. So written-answer questions numbered `1.` and `2.`, with no blank lines, can pass for a list in the stem or the passage above them, if they have no question mark and don't begin with a word such as "Explain". So can a like question that's the file's last.
@@ -56,7 +56,7 @@
 - A question that's asked for counts toward its topic's quota. It's refused if that's more than the quota, if the topic has no quota while others do, or if too few are left. The number left counts those that are asked for.
 - With no quotas, `--use` or `--keep` makes a test of just what's asked for, and otherwise it's all that isn't left out. A test with no questions is refused, even if that's because all of a kept test is gone.
 - A question of an earlier test is known as a repeat is. Each that's no longer usable in the banks gets a warning, with the folder and its number in that bank.txt, which doesn't change the exit code.
-- A reworded question is a new one, even if only a typo in its stem, choices or passage was mended. So it can be on a retake unless it's skipped by number.
+- A reworded question is a new one, even if only a typo in its stem, choices or passage was mended. So it can be on a retake unless it's skipped by number. That includes one that an older program garbled in its bank.txt.
 - An earlier test is read from its keys and from the numbers as they're typed in its bank.txt. One key that can be read is enough, and the test sheets needn't be there. The folder is refused if its keys disagree, if a question that they give is missing from bank.txt, damaged or there twice, or if its first test sheet plainly has other questions.
 - With `--skip` or `--avoid`, `check` has a last column, "Left", of each topic's questions that aren't left out.
 - `--choices N` takes a whole number of at least 2. Each picked question with more than N choices loses wrong ones at random until it has N, and the rest are lettered afresh. One wrong choice always stays. The option doesn't change which questions a seed picks, or bank.txt.

@@ -54,7 +54,7 @@ See [examples/](examples). Wrapped lines are joined, and lists and tables keep t
 |-|-|
 | Stem | `1.` `1)` `(1)` `Q1:` `Question 1:` `____ 1.` |
 | Choice | `a.` `A)` `(a)` `[a]` `A:`, one or several to a line, below the stem |
-| Answer | `*b. ice` `b. *ice` `b. ice*`, or a line `Answer: B`, `Answer: A-C` or `ANS: ice` |
+| Answer | `*b. ice` `* b. ice` `b. *ice` `b. ice*`, or a line `Answer: B`, `Answer: A-C` or `ANS: ice` |
 | Topic | `Topic: Cells` `# Cells` `== Cells ==` `Unit 3: Cells`. Until the first, it's the file's name |
 | Passage | Text that says `questions 4-6`, `for #4-6` or `the next three questions`, or text from `Passage:` to `End of passage` |
 | Your own note | `Note:` or `Explanation:` below the choices. It stays off the tests |
@@ -118,7 +118,7 @@ These are checked on every question as it's read, which is set aside otherwise:
 - Its passage wasn't found to be missing.
 
 These are only tested:
-- All of the reading: finding the stems, answers and passages, recognizing which choices mention others, have an open range, may be chemical symbols or say "none of the above", noticing that a passage is missing or a question is a repeat, and gathering the questions into one bank. It rests on English wording and on guesses, so read the warnings.
+- All of the reading: finding the stems, answers and passages, telling whose a star is, lining up tables, recognizing which choices mention others, give an order, have an open range, may be chemical symbols or say "none of the above", noticing that a passage or a picture is missing, that a passage has an answer in it or a question is a repeat, and gathering the questions into one bank. It rests on English wording and on guesses, so read the warnings.
 - That no question is lost inside another without a warning, within the limits above. Generated files have any numbers, in any order and mix of styles.
 - That letters which might name choices keep their meaning when they aren't rewritten.
 - Reading a question's choices again, when moving a "none of the above" leaves letters that could be chemical symbols.
