@@ -106,7 +106,7 @@ Proved of shuffling:
 
 Proved of `--choices`:
 - No right answer is dropped, and a wrong choice stays. A question with N or fewer choices loses none.
-- The choices that stay keep their words and stars, rewritten letters name the same choices in the same order, and "none of the above" is still last. Stems and passages are unchanged.
+- The choices that stay keep their words and stars, rewritten letters name the same choices, a list that was read as an order keeps that order, and "none of the above" is still last. Stems and passages are unchanged.
 - A choice isn't dropped if it was found to be needed by the stem or by a choice that stays. A question keeps more than N only if these rules allow no fewer.
 
 Proved of keys and files:
