@@ -1,8 +1,5 @@
 # Notes
 
-## Open questions about the spec
-- **Is a lone "A, B, C" an order if the stem says "put these in order"?** The ticket says that lists stay alphabetical unless one in the question isn't, so I took it for a plain list, and a shuffle can make it false. I made one exception, for a choice that itself says "respectively" or "in that order", since rule 2 must hold.
-
 ## Rules that must always hold
 1. Each key matches its own version exactly, and gives the choice that I starred.
 2. A choice means on every version, and in the clean copy, what it meant in my bank. One that names other choices still means the same ones after shuffling, and after any are dropped.
