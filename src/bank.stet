@@ -8,6 +8,7 @@ import ./decoding { Decoded, Encoding }
 import ./drafts
 import ./lines { Line }
 import ./passage { Passage }
+import ./pointing
 import ./question { Group, Question, has_no_repeats, uses, uses_in }
 import ./sections
 import ./strays
@@ -154,7 +155,7 @@ fn Reader.add_cluster(edit self, cluster: Cluster, habits: Conventions) {
   if questions.is_empty() { return }
 
   // Two bare headings may be alike, and still be for different pictures.
-  if cluster.passage is some(text) and not text.is_bare_heading() {
+  if cluster.passage is some(text) and not pointing.is_bare_heading(text) {
     index = copy @passages.get_or_insert(text, @bank.groups.size)
     if edit @bank.groups.get(index) is some(earlier) {
       earlier.questions.append(questions)

@@ -3,6 +3,7 @@ import ./choice_lines
 import ./drafts
 import ./lines { Line, Numbered }
 import ./passage { Passage, Scope }
+import ./pointing
 import ./prose
 import ./sections { Section }
 import ./words
@@ -153,7 +154,9 @@ fn Gatherer.add_text(edit self, all_lines: [Line], title_size: Int) {
 fn Open.add_text(edit self, lines: [Line], text: Str) {
   @cluster.passage_lines.extend(lines)
   if edit @cluster.passage is some(shared_text) { shared_text.after += "\n\n{text}" }
-  if @cluster.passage?.only_points_back() == true { @cluster.lacks_passage = true }
+  if @cluster.passage is some(whole) and pointing.only_points_back(whole) {
+    @cluster.lacks_passage = true
+  }
 }
 
 fn Gatherer.cluster_for(edit self, lines: [Line], text: Str) -> Cluster {
@@ -165,7 +168,7 @@ fn Gatherer.cluster_for(edit self, lines: [Line], text: Str) -> Cluster {
   }
 
   cluster = Cluster { topic: @topic, passage: own, passage_lines: lines }
-  if own.only_points_back() {
+  if pointing.only_points_back(own) {
     earlier = copy @latest else return Cluster { ..cluster, lacks_passage: true }
     @doubt(lines, "this is taken to mean the passage before it")
     return Cluster { ..cluster, passage: earlier }
@@ -175,7 +178,7 @@ fn Gatherer.cluster_for(edit self, lines: [Line], text: Str) -> Cluster {
     @doubt(lines, "this note is read as a passage, and is printed on the tests")
   }
 
-  if passage.begins_by_pointing_back(text) {
+  if pointing.begins_by_pointing_back(text) {
     @doubt(lines, "this seems to build on an earlier passage, but is printed without it")
   }
 
@@ -212,7 +215,7 @@ fn Gatherer.close(edit self, is_marked: Bool = false) {
     return
   }
 
-  if cluster.passage?.is_bare_heading() == true {
+  if cluster.passage is some(text) and pointing.is_bare_heading(text) {
     @doubt(cluster.passage_lines, "this passage is only a heading, so a picture may be missing")
   }
 

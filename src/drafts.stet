@@ -53,7 +53,7 @@ pub fn read(prefix: Numbered, typed: [Line], passage: Str, conventions: Conventi
   stem = stem_of(prefix, typed[..start])
   if stem.is_empty() { fail Flaw.no_stem }
   if cites_question(stem) { fail Flaw.cites_question }
-  if passage.is_empty() and needs_passage(stem) { fail Flaw.lost_passage }
+  if passage.is_empty() and pointing.needs_passage(stem) { fail Flaw.lost_passage }
 
   var doubts = tail.doubts
   if not has_other_mark and not is_habit {
@@ -152,57 +152,6 @@ fn cites_question(text: Str) -> Bool {
   }
 
   false
-}
-
-// A stem that begins with a sentence of its own may mean that by "the reaction above".
-fn needs_passage(stem: Str) -> Bool {
-  reworded = pointing.as_experiments(stem)
-  names_thing_above(stem)
-    or reworded != stem and names_thing_above(prose.first_sentence(reworded))
-    or only_points_at_experiment(stem)
-}
-
-const shared_things = "experiment investigation setup scenario passage data table chart diagram "
-  + "graph figure information results"
-
-// Whether it has words such as "the experiment above", with nothing above them in the stem itself.
-fn names_thing_above(stem: Str) -> Bool {
-  (first_line, _) = stem.cut('\n')
-  found = words.split(first_line)
-  for at, word in found {
-    if at > 0
-        and words.gap_before(first_line, found, at).contains(". ")
-        and not prose.is_title(first_line, found[at - 1]) {
-      break
-    }
-
-    if not word.is_among(shared_things) { continue }
-
-    var next = at + 1
-    while words.is_among(found, next, "that is was described shown given pictured") { next += 1 }
-    is_verb = words.is_among(found, next - 1, "is was")
-    if words.is_among(found, at - 1, "above previous preceding")
-        or words.is_among(found, next, "above") and not is_verb {
-      return true
-    }
-  }
-
-  false
-}
-
-// Whether it's one sentence that opens with words such as "In this experiment". A longer stem may
-// describe the experiment itself.
-fn only_points_at_experiment(stem: Str) -> Bool {
-  if not stem.first_bytes(2).equals_no_case_ascii("in") { return false }
-
-  opening = words.split(stem).first_items(4).map(word => word.text)
-  is_pointing = opening.first_items(3).join(" ") == "in this experiment"
-    or opening.join(" ") == "in the same experiment"
-
-  // A tag such as "(2 points)" isn't a second sentence.
-  has_tag = stem.ends_with(")") and not prose.ends_sentence(stem)
-  asked = if has_tag { stem.cut_last('(').0 } else { stem }
-  is_pointing and prose.first_sentence(asked) == asked
 }
 
 fn with_answers(take choices: List<TypedChoice>, answer_lines: [Text]) -> List<TypedChoice> {

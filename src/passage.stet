@@ -1,6 +1,5 @@
 // Text that several questions share, and the phrase in it that says which they are.
-import ./pictures
-import ./pointing
+import ./pointing { pointing_words }
 import ./prose
 import ./words { Word, gap_before, is_among }
 
@@ -83,36 +82,6 @@ pub fn Passage.has_more_numbers(self) -> Bool {
 
   has_number
 }
-
-// The phrase is left out, since the clean copy words it differently.
-pub fn Passage.only_points_back(self) -> Bool { points_back("{@before} {@after}") }
-
-// Whether it's only something like "Use the circuit for questions 9-10".
-pub fn Passage.is_bare_heading(self) -> Bool {
-  words.split("{@before} {@after}").all(word => word.is_among(pointing_words))
-    or pictures.only_names_one("{@before}questions{@after}") and not @only_points_back()
-}
-
-pub fn begins_by_pointing_back(text: Str) -> Bool { points_back(prose.first_sentence(text)) }
-
-// Whether it's only something like "Use the same experiment for questions 9-10".
-fn points_back(text: Str) -> Bool {
-  found = words.split(pointing.as_experiments(text))
-  found.any(word => word.is_among(backward_words)) and found.all(word => {
-    word.is_among(backward_words)
-      or word.is_among(pointing_words)
-      or number_words.has(word.text)
-      or word.text.to_u64() is not none
-  })
-}
-
-const backward_words = "above same previous preceding earlier"
-
-pub const pointing_words = "use using see read refer refers relate relates base based is are about "
-  + "your also again as before the this these for to on in of from and through answer answers "
-  + "question questions next following below that follow described shown given "
-  + "experiment investigation lab setup scenario passage data results table chart diagram graph "
-  + "figure picture drawing map information"
 
 pub fn find_phrase(text: Str) -> Phrase? { phrases(text).first() }
 
@@ -198,7 +167,7 @@ fn numbers_at(text: Str, found: [Word], first_at: Int, start: Size) -> Phrase? {
 
 const link_padding = ascii_set(" #")
 
-const number_words: List<Text> = [
+pub const number_words: List<Text> = [
   "one", "two", "three", "four", "five", "six", "seven", "eight", "nine", "ten",
 ]
 

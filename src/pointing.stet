@@ -1,11 +1,63 @@
-// Finds the words that point back at something which may have any name, as "the reaction above"
-// does.
-import ./words
+// Finds the stems and headings that point at a passage or a picture which they don't hold.
+import ./passage { Passage }
+import ./prose
+import ./words { Word, gap_before, is_among }
+
+// A stem that begins with a sentence of its own may mean that by "the reaction above".
+pub fn needs_passage(stem: Str) -> Bool {
+  reworded = as_experiments(stem)
+  names_thing_above(stem)
+    or reworded != stem and names_thing_above(prose.first_sentence(reworded))
+    or only_points_at_experiment(stem)
+}
+
+const shared_things = "experiment investigation setup scenario passage data table chart diagram "
+  + "graph figure information results"
+
+// Whether it has words such as "the experiment above", with nothing above them in the stem itself.
+fn names_thing_above(stem: Str) -> Bool {
+  (first_line, _) = stem.cut('\n')
+  found = words.split(first_line)
+  for at, word in found {
+    if at > 0
+        and words.gap_before(first_line, found, at).contains(". ")
+        and not prose.is_title(first_line, found[at - 1]) {
+      break
+    }
+
+    if not word.is_among(shared_things) { continue }
+
+    var next = at + 1
+    while words.is_among(found, next, "that is was described shown given pictured") { next += 1 }
+    is_verb = words.is_among(found, next - 1, "is was")
+    if words.is_among(found, at - 1, "above previous preceding")
+        or words.is_among(found, next, "above") and not is_verb {
+      return true
+    }
+  }
+
+  false
+}
+
+// Whether it's one sentence that opens with words such as "In this experiment". A longer stem may
+// describe the experiment itself.
+fn only_points_at_experiment(stem: Str) -> Bool {
+  if not stem.first_bytes(2).equals_no_case_ascii("in") { return false }
+
+  opening = words.split(stem).first_items(4).map(word => word.text)
+  is_pointing = opening.first_items(3).join(" ") == "in this experiment"
+    or opening.join(" ") == "in the same experiment"
+
+  // A tag such as "(2 points)" isn't a second sentence.
+  has_tag = stem.ends_with(")") and not prose.ends_sentence(stem)
+  asked = if has_tag { stem.cut_last('(').0 } else { stem }
+  is_pointing and prose.first_sentence(asked) == asked
+}
 
 // Puts "experiment" for the thing in "the reaction above", "the reaction shown above" and "the
 // above reaction", so that they can be read alike. The phrase has to end a clause, since "the air
 // above the ocean" points at nothing. After an equation, it's taken to mean that.
-pub fn as_experiments(text: Str) -> Text {
+fn as_experiments(text: Str) -> Text {
   // This is only for speed.
   if not text.lower_ascii().contains("above") { return text }
 
@@ -55,4 +107,143 @@ fn has_equation(text: Str) -> Bool {
   text.contains("->")
     or text.chars.any(char => char is '\u{2190}'..='\u{21FF}' | '\u{27F5}'..='\u{27FF}')
     or text.split_text("=")[1..].any(side => side.words().first()?.to_float() is none)
+}
+
+// The phrase is left out, since the clean copy words it differently.
+pub fn only_points_back(heading: Passage) -> Bool {
+  points_back("{heading.before} {heading.after}")
+}
+
+// Whether it's only something like "Use the circuit for questions 9-10".
+pub fn is_bare_heading(heading: Passage) -> Bool {
+  words.split("{heading.before} {heading.after}").all(word => word.is_among(pointing_words))
+    or only_names_one("{heading.before}questions{heading.after}") and not only_points_back(heading)
+}
+
+pub fn begins_by_pointing_back(text: Str) -> Bool { points_back(prose.first_sentence(text)) }
+
+// Whether it's only something like "Use the same experiment for questions 9-10".
+fn points_back(text: Str) -> Bool {
+  found = words.split(as_experiments(text))
+  found.any(word => word.is_among(backward_words)) and found.all(word => {
+    word.is_among(backward_words)
+      or word.is_among(pointing_words)
+      or passage.number_words.has(word.text)
+      or word.text.to_u64() is not none
+  })
+}
+
+const backward_words = "above same previous preceding earlier"
+
+pub const pointing_words = "use using see read refer refers relate relates base based is are about "
+  + "your also again as before the this these for to on in of from and through answer answers "
+  + "question questions next following below that follow described shown given "
+  + "experiment investigation lab setup scenario passage data results table chart diagram graph "
+  + "figure picture drawing map information"
+
+const more_pointing_words =
+  "a an it them then you help look at study examine consider used pictured"
+
+fn is_pointing(word: Word) -> Bool {
+  word.is_among(pointing_words) or word.is_among(more_pointing_words)
+}
+
+// `text` has the word "questions" in place of the phrase that says which they are.
+fn only_names_one(text: Str) -> Bool {
+  if text.lines().any(line => is_drawing_or_equation(line)) { return false }
+
+  // The name is all from the first word that doesn't just point, to the last.
+  found = words.split(text)
+  first = found.find_where(word => not is_pointing(word)) else return true
+  last = found.find_last_where(word => not is_pointing(word)) else return true
+  for at in first + 1..=last {
+    if found[at].text == "questions" or is_break(text, found, at) { return false }
+  }
+
+  var start = first
+  while start > 0 and gap_before(text, found, start).trim_chars(name_openers).is_empty() {
+    start -= 1
+  }
+
+  lead = found[start..first]
+  says_to_use = has_verb(lead, "use using see read look study examine")
+  refers = has_verb(lead, "refer refers relate relates base based consider")
+  is_below = points_below(text, found, first)
+  if says_more(text, found, first, last) { return is_below and (says_to_use or refers) }
+
+  // "Questions 1-2 refer to a falling ball" and "are about the water cycle" need no picture.
+  is_labeled = last <= first + 1 and (found[last].text.size == 1 or is_number(found, last))
+  is_near = has_any(lead, "this these")
+  says_to_use
+    or is_below
+    or has_any(lead, "following")
+    or refers and (is_near or is_labeled or has_any(lead, "the"))
+    or is_near and has_any(lead, "about")
+    or is_caption(lead, found[first..=last], found[last + 1..])
+}
+
+const name_openers = ascii_set(" #\"")
+
+fn is_drawing_or_equation(line: Str) -> Bool {
+  not line.is_blank() and words.split(line).is_empty()
+    or line.chars.any(
+      char => char is '=' | '<' | '>' | '+' | '\u{2190}'..='\u{21FF}' | '\u{27F5}'..='\u{27FF}'
+    )
+}
+
+fn is_break(text: Str, found: [Word], at: Int) -> Bool {
+  gap_before(text, found, at).bytes.any(byte => byte is ':' | ';' | '\n')
+    or prose.is_sentence_break(text, found[at - 1], found[at])
+}
+
+fn has_any(found: [Word], list: Str) -> Bool { found.any(word => word.is_among(list)) }
+
+fn is_number(found: [Word], at: Int) -> Bool { found.get(at)?.text.to_u64() is not none }
+
+// The words of "the use of" and "a study" aren't verbs.
+fn has_verb(lead: [Word], verbs: Str) -> Bool {
+  at = lead.find_where(word => word.is_among(verbs)) else return false
+  not is_among(lead, at - 1, "the a an this") and not is_among(lead, at + 1, "of")
+}
+
+// Whether it has "the circuit below" or "the circuit shown", and not "water below 0 °C".
+fn points_below(text: Str, found: [Word], first: Int) -> Bool {
+  offset =
+    found[first..].find_where(word => word.is_among("below shown pictured")) else return false
+  at = first + offset
+  at + 1 == found.size
+    or gap_before(text, found, at + 1) != " "
+    or is_among(found, at + 1, "below to for and is are that which")
+}
+
+const clause_words = "to that which who is are was were has have if when"
+
+// Whether what would be the name has a clause, a list or an amount, such as "a mass of 5 kg".
+fn says_more(text: Str, found: [Word], first: Int, last: Int) -> Bool {
+  var is_numbered_thing = false
+  for at in first..=last {
+    if found[at].is_among(clause_words) { return true }
+    if at > first and gap_before(text, found, at).has(',') { return true }
+    if not is_number(found, at) { continue }
+
+    if not is_number(found, at - 1) {
+      is_numbered_thing = is_among(found, at - 1, "the this following figure table diagram graph")
+    }
+
+    has_unit = at < last and not is_number(found, at + 1) and not is_pointing(found[at + 1])
+    if has_unit and not is_numbered_thing { return true }
+  }
+
+  false
+}
+
+// Whether it's like "Food web for questions 1-2" or "This circuit is for questions 1-2".
+fn is_caption(lead: [Word], name: [Word], rest: [Word]) -> Bool {
+  if lead.is_empty() {
+    is_among(rest, 0, "for")
+      and name.size <= 2
+      and not name[0].is_among("assume ignore neglect suppose")
+  } else {
+    lead.size == 1 and is_among(rest, 0, "is are") and has_any(rest, "questions")
+  }
 }
