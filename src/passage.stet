@@ -1,5 +1,5 @@
 // Text that several questions share, and the phrase in it that says which they are.
-import ./pointing { pointing_words }
+import ./pointing
 import ./prose
 import ./words { Word, gap_before, is_among }
 
@@ -75,7 +75,7 @@ pub fn Passage.has_more_numbers(self) -> Bool {
       has_number = true
     } else if not word.is_among("and or to through thru") {
       is_amount =
-        gap is " " | "% " | " °" | "°" and not word.is_among(pointing_words) or word.text == "of"
+        gap is " " | "% " | " °" | "°" and not pointing.is_heading_word(word) or word.text == "of"
       return has_number and not is_amount
     }
   }

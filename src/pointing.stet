@@ -1,97 +1,65 @@
 // Finds the stems and headings that point at a passage or a picture which they don't hold.
+//
+// Each list of words below takes in the one before it. The more a wrong guess costs, the shorter
+// the list that it goes by.
 import ./passage { Passage }
 import ./prose
 import ./words { Word, gap_before, is_among }
 
-// A stem that begins with a sentence of its own may mean that by "the reaction above".
-pub fn needs_passage(stem: Str) -> Bool {
-  reworded = as_experiments(stem)
-  names_thing_above(stem)
-    or reworded != stem and names_thing_above(prose.first_sentence(reworded))
-    or only_points_at_experiment(stem)
-}
-
-const shared_things = "experiment investigation setup scenario passage data table chart diagram "
+// "Above" beside one of these sets a stem's question aside, whatever follows.
+const stem_things = "experiment investigation setup scenario passage data table chart diagram "
   + "graph figure information results"
 
-// Whether it has words such as "the experiment above", with nothing above them in the stem itself.
-fn names_thing_above(stem: Str) -> Bool {
-  (first_line, _) = stem.cut('\n')
-  found = words.split(first_line)
-  for at, word in found {
-    if at > 0
-        and words.gap_before(first_line, found, at).contains(". ")
-        and not prose.is_title(first_line, found[at - 1]) {
-      break
-    }
+// A heading with only these says nothing of its own. If it points back too, it's replaced by the
+// passage before it, or else its questions are set aside.
+const heading_words = stem_things
+  + " lab picture drawing map "
+  + "use using see read refer refers relate relates base based is are about your also again as "
+  + "before the this these for to on in of from and through answer answers question questions "
+  + "next following below that follow described shown given"
 
-    if not word.is_among(shared_things) { continue }
+// These may surround the name of a picture, where a wrong guess only costs a warning.
+const filler_words =
+  heading_words + " a an it them then you help look at study examine consider used pictured"
 
-    var next = at + 1
-    while words.is_among(found, next, "that is was described shown given pictured") { next += 1 }
-    is_verb = words.is_among(found, next - 1, "is was")
-    if words.is_among(found, at - 1, "above previous preceding")
-        or words.is_among(found, next, "above") and not is_verb {
-      return true
-    }
-  }
+pub fn is_heading_word(word: Word) -> Bool { word.is_among(heading_words) }
 
-  false
-}
+fn is_filler(word: Word) -> Bool { word.is_among(filler_words) }
 
-// Whether it's one sentence that opens with words such as "In this experiment". A longer stem may
-// describe the experiment itself.
-fn only_points_at_experiment(stem: Str) -> Bool {
-  if not stem.first_bytes(2).equals_no_case_ascii("in") { return false }
-
-  opening = words.split(stem).first_items(4).map(word => word.text)
-  is_pointing = opening.first_items(3).join(" ") == "in this experiment"
-    or opening.join(" ") == "in the same experiment"
-
-  // A tag such as "(2 points)" isn't a second sentence.
-  has_tag = stem.ends_with(")") and not prose.ends_sentence(stem)
-  asked = if has_tag { stem.cut_last('(').0 } else { stem }
-  is_pointing and prose.first_sentence(asked) == asked
-}
-
-// Puts "experiment" for the thing in "the reaction above", "the reaction shown above" and "the
-// above reaction", so that they can be read alike. The phrase has to end a clause, since "the air
-// above the ocean" points at nothing. After an equation, it's taken to mean that.
-fn as_experiments(text: Str) -> Text {
+// Finds the thing in each "the reaction above", "the reaction shown above" and "the above
+// reaction", whatever its name. The phrase has to end a clause, since "the air above the ocean"
+// points at nothing. After an equation, it's taken to mean that.
+fn things_above(text: Str) -> List<Word> {
   // This is only for speed.
-  if not text.lower_ascii().contains("above") { return text }
+  if not text.lower_ascii().contains("above") { return [] }
 
-  var reworded = "", start = 0
+  var things = List<Word>(), start = 0
   for at, byte in text.bytes {
     if byte is not ',' | '.' | '?' { continue }
 
     clause = text[start..at]
     if has_equation(clause) { break }
-    reworded.add(reworded_clause(clause))
-    reworded.push(byte)
+    if thing_in(clause, clause_end: at) is some(thing) { things.push(thing) }
     start = at + 1
   }
 
-  reworded + text[start..]
+  things
 }
 
-fn reworded_clause(clause: Str) -> Text {
-  var parts = clause.split(' ').map(part => "{part}")
-  if find_thing(parts) is some(at) { parts[at] = "experiment" }
-  parts.join(" ")
-}
+fn thing_in(clause: Str, clause_end: Size) -> Word? {
+  parts = clause.split(' ').list().last_items(4).map(part => part.lower_ascii())
+  for size in 3..=parts.size {
+    phrase = parts.last_items(size)
+    if words.split(phrase[0]).last()?.text != "the" { continue }
 
-// `parts` is a clause, cut at its spaces.
-fn find_thing(parts: [Text]) -> Int? {
-  for size in 3..=min(4, parts.size) {
-    first = parts.size - size
-    if words.split(parts[first]).last()?.text != "the" { continue }
-
-    match parts[first + 1..].map(part => part.lower_ascii()) {
-      [thing, "above"] | [thing, "shown", "above"] if is_one_word(thing) => return first + 1
-      ["above", thing] if is_one_word(thing) => return first + 2
-      else => {}
+    (name, end) = match phrase[1..] {
+      [thing, "above"] => (thing, clause_end - " above".size)
+      [thing, "shown", "above"] => (thing, clause_end - " shown above".size)
+      ["above", thing] => (thing, clause_end)
+      else => continue
     }
+
+    if is_one_word(name) { return Word { text: name, start: end - name.size, end } }
   }
 
   none
@@ -109,53 +77,113 @@ fn has_equation(text: Str) -> Bool {
     or text.split_text("=")[1..].any(side => side.words().first()?.to_float() is none)
 }
 
-// The phrase is left out, since the clean copy words it differently.
+// Whether a stem makes no sense without a passage above it.
+pub fn needs_passage(stem: Str) -> Bool {
+  (first_line, _) = stem.cut('\n')
+  has_listed_thing_above(first_line)
+    or has_any_thing_above(first_line)
+    or only_points_at_experiment(stem)
+}
+
+// Whether the word at this index comes after a full stop, other than that of "Dr." or the like.
+fn follows_full_stop(text: Str, found: [Word], at: Int) -> Bool {
+  at > 0 and gap_before(text, found, at).contains(". ") and not prose.is_title(text, found[at - 1])
+}
+
+// Whether it has words such as "the experiment described above" before its first full stop.
+fn has_listed_thing_above(line: Str) -> Bool {
+  found = words.split(line)
+  for at, word in found {
+    if follows_full_stop(line, found, at) { break }
+    if not word.is_among(stem_things) { continue }
+
+    var next = at + 1
+    while is_among(found, next, "that is was described shown given pictured") { next += 1 }
+    is_verb = is_among(found, next - 1, "is was")
+    if is_among(found, at - 1, "above previous preceding")
+        or is_among(found, next, "above") and not is_verb {
+      return true
+    }
+  }
+
+  false
+}
+
+// A stem that begins with any sentence of its own may mean that by "the reaction above".
+fn has_any_thing_above(line: Str) -> Bool {
+  thing = things_above(line).first() else return false
+  found = words.split(line[..thing.start]) + [thing]
+  for at in 1..found.size {
+    if follows_full_stop(line, found, at) { return false }
+    if prose.is_sentence_break(line, found[at - 1], found[at]) { return false }
+  }
+
+  true
+}
+
+// Whether it's one sentence that opens with words such as "In this experiment". A longer stem may
+// describe the experiment itself.
+fn only_points_at_experiment(stem: Str) -> Bool {
+  if not stem.first_bytes(2).equals_no_case_ascii("in") { return false }
+
+  opening = words.split(stem).first_items(4).map(word => word.text)
+  is_pointing = opening.first_items(3).join(" ") == "in this experiment"
+    or opening.join(" ") == "in the same experiment"
+
+  // A tag such as "(2 points)" isn't a second sentence.
+  has_tag = stem.ends_with(")") and not prose.ends_sentence(stem)
+  asked = if has_tag { stem.cut_last('(').0 } else { stem }
+  is_pointing and prose.first_sentence(asked) == asked
+}
+
+// The numbers of its questions are left out, since the clean copy words them differently.
 pub fn only_points_back(heading: Passage) -> Bool {
   points_back("{heading.before} {heading.after}")
 }
 
-// Whether it's only something like "Use the circuit for questions 9-10".
-pub fn is_bare_heading(heading: Passage) -> Bool {
-  words.split("{heading.before} {heading.after}").all(word => word.is_among(pointing_words))
-    or only_names_one("{heading.before}questions{heading.after}") and not only_points_back(heading)
-}
-
 pub fn begins_by_pointing_back(text: Str) -> Bool { points_back(prose.first_sentence(text)) }
-
-// Whether it's only something like "Use the same experiment for questions 9-10".
-fn points_back(text: Str) -> Bool {
-  found = words.split(as_experiments(text))
-  found.any(word => word.is_among(backward_words)) and found.all(word => {
-    word.is_among(backward_words)
-      or word.is_among(pointing_words)
-      or passage.number_words.has(word.text)
-      or word.text.to_u64() is not none
-  })
-}
 
 const backward_words = "above same previous preceding earlier"
 
-pub const pointing_words = "use using see read refer refers relate relates base based is are about "
-  + "your also again as before the this these for to on in of from and through answer answers "
-  + "question questions next following below that follow described shown given "
-  + "experiment investigation lab setup scenario passage data results table chart diagram graph "
-  + "figure picture drawing map information"
+// Whether it's only something like "Use the same experiment for questions 9-10".
+fn points_back(text: Str) -> Bool {
+  found = words.split(text)
+  if not has_any(found, backward_words) { return false }
 
-const more_pointing_words =
-  "a an it them then you help look at study examine consider used pictured"
-
-fn is_pointing(word: Word) -> Bool {
-  word.is_among(pointing_words) or word.is_among(more_pointing_words)
+  things = things_above(text)
+  found.all(word => {
+    word.is_among(backward_words)
+      or is_heading_word(word)
+      or passage.number_words.has(word.text)
+      or word.text.to_u64() is not none
+      or is_inside(word, things)
+  })
 }
 
-// `text` has the word "questions" in place of the phrase that says which they are.
-fn only_names_one(text: Str) -> Bool {
-  if text.lines().any(line => is_drawing_or_equation(line)) { return false }
+// `things` are in order.
+fn is_inside(word: Word, things: [Word]) -> Bool {
+  things.get(things.partition_point(thing => thing.end < word.end)) is some(thing)
+    and thing.start <= word.start
+}
 
-  // The name is all from the first word that doesn't just point, to the last.
+// Tells a heading that only names something, as "Use the food web for questions 1-2" does, from a
+// passage that says something about it. What may be only a name is taken for one.
+pub fn is_bare_heading(heading: Passage) -> Bool {
+  text = "{heading.before}questions{heading.after}"
   found = words.split(text)
-  first = found.find_where(word => not is_pointing(word)) else return true
-  last = found.find_last_where(word => not is_pointing(word)) else return true
+
+  // Marks that come with no words of their own may only hold a picture's place.
+  if text.lines().any(line => is_drawing_or_equation(line)) {
+    return found.all(word => is_heading_word(word))
+  }
+
+  only_names_one(text, found) and not only_points_back(heading)
+}
+
+fn only_names_one(text: Str, found: [Word]) -> Bool {
+  // The name is all from the first word that isn't filler, to the last.
+  first = found.find_where(word => not is_filler(word)) else return true
+  last = found.find_last_where(word => not is_filler(word)) else return true
   for at in first + 1..=last {
     if found[at].text == "questions" or is_break(text, found, at) { return false }
   }
@@ -230,7 +258,7 @@ fn says_more(text: Str, found: [Word], first: Int, last: Int) -> Bool {
       is_numbered_thing = is_among(found, at - 1, "the this following figure table diagram graph")
     }
 
-    has_unit = at < last and not is_number(found, at + 1) and not is_pointing(found[at + 1])
+    has_unit = at < last and not is_number(found, at + 1) and not is_filler(found[at + 1])
     if has_unit and not is_numbered_thing { return true }
   }
 
