@@ -11,6 +11,7 @@ import ./passage { Passage }
 import ./pointing
 import ./question { Group, Question, has_no_repeats, uses, uses_in }
 import ./sections
+import ./stars
 import ./strays
 
 // `topic` is for the questions above any heading.
@@ -112,7 +113,7 @@ fn Reader.add_file(edit self, source: Source) {
   }
 
   for unused in found.unused {
-    if unused.any(line => line.kind is :lettered(_) or choice_lines.marks_answer(line)) {
+    if unused.any(line => line.kind is :lettered(_) or stars.marks_answer(line)) {
       @bank.flawed += 1
       @set_aside(unused, "this is set aside: it has choices or an answer, but no question number")
     } else {

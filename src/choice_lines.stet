@@ -1,9 +1,10 @@
 // Finds where a question's choices begin, and sorts the lines from there on.
-import ./columns
+import ./choice_rows { Spread }
 import ./conventions { Conventions }
 import ./letters
 import ./lines { Label, Line }
 import ./prose
+import ./stars { marks_answer }
 
 pub type Part = choice | answer | note
 
@@ -28,7 +29,7 @@ data Habits { styles: [Text; 2], text_column: Int }
 // Returns the index of choice A. An earlier "A." may be a wrapped line, or a list in the stem.
 pub fn start(typed: [Line]) -> Int? {
   labels = List
-    .filled_by(typed.size, at => (at, label_of(typed[at])))
+    .filled_by(typed.size, at => (at, typed[at].label()))
     .filter_map(((at, label)) => label.map(found => (at, found)))
   var first = try labels.find_where(((_, label)) => label.place == 0)
   for next in first + 1..labels.size {
@@ -46,56 +47,6 @@ pub fn start(typed: [Line]) -> Int? {
   }
 
   labels[first].0
-}
-
-fn label_of(line: Line) -> Label? {
-  if line.kind is :lettered(label) { label } else { none }
-}
-
-// Whether the line marks an answer by itself, and beyond doubt.
-pub fn marks_answer(line: Line) -> Bool {
-  match line.kind {
-    :lettered(label) => label.is_starred or label.rest.ends_with(" *")
-    :answer(value) => not value.trim_chars("_").is_empty()
-    else => false
-  }
-}
-
-// Whether these lines would have an answer if they were a question's, so that they can't be
-// printed.
-pub fn shows_answer(typed: [Line], reads_last_stars: Bool = true) -> Bool {
-  if typed.any(line => marks_answer(line)) { return true }
-
-  // This is only for speed.
-  if not typed.any(line => line.text.has('*')) { return false }
-
-  var labels = List<Label>(), is_open = false
-  for at, line in typed {
-    if line.kind is :lettered(label) {
-      row = split_line(line, label, [])
-      if row.has_unclear_star { return true }
-
-      // The last is tried both as it stands, and with any lines that are wrapped from it.
-      labels.append(row.labels + [row.labels[row.labels.size - 1]])
-      is_open = true
-    } else if is_open and line.kind is :plain and may_go_on(typed[at - 1], line) {
-      add_words(edit labels[labels.size - 1], line.text)
-    } else {
-      is_open = false
-    }
-  }
-
-  labels.any(label => label.is_starred or ends_in_mark(label.rest, reads_last_stars))
-}
-
-fn may_go_on(previous: Line, line: Line) -> Bool {
-  prose.looks_wrapped(previous, line) or line.is_deeper_than(previous) or line.text.starts_with("*")
-}
-
-// A star that touches the last word may be part of it, as in "π*" or "*E. coli*".
-pub fn ends_in_mark(text: Str, reads_last_stars: Bool) -> Bool {
-  bare = text.trim_end_chars("*")
-  bare.size < text.size and (bare.ends_with(" ") or reads_last_stars and text.count("*") % 2 == 1)
 }
 
 // The doubts about lines that are joined to the question's last choice, but may not belong to it.
@@ -153,14 +104,13 @@ fn is_blank_to_fill(line: Line) -> Bool {
 
 // A "____" is wrapped from its choice if it's above the line numbered `blanks_end`.
 fn sort_lines(typed: [Line], conventions: Conventions, blanks_end: Int) -> Tail {
-  first = label_of(typed[0]) else panic("the first line is a choice")
+  first = typed[0].label() else panic("the first line is a choice")
   habits = Habits {
     styles: [first.style, conventions.choice_style else first.style],
     text_column: typed[0].indent + typed[0].text.size - first.rest.size,
   }
 
-  is_crowded = has_several_on_a_line(typed)
-  last_labeled = typed.find_last_where(line => line.kind is :lettered(_))
+  spread = Spread.of(typed)
   var tail = Tail {}, previous = 0
   for at, line in typed {
     match line.kind {
@@ -173,10 +123,7 @@ fn sort_lines(typed: [Line], conventions: Conventions, blanks_end: Int) -> Tail 
         continue
       }
       :lettered(label) if at == 0 or tail.is_choice(label, line, typed[previous], habits) => {
-        // In other styles, the next letter may be the "C." of "vitamin C." or a symbol in brackets.
-        is_split = is_crowded
-          or at == last_labeled and label.style is "a." | "a)" and may_hold_another(label)
-        row = if is_split { split_line(line, label, tail.choices) } else { Row { labels: [label] } }
+        row = spread.row(line, label, tail.choices.map(choice => choice.place))
         if row.has_unclear_star { tail.has_unclear_star = true }
         tail.add_choices(line, row.labels)
       }
@@ -198,7 +145,7 @@ fn sort_lines(typed: [Line], conventions: Conventions, blanks_end: Int) -> Tail 
       and tail.possible_labels.is_empty()
       and tail.choices.last() is some(last)
       and last.place + 1 == tail.choices.size
-      and may_hold_another(last) {
+      and choice_rows.may_hold_another(last) {
     tail.doubts.push("its last choice may have another in it, which would need a line of its own")
   }
 
@@ -267,15 +214,7 @@ fn Tail.add_wrapped(edit self, line: Line) {
     if choice.place != at { @is_tangled = true }
   }
 
-  add_words(edit @choices[@choices.size - 1], text)
-}
-
-fn add_words(edit label: Label, wrapped: Str) {
-  if label.rest.is_empty() and not label.is_starred {
-    label = label.with_words(prose.single_spaced(wrapped))
-  } else {
-    prose.add_wrapped(edit label.rest, wrapped)
-  }
+  @choices[@choices.size - 1].add_wrapped(text)
 }
 
 // Whether it's like "d none of the above" or "d, sulfur" below choice c.
@@ -296,84 +235,4 @@ fn Tail.is_rest_of_answer(self, text: Str) -> Bool {
   prose.add_wrapped(edit joined, text)
   wording = (lines.label(joined)?.rest else joined).lower_ascii()
   @choices.any(choice => choice.rest.lower_ascii().starts_with(wording.trim_suffix(".")))
-}
-
-// A line such as "a. like b. but hot" is only split if the question would be short of letters.
-fn has_several_on_a_line(typed: [Line]) -> Bool {
-  labels = typed.filter_map(line => label_of(line))
-  for at in 1..labels.size {
-    if labels[at].place > labels[at - 1].place + 1 and may_hold_another(labels[at - 1]) {
-      return true
-    }
-  }
-
-  labels.size < 2
-    or labels[1].place > 1
-    or labels.any(
-      label => next_on_line(label, []) is some((at, _)) and ends_in_wide_gap(label.rest[..at])
-    )
-}
-
-fn may_hold_another(label: Label) -> Bool {
-  next_on_line(label, []) is some((_, next)) and not next.rest.is_empty()
-}
-
-// The choices on one line.
-data Row { labels: List<Label>, has_unclear_star: Bool = false }
-
-fn split_line(line: Line, label: Label, earlier: [Label]) -> Row {
-  var row = Row { labels: [label] }
-  while next_on_line(row.labels[row.labels.size - 1], earlier) is some((at, next)) {
-    edit last = row.labels[row.labels.size - 1]
-    end = words_end(last.rest[..at])
-    stars = last.rest[end..at].words().count()
-    gaps = columns.gaps(line.typed, last.rest[end..])[..stars + 1]
-
-    // Each spaced star belongs to the nearer choice, so only the outer two can tell anything new.
-    var is_last_starred = false, is_next_starred = next.is_starred
-    for star in [1, stars].filter(_ => stars > 0) {
-      (back, ahead) = (columns.distance(gaps[..star]), columns.distance(gaps[star..]))
-      if back < ahead { is_last_starred = true }
-      if back > ahead { is_next_starred = true }
-      if back == ahead { row.has_unclear_star = true }
-    }
-
-    last.rest = "{last.rest[..end]}{if is_last_starred { " *" } else { "" }}"
-    row.labels.push(Label { ..next, is_starred: is_next_starred })
-  }
-
-  row
-}
-
-const star_or_space = ascii_set("* ")
-
-// Where the text would end without the spaces, and the stars that stand by themselves, at its end.
-pub fn words_end(text: Str) -> Size {
-  text.bytes.skip(text.trim_end_chars(star_or_space).size, "*")
-}
-
-fn ends_in_wide_gap(text: Str) -> Bool { text[words_end(text)..].contains("  ") }
-
-// Finds a later label in the same style, and where it begins in this one's text.
-fn next_on_line(label: Label, earlier: [Label]) -> (Int, Label)? {
-  text = label.rest
-  var found: (Int, Int)? = none
-  for at in 1..text.size {
-    // A spaced star isn't taken for part of the label, since it may be the earlier choice's.
-    if text[at - 1] != ' ' or text.get(text.bytes.skip(at, "*")) == ' ' { continue }
-
-    // The first few bytes show whether it's a label, without copying the rest of a long line.
-    next = lines.label(text[at..].first_bytes(24)) else continue
-    is_spaced = ends_in_wide_gap(text[..at])
-    if next.style == label.style
-        and (next.place == label.place + 1 or is_spaced and next.place > label.place)
-        and not earlier.any(other => other.place == next.place) {
-      // Of two with the same letter, the first may be a mention, as in "(a) or (c)  (c) zinc".
-      if found is none or is_spaced and found?.1 == next.place { found = (at, next.place) }
-      if is_spaced { break }
-    }
-  }
-
-  (begin, _) = try found
-  (begin, try lines.label(text[begin..]))
 }

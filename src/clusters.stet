@@ -1,11 +1,11 @@
 // Puts each question with its topic, and with the passage that it's about.
-import ./choice_lines
 import ./drafts
 import ./lines { Line, Numbered }
 import ./passage { Passage, Scope }
 import ./pointing
 import ./prose
 import ./sections { Section }
+import ./stars
 import ./words
 
 pub data Entry {
@@ -24,7 +24,7 @@ pub data Cluster {
 }
 
 // Whether its passage would give away an answer, as if a question there had lost its number.
-pub fn Cluster.shows_answer(self) -> Bool { choice_lines.shows_answer(@passage_lines) }
+pub fn Cluster.shows_answer(self) -> Bool { stars.shows_answer(@passage_lines) }
 
 // The passage as its questions are read with it, which is empty if there's none.
 pub fn Cluster.context(self) -> Text { @passage?.for_questions(1, 2) else "" }
@@ -138,7 +138,7 @@ fn Gatherer.add_text(edit self, all_lines: [Line], title_size: Int) {
   text = prose.unwrapped(lines)
   phrase = passage.find_phrase(text)
   is_announced = phrase is not none or passage.has_label(lines[0].text)
-  is_lost_question = not is_announced and choice_lines.shows_answer(lines)
+  is_lost_question = not is_announced and stars.shows_answer(lines)
   if is_lost_question or not (passage.has_label(lines[0].text) or has_content(text)) {
     @done.unused.push(copy lines)
   } else if phrase is none and edit @open is some(open) and open.expects_more() {

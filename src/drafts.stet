@@ -9,6 +9,7 @@ import ./pointing
 import ./prose
 import ./question { Place, Question }
 import ./references { TypedChoice }
+import ./stars
 import ./words
 
 pub table Flaw    | message: Str {
@@ -49,7 +50,7 @@ pub fn read(prefix: Numbered, typed: [Line], passage: Str, conventions: Conventi
   reads_last_stars = not has_other_mark or is_habit and not labels.any(label => label.is_starred)
 
   // An answer above the choices would be printed on the test.
-  if choice_lines.shows_answer(typed[..start], reads_last_stars) { fail Flaw.out_of_sequence }
+  if stars.shows_answer(typed[..start], reads_last_stars) { fail Flaw.out_of_sequence }
   stem = stem_of(prefix, typed[..start])
   if stem.is_empty() { fail Flaw.no_stem }
   if cites_question(stem) { fail Flaw.cites_question }
@@ -181,7 +182,7 @@ fn marking_doubts(choices: [TypedChoice], answer_lines: [Text]) -> List<Text> {
     }
   }
 
-  with_stars = choices.filter(choice => has_loose_star(choice.text))
+  with_stars = choices.filter(choice => stars.has_loose_star(choice.text))
   if with_stars.size == 1 or with_stars.size > 1 and with_stars.all(choice => choice.is_correct) {
     doubts.push("a star is read as part of a choice, and is printed on the tests")
   }
@@ -197,26 +198,15 @@ fn marking_doubts(choices: [TypedChoice], answer_lines: [Text]) -> List<Text> {
   doubts
 }
 
-const punctuation = ascii_set(".,;()")
-
-// Whether it has a star that isn't inside a word, as in "m*v", or one of a pair around italics.
-fn has_loose_star(text: Str) -> Bool {
-  if not text.has('*') { return false }
-
-  parts = text.words().map(word => word.trim_chars(punctuation))
-  parts.any(part => part == "*" or part.contains("**"))
-    or parts.count(part => part.starts_with("*")) != parts.count(part => part.ends_with("*"))
-}
-
 fn starred(label: Label, reads_last_stars: Bool) -> TypedChoice {
   // In the clean copy, a column such as "S. aureus" would be taken for another choice.
   keeps_columns = prose.has_columns(label.rest)
     and label.rest.split_text("  ")[1..].all(cell => lines.label(cell.trim()) is none)
   text = if keeps_columns { label.rest } else { prose.single_spaced(label.rest) }
-  if choice_lines.ends_in_mark(text, reads_last_stars) {
+  if stars.ends_in_mark(text, reads_last_stars) {
     // Any more stars that stand by themselves are marks too.
     bare = text.trim_end_chars("*")
-    TypedChoice { text: bare[..choice_lines.words_end(bare)], is_correct: true }
+    TypedChoice { text: bare[..stars.words_end(bare)], is_correct: true }
   } else {
     TypedChoice { text, is_correct: label.is_starred }
   }

@@ -1,6 +1,7 @@
 // Says what each line looks like, going only by its prefix. A wrapped line can look like anything,
 // so it's for the sections module to say what a line really is.
 import ./columns { Cell }
+import ./prose
 import ./question { Place }
 import ./words
 
@@ -238,3 +239,15 @@ pub fn Line.is_full(self) -> Bool { @indent + @text.char_count() >= 40 }
 pub fn Line.is_deeper_than(self, other: Line) -> Bool { @indent >= other.indent + 2 }
 
 pub fn Line.as_typed(self) -> Text { " ".repeat(@indent) + @text }
+
+pub fn Label.add_wrapped(edit self, wrapped: Str) {
+  if @rest.is_empty() and not @is_starred {
+    self = @with_words(prose.single_spaced(wrapped))
+  } else {
+    prose.add_wrapped(edit @rest, wrapped)
+  }
+}
+
+pub fn Line.label(self) -> Label? {
+  if @kind is :lettered(found) { found } else { none }
+}

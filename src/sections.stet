@@ -5,6 +5,7 @@ import ./drafts
 import ./lines { Kind, Label, Line, Numbered }
 import ./passage
 import ./prose
+import ./stars
 
 pub type Role = topic(Text) | passage_end | loose_text | question(Numbered)
 
@@ -150,9 +151,7 @@ fn with_passages_freed(take sections: List<Section>) -> List<Section> {
 }
 
 fn Section.start_of_passage(self) -> Int? {
-  if @role is not :question(_) or @lines.any(line => choice_lines.marks_answer(line)) {
-    return none
-  }
+  if @role is not :question(_) or @lines.any(line => stars.marks_answer(line)) { return none }
 
   // "Experiment 1:" above some choices is the stem's own.
   first_choice = choice_lines.start(@lines) else 0
@@ -160,7 +159,7 @@ fn Section.start_of_passage(self) -> Int? {
     if line.kind is not :plain or not prose.begins_with_capital(line.text) { continue }
 
     if passage.names_several(line.text) or at > first_choice and passage.has_label(line.text) {
-      return if choice_lines.shows_answer(@lines[at..]) { none } else { at }
+      return if stars.shows_answer(@lines[at..]) { none } else { at }
     }
   }
 

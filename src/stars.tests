@@ -136,3 +136,9 @@ test "a list in a passage may have stars that mark nothing" {
   expect stems(found) == ["Why?"] and found.warnings.is_empty()
   expect read_checked("1. Which?\nA. π*\nB. σ\n*a) the one\nb) the other").flawed == 0
 }
+
+test "a choice with a spaced star is spaced alike, whether or not another follows it on its line" {
+  (typed, expected) = each(("mother   O-", "*mother O-"), ("mother   O+", "*mother   O+"))
+  found = read_checked("1. Which?\na. {typed} *{each("\n", "     ")}b. father")
+  expect listed(found) == [expected, "father"]
+}

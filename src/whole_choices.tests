@@ -135,6 +135,13 @@ test "a whole label that's joined to an earlier choice still has that warning" {
   expect listed(found).size == 3 and found.warnings == [label_warning(4)]
 }
 
+test "a label that's only joined for being far out of sequence has it just beside another odd line" {
+  (odd_line, expected) = each(("", 0), ("Ana grew beans in sand.\n", 1))
+  found = read_checked("1. Why?\n{odd_line}a. tin\n*e. iron\nf. zinc")
+  expect found.flawed == 1 and found.warnings.size == 1 + expected
+  expect found.warnings.count(warning => warning == label_warning(5)) == expected
+}
+
 test "a blank that's wrapped from a choice is printed" {
   found = read_checked("""
     1. Which frame is for a hypothesis?
