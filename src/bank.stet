@@ -1,6 +1,6 @@
 // Reads files into one bank. Whatever can't be used is reported, and kept as a comment.
 import unicode
-import ./choice_lines
+import ./choice_lines { Tail }
 import ./clusters { Cluster, Doubt, Entry }
 import ./conventions { Conventions }
 import ./cut_lines
@@ -137,8 +137,7 @@ fn Reader.add_file(edit self, source: Source) {
 }
 
 fn Reader.add_cluster(edit self, cluster: Cluster, habits: Conventions) {
-  for entry in cluster.entries { @doubt_last_choice(entry, habits) }
-
+  tails = cluster.entries.map(entry => @sort_out(entry, habits))
   if cluster.shows_answer() {
     @bank.flawed += cluster.entries.size
     @set_aside(
@@ -148,7 +147,11 @@ fn Reader.add_cluster(edit self, cluster: Cluster, habits: Conventions) {
     return
   }
 
-  questions = cluster.entries.filter_map(entry => @usable(entry, cluster, habits))
+  var questions = List<Question>()
+  for at, entry in cluster.entries {
+    if @usable(entry, tails[at], cluster, habits) is some(asked) { questions.push(asked) }
+  }
+
   if questions.size < cluster.entries.size and cluster.passage is not none {
     @keep(cluster.passage_lines, "this is the passage for what was set aside just above")
   }
@@ -168,17 +171,24 @@ fn Reader.add_cluster(edit self, cluster: Cluster, habits: Conventions) {
   @bank.groups.push(Group { topic, passage: cluster.passage, questions })
 }
 
-// This is for a question that's set aside too, since the next one loses its passage either way,
-// and a lost choice may be why it has no answer.
-fn Reader.doubt_last_choice(edit self, entry: Entry, habits: Conventions) {
-  for doubt in choice_lines.last_choice_doubts(entry.lines, habits) {
+fn Reader.sort_out(edit self, entry: Entry, habits: Conventions) -> Tail {
+  sorted = choice_lines.sort_out(entry.lines, habits)
+  for doubt in sorted.last_choice_doubts {
     message = "question {entry.prefix.number}: {doubt}"
     @doubts.push(Doubt { line: entry.lines[0].number, message })
   }
+
+  sorted.tail
 }
 
 // Returns none if the question is set aside.
-fn Reader.usable(edit self, entry: Entry, cluster: Cluster, habits: Conventions) -> Question? {
+fn Reader.usable(
+  edit self,
+  entry: Entry,
+  tail: Tail,
+  cluster: Cluster,
+  habits: Conventions,
+) -> Question? {
   claim if cluster.lacks_passage or entry.depends_on is not none { result is none }
 
   // The teacher is told about each question that isn't used.
@@ -187,7 +197,7 @@ fn Reader.usable(edit self, entry: Entry, cluster: Cluster, habits: Conventions)
   }
 
   name = "question {entry.prefix.number}"
-  draft = drafts.read(entry.prefix, entry.lines, cluster.context(), habits) catch flaw {
+  draft = drafts.read(entry.prefix, entry.lines, tail, cluster.context(), habits) catch flaw {
     @bank.flawed += 1
     @set_aside(entry.lines, "{name} is set aside: {flaw.message}")
     return none

@@ -1,30 +1,28 @@
 // Finds where a question's choices begin, and sorts the lines from there on.
-import ./choice_rows { Spread }
+import ./choice_rows { Row, Spread }
 import ./conventions { Conventions }
+import ./last_choice { LastChoice }
 import ./letters
 import ./lines { Label, Line }
 import ./prose
+import ./question { Place }
 import ./stars { marks_answer }
 
-pub type Part = choice | answer | note
-
+// All that's below a stem.
 pub data Tail {
+  start: Int,                 // The index of its first line among the question's.
   choices: List<Label> = [],  // These are in the order typed, with their wrapped lines added.
   answers: List<Text> = [],
   notes: List<Text> = [],
   doubts: List<Text> = [],
-  is_tangled: Bool = false,  // There's a wrapped line below columns, so it could belong to any.
+  is_tangled: Bool = false,        // A wrapped line is below columns, so it could belong to any.
   has_unclear_star: Bool = false,  // A star is as near to one choice as to the next.
-  latest: Part = :choice,  // What a wrapped line would belong to.
-  choice_line: Int = 0,  // The number of the latest choice's first line.
-  letter_column: Int = 0,  // Where the latest choice's letter is.
-  possible_passage: Int? = none,  // The first line joined to that choice that may not belong to it.
-  // The lines joined to it that may be the next choice, mistyped.
-  possible_labels: List<Line> = [],
 }
 
-// How choices are labeled in this question and in its file, and where their text begins.
-data Habits { styles: [Text; 2], text_column: Int }
+// The tail's own doubts only matter if its question is used. Those about the last choice always do,
+// since the next question loses its passage either way, and a lost choice may be why there's no
+// answer.
+pub data Sorted { tail: Tail, last_choice_doubts: List<Text> = [] }
 
 // Returns the index of choice A. An earlier "A." may be a wrapped line, or a list in the stem.
 pub fn start(typed: [Line]) -> Int? {
@@ -49,51 +47,20 @@ pub fn start(typed: [Line]) -> Int? {
   labels[first].0
 }
 
-// The doubts about lines that are joined to the question's last choice, but may not belong to it.
-pub fn last_choice_doubts(typed: [Line], conventions: Conventions) -> List<Text> {
-  // This is only for speed.
-  if not has_doubtful_line(typed) { return [] }
+// `typed` is a whole question, from its numbered line on.
+pub fn sort_out(typed: [Line], conventions: Conventions) -> Sorted {
+  first = start(typed) else return Sorted { tail: Tail { start: typed.size } }
 
-  first = start(typed) else return []
-  tail = sort_out(typed[first..], conventions)
-  var doubts = tail.possible_labels.map(line => joined_label_doubt(line))
-  if tail.possible_passage is some(number) {
-    doubts.push(
-      "line {number} is read as part of the last choice, and a blank line above it would make it a passage"
-    )
-  }
-
-  doubts
-}
-
-// A whole label is only joined to the line above it if that one is full.
-fn has_doubtful_line(typed: [Line]) -> Bool {
-  for at in 1..typed.size {
-    may_be_joined = typed[at].kind is not :lettered(_) or typed[at - 1].is_full()
-    if reads_like_passage(typed[at]) or may_be_joined and reads_like_label(typed[at]) {
-      return true
-    }
-  }
-
-  false
-}
-
-fn reads_like_label(line: Line) -> Bool { line.text.get(1) is some(' ' | ',' | '.') }
-
-fn joined_label_doubt(line: Line) -> Text {
-  "line {line.number} is read as part of the choice above it, and not as a new one"
-}
-
-fn reads_like_passage(line: Line) -> Bool {
-  prose.begins_with_capital(line.text) and line.text.words().count() >= 5
-}
-
-// `typed` begins with choice A.
-pub fn sort_out(typed: [Line], conventions: Conventions) -> Tail {
   // Until the last choice is found, a "____" could be a divider below it.
-  tail = sort_lines(typed, conventions, blanks_end: 0)
-  if not typed.any(line => is_blank_to_fill(line)) { return tail }
-  sort_lines(typed, conventions, blanks_end: tail.choice_line)
+  var sorter = sort_lines(typed, first, conventions, blanks_end: 0)
+  if typed[first..].any(line => is_blank_to_fill(line)) {
+    sorter = sort_lines(typed, first, conventions, blanks_end: sorter.last.first_line)
+  }
+
+  // In a tangle, a label may be joined just for being out of sequence, which is a flaw already.
+  is_quiet = sorter.tail.is_tangled and not last_choice.has_odd_line(typed)
+  last_choice_doubts: List<Text> = if is_quiet { [] } else { sorter.last.doubts() }
+  Sorted { tail: sorter.finish(), last_choice_doubts }
 }
 
 const underscores = ascii_set("_ ")
@@ -102,137 +69,141 @@ fn is_blank_to_fill(line: Line) -> Bool {
   line.kind is :divider and line.text.trim_chars(underscores).is_empty()
 }
 
-// A "____" is wrapped from its choice if it's above the line numbered `blanks_end`.
-fn sort_lines(typed: [Line], conventions: Conventions, blanks_end: Int) -> Tail {
-  first = typed[0].label() else panic("the first line is a choice")
+type Part = choice | answer | note
+
+// A tail that's being gathered.
+data Sorter {
+  tail: Tail,  // This doesn't have the last choice until it's finished.
+  last: LastChoice,
+  places: List<Place>,     // The letters of all the choices so far, in the order typed.
+  latest: Part = :choice,  // What a wrapped line would belong to.
+}
+
+// How choices are labeled in this question and in its file, and where their text begins.
+data Habits { styles: [Text; 2], text_column: Int }
+
+// Choice A is at `first`. A "____" is wrapped from its choice if it's above the line numbered
+// `blanks_end`.
+fn sort_lines(typed: [Line], first: Int, conventions: Conventions, blanks_end: Int) -> Sorter {
+  top = typed[first]
+  top_label = top.label() else panic("the first line is a choice")
   habits = Habits {
-    styles: [first.style, conventions.choice_style else first.style],
-    text_column: typed[0].indent + typed[0].text.size - first.rest.size,
+    styles: [top_label.style, conventions.choice_style else top_label.style],
+    text_column: top.indent + top.text.size - top_label.rest.size,
   }
 
-  spread = Spread.of(typed)
-  var tail = Tail {}, previous = 0
-  for at, line in typed {
+  spread = Spread.of(typed[first..])
+  var sorter = Sorter(first, top, spread.row(top, top_label, [])), previous = first
+  for at in first + 1..typed.size {
+    line = typed[at]
     match line.kind {
       :blank => continue
       :divider => {
-        if line.number < blanks_end and tail.latest is :choice and is_blank_to_fill(line) {
-          tail.add_wrapped(line)
+        if line.number < blanks_end and sorter.latest is :choice and is_blank_to_fill(line) {
+          sorter.add_wrapped(line)
         }
 
         continue
       }
-      :lettered(label) if at == 0 or tail.is_choice(label, line, typed[previous], habits) => {
-        row = spread.row(line, label, tail.choices.map(choice => choice.place))
-        if row.has_unclear_star { tail.has_unclear_star = true }
-        tail.add_choices(line, row.labels)
-      }
+      :lettered(label) if sorter.is_choice(label, line, typed[previous], habits) =>
+        sorter.add_row(line, spread.row(line, label, sorter.places))
       :answer(value) => {
-        if marks_answer(line) { tail.answers.push(value) }
-        tail.latest = if marks_answer(line) { :answer } else { :note }
+        if marks_answer(line) { sorter.tail.answers.push(value) }
+        sorter.latest = if marks_answer(line) { :answer } else { :note }
       }
       :note(text) => {
-        tail.notes.push(prose.single_spaced(text))
-        tail.latest = :note
+        sorter.tail.notes.push(prose.single_spaced(text))
+        sorter.latest = :note
       }
-      else => tail.add_wrapped(line)
+      else => sorter.add_wrapped(line)
     }
 
     previous = at
   }
 
-  if tail.doubts.is_empty()
-      and tail.possible_labels.is_empty()
-      and tail.choices.last() is some(last)
-      and last.place + 1 == tail.choices.size
-      and choice_rows.may_hold_another(last) {
-    tail.doubts.push("its last choice may have another in it, which would need a line of its own")
-  }
-
-  tail
+  sorter
 }
 
-fn Tail.is_choice(self, label: Label, line: Line, previous: Line, habits: Habits) -> Bool {
+fn Sorter.new(first: Int, line: Line, take row: Row) -> Sorter {
+  Sorter {
+    places: row.places(),
+    tail: Tail { start: first, choices: row.earlier, has_unclear_star: row.has_unclear_star },
+    last: LastChoice(line, row.last),
+  }
+}
+
+fn Sorter.is_choice(self, label: Label, line: Line, previous: Line, habits: Habits) -> Bool {
   if label.is_starred { return true }
 
   is_usual = habits.styles.has(label.style)
-  if @latest is not :choice { return is_usual and label.place == @choices.size }
+  if @latest is not :choice { return is_usual and label.place == @places.size }
 
   may_be_wrapped = previous.is_full() and line.number == previous.number + 1
   is_outdented = line.indent < habits.text_column
 
   // One that's a little out of sequence counts, so that the slip is reported and not hidden.
-  if label.place > @choices.size + 2 or label.place < @choices.size and not is_outdented {
+  if label.place > @places.size + 2 or label.place < @places.size and not is_outdented {
     return false
   }
 
   not may_be_wrapped or is_outdented and is_usual
 }
 
-fn Tail.add_choices(edit self, line: Line, take labels: List<Label>) {
-  prefix = line.text.trim_suffix(labels[labels.size - 1].rest)
-  letter = prefix.bytes.find_last_where(byte => byte.is_letter()) else panic("it has a label")
-  @choice_line = line.number
-  @letter_column = line.indent + prefix[..letter].char_count()
-  @possible_passage = none
-
-  // Above another choice, only a whole label is a doubt.
-  for joined in @possible_labels {
-    if joined.kind is :lettered(_) { @doubts.push(joined_label_doubt(joined)) }
-  }
-
-  @possible_labels.clear()
+fn Sorter.add_row(edit self, line: Line, take row: Row) {
+  @places.append(row.places())
+  above = replace(edit @last, LastChoice(line, row.last))
+  @tail.doubts.append(above.doubts_above_another())
+  @tail.choices.push(above.label)
+  @tail.choices.append(row.earlier)
+  if row.has_unclear_star { @tail.has_unclear_star = true }
   @latest = :choice
-  @choices.append(labels)
 }
 
-fn Tail.add_wrapped(edit self, line: Line) {
+fn Sorter.add_wrapped(edit self, line: Line) {
   text = if line.kind is :verbatim(kept) { kept[..] } else { line.text[..] }
-  if @latest is :answer and @is_rest_of_answer(text) {
-    prose.add_wrapped(edit @answers[@answers.size - 1], text)
-    return
-  }
-
-  if @latest is not :choice {
+  if @latest is :choice {
+    @add_to_choice(line, text)
+  } else if @latest is :answer and @is_rest_of_answer(text) {
+    prose.add_wrapped(edit @tail.answers[@tail.answers.size - 1], text)
+  } else {
     @latest = :note
-    if @notes.is_empty() { @notes.push("Note:") }
-    prose.add_wrapped(edit @notes[@notes.size - 1], text)
-    return
+    if @tail.notes.is_empty() { @tail.notes.push("Note:") }
+    prose.add_wrapped(edit @tail.notes[@tail.notes.size - 1], text)
   }
-
-  if @may_be_next_label(line) {
-    @possible_labels.push(line)
-  } else if line.kind is :lettered(label) and label.place == @choices.size {
-    @doubts.push(joined_label_doubt(line))
-  } else if @possible_passage is none
-      and line.indent <= @letter_column
-      and reads_like_passage(line) {
-    @possible_passage = line.number
-  }
-
-  for at, choice in @choices {
-    if choice.place != at { @is_tangled = true }
-  }
-
-  @choices[@choices.size - 1].add_wrapped(text)
 }
 
-// Whether it's like "d none of the above" or "d, sulfur" below choice c.
-fn Tail.may_be_next_label(self, line: Line) -> Bool {
-  last = @choices[@choices.size - 1]
-  first_letter = if last.style.has('a') { 'a' } else { 'A' }
-  reads_like_label(line)
-    and line.text[0].is_letter()
-    and Int(line.text[0]) == Int(first_letter) + last.place + 1
-    and line.indent <= @letter_column
+fn Sorter.add_to_choice(edit self, line: Line, text: Str) {
+  for at, place in @places {
+    if place != at { @tail.is_tangled = true }
+  }
+
+  has_doubt = line.kind is :lettered(label)
+    and label.place == @places.size
+    and not @last.may_be_next_label(line)
+  if has_doubt { @tail.doubts.push(last_choice.joined_label_doubt(line)) }
+  @last.join(line, text, has_doubt)
 }
 
 // Whether the text has more of the answer's letters or words, and isn't a remark on it.
-fn Tail.is_rest_of_answer(self, text: Str) -> Bool {
+fn Sorter.is_rest_of_answer(self, text: Str) -> Bool {
   if letters.find(text).is_list() { return true }
 
-  var joined = copy @answers[@answers.size - 1]
+  var joined = copy @tail.answers[@tail.answers.size - 1]
   prose.add_wrapped(edit joined, text)
   wording = (lines.label(joined)?.rest else joined).lower_ascii()
-  @choices.any(choice => choice.rest.lower_ascii().starts_with(wording.trim_suffix(".")))
+  beginning = wording.trim_suffix(".")
+  @last.label.rest.lower_ascii().starts_with(beginning)
+    or @tail.choices.any(choice => choice.rest.lower_ascii().starts_with(beginning))
+}
+
+fn Sorter.finish(take self) -> Tail {
+  if @tail.doubts.is_empty()
+      and not @last.may_hide_label()
+      and @last.label.place + 1 == @places.size
+      and choice_rows.may_hold_another(@last.label) {
+    @tail.doubts.push("its last choice may have another in it, which would need a line of its own")
+  }
+
+  @tail.choices.push(@last.label)
+  @tail
 }

@@ -1,9 +1,11 @@
 fn read_lines(typed: Str) -> List<Line> { lines.read_all(typed.split(';').map(line => "{line}")) }
 
-fn tail_of(typed: Str) -> Tail {
-  found = read_lines(typed)
+fn sorted_out(typed: Str) -> Sorted {
+  found = read_lines("1. Why?;{typed}")
   sort_out(found, conventions.recognize(found))
 }
+
+fn tail_of(typed: Str) -> Tail { sorted_out(typed).tail }
 
 fn listed(typed: Str) -> Text {
   tail_of(typed).choices
@@ -31,7 +33,7 @@ test "a wrapped line that looks like the next choice is a doubt" {
   typed = each("a. x;b. {long};C. Darwin", "A. x;B. {long};   C. Darwin")
   expect listed(typed) == "0 x|1 {long} C. Darwin"
   expect tail_of(typed).doubts.size == 1
-  expect tail_of(typed + " and his three friends").possible_passage is none
+  expect sorted_out(typed + " and his three friends").last_choice_doubts.is_empty()
 }
 
 test "several choices may share a line" {

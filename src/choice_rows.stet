@@ -19,7 +19,7 @@ pub fn Spread.row(self, line: Line, label: Label, taken: [Place]) -> Row {
   // In other styles, the next letter may be the "C." of "vitamin C." or a symbol in brackets.
   is_split = @is_crowded
     or line.number == @last_line and label.style is "a." | "a)" and may_hold_another(label)
-  if is_split { split(line, label, taken) } else { Row { labels: [label] } }
+  if is_split { split(line, label, taken) } else { Row { last: label } }
 }
 
 // A line such as "a. like b. but hot" is only split if the question would be short of letters.
@@ -42,13 +42,15 @@ pub fn may_hold_another(label: Label) -> Bool {
   next_on_line(label, []) is some((_, next)) and not next.rest.is_empty()
 }
 
-// The choices on one line.
-pub data Row { labels: List<Label>, has_unclear_star: Bool = false }
+// The choices on one line. Only the last can have more words on the next.
+pub data Row { earlier: List<Label> = [], last: Label, has_unclear_star: Bool = false }
+
+pub fn Row.places(self) -> List<Place> { @earlier.map(choice => choice.place) + [@last.place] }
 
 pub fn split(line: Line, label: Label, taken: [Place]) -> Row {
-  var row = Row { labels: [label] }
-  while next_on_line(row.labels[row.labels.size - 1], taken) is some((at, next)) {
-    edit last = row.labels[row.labels.size - 1]
+  var row = Row { last: label }
+  while next_on_line(row.last, taken) is some((at, next)) {
+    edit last = row.last
     end = words_end(last.rest[..at])
     count = last.rest[end..at].words().count()
     gaps = columns.gaps(line.typed, last.rest[end..])[..count + 1]
@@ -63,7 +65,7 @@ pub fn split(line: Line, label: Label, taken: [Place]) -> Row {
     }
 
     last.rest = "{last.rest[..end]}{if is_last_starred { " *" } else { "" }}"
-    row.labels.push(Label { ..next, is_starred: is_next_starred })
+    row.earlier.push(replace(edit row.last, Label { ..next, is_starred: is_next_starred }))
   }
 
   row

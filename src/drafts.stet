@@ -33,15 +33,19 @@ pub table Flaw    | message: Str {
 pub data Draft { question: Question, doubts: List<Text> }
 
 // `typed` begins with the line that has `prefix`. `passage` is empty if the question has none.
-pub fn read(prefix: Numbered, typed: [Line], passage: Str, conventions: Conventions) -> Draft {
+pub fn read(
+  prefix: Numbered,
+  typed: [Line],
+  tail: Tail,
+  passage: Str,
+  conventions: Conventions,
+) -> Draft {
   claim if succeeds { references.has_none_last(result.question.choices) }
   claim if succeeds { references.is_none_held(result.question.choices) }
 
   // A key is never blank.
   claim if succeeds { result.question.choices.any(choice => choice.is_correct) }
 
-  start = choice_lines.start(typed) else fail Flaw.no_choices
-  tail = choice_lines.sort_out(typed[start..], conventions)
   labels = checked_labels(tail)
 
   has_other_mark = labels.any(label => label.is_starred or label.rest.ends_with(" *"))
@@ -50,8 +54,8 @@ pub fn read(prefix: Numbered, typed: [Line], passage: Str, conventions: Conventi
   reads_last_stars = not has_other_mark or is_habit and not labels.any(label => label.is_starred)
 
   // An answer above the choices would be printed on the test.
-  if stars.shows_answer(typed[..start], reads_last_stars) { fail Flaw.out_of_sequence }
-  stem = stem_of(prefix, typed[..start])
+  if stars.shows_answer(typed[..tail.start], reads_last_stars) { fail Flaw.out_of_sequence }
+  stem = stem_of(prefix, typed[..tail.start])
   if stem.is_empty() { fail Flaw.no_stem }
   if cites_question(stem) { fail Flaw.cites_question }
   if passage.is_empty() and pointing.needs_passage(stem) { fail Flaw.lost_passage }

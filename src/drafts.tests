@@ -1,7 +1,8 @@
 fn draft_of(typed: Str) -> Draft {
   found = lines.read_all(typed.split(';').map(line => "{line}"))
   :numbered(prefix) = found[0].kind else panic("the first line is a stem")
-  read(prefix, found, "", conventions.recognize(found))
+  habits = conventions.recognize(found)
+  read(prefix, found, choice_lines.sort_out(found, habits).tail, "", habits)
 }
 
 // The stem and the choices, with a star before each answer.
@@ -40,7 +41,8 @@ test "a star that's part of a choice is kept" {
 test "a last star that goes against the file's habit is a doubt" {
   found = lines.read_all(["1. Which?", "a. salt", "b. tin*"])
   habits = Conventions { ..conventions.recognize(found), marking: :leading_star }
-  draft = read(Numbered { number: 1, style: "1.", rest: "Which?" }, found, "", habits)
+  tail = choice_lines.sort_out(found, habits).tail
+  draft = read(Numbered { number: 1, style: "1.", rest: "Which?" }, found, tail, "", habits)
   expect question.answers(draft.question.choices) == [1] and draft.doubts.size == 1
 }
 

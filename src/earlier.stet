@@ -1,5 +1,6 @@
 // Finds out which questions were on an earlier test, from the files that make wrote for it.
 import ./bank { Fingerprint }
+import ./choice_lines
 import ./clusters
 import ./columns
 import ./conventions
@@ -107,7 +108,8 @@ fn as_numbered(clean_copy: [Text]) -> List<Printed> {
 
     for entry in cluster.entries {
       number = entry.prefix.number
-      draft = drafts.read(entry.prefix, entry.lines, cluster.context(), habits) catch flaw {
+      tail = choice_lines.sort_out(entry.lines, habits).tail
+      draft = drafts.read(entry.prefix, entry.lines, tail, cluster.context(), habits) catch flaw {
         if flaw is :cites_question | :lost_passage | :two_nones {
           found.push(Printed { number, fingerprint: none })
         }

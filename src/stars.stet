@@ -27,7 +27,7 @@ pub fn shows_answer(typed: [Line], reads_last_stars: Bool = true) -> Bool {
       if row.has_unclear_star { return true }
 
       // The last is tried both as it stands, and with any lines that are wrapped from it.
-      labels.append(row.labels + [row.labels[row.labels.size - 1]])
+      labels.append(row.earlier + [row.last, row.last])
       is_open = true
     } else if is_open and line.kind is :plain and may_go_on(typed[at - 1], line) {
       labels[labels.size - 1].add_wrapped(line.text)
