@@ -6,12 +6,12 @@ import ./letters
 import ./lines { Label, Line }
 import ./prose
 import ./question { Place }
-import ./stars { marks_answer }
+import ./stars { Starred, marks_answer }
 
 // All that's below a stem.
 pub data Tail {
-  start: Int,                 // The index of its first line among the question's.
-  choices: List<Label> = [],  // These are in the order typed, with their wrapped lines added.
+  start: Int,                   // The index of its first line among the question's.
+  choices: List<Starred> = [],  // These are in the order typed.
   answers: List<Text> = [],
   notes: List<Text> = [],
   doubts: List<Text> = [],
@@ -133,7 +133,7 @@ fn Sorter.new(first: Int, line: Line, take row: Row) -> Sorter {
 }
 
 fn Sorter.is_choice(self, label: Label, line: Line, previous: Line, habits: Habits) -> Bool {
-  if label.is_starred { return true }
+  if label.has_front_star { return true }
 
   is_usual = habits.styles.has(label.style)
   if @latest is not :choice { return is_usual and label.place == @places.size }
@@ -153,7 +153,7 @@ fn Sorter.add_row(edit self, line: Line, take row: Row) {
   @places.append(row.places())
   above = replace(edit @last, LastChoice(line, row.last))
   @tail.doubts.append(above.doubts_above_another())
-  @tail.choices.push(above.label)
+  @tail.choices.push(Starred(above.label))
   @tail.choices.append(row.earlier)
   if row.has_unclear_star { @tail.has_unclear_star = true }
   @latest = :choice
@@ -193,7 +193,7 @@ fn Sorter.is_rest_of_answer(self, text: Str) -> Bool {
   wording = (lines.label(joined)?.rest else joined).lower_ascii()
   beginning = wording.trim_suffix(".")
   @last.label.rest.lower_ascii().starts_with(beginning)
-    or @tail.choices.any(choice => choice.rest.lower_ascii().starts_with(beginning))
+    or @tail.choices.any(choice => choice.typed().lower_ascii().starts_with(beginning))
 }
 
 fn Sorter.finish(take self) -> Tail {
@@ -204,6 +204,6 @@ fn Sorter.finish(take self) -> Tail {
     @tail.doubts.push("its last choice may have another in it, which would need a line of its own")
   }
 
-  @tail.choices.push(@last.label)
+  @tail.choices.push(Starred(@last.label))
   @tail
 }

@@ -9,7 +9,9 @@ fn tail_of(typed: Str) -> Tail { sorted_out(typed).tail }
 
 fn listed(typed: Str) -> Text {
   tail_of(typed).choices
-    .map(label => "{label.place}{if label.is_starred { "*" } else { "" }} {label.rest}")
+    .map(
+      choice => "{choice.place}{if choice.star == :in_front { "*" } else { "" }} {choice.typed()}"
+    )
     .join("|")
 }
 
@@ -45,6 +47,6 @@ test "several choices may share a line" {
 
 test "answers and notes are never part of a choice" {
   tail = tail_of("a. x;b. y;Answer: b;Explanation: since;a. is wrong")
-  expect tail.choices.map(label => label.rest) == ["x", "y"]
+  expect tail.choices.map(choice => choice.typed()) == ["x", "y"]
   expect tail.answers == ["b"] and tail.notes == ["Explanation: since a. is wrong"]
 }

@@ -2,7 +2,7 @@
 import ./columns
 import ./lines { Label, Line }
 import ./question { Place }
-import ./stars { words_end }
+import ./stars { Starred, words_end }
 
 // How a question's choices are spread over its lines.
 pub type Spread { is_crowded: Bool, last_line: Int? }
@@ -43,29 +43,23 @@ pub fn may_hold_another(label: Label) -> Bool {
 }
 
 // The choices on one line. Only the last can have more words on the next.
-pub data Row { earlier: List<Label> = [], last: Label, has_unclear_star: Bool = false }
+pub data Row { earlier: List<Starred> = [], last: Label, has_unclear_star: Bool = false }
 
 pub fn Row.places(self) -> List<Place> { @earlier.map(choice => choice.place) + [@last.place] }
 
 pub fn split(line: Line, label: Label, taken: [Place]) -> Row {
   var row = Row { last: label }
   while next_on_line(row.last, taken) is some((at, next)) {
-    edit last = row.last
-    end = words_end(last.rest[..at])
-    count = last.rest[end..at].words().count()
-    gaps = columns.gaps(line.typed, last.rest[end..])[..count + 1]
+    rest = row.last.rest
+    end = words_end(rest[..at])
+    count = rest[end..at].words().count()
+    owners = stars.owners(columns.gaps(line.typed, rest[end..])[..count + 1])
+    if owners.is_unclear { row.has_unclear_star = true }
 
-    // Each spaced star belongs to the nearer choice, so only the outer two can tell anything new.
-    var is_last_starred = false, is_next_starred = next.is_starred
-    for star in [1, count].filter(_ => count > 0) {
-      (back, ahead) = (columns.distance(gaps[..star]), columns.distance(gaps[star..]))
-      if back < ahead { is_last_starred = true }
-      if back > ahead { is_next_starred = true }
-      if back == ahead { row.has_unclear_star = true }
-    }
-
-    last.rest = "{last.rest[..end]}{if is_last_starred { " *" } else { "" }}"
-    row.earlier.push(replace(edit row.last, Label { ..next, is_starred: is_next_starred }))
+    var left = Starred(Label { ..row.last, rest: rest[..end] })
+    if owners.is_left { left.add_star() }
+    row.earlier.push(left)
+    row.last = Label { ..next, has_front_star: next.has_front_star or owners.is_right }
   }
 
   row

@@ -24,7 +24,7 @@ pub fn recognize(lines: [Line]) -> Conventions {
       :lettered(label) => {
         awaits_stem = true
         choices.push(label.style)
-        if label.is_starred {
+        if label.has_front_star {
           markings.push(:leading_star)
         } else if label.rest.ends_with("*") {
           markings.push(:trailing_star)

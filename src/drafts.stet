@@ -3,13 +3,13 @@ import ./choice_lines { Tail }
 import ./conventions { Conventions }
 import ./elements
 import ./letters
-import ./lines { Label, Line, Numbered }
+import ./lines { Line, Numbered }
 import ./passage { worded_phrases }
 import ./pointing
 import ./prose
 import ./question { Place, Question }
 import ./references { TypedChoice }
-import ./stars
+import ./stars { Marks, Starred }
 import ./words
 
 pub table Flaw    | message: Str {
@@ -46,26 +46,27 @@ pub fn read(
   // A key is never blank.
   claim if succeeds { result.question.choices.any(choice => choice.is_correct) }
 
-  labels = checked_labels(tail)
-
-  has_other_mark = labels.any(label => label.is_starred or label.rest.ends_with(" *"))
-    or not tail.answers.is_empty()
-  is_habit = conventions.marking == :trailing_star
-  reads_last_stars = not has_other_mark or is_habit and not labels.any(label => label.is_starred)
+  starred = checked_choices(tail)
+  marks = Marks(starred, has_answer_line: not tail.answers.is_empty(), conventions)
 
   // An answer above the choices would be printed on the test.
-  if stars.shows_answer(typed[..tail.start], reads_last_stars) { fail Flaw.out_of_sequence }
+  if stars.shows_answer(typed[..tail.start], marks.counts_touching) { fail Flaw.out_of_sequence }
   stem = stem_of(prefix, typed[..tail.start])
   if stem.is_empty() { fail Flaw.no_stem }
   if cites_question(stem) { fail Flaw.cites_question }
   if passage.is_empty() and pointing.needs_passage(stem) { fail Flaw.lost_passage }
 
   var doubts = tail.doubts
-  if not has_other_mark and not is_habit {
+  if marks.is_guess {
     doubts.push("the star at the end of a choice is taken to mark the answer")
   }
 
-  marked = with_answers(labels.map(label => starred(label, reads_last_stars)), tail.answers)
+  worded = starred.map(choice => TypedChoice {
+    text: choice.wording(marks.counts_touching),
+    is_correct: choice.is_marked(marks.counts_touching),
+  })
+
+  marked = with_answers(worded, tail.answers)
   if marked.any(choice => choice.text.is_empty()) { fail Flaw.empty_choice }
   if marked.any(choice => cites_question(choice.text)) { fail Flaw.cites_question }
 
@@ -97,16 +98,16 @@ pub fn read(
 }
 
 // Returns the choices in alphabetical order, which isn't the order typed if they're in columns.
-fn checked_labels(tail: Tail) -> List<Label> {
-  labels = tail.choices.sorted_by(label => label.place)
-  if labels.size < 2 { fail Flaw.no_choices }
-  for at, label in labels {
-    if label.place != at { fail Flaw.out_of_sequence }
+fn checked_choices(tail: Tail) -> List<Starred> {
+  choices = tail.choices.sorted_by(choice => choice.place)
+  if choices.size < 2 { fail Flaw.no_choices }
+  for at, choice in choices {
+    if choice.place != at { fail Flaw.out_of_sequence }
   }
 
   if tail.is_tangled { fail Flaw.tangled }
   if tail.has_unclear_star { fail Flaw.unclear_star }
-  labels
+  choices
 }
 
 fn stem_of(prefix: Numbered, typed: [Line]) -> Text {
@@ -200,20 +201,6 @@ fn marking_doubts(choices: [TypedChoice], answer_lines: [Text]) -> List<Text> {
   }
 
   doubts
-}
-
-fn starred(label: Label, reads_last_stars: Bool) -> TypedChoice {
-  // In the clean copy, a column such as "S. aureus" would be taken for another choice.
-  keeps_columns = prose.has_columns(label.rest)
-    and label.rest.split_text("  ")[1..].all(cell => lines.label(cell.trim()) is none)
-  text = if keeps_columns { label.rest } else { prose.single_spaced(label.rest) }
-  if stars.ends_in_mark(text, reads_last_stars) {
-    // Any more stars that stand by themselves are marks too.
-    bare = text.trim_end_chars("*")
-    TypedChoice { text: bare[..stars.words_end(bare)], is_correct: true }
-  } else {
-    TypedChoice { text, is_correct: label.is_starred }
-  }
 }
 
 // An answer line may give letters, a choice's words, or a letter and then its words.

@@ -28,7 +28,10 @@ pub type Kind =
 
 // A style is a prefix as it would be typed for the first item, such as "(1)", "Q1:" or "a)".
 pub data Numbered { number: Int, style: Text, rest: Text }
-pub data Label { place: Place, style: Text, is_starred: Bool, rest: Text }
+
+// `rest` is as it's typed. Until a choice has all of its lines, a star at the end of that may yet
+// turn out to be in the middle, so it's left for the stars module.
+pub data Label { place: Place, style: Text, has_front_star: Bool, rest: Text }
 
 pub const comment_mark = "//"
 
@@ -214,17 +217,17 @@ pub fn label(text: Str) -> Label? {
 
   style = "{lead}{if letter is 'a'..='z' { "a" } else { "A" }}{trail}"
   if lead.size + 1 + after.size < text.size {
-    return Label { place, style, is_starred: true, rest: rest.trim() }
+    return Label { place, style, has_front_star: true, rest: rest.trim() }
   }
 
-  Label { place, style, is_starred: false, rest: "" }.with_words(rest.trim())
+  Label { place, style, has_front_star: false, rest: "" }.with_words(rest.trim())
 }
 
 // The words may begin with the answer's star, but the stars of "*Homo sapiens*" are italics.
 pub fn Label.with_words(self, text: Str) -> Label {
   bare = text.trim_start_chars(stars)
-  is_starred = text.starts_with("*") and (bare.starts_with(" ") or not bare.has('*'))
-  Label { ..self, is_starred, rest: if is_starred { bare.trim() } else { text } }
+  has_front_star = text.starts_with("*") and (bare.starts_with(" ") or not bare.has('*'))
+  Label { ..self, has_front_star, rest: if has_front_star { bare.trim() } else { text } }
 }
 
 // Whether it's a heading such as "Chapter 3", whose topic is the whole line.
@@ -241,7 +244,7 @@ pub fn Line.is_deeper_than(self, other: Line) -> Bool { @indent >= other.indent 
 pub fn Line.as_typed(self) -> Text { " ".repeat(@indent) + @text }
 
 pub fn Label.add_wrapped(edit self, wrapped: Str) {
-  if @rest.is_empty() and not @is_starred {
+  if @rest.is_empty() and not @has_front_star {
     self = @with_words(prose.single_spaced(wrapped))
   } else {
     prose.add_wrapped(edit @rest, wrapped)

@@ -16,13 +16,13 @@ test "stems are numbered in many ways" {
 
 test "choices are lettered in many ways" {
   (typed, style) = each(("c. ice", "a."), ("C)ice", "A)"), ("(c) ice", "(a)"), ("C: ice", "A:"))
-  expect kind_of(typed) == :lettered(Label { place: 2, style, is_starred: false, rest: "ice" })
+  expect kind_of(typed) == :lettered(Label { place: 2, style, has_front_star: false, rest: "ice" })
 }
 
 test "a star may be on either side of the letter" {
   expect kind_of(each("*c. ice", "** c. ice", "c*. ice", "c.* ice", "c. *ice"))
-    == :lettered(Label { place: 2, style: "a.", is_starred: true, rest: "ice" })
-  expect label("c. *Homo sapiens*")?.is_starred == false
+    == :lettered(Label { place: 2, style: "a.", has_front_star: true, rest: "ice" })
+  expect label("c. *Homo sapiens*")?.has_front_star == false
 }
 
 test "topics are headed in many ways" {

@@ -360,7 +360,8 @@ fn Open.is_stem_after_stem(
 fn Open.has_choice_below(self, around: Surroundings) -> Bool {
   some(:lettered(next)) = around.upcoming?.kind else return false
   last = @last_label else return next.place > 0
-  next.place > 0 and next.is_starred or next.place == last.place + 1 and next.style == last.style
+  next.place > 0 and next.has_front_star
+    or next.place == last.place + 1 and next.style == last.style
 }
 
 // A stem may have its own "Experiment 1:", so only one that another stem follows begins a passage.
