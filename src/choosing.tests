@@ -1,6 +1,6 @@
 // Runs the real main with the options that choose what goes on a test.
 import server/scenarios { CommandResult, read_file, remove_file, run_command, write_file }
-import ./main
+import ./commands { contents, numbers_on, with_bank, with_files }
 import ./paper { Topic }
 
 const bank = """
@@ -46,26 +46,6 @@ const bank = """
 
   """
 
-fn with_bank(scene: fn()) {
-  scenarios.run(main.main, autostart: false, () => {
-    write_file("bank.txt", bank)
-    scene()
-  })
-}
-
-fn contents(path: Str) -> Text { read_file(path) else panic("{path} is missing") }
-
-// The numbers in bank.txt of a test's questions, which have to be the same on both versions.
-fn numbers_on(folder: Str) -> List<Int> {
-  keys = [1, 2].map(version => {
-    rows = contents("{folder}/key-{version}.txt").lines()[4..]
-    rows.filter_map(row => row.words().get(2)?.to_int()).sorted()
-  })
-
-  expect keys[0] == keys[1]
-  keys[0]
-}
-
 // Makes a test from bank.txt in a new folder, with no warning but that its keys may be alike.
 fn made(folder: Str, options: Str) -> List<Int> {
   result = run_command("make bank.txt --out {folder} {options}")
@@ -80,7 +60,7 @@ fn expect_refusal(options: Str, message: Str) {
 }
 
 test "with no quotas, a test is just what's asked for, and bank.txt is still whole" with scenarios {
-  with_bank(() => {
+  with_bank(bank, () => {
     expect run_command("make bank.txt --out quiz --use 2,4-5 --use 6 --seed 1")
       == CommandResult { stdout: "Wrote 2 versions of 4 questions to quiz (seed 1).\n" }
     expect numbers_on("quiz") == [2, 4, 5, 6]
@@ -92,7 +72,7 @@ test "with no quotas, a test is just what's asked for, and bank.txt is still who
 }
 
 test "a passage is printed once above the questions that it has, or not at all" with scenarios {
-  with_bank(() => {
+  with_bank(bank, () => {
     expect made("ends", "--use 5,3") == [3, 5]
     sheet = contents("ends/test-1.txt")
     expect sheet.count("Potato") == 1 and sheet.contains("Use this for questions 1-2.")
@@ -105,7 +85,7 @@ test "a passage is printed once above the questions that it has, or not at all" 
 
 test "what's asked for counts toward its quota, and only a quota's cut has a warning"
     with scenarios {
-  with_bank(() => {
+  with_bank(bank, () => {
     expect made("one", "--use 4 -t Cells=1") == [4]
     expect made("two", "--use 7 --skip 1-2,4,6 -t Cells=2 -t Forces=2") == [3, 5, 7, 8]
     expect run_command("make bank.txt -o cut --use 4 --skip 1-2 -t Cells=2").stderr
@@ -115,7 +95,7 @@ test "what's asked for counts toward its quota, and only a quota's cut has a war
 }
 
 test "numbers that can't be granted are refused" with scenarios {
-  with_bank(() => {
+  with_bank(bank, () => {
     how = "a list is like 3,7-9, and its ranges go from low to high"
     expect_refusal("--use x", "--use \"x\": {how}")
     expect_refusal("--skip 1 --skip 8-7", "--skip \"8-7\": {how}")
@@ -144,7 +124,7 @@ test "check says how many of each topic are left" with scenarios {
     Forces          3         0     0
 
     """
-  with_bank(() => {
+  with_bank(bank, () => {
     expect run_command("check bank.txt --skip 3-7 --skip 7-8")
       == CommandResult { stdout: bank_line + rows }
     expect run_command("check bank.txt --skip 9") == CommandResult {
@@ -201,7 +181,7 @@ const later = """
   """
 
 fn with_quiz(scene: fn()) {
-  with_bank(() => {
+  with_bank(bank, () => {
     expect made("quiz", "--use 2,4-6 --seed 1") == [2, 4, 5, 6]
     scene()
   })
@@ -344,7 +324,7 @@ test "a folder from before these options can be avoided" with scenarios {
        B. sulfur
 
     """
-  with_bank(() => {
+  with_bank(bank, () => {
     write_file("elements.txt", elements)
     write_file("old/bank.txt", clean_copy)
     write_file("old/key-1.txt", key)
@@ -445,7 +425,7 @@ test "whatever is chosen, the printed sheets keep every rule" (
     extras.map(extra => topics[at].count(id => wanted.has(id)) + Int(extra[at]) % (room + 1)) else 0
   })
 
-  scenarios.run(main.main, autostart: false, () => {
+  with_files([], () => {
     var files = List<Text>(), options = "--seed {seed}"
     for at, text in typed.typed() {
       write_file("bank{at}.txt", text)

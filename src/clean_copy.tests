@@ -1,11 +1,4 @@
-import ./samples { bank_of, biology, chemistry }
-
-fn expect_round_trip(typed: Str) {
-  first = bank_of([typed])
-  again = bank_of([write(first)])
-  expect again.groups == first.groups
-  expect again.comments == first.comments and again.flawed == 0
-}
+import ./samples { bank_of, biology, chemistry, read_checked }
 
 test "the clean copy has one style" {
   typed = """
@@ -47,7 +40,7 @@ test "the clean copy has one style" {
 }
 
 test "the clean copy reads back as the same bank" {
-  expect_round_trip(each(biology, chemistry, "", "1.\n    A    B\n  1    2\nWhy?\n*a. x\nb. y"))
+  _ = read_checked(each(biology, chemistry, "", "1.\n    A    B\n  1    2\nWhy?\n*a. x\nb. y"))
 }
 
 // Each line is lost, doubled or left without its indent, in turn.
@@ -60,7 +53,7 @@ test "so does that of a bank with a slip in it" {
     else => typed[at] = "{typed[at].trim()}"
   }
 
-  expect_round_trip(typed.join("\n"))
+  _ = read_checked(typed.join("\n"))
 }
 
 // These are meant to confuse the reader, in any order.
@@ -119,21 +112,21 @@ const odd_lines: List<Text> = [
 ]
 
 test "and that of any jumble of lines" (picks: List<u8>) {
-  expect_round_trip(picks.map(pick => odd_lines[Int(pick) % odd_lines.size]).join("\n"))
+  _ = read_checked(picks.map(pick => odd_lines[Int(pick) % odd_lines.size]).join("\n"))
 }
 
 test "and that of a bank with any byte changed" (position: u16, byte: u8) {
   var bytes = copy (biology + chemistry).bytes
   bytes[Int(position) % bytes.size] = max(byte, 1)  // A file with a zero in it is refused.
-  expect_round_trip(bytes.utf8_lossy())
+  _ = read_checked(bytes.utf8_lossy())
 }
 
 test "a note that mentions questions stays a note" {
-  expect_round_trip("1. Why?\n*a. x\nb. y\nNote = hard,\nlike the next\nquestion")
+  _ = read_checked("1. Why?\n*a. x\nb. y\nNote = hard,\nlike the next\nquestion")
 }
 
 test "a number after a passage's new numbers isn't taken for one of them" {
-  expect_round_trip("For #6-7, 3 beans are planted.\n6. Why?\n*a. x\nb. y\n7. How?\n*a. x\nb. y")
+  _ = read_checked("For #6-7, 3 beans are planted.\n6. Why?\n*a. x\nb. y\n7. How?\n*a. x\nb. y")
 }
 
 test "a passage reads back the same, whatever follows its numbers" {
@@ -141,7 +134,7 @@ test "a passage reads back the same, whatever follows its numbers" {
   link = each(", ", " - ", " and ", " & ", ": ")
   second = each("*a. x\nb. y", "a. x\nb. y")  // With no answer, only one question is left.
   questions = "26. Why?\n*a. x\nb. y\n27. How?\n{second}\n28. Who?\n*a. x\nb. y"
-  expect_round_trip("{heading}{link}{each(1, 2, 3, 20)} beans are planted.\n{questions}")
+  _ = read_checked("{heading}{link}{each(1, 2, 3, 20)} beans are planted.\n{questions}")
 }
 
 test "a choice with a column, a stray bracket or two stars reads back the same" {
@@ -152,14 +145,14 @@ test "a choice with a column, a stray bracket or two stars reads back the same" 
     "Both (A) and  B)",
     "zinc * *",
   )
-  expect_round_trip("1. Why?\na. tin\nb. iron\n*c. {last}")
+  _ = read_checked("1. Why?\na. tin\nb. iron\n*c. {last}")
 }
 
 const odd_words: List<Text> = ["tin", "   ", "D.", "S. aureus", "*", "(A) and", "B)", "(B))", "("]
 
 test "so does a choice that's any jumble of words" {
   last = "{each(odd_words)} {each(odd_words)} {each(odd_words)}"
-  expect_round_trip("1. Why?\n*a. tin\nb. iron\nc) {each("", "both ", "\n   ")}{last}")
+  _ = read_checked("1. Why?\n*a. tin\nb. iron\nc) {each("", "both ", "\n   ")}{last}")
 }
 
 const talk: List<Text> = [
@@ -169,5 +162,5 @@ const talk: List<Text> = [
 test "and one that's any jumble of talk about choices" (picks: [u8; 5], has_none: Bool) {
   last = picks.map(pick => talk[Int(pick) % talk.size]).join(" ")
   second = if has_none { "None of the above" } else { "iron" }
-  expect_round_trip("1. Why?\n*a. tin\nb. {second}\nc. zinc\nd. {last}")
+  _ = read_checked("1. Why?\n*a. tin\nb. {second}\nc. zinc\nd. {last}")
 }

@@ -1,3 +1,5 @@
+import ./samples
+
 fn draft_of(typed: Str) -> Draft {
   found = lines.read_all(typed.split(';').map(line => "{line}"))
   :numbered(prefix) = found[0].kind else panic("the first line is a stem")
@@ -8,9 +10,7 @@ fn draft_of(typed: Str) -> Draft {
 // The stem and the choices, with a star before each answer.
 fn summary(typed: Str) -> Text {
   found = draft_of(typed).question
-  choices =
-    found.choices.map(choice => (if choice.is_correct { "*" } else { "" }) + choice.wording())
-  "{found.stem} {choices.join("|")}"
+  "{found.stem} {samples.starred(found).join("|")}"
 }
 
 test "an answer may be marked in many ways" {

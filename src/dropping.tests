@@ -1,5 +1,5 @@
 import ./references { TypedChoice }
-import ./samples { bank_of }
+import ./samples { bank_of, starred }
 
 // `texts` has bars between its choices, and a star before each that's right.
 fn question_of(texts: Str, stem: Str = "Which?") -> Question {
@@ -9,17 +9,11 @@ fn question_of(texts: Str, stem: Str = "Which?") -> Question {
   Question { stem, choices: references.choices(typed, stem) }
 }
 
-fn texts_of(asked: Question) -> Text {
-  asked.choices
-    .map(choice => "{if choice.is_correct { "*" } else { "" }}{choice.wording()}")
-    .join("|")
-}
-
 // Everything that 200 tries leave of a question.
 fn outcomes(texts: Str, limit: Limit, stem: Str = "Which?") -> List<Text> {
   asked = question_of(texts, stem)
   var rng = random.new(1)
-  Set.of(List.filled_by(200, _ => texts_of(from_question(asked, "", limit, edit rng))))
+  Set.of(List.filled_by(200, _ => starred(from_question(asked, "", limit, edit rng)).join("|")))
     .keys()
     .sorted()
 }
@@ -64,7 +58,7 @@ test "a letter that isn't rewritten has the same choice behind it" {
 test "so has one in a passage" {
   typed = "In question 1, choice B is frozen.\n1. Which?\na. tin\nb. ice\nc. air\n*d. oil"
   var rng = random.new(1)
-  expect texts_of(from_groups(bank_of([typed]).groups, 2, edit rng)[0].questions[0])
+  expect starred(from_groups(bank_of([typed]).groups, 2, edit rng)[0].questions[0]).join("|")
     == "tin|ice|*oil"
 }
 

@@ -1,6 +1,6 @@
 // Runs the real main with --choices.
 import server/scenarios { CommandResult, read_file, run_command, write_file }
-import ./main
+import ./commands { contents, numbers_on, with_bank, with_files }
 import ./paper { Topic }
 import ./samples { biology, chemistry }
 
@@ -32,15 +32,6 @@ const bank = """
   c. distance
 
   """
-
-fn with_bank(typed: Str, scene: fn()) {
-  scenarios.run(main.main, autostart: false, () => {
-    write_file("bank.txt", typed)
-    scene()
-  })
-}
-
-fn contents(path: Str) -> Text { read_file(path) else panic("{path} is missing") }
 
 fn make(options: Str) -> CommandResult { run_command("make bank.txt --out {options}") }
 
@@ -145,12 +136,6 @@ test "a passage's questions lose choices too, and a flawed question's aren't cou
   })
 }
 
-// The numbers in bank.txt of a test's questions.
-fn numbers_on(folder: Str) -> List<Int> {
-  rows = contents("{folder}/key-1.txt").lines()[4..]
-  rows.map(row => row.words().get(2)?.to_int() else panic("a number")).sorted()
-}
-
 test "a seed picks the same questions as without it, and repeats the same sheets" with scenarios {
   options = "-t Cells=2 -t chemistry=3 --seed {each(1..=5)}"
   with_bank(biology, () => {
@@ -173,7 +158,7 @@ test "the printed sheets keep every rule, and every version loses the same choic
 ) with scenarios {
   limit = 2 + Int(extra) % 4
   ids = Topic.all.flat_map(topic => typed.ids_in(topic))
-  scenarios.run(main.main, autostart: false, () => {
+  with_files([], () => {
     var command = "make -o quiz --seed {seed} --choices {limit}"
     for at, text in typed.typed() {
       write_file("bank{at}.txt", text)

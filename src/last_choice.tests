@@ -1,7 +1,7 @@
 // "None of the above" is last on every version, and moving it there changes no other choice.
 import random
 import ./question { Choices }
-import ./samples { dealt, is_never_changed, read_checked }
+import ./samples { dealt, is_never_changed, read_checked, spelled_out }
 import ./versions { Dealer }
 
 const metals: List<Text> = ["tin", "iron", "zinc", "lead", "gold"]
@@ -164,16 +164,14 @@ test "other letters, and letters beside other words, still follow their choices"
   versions = dealt(typed)
   expect versions.any(printed => printed[4] != named)
   for printed in versions {
-    expect named_by(printed[4], printed) == named_by(named, typed.split('|').map(text => "{text}"))
+    expect spelled_out(printed[4], printed).sorted()
+      == spelled_out(named, typed.split('|').map(text => "{text}")).sorted()
   }
-}
-
-fn named_by(wording: Str, all: [Text]) -> List<Text> {
-  wording.words().filter(word => word.size == 1).map(word => all[word[0] - 'A']).sorted()
 }
 
 test "letters that become symbols when a \"none\" is moved keep their meaning, and read back" {
   for printed in dealt("None of the above|Li|Na|Mg|Al|C and D") {
-    expect named_by(printed[4], printed) == ["Mg", "Na"] and printed[5] == "None of the above"
+    expect spelled_out(printed[4], printed).sorted() == ["Mg", "Na", "and"]
+      and printed[5] == "None of the above"
   }
 }

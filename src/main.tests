@@ -2,17 +2,15 @@
 import server/scenarios {
   CommandResult, check_all_or_nothing, check_concurrent, read_file, run_command, write_file,
 }
+import ./commands { contents, with_files }
 import ./paper { Topic }
 import ./samples { biology, chemistry }
 
-fn with_banks(scene: fn()) {
-  scenarios.run(main, autostart: false, () => {
-    write_file("biology.txt", biology)
-    write_file("chemistry.txt", chemistry)
-    write_file("flawed.txt", "1. Why?\na. x\nb. y\n2. How?\n*a. x\nb. y\n")
-    scene()
-  })
-}
+const banks: List<(Text, Text)> = [
+  ("biology.txt", biology),
+  ("chemistry.txt", chemistry),
+  ("flawed.txt", "1. Why?\na. x\nb. y\n2. How?\n*a. x\nb. y\n"),
+]
 
 test "check shows each file's conventions, and the topics" with scenarios {
   expected = """
@@ -25,13 +23,13 @@ test "check shows each file's conventions, and the topics" with scenarios {
     chemistry          5         1
 
     """
-  with_banks(() => {
+  with_files(banks, () => {
     expect run_command("check biology.txt chemistry.txt") == CommandResult { stdout: expected }
   })
 }
 
 test "a flawed question is reported, and the exit code is 1" with scenarios {
-  with_banks(() => {
+  with_files(banks, () => {
     result = run_command("check flawed.txt")
     expect result.exit_code == 1 and result.stdout.starts_with("flawed.txt: 1 question,")
     expect result.stderr.lines() == [
@@ -46,7 +44,7 @@ fn refusal(message: Str) -> CommandResult {
 }
 
 test "a file that can't be read stops the command" with scenarios {
-  with_banks(() => {
+  with_files(banks, () => {
     write_file("bank.docx", "PK\u{0}")
     expect run_command("check biology.txt gone.txt") == refusal("gone.txt: no such file or folder")
     expect run_command("check bank.docx")
@@ -56,7 +54,7 @@ test "a file that can't be read stops the command" with scenarios {
 }
 
 test "cleaning a clean copy changes nothing" with scenarios {
-  with_banks(() => {
+  with_files(banks, () => {
     first = run_command("clean biology.txt chemistry.txt flawed.txt")
     expect first.exit_code == 1 and first.stdout.contains("\n// 1. Why?\n")
     write_file("clean.txt", first.stdout)
@@ -64,10 +62,8 @@ test "cleaning a clean copy changes nothing" with scenarios {
   })
 }
 
-fn contents(path: Str) -> Text { read_file(path) else panic("{path} is missing") }
-
 test "make writes each version's test and key, and the clean copy" with scenarios {
-  with_banks(() => {
+  with_files(banks, () => {
     expect run_command(
       "make biology.txt chemistry.txt -o quiz -t cells=4 -t chemistry=3 -n 3 --seed 7 --title 'Unit 1'"
     ) == CommandResult { stdout: "Wrote 3 versions of 7 questions to quiz (seed 7).\n" }
@@ -83,7 +79,7 @@ test "make writes each version's test and key, and the clean copy" with scenario
 }
 
 test "the seed on a key repeats its run, even from the clean copy" with scenarios {
-  with_banks(() => {
+  with_files(banks, () => {
     expect run_command("make biology.txt -o first -t Cells=3").exit_code == 0
     (_, some(after)) = contents("first/key-1.txt").cut_text("(seed ") else panic("it has a seed")
     expect run_command(
@@ -111,14 +107,14 @@ test "a seed on an old key still gives the same versions" with scenarios {
     ("--seed 7 -t chemistry=3 -t Cells=4", "9D 1A 10C 4A 5C 6D 13C", "13C 9D 1B 10C 4A 5B 6D"),
     ("--seed 8 -t Cells=5 -t Nutrition=1", "7B 4A 5A 6D 1A 3C", "7B 3C 4D 5A 6D 1A"),
   )
-  with_banks(() => {
+  with_files(banks, () => {
     expect run_command("make biology.txt chemistry.txt -o quiz {options}").exit_code == 0
     expect key_in_brief("quiz/key-1.txt") == first and key_in_brief("quiz/key-2.txt") == second
   })
 }
 
 test "make says when it has had to compromise" with scenarios {
-  with_banks(() => {
+  with_files(banks, () => {
     write_file(
       "ice.txt",
       "Questions 1-2 refer to ice.\n1. Cold?\n*a. Yes\nb. No\n2. Wet?\n*a. Yes\nb. No",
@@ -135,7 +131,7 @@ test "make says when it has had to compromise" with scenarios {
 }
 
 test "make writes nothing if it can't do what's asked" with scenarios {
-  with_banks(() => {
+  with_files(banks, () => {
     write_file("empty.txt", "")
     expect run_command("make empty.txt -o quiz") == refusal("there are no usable questions")
     expect run_command("make biology.txt -o quiz -t Cells=7")
@@ -153,7 +149,7 @@ test "make writes nothing if it can't do what's asked" with scenarios {
 }
 
 test "nothing is ever overwritten" with scenarios {
-  with_banks(() => {
+  with_files(banks, () => {
     expect run_command("make biology.txt -o quiz").exit_code == 0
     key = contents("quiz/key-1.txt")
     for out in ["quiz", "biology.txt"] {
@@ -166,16 +162,17 @@ test "nothing is ever overwritten" with scenarios {
 }
 
 test "a crash or a failing disk leaves the whole folder or none of it" with scenarios {
-  with_banks(() => check_all_or_nothing("make biology.txt -o quiz -n 1 --seed 1"))
+  with_files(banks, () => check_all_or_nothing("make biology.txt -o quiz -n 1 --seed 1"))
 }
 
 test "two runs at once never mix their tests and keys" with scenarios {
-  with_banks(
+  with_files(
+    banks,
     () => check_concurrent(
       "make biology.txt -o quiz -n 1 --seed 1",
       "make biology.txt -o quiz -n 1 --seed 2",
       busy: ["busy"],
-    )
+    ),
   )
 }
 
@@ -186,7 +183,7 @@ test "the printed sheets keep every rule, however the banks were typed" (
 ) with scenarios {
   available = Topic.all.map(topic => typed.ids_in(topic))
   quotas = List.filled_by(3, at => Int(wanted[at]) % (available[at].size + 1))
-  scenarios.run(main, autostart: false, () => {
+  with_files([], () => {
     var command = "make -o quiz --seed {seed}"
     for at, text in typed.typed() {
       write_file("bank{at}.txt", text)
@@ -215,7 +212,7 @@ test "the printed sheets keep every rule, however the banks were typed" (
 }
 
 fn expect_quota_for(topic: Str) {
-  with_banks(() => {
+  with_files(banks, () => {
     write_file("laws.txt", "Topic: {topic}\n1. Why?\n*a. x\nb. y\n")
     expect run_command("make laws.txt biology.txt -o quiz --seed 1 '--topic={topic}=1'")
       == CommandResult { stdout: "Wrote 2 versions of 1 question to quiz (seed 1).\n" }

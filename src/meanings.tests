@@ -2,7 +2,7 @@
 import random
 import ./bank { Bank }
 import ./dropping
-import ./samples { dealt, is_never_changed, listed, read_checked }
+import ./samples { dealt, is_never_changed, listed, read_checked, spelled_out }
 
 test "an answer's own words aren't relettered" {
   last = each(
@@ -90,13 +90,6 @@ test "they stay so when a \"none\" is moved, while \"both c and a\" isn't an ord
     == ["steam", "ice", "water", "A, C, B", "*B, C, A", "none of the above"]
   expect listed(read_checked("1. Metals?\na. iron\nb. neon\nc. zinc\n*d. both c and a"))
     == ["iron", "neon", "zinc", "*both A and C"]
-}
-
-// What a choice says, with each letter replaced by the choice that it names.
-fn spelled_out(wording: Str, all: [Text]) -> List<Text> {
-  wording.replace(",", "").words().map(word => {
-    if word.size == 1 { copy all[word[0] - 'A'] } else { "{word}" }
-  })
 }
 
 test "a question's lists keep their order on every version, if any isn't alphabetical" {

@@ -3,7 +3,7 @@ import random
 import ./bank { Bank, Source }
 import ./clean_copy
 import ./decoding
-import ./question
+import ./question { Question }
 import ./versions { Dealer }
 
 // The files are named file1, file2 and so on, and so are their first topics.
@@ -47,11 +47,19 @@ pub fn is_never_changed(typed: Str) -> Bool {
   dealt(typed).all(printed => printed.join("|") == typed)
 }
 
-// The first question's choices, with a star before each answer.
-pub fn listed(found: Bank) -> List<Text> {
-  found.groups[0].questions[0].choices.map(
-    choice => (if choice.is_correct { "*" } else { "" }) + choice.wording()
-  )
+// The choices as they're printed, with a star before each answer.
+pub fn starred(asked: Question) -> List<Text> {
+  asked.choices.map(choice => (if choice.is_correct { "*" } else { "" }) + choice.wording())
+}
+
+// The same, for a bank's first question.
+pub fn listed(found: Bank) -> List<Text> { starred(found.groups[0].questions[0]) }
+
+// What a choice says, with each letter replaced by the choice that it names.
+pub fn spelled_out(wording: Str, all: [Text]) -> List<Text> {
+  wording.replace(",", "").words().map(word => {
+    if word.size == 1 { copy all[word[0] - 'A'] } else { "{word}" }
+  })
 }
 
 pub const biology: Str = embed "../examples/biology.txt"

@@ -1,10 +1,9 @@
 // Runs the real main on small banks that each bring several rules together.
-import server/scenarios { run_command, write_file }
-import ./main
+import server/scenarios { run_command }
+import ./commands { with_bank, with_files }
 
 fn expect_clean_copy(typed: Str, expected: Str, warning: Str = "") {
-  scenarios.run(main.main, autostart: false, () => {
-    write_file("bank.txt", typed)
+  with_bank(typed, () => {
     result = run_command("clean bank.txt")
     expect result.exit_code == 0 and result.stdout == expected and result.stderr.contains(warning)
   })
@@ -97,9 +96,7 @@ test "two files share a topic and a passage, and a repeat is used once" with sce
     Metals          3         1
 
     """
-  scenarios.run(main.main, autostart: false, () => {
-    write_file("fall.txt", fall)
-    write_file("spring.txt", spring)
+  with_files([("fall.txt", fall), ("spring.txt", spring)], () => {
     result = run_command("check fall.txt spring.txt")
     expect result.exit_code == 0 and result.stdout == expected
     expect result.stderr.contains("repeats fall.txt:2")
@@ -302,8 +299,7 @@ test "a quota cuts a passage short, and its folder is never written again" with 
     *a. the track
     b. the air
     """
-  scenarios.run(main.main, autostart: false, () => {
-    write_file("bank.txt", typed)
+  with_bank(typed, () => {
     first = run_command("make bank.txt --out quiz --topic 'f = ma=2' --versions 1 --seed 1")
     expect first.exit_code == 0 and first.stderr.contains("only some")
     expect first.stdout == "Wrote 1 version of 2 questions to quiz (seed 1).\n"
