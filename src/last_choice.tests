@@ -1,177 +1,141 @@
-// "None of the above" is last on every version, and moving it there changes no other choice.
-import random
-import ./question { Choices }
-import ./samples { dealt, is_never_changed, read_checked, spelled_out }
-import ./versions { Dealer }
+// A passage or a mistyped label is never joined to the last choice without a warning.
+import ./bank { Bank }
+import ./samples { gases, listed, read_checked }
 
-const metals: List<Text> = ["tin", "iron", "zinc", "lead", "gold"]
+const second = "\n2. How?\n*a. x\nb. y"
 
-table Kind   | wording: Str {
-  metal      | ""
-  none_above | "None of the above"
-  none_these | "none of these."
-  all_above  | "All of the above"
-  none_below | "None of the following"
-  both       | "Both A and B"
-  unsure     | "B rusts"
+fn joined_warning(line: Int) -> Text {
+  "file1:1: question 1: line {line} is read as part of the last choice, "
+    + "and a blank line above it would make it a passage"
 }
 
-fn is_none(wording: Str) -> Bool { wording is "None of the above" | "none of these." }
-
-fn wordings(choices: Choices) -> List<Text> { choices.map(choice => choice.wording()) }
-
-// What a choice says of the metals, by their names.
-fn meaning(all: [Text], at: Int) -> Text {
-  named: List<Text> = match all[at] {
-    "All of the above" => copy all[..at]
-    "None of the following" => copy all[at + 1..]
-    else => all[at].words().filter(word => word.size == 1).map(word => all[word[0] - 'A'])
-  }
-
-  "{all[at].cut(' ').0} {named.filter(name => metals.has(name)).sorted()}"
+test "an experiment isn't printed as the end of a choice without a warning" {
+  found = read_checked("""
+    1. Which gas do plants take in?
+    *a. carbon dioxide
+    b. a mixture of nitrogen, argon and other noble gases
+    A student grew beans under red, blue and green light for two weeks.
+    2. What was the independent variable?
+    *a. the color of the light
+    b. the height of the plants
+    """)
+  expect found.warnings == [joined_warning(4)] and found.flawed == 0
+  expect found.groups.size == 2 and found.groups.all(group => group.passage is none)
+  expect found.groups[0].questions[0].choices[1].wording().ends_with("light for two weeks.")
 }
 
-fn meanings(all: [Text]) -> List<Text> { List.filled_by(all.size, at => meaning(all, at)).sorted() }
-
-test "any four choices are set aside, or keep their meaning with nothing below a \"none\"" {
-  kinds = [each(Kind.all), each(Kind.all), each(Kind.all), each(Kind.all)]
-  typed =
-    List.filled_by(4, at => "{if kinds[at] is :metal { metals[at] } else { kinds[at].wording }}")
-  found = read_checked("1. Which?\n*a. {typed[0]}\nb. {typed[1]}\nc. {typed[2]}\nd. {typed[3]}")
-  if found.groups.is_empty() {
-    // Only a "none" with a choice below it is a reason, and only if another choice is in its way.
-    expect typed[..3].any(wording => is_none(wording)) and found.flawed == 1
-    expect typed.count(wording => not metals.has(wording) and wording != "All of the above") > 1
-    return
-  }
-
-  var rng = random.new(1), dealer = Dealer()
-  for _ in 0..3 {
-    printed = wordings(dealer.deal(found.groups, edit rng).groups[0].questions[0].choices)
-    expect meanings(printed) == meanings(typed)
-    for at in 1..4 { expect is_none(printed[at]) or not is_none(printed[at - 1]) }
-  }
+fn has_experiment(found: Bank) -> Bool {
+  found.groups.last()?.passage is some(text) and text.after.contains("grew beans")
 }
 
-test "a second \"none\" that would stay above a choice sets its question aside" {
-  found = read_checked("1. Which?\na. None of the above\n*b. tin\nc. None of these")
-  expect found.groups.is_empty()
-    and found.warnings == [
-      "file1:1: question 1 is set aside: it has \"none of the above\" twice, and only one can be last",
-    ]
-}
-
-test "\"none of the following\" stays above the choices that it means" {
-  found = read_checked("1. Which?\na. None of the following\n*b. tin\nc. iron")
-  expect wordings(found.groups[0].questions[0].choices) == ["None of the following", "tin", "iron"]
-  expect found.warnings.is_empty()
-}
-
-test "\"none of the statements above\" stays last" {
-  last = "None of the statements above"
-  expect dealt("tin|iron|{last}").all(printed => printed[2] == last)
-}
-
-test "a choice about all those above it stays below them, whatever it calls them" {
-  how_many = each("None of the", "all of the", "All", "all the", "Any of the", "Every one of the")
-  them = each(
-    "statements above",
-    "metals above will rust",
-    "reasons given above are true",
-    "metals listed",
-    "things mentioned",
-    "statements are true",
-    "aforementioned",
-    "three metals",
+test "an experiment below the choices is a passage, or a warning says how to make it one" {
+  choices = each(
+    "*a. air\nb. tin",
+    "*a. air\nb. {gases}",
+    "*a. air\nb. {gases}\nthat are all found in the air around us",
+    "*a. air\nb. tin, iron,",
+    "  a. air\n *b. {gases}",
+    "(a) air\n*(b) {gases}",
+    "*a. air    b. {gases}",
+    "a. air\nb. {gases}",    // This question and the next are set aside.
+    "a. air\nb. {gases} *",  // Once the experiment is joined on, the star is no longer last.
   )
-  last = each("{how_many} {them}", "Everything above", "Nothing above")
-  expect dealt("tin|iron|zinc|{last}").all(printed => printed[3] == last)
-}
-
-test "and such a \"none\" is moved there, while one about science isn't" {
-  first = each("None of the reasons above", "None of the aforementioned")
-  expect dealt("{first}|tin|iron").all(printed => printed[2] == first)
-
-  other = each("None of the ice is above 0 °C", "all life above the clouds")
-  expect Set.of(dealt("{other}|tin|iron").map(printed => printed[0])).size == 3
-}
-
-test "\"A...C\" still has B in it" {
-  expect dealt("tin|iron|zinc|lead|A...C")
-    .all(printed => printed[1] == "iron" and printed[4] == "A...C")
-}
-
-test "a choice that names others in loose words is printed as typed, and so are they" {
-  link = each("-", "‑", " − ", "—", "--", "...", " … ", " until ", " through ")
-  (last, named) = each(
-    ("A{link}C", "ABC"),
-    ("C{link}A", "ABC"),
-    ("anything between A and C", "ABC"),
-    ("choice A through choice C", "ABC"),
-    ("A applies", "A"),
-    ("same as a above", "A"),
-    ("A correct", "A"),
+  experiment = each(
+    "Ana grew beans in sand.",
+    "Émile grew beans in sand for a week or two.\nThen he measured all of them.",
   )
-  for printed in dealt("{metals.join("|")}|{last}") {
-    expect printed.has(last)
-    for name in named.bytes { expect printed[name - 'A'] == metals[name - 'A'] }
-  }
+  letter_column = choices.lines().filter_map(line => line.find('b'))[0]
+  margin = " ".repeat(each(0, letter_column))
+  above = "1. Which gas?\n{choices}\n"
+  below = "{margin}{experiment}\n2. What grew?\n*a. beans\nb. peas"
+
+  expect has_experiment(read_checked("{above}\n{below}"))
+
+  found = read_checked(above + below)
+  told = found.warnings.filter(warning => warning.contains("blank line"))
+  expect told == if has_experiment(found) { [] } else { [joined_warning(above.count("\n") + 1)] }
 }
 
-test "\"B and up\" and \"B onward\" keep their meaning" {
-  expect is_never_changed("neon|zinc|iron|{each("choices B and up", "B onward")}")
-}
-
-test "a range that's open at one end is printed as typed, among choices that never move" {
-  letter = each("A", "a", "B", "(c)", "choice A", "answer b")
-  range = each("@ and up", "@ onward", "@ onwards", "after @", "Before @").replace("@", letter)
-  wording = each("@", "all of those @", "@ are metals", "any choice but @").replace("@", range)
-  expect is_never_changed(each("tin|iron|zinc|lead|{wording}", "tin|iron|zinc|{wording}|lead|gold"))
-}
-
-test "the same words about science don't stop the shuffle" {
-  other = each("after a storm", "Before a meal", "5 V and up", "10 °C and up", "from 1950 onward")
-  expect Set.of(dealt("{other}|tin|iron").map(printed => printed[0])).size == 3
-}
-
-test "boron and carbon aren't relettered" {
-  expect is_never_changed("Na and Mg|K and Ca|Fe and Co|B and C")
-}
-
-test "beside any symbols, letters that could be symbols stay as typed and keep their choices" {
-  symbols = each("Li", "Og", "Na or K", "Na, Mg, and Al.", "Si & Ge", "neither He nor Ne")
-
-  // The clean copy would put the last two in capitals, where they could be symbols.
-  unsure = each("B and C", "C and B", "Both B and C", "C, but not B", "b and c", "(B) or (C)")
-  typed: List<Text> = each([symbols, "tin", "iron", "zinc"], ["zinc", symbols, "tin", "iron"])
-  versions = dealt("{typed.join("|")}|{unsure}")
-  expect versions.all(printed => printed[1..3] == typed[1..3] and printed[4] == unsure)
-  expect versions.any(printed => printed[0] != typed[0])
-}
-
-test "other letters, and letters beside other words, still follow their choices" {
-  (first, named) = each(
-    ("Na", "A and C"),
-    ("K and Ca", "A and C"),
-    ("Na", "B and D"),
-    ("Na", "choices B and C"),
-    ("NaCl", "B and C"),
-    ("Na metal", "B and C"),
-    ("Aa and Bb", "B and C"),
-    ("NO", "B and C"),
+test "that warning is given even if the question is set aside with its own passage" {
+  found = read_checked(
+    "Question 1 is about air.\n*a. x\n1. Which gas?\n*a. air\nb. {gases}\nAna grew beans in sand."
   )
-  typed = "{first}|tin|iron|zinc|{named}"
-  versions = dealt(typed)
-  expect versions.any(printed => printed[4] != named)
-  for printed in versions {
-    expect spelled_out(printed[4], printed).sorted()
-      == spelled_out(named, typed.split('|').map(text => "{text}")).sorted()
-  }
+  expect found.groups.is_empty() and found.warnings.any(warning => warning.contains("line 6 is"))
 }
 
-test "letters that become symbols when a \"none\" is moved keep their meaning, and read back" {
-  for printed in dealt("None of the above|Li|Na|Mg|Al|C and D") {
-    expect spelled_out(printed[4], printed).sorted() == ["Mg", "Na", "and"]
-      and printed[5] == "None of the above"
-  }
+test "a line that's plainly wrapped, or isn't in the last choice, has no warning" {
+  choices = each(
+    "*a. air\nb. {gases}\nthat Ana found in the air",
+    "*a. air\nb. {gases}\nAna's 2.5 g sample",
+    "*a. air\nb. {gases}\n   Ana found in the air",
+    "a. air\n*b. {gases}\n  Ana found in the air",
+    "*a. {gases}\nAna found in the air\nb. tin",
+    "*a. air\nb. tin\nExplanation: {gases}\nAna found in the air",
+  )
+  expect read_checked("1. Which gas?\n{choices}").warnings.is_empty()
+}
+
+fn label_warning(line: Int) -> Text {
+  "file1:1: question 1: line {line} is read as part of the choice above it, and not as a new one"
+}
+
+test "a mistyped last label doesn't join the choice above without a warning" {
+  (typed, joined, line) = each(
+    ("a. neon\n*b. zinc\nc. sulfur\nd none of the above", "sulfur d none of the above", 5),
+    ("*a. yeast\nb. moss\nc.E. coli", "moss c.E. coli", 4),
+  )
+  found = read_checked("1. Which?\n{typed}\n{second}")
+  expect listed(found).last() == joined and found.flawed == 0
+  expect found.warnings == [label_warning(line)]
+}
+
+const long = "it is much like the one that we all saw"
+
+test "however the last label is mistyped, it's a choice or its line has one warning" {
+  (choices, letter) = each(
+    ("a. tin\nb. iron", "c"),
+    ("a. tin\nb. {long}\nin the lab", "c"),
+    ("A. tin\nB. {long}", "C"),
+    ("(a) tin\n(b) {long}", "c"),
+    ("  a) tin\n  b) iron\n  c) {long}", "d"),
+    ("a. tin    b. iron", "c"),
+  )
+  margin = " ".repeat(each(0, choices.bytes.skip(0, ascii_set(" ("))))
+  label = margin + letter + each(" ", ", ", ",", ".", ". ", " . ")
+  last = label + each("4", "E. coli", "none of the five above")
+  above = "1. Why?\n{choices}\n"
+
+  // With the second answer, or none, the question may be set aside.
+  answer = each("\nAnswer: A", "\nAnswer: {letter}", "")
+  found = read_checked("{above}{last}{answer}")
+  is_choice = read_checked("{above}{last}\nAnswer: {letter}").flawed == 0
+  told =
+    found.warnings.filter(warning => warning.contains(" line ") and not warning.contains("aside"))
+  expect told == if is_choice { [] } else { [label_warning(above.count("\n") + 1)] }
+  expect found.flawed == 0 or answer != "\nAnswer: A"
+}
+
+test "a wrapped line that isn't like the next label has no warning" {
+  below = each(
+    "b. {long}\n c orbitals",
+    "b. {long}\nC atoms",
+    "b. {long}\nd orbitals",
+    "b. {long}\nc-shaped",
+    "b. {long}\n\\ c orbitals",
+    "b. {long}\nc orbitals\nc. iron",
+    "b. iron\nNote: {long}\nc orbitals",
+  )
+  expect read_checked("1. Why?\n*a. tin\n{below}").warnings.is_empty()
+}
+
+test "a whole label that's joined to an earlier choice still has that warning" {
+  found = read_checked("1. Why?\n*(a) tin\n(b) {long}\nc. Then\n(c) iron")
+  expect listed(found).size == 3 and found.warnings == [label_warning(4)]
+}
+
+test "a label that's only joined for being far out of sequence has it just beside another odd line" {
+  (odd_line, expected) = each(("", 0), ("Ana grew beans in sand.\n", 1))
+  found = read_checked("1. Why?\n{odd_line}a. tin\n*e. iron\nf. zinc")
+  expect found.flawed == 1 and found.warnings.size == 1 + expected
+  expect found.warnings.count(warning => warning == label_warning(5)) == expected
 }

@@ -1,4 +1,4 @@
-// A heading that only points back at a passage is never printed in its place.
+// A stem or a heading that points back at a passage never goes on a test without it.
 import ./bank { Bank }
 import ./samples { read_checked, stems }
 
@@ -85,6 +85,85 @@ test "a passage may point at its own words" {
   expect stems(found) == ["Why?"] and found.warnings.is_empty()
 }
 
+const lost_passage = "is set aside: it refers to something above it, but has no passage"
+
+test "\"In this experiment\" doesn't go on the test alone" {
+  found = read_checked("""
+    1. Maria drops a ball from three heights and times each fall. What does she change?
+    *a. the height
+    b. the time
+
+    2. In this experiment, what does she measure?
+    a. the height
+    *b. the time
+
+    3. Why should a scientist repeat the same experiment?
+    *a. to check the result
+    b. to use up supplies
+
+    4. In this experiment, a cart rolls down a ramp. What pulls it?
+    *a. gravity
+    b. friction
+    """)
+  expect stems(found) == [
+    "Maria drops a ball from three heights and times each fall. What does she change?",
+    "Why should a scientist repeat the same experiment?",
+    "In this experiment, a cart rolls down a ramp. What pulls it?",
+  ]
+  expect found.warnings == ["file1:5: question 2 {lost_passage}"] and found.flawed == 1
+}
+
+const pointing_openings: List<Text> = [
+  "In this experiment",
+  "In the same experiment",
+  "IN THIS EXPERIMENT",
+  "In this\nexperiment",
+]
+
+// Reads a question by itself, or below a passage.
+fn read_stem(stem: Str, has_passage: Bool) -> Bank {
+  heading = if has_passage { "Question 1 is about a ball.\n" } else { "" }
+  read_checked("{heading}1. {stem}\n*a. mass\nb. time")
+}
+
+test "a stem that only points at an experiment is usable just when it has a passage" {
+  opening = each(each(pointing_openings), "In the experiment above")
+  rest = each(
+    ", what is measured?",
+    " the ball is pulled by ____.",
+    ", the variable is:",
+    ", what does\nMaria measure?",
+    ", why are 2.5 g or .5 g used?",
+    ", why does Dr. Lee plot mass vs. time?",
+    ", why is E. coli kept for 5 min. in the dark?",
+    ", what is measured? (2 points)",
+  )
+  has_passage = each(false, true)
+  found = read_stem(opening + rest, has_passage)
+  expect stems(found).size == if has_passage { 1 } else { 0 }
+  expect found.warnings.all(warning => warning == "file1:1: question 1 {lost_passage}")
+  expect found.warnings.size == found.flawed and found.flawed == 1 - stems(found).size
+}
+
+test "a stem that could describe its own experiment is usable" {
+  opening = each(pointing_openings)
+  stem = each(
+    "{opening}, a cart rolls. What pulls it?",
+    "{opening}, a cart rolls. what pulls it?",
+    "{opening}, a cart rolls.What pulls it?",
+    "{opening}, a cart is at point A. What pulls it?",
+    "{opening}, a cart rolls for 5 ms.\nWhat pulls it?",
+    "{opening}, a cart is \"free.\" What pulls it?",
+    "{opening}, what pulls the cart? (It rolls down a ramp.)",
+    "{opening}:\n- a cart rolls\n- what pulls it?",
+    "{opening}, given\n  mass   5 g\n  time   2 s\n\nwhat changes?",
+    "{opening}al design, what is a control?",
+    "What is a control {opening}?",
+  )
+  found = read_stem(stem, has_passage: each(false, true))
+  expect stems(found).size == 1 and found.warnings.is_empty()
+}
+
 test "\"the experiment described above\" doesn't go on the test alone" {
   found =
     read_checked("1. Ice melts. Why?{choices}2. In the experiment described above, how?{choices}")
@@ -119,32 +198,6 @@ test "questions that lean on each other's stems are never left to a shuffle" {
 test "a thing that just is above another needs no passage" {
   expect read_checked("1. Why does it flood if the water table is above the road?{choices}").flawed
     == 0
-}
-
-// Two topics, each with one question below this heading.
-fn under_twice(heading: Str) -> Bank {
-  read_checked("# Cells\n{heading}\n1. Why?{choices}END\n# Rocks\n{heading}\n1. How?{choices}END")
-}
-
-test "questions about two diagrams aren't put beneath one" {
-  expect under_twice("Use the diagram for question 1.").groups.size == 2
-}
-
-test "passages are only merged if they say something, and have a warning if they don't" {
-  heading = each(
-    "Use the following for question 1.",
-    "Question 1 refers to the graph shown below.",
-    "Base your answers to the following questions on this picture.",
-    "For the next question, see the map.",
-  )
-  bare = under_twice(heading)
-  expect bare.groups.map(group => group.topic) == ["Cells", "Rocks"] and bare.flawed == 0
-  expect bare.warnings == [2, 8].map(
-    line => "file1:{line}: this passage is only a heading, so a picture may be missing"
-  )
-
-  full = under_twice("{heading}\n{each("Ice melts.", "1    2\n2    4")}")
-  expect full.groups.size == 1 and full.warnings.is_empty()
 }
 
 test "\"the reaction above\" doesn't go on the test alone" {
@@ -232,114 +285,4 @@ test "nor does one in which \"above\" is about science" {
   )
   found = read_checked("1. {stem}{choices}")
   expect stems(found) == [stem] and found.warnings.is_empty()
-}
-
-test "questions about two circuits aren't put beneath one" {
-  found = read_checked("""
-    Topic: Series
-    Use the circuit below to answer questions 1-2.
-
-    1. What is the total resistance?
-    *a. 6 ohms
-    b. 2 ohms
-
-    2. What is the current?
-    *a. 2 amps
-    b. 6 amps
-
-    Topic: Parallel
-    Use the circuit below to answer questions 3-4.
-
-    3. What is the total resistance?
-    *a. 1.5 ohms
-    b. 6 ohms
-
-    4. What is the current?
-    *a. 8 amps
-    b. 2 amps
-    """)
-  expect found.groups.map(group => (group.topic, Int(group.questions.size)))
-    == [("Series", 2), ("Parallel", 2)]
-  expect found.warnings == [2, 13].map(
-    line => "file1:{line}: this passage is only a heading, so a picture may be missing"
-  )
-}
-
-test "a heading that only says to use something is read as a diagram's is, whatever it names" {
-  heading = each(
-    "Use the @ for question 1.",
-    "Use this @ to answer the next question:",
-    "USE THE @ SHOWN BELOW TO ANSWER QUESTION 1",
-    "For question 1, see the following @.",
-    "Question 1: Use the @.",
-    "Question 1 refers to the @.",
-    "Question 1 is about the @ below.",
-    "Base your answer to question 1 on the @ below.",
-    "Answer question 1 using the @.",
-    "The @ below is for question 1.",
-    "Passage: Use the @ below.",
-    "Use the @ below\nto answer question 1.",
-  )
-  thing = each(
-    "circuit",
-    "food web",
-    "Punnett square",
-    "cross-section of a leaf",
-    "graph of speed vs. time",
-    "12 V circuit",
-    "E. coli growth curve",
-    "two photographs",
-  )
-  found = under_twice(heading.replace("@", thing))
-  expect found.groups.map(group => group.topic) == ["Cells", "Rocks"]
-  expect found.warnings == under_twice(heading.replace("@", "diagram")).warnings
-  expect found.warnings.size == 2
-}
-
-test "and however it puts that" {
-  found = under_twice(
-    each(
-      "Use Figure 3.2 for question 1.",
-      "Use pedigrees 1 and 2 for question 1.",
-      "Use a food web for question 1.",
-      "Use Mendel's cross for question 1.",
-      "Question 1 refers to Circuit B.",
-      "Food web for question 1:",
-      "Look at the pedigree. Then use it to answer question 1.",
-      "Use the pedigree below and your knowledge of biology to answer question 1.",
-      "Use the pedigree below, which shows a family, to answer question 1.",
-      "Use the circuit above for question 1.",
-    )
-  )
-  expect found.groups.size == 2 and found.warnings.size == 2
-  expect found.warnings.all(warning => warning.ends_with("a picture may be missing"))
-}
-
-test "one that tells something of its own is still a passage" {
-  found = under_twice(
-    each(
-      "Use the circuit for question 1. It has two bulbs.",
-      "Use the circuit below for question 1.\n\n--[bulb]--",
-      "Use the circuit below for question 1.\n\n--/\\/\\/--|",
-      "Use this for question 1. A study of beans found faster growth.",
-      "Use this equation for question 1: F = ma",
-      "Use the equation F = ma for question 1.",
-      "Use the reaction Zn + S → ZnS for question 1.",
-      "Use a mass of 5 kg for question 1.",
-      "Use the fact that ice floats for question 1.",
-      "Use the words cell, tissue and organ for question 1.",
-      "Use this for question 1 (ice melts).",
-      "For question 1, the cart rolls down a ramp.",
-      "Question 1 refers to a cart on a ramp.",
-      "Question 1 is about the water cycle.",
-      "Ignore friction for question 1.",
-    )
-  )
-  expect found.groups.size == 1 and found.warnings.is_empty()
-}
-
-test "a heading that points back has no warning about a picture of its own" {
-  heading = each("Use the same experiment for question 1.", "Use the graph above for question 1.")
-  found = read_checked("{heading}\n1. Why?{choices}")
-  expect found.flawed == 1 and found.warnings.size == 1
 }

@@ -27,6 +27,14 @@ pub fn stems(found: Bank) -> List<Text> {
   found.groups.flat_map(group => group.questions.map(question => question.stem))
 }
 
+// Each passage as the clean copy words it, with the number of questions that it has.
+pub fn passages(found: Bank) -> List<(Text, Int)> {
+  found.groups.filter_map(group => {
+    (first, size) = (group.questions[0].number, Int(group.questions.size))
+    ((try group.passage).for_questions(first, first + size - 1), size)
+  })
+}
+
 // The choices of a dozen versions. `typed` has a bar between its choices.
 pub fn dealt(typed: Str) -> List<List<Text>> {
   var file = "1. Which?\n*"
@@ -64,3 +72,8 @@ pub fn spelled_out(wording: Str, all: [Text]) -> List<Text> {
 
 pub const biology: Str = embed "../examples/biology.txt"
 pub const chemistry: Str = embed "../examples/chemistry.txt"
+
+// A choice that's long enough to have been wrapped.
+pub const gases = "a mixture of nitrogen, argon and other noble gases"
+
+pub const two_choices = "\n*a. tin\nb. iron\n"

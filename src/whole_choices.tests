@@ -77,71 +77,6 @@ test "a wide gap shows which of two like letters begins a choice" {
   expect listed(read_checked("1. Why?\n{typed}")).join("|") == expected
 }
 
-fn label_warning(line: Int) -> Text {
-  "file1:1: question 1: line {line} is read as part of the choice above it, and not as a new one"
-}
-
-test "a mistyped last label doesn't join the choice above without a warning" {
-  (typed, joined, line) = each(
-    ("a. neon\n*b. zinc\nc. sulfur\nd none of the above", "sulfur d none of the above", 5),
-    ("*a. yeast\nb. moss\nc.E. coli", "moss c.E. coli", 4),
-  )
-  found = read_checked("1. Which?\n{typed}\n{second}")
-  expect listed(found).last() == joined and found.flawed == 0
-  expect found.warnings == [label_warning(line)]
-}
-
-const long = "it is much like the one that we all saw"
-
-test "however the last label is mistyped, it's a choice or its line has one warning" {
-  (choices, letter) = each(
-    ("a. tin\nb. iron", "c"),
-    ("a. tin\nb. {long}\nin the lab", "c"),
-    ("A. tin\nB. {long}", "C"),
-    ("(a) tin\n(b) {long}", "c"),
-    ("  a) tin\n  b) iron\n  c) {long}", "d"),
-    ("a. tin    b. iron", "c"),
-  )
-  margin = " ".repeat(each(0, choices.bytes.skip(0, ascii_set(" ("))))
-  label = margin + letter + each(" ", ", ", ",", ".", ". ", " . ")
-  last = label + each("4", "E. coli", "none of the five above")
-  above = "1. Why?\n{choices}\n"
-
-  // With the second answer, or none, the question may be set aside.
-  answer = each("\nAnswer: A", "\nAnswer: {letter}", "")
-  found = read_checked("{above}{last}{answer}")
-  is_choice = read_checked("{above}{last}\nAnswer: {letter}").flawed == 0
-  told =
-    found.warnings.filter(warning => warning.contains(" line ") and not warning.contains("aside"))
-  expect told == if is_choice { [] } else { [label_warning(above.count("\n") + 1)] }
-  expect found.flawed == 0 or answer != "\nAnswer: A"
-}
-
-test "a wrapped line that isn't like the next label has no warning" {
-  below = each(
-    "b. {long}\n c orbitals",
-    "b. {long}\nC atoms",
-    "b. {long}\nd orbitals",
-    "b. {long}\nc-shaped",
-    "b. {long}\n\\ c orbitals",
-    "b. {long}\nc orbitals\nc. iron",
-    "b. iron\nNote: {long}\nc orbitals",
-  )
-  expect read_checked("1. Why?\n*a. tin\n{below}").warnings.is_empty()
-}
-
-test "a whole label that's joined to an earlier choice still has that warning" {
-  found = read_checked("1. Why?\n*(a) tin\n(b) {long}\nc. Then\n(c) iron")
-  expect listed(found).size == 3 and found.warnings == [label_warning(4)]
-}
-
-test "a label that's only joined for being far out of sequence has it just beside another odd line" {
-  (odd_line, expected) = each(("", 0), ("Ana grew beans in sand.\n", 1))
-  found = read_checked("1. Why?\n{odd_line}a. tin\n*e. iron\nf. zinc")
-  expect found.flawed == 1 and found.warnings.size == 1 + expected
-  expect found.warnings.count(warning => warning == label_warning(5)) == expected
-}
-
 test "a blank that's wrapped from a choice is printed" {
   found = read_checked("""
     1. Which frame is for a hypothesis?
@@ -189,6 +124,8 @@ fn topic_warning(line: Int) -> Text {
   "file1:{line}: line {line} may be wrapped from the one above, but is read as a topic. "
     + "Join the two, or put a blank line between them"
 }
+
+const long = "it is much like the one that we all saw"
 
 test "a wrapped \"Chapter 3\" doesn't start a topic without a warning" {
   last = "c. the yellow element that we studied in the lab, see textbook\nChapter 3"
