@@ -245,7 +245,7 @@ fn Reader.set_aside(edit self, typed: [Line], reason: Str) {
 }
 
 fn Reader.keep(edit self, typed: [Line], reason: Str) {
-  texts = ["", "{@file}:{typed[0].number}: {reason}"].list() + typed.map(line => line.as_typed())
+  texts = ["", "{@file}:{typed[0].number}: {reason}"].list() + typed.map(line => line.indented())
   for text in texts {
     @bank.comments.push("{lines.comment_mark} {text}".trim_end())
   }

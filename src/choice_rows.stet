@@ -53,7 +53,7 @@ pub fn split(line: Line, label: Label, taken: [Place]) -> Row {
     rest = row.last.rest
     end = words_end(rest[..at])
     count = rest[end..at].words().count()
-    owners = stars.owners(columns.gaps(line.typed, rest[end..])[..count + 1])
+    owners = stars.owners(columns.gaps(line.with_tabs, rest[end..])[..count + 1])
     if owners.is_unclear { row.has_unclear_star = true }
 
     var left = Starred(Label { ..row.last, rest: rest[..end] })

@@ -4,6 +4,9 @@ import ./prose
 // A gap of this many spaces parts two columns wherever it is.
 pub const wide_gap = 3
 
+// One of this many only does in a line that's known to be a table's row.
+pub const narrow_gap = 2
+
 // The line as an editor shows it, where a tab may be as narrow as a space.
 pub fn expanded(typed: Str) -> Text {
   // This is only for speed.
@@ -104,7 +107,7 @@ pub fn is_cramped(row: [Cell]) -> Bool {
 }
 
 // Moves cells to the right, just until each column's begin together and `gap` spaces part them.
-pub fn lined_up(rows: [List<Cell>], gap: Int = wide_gap) -> List<Text> {
+pub fn aligned_rows(rows: [List<Cell>], gap: Int = wide_gap) -> List<Text> {
   require every row in rows { not row.is_empty() }
 
   var by_column = List<List<(Int, Cell)>>()

@@ -8,8 +8,8 @@ import ./words
 pub data Line {
   number: Int,
   indent: Size,
-  text: Text,   // This has the prefix, but not the indent, and has spaces in place of tabs.
-  typed: Text,  // This has the indent and the tabs.
+  text: Text,       // This has the prefix, but not the indent, and has spaces in place of tabs.
+  with_tabs: Text,  // This is the whole line, just as it was typed.
   kind: Kind,
 }
 
@@ -46,7 +46,7 @@ pub fn read_all(texts: [Text]) -> List<Line> {
       number: at + 1,
       indent: spaced.size - text.size,
       text,
-      typed: texts[at],
+      with_tabs: texts[at],
       kind: kind_of(text),
     }
   })
@@ -73,7 +73,7 @@ fn Line.fields(self) -> Str {
 }
 
 fn Line.field_cells(self) -> List<Cell> {
-  if @typed.has('\t') { columns.cells(@typed, @fields()) } else { [] }
+  if @with_tabs.has('\t') { columns.cells(@with_tabs, @fields()) } else { [] }
 }
 
 // Whether it's one choice with several cells, as in a question that asks which row is right.
@@ -87,7 +87,7 @@ fn part_columns(edit run: [Line]) {
   rows = run.map(line => line.field_cells())
   if not rows.any(row => columns.is_cramped(row)) { return }
 
-  for at, fields in columns.lined_up(rows) {
+  for at, fields in columns.aligned_rows(rows) {
     edit line = run[at]
     line.text = line.text.trim_suffix(line.fields()) + fields
     line.kind = kind_of(line.text)
@@ -241,7 +241,8 @@ pub fn Line.is_full(self) -> Bool { @indent + @text.char_count() >= 40 }
 // A difference of one column is only a star, a wider number or a slip.
 pub fn Line.is_deeper_than(self, other: Line) -> Bool { @indent >= other.indent + 2 }
 
-pub fn Line.as_typed(self) -> Text { " ".repeat(@indent) + @text }
+// Its text behind its indent, with spaces in place of tabs.
+pub fn Line.indented(self) -> Text { " ".repeat(@indent) + @text }
 
 pub fn Label.add_wrapped(edit self, wrapped: Str) {
   if @rest.is_empty() and not @has_front_star {

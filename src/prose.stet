@@ -5,16 +5,16 @@ import ./tables
 import ./words { Word }
 
 // Returns text with a line for each paragraph, list item and table row.
-pub fn unwrapped(as_typed: [Line]) -> Text {
-  rows = tables.rows(as_typed)
-  typed = tables.lined_up(as_typed, rows)
+pub fn unwrapped(typed: [Line]) -> Text {
+  rows = tables.rows(typed)
+  aligned = tables.with_tabs_resolved(typed, rows)
   var margin = Int.max_value()
-  for at, line in typed {
+  for at, line in aligned {
     if rows[at] { margin = min(margin, line.indent) }
   }
 
   var text = "", paragraph: Line? = none, has_gap = false
-  for at, line in typed {
+  for at, line in aligned {
     if line.text.is_empty() {
       has_gap = true
       paragraph = none
@@ -22,7 +22,7 @@ pub fn unwrapped(as_typed: [Line]) -> Text {
     }
 
     is_kept = rows[at] or line.kind is :verbatim(_)
-    if not is_kept and paragraph is some(first) and continues(first, typed[at - 1], line) {
+    if not is_kept and paragraph is some(first) and continues(first, aligned[at - 1], line) {
       add_wrapped(edit text, line.text)
       continue
     }

@@ -1,5 +1,5 @@
 // Finds the tables in a stem or a passage, and lines up those that were typed with tabs.
-import ./columns { Cell, Edge }
+import ./columns { Cell, Edge, narrow_gap, wide_gap }
 import ./lines { Line }
 import ./prose { ends_sentence, has_columns }
 
@@ -15,9 +15,9 @@ type Tabbing =
 fn reads_as_sentence(line: Line) -> Bool { line.is_full() or ends_sentence(line.text) }
 
 fn tabbing_of(line: Line) -> Tabbing {
-  if not line.typed.has('\t') or line.kind is :blank { return :nothing }
+  if not line.with_tabs.has('\t') or line.kind is :blank { return :nothing }
 
-  cells = columns.cells(line.typed, line.text)
+  cells = columns.cells(line.with_tabs, line.text)
   var parted = List<Text>()
   for at in 1..cells.size {
     is_marker = at == 1 and prose.is_list_item(line) and not cells[0].text.has(' ')
@@ -145,14 +145,14 @@ pub fn rows(typed: [Line]) -> List<Bool> {
   found
 }
 
-// `is_row` is what `rows` found.
-pub fn lined_up(typed: [Line], is_row: [Bool]) -> List<Line> {
+// Spaces each table that has tabs so that its columns line up. `is_row` is what `rows` found.
+pub fn with_tabs_resolved(typed: [Line], is_row: [Bool]) -> List<Line> {
   var result = copy typed
-  if not typed.any(line => line.typed.has('\t')) { return result }
+  if not typed.any(line => line.with_tabs.has('\t')) { return result }
 
   for members in tables_in(typed, is_row) {
     if members.any(at => tabbing_of(typed[at]) is :paragraph | :unsure | :cells) {
-      line_up(edit result, members)
+      respace_table(edit result, members)
     }
   }
 
@@ -181,21 +181,23 @@ fn tables_in(typed: [Line], is_row: [Bool]) -> List<List<Int>> {
   found
 }
 
+// In a row that has tabs to part its cells, a narrow gap may be inside one.
 fn cells_of(line: Line) -> List<Cell> {
-  columns.cells(line.typed, line.as_typed(), if tabbing_of(line) is :nothing { 2 } else { 3 })
+  gap = if tabbing_of(line) is :nothing { narrow_gap } else { wide_gap }
+  columns.cells(line.with_tabs, line.indented(), gap)
 }
 
-fn line_up(edit typed: List<Line>, table_lines: [Int]) {
+fn respace_table(edit typed: List<Line>, table_lines: [Int]) {
   members = table_lines.filter(at => cells_of(typed[at]).size > 1)
   cells = members.map(at => cells_of(typed[at]))
 
   // Under a header that plainly has columns, two spaces are enough to part them.
   if has_columns(typed[table_lines[0]].text)
-      and columns.lined_up(cells, gap: 2) == members.map(at => typed[at].as_typed()) {
+      and columns.aligned_rows(cells, gap: narrow_gap) == members.map(at => typed[at].indented()) {
     return
   }
 
-  for index, spaced in columns.lined_up(cells) {
+  for index, spaced in columns.aligned_rows(cells) {
     edit line = typed[members[index]]
     line.text = spaced.trim_start()
     line.indent = spaced.size - line.text.size
