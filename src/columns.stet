@@ -136,46 +136,69 @@ pub fn aligned_rows(rows: [List<Cell>], gap: Int = wide_gap) -> List<Text> {
 
 // For each cell, the index of its column. It only takes a guess in a row that has empty cells.
 fn columns_of(rows: [List<Cell>]) -> List<List<Int>> {
-  first_end = rows.map(row => row[0].end()).min() else return []
   leftmost = rows.min_by(row => row[0].start) else return []
-  margin = leftmost[0]
+  insets = insets_of(rows, margin: leftmost[0])
+  grid = Grid(rows, insets, margin: leftmost[0])
+  List.filled_by(rows.size, at => grid.columns_for(rows[at], insets[at]))
+}
 
-  // A row that begins past the first column has an empty cell there, as a header may.
-  insets = rows.map(row => {
+// For each row, 1 if it begins past the first column, as a header may, and otherwise 0.
+fn insets_of(rows: [List<Cell>], margin: Cell) -> List<Int> {
+  first_end = rows.map(row => row[0].end()).min() else return []
+  rows.map(row => {
     is_tabbed_in = row[0].tabs > margin.tabs and row[0].start > margin.start
     if is_tabbed_in or row[0].start >= first_end { 1 } else { 0 }
   })
+}
 
+// A table's columns, as its fullest row shows them.
+data Grid {
+  width: Int,
+  starts: List<Int>,  // Where that row's cells begin in the editor.
+  inset: Int,         // The column of the first of those.
+  margin_tabs: Int,   // The tabs that only indent the table.
+  is_by_eye: Bool,
+}
+
+fn Grid.new(rows: [List<Cell>], insets: [Int], margin: Cell) -> Grid {
   widths = List.filled_by(rows.size, at => insets[at] + rows[at].size)
-  width = widths.max() else return []
+  width = widths.max() else panic("there's a row")
   fullest = widths.find(width) else panic("it's one of them")
   starts = rows[fullest].map(cell => cell.start)
 
   // A spreadsheet has one tab for each column, while a typist adds them until it looks right.
-  is_by_eye = rows.all(row => row[1..].all(cell => starts.has(cell.start)))
-    or List
-      .filled_by(rows.size, at => at)
-      .any(at => widths[at] == width and rows[at][1..].any(cell => cell.tabs != 1))
+  looks_lined_up = rows.all(row => row[1..].all(cell => starts.has(cell.start)))
+  has_padding = List
+    .filled_by(rows.size, at => at)
+    .any(at => widths[at] == width and rows[at][1..].any(cell => cell.tabs != 1))
+  is_by_eye = looks_lined_up or has_padding
+  Grid { width, starts, inset: insets[fullest], margin_tabs: margin.tabs, is_by_eye }
+}
 
-  List.filled_by(rows.size, at => {
-    var places = List<Int>(), previous = insets[at] - 1
-    for index, cell in rows[at] {
-      guess = if index == 0 and insets[at] == 0 {
-        0
-      } else if is_by_eye or cell.tabs == 0 {
-        insets[fullest] + starts.partition_point(start => start <= cell.start) - 1
-      } else if index == 0 {
-        cell.tabs - margin.tabs
-      } else {
-        previous + cell.tabs
-      }
+// The column that the cell is under in the editor.
+fn Grid.column_seen(self, cell: Cell) -> Int {
+  @inset + @starts.partition_point(start => start <= cell.start) - 1
+}
 
-      previous = guess.clamp(previous + 1, width - (rows[at].size - index))
-      places.push(previous)
+fn Grid.columns_for(self, row: [Cell], inset: Int) -> List<Int> {
+  var found = List<Int>(), previous = inset - 1
+  for index, cell in row {
+    guess = if index == 0 and inset == 0 {
+      0
+    } else if @is_by_eye or cell.tabs == 0 {
+      @column_seen(cell)
+    } else if index == 0 {
+      cell.tabs - @margin_tabs
+    } else {
+      previous + cell.tabs
     }
 
-    places
-  })
+    // Each cell has a column of its own, and leaves one for each that follows it.
+    previous = guess.clamp(previous + 1, @width - (row.size - index))
+    found.push(previous)
+  }
+
+  found
 }
 
 test "a tab reaches the next of every eight columns" {

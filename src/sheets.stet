@@ -2,9 +2,8 @@
 // layout's, so nothing here counts questions or choices.
 import unicode
 import unicode/wrapping
-import ./columns
 import ./layout { Block, Item }
-import ./prose
+import ./tables { UnwrappedRows }
 
 const page_width = 76
 
@@ -40,17 +39,10 @@ fn question_text(item: Item, width: Int) -> Text {
 // Puts `label` before the first line, and indents the rest to match. Table rows aren't wrapped.
 fn hanging(label: Str, text: Str) -> Text {
   room = page_width - label.size
-  var block = "", rows_by_edge = Map<Int, Int>()
-  if text.contains("  ") {
-    for line in text.split('\n') {
-      for edge in columns.edges(line) { rows_by_edge.increment(edge.column) }
-    }
-  }
-
+  table_rows = UnwrappedRows(text)
+  var block = ""
   for line in text.split('\n') {
-    is_kept = unicode.display_width(line) <= room
-      or prose.has_columns(line)
-      or columns.edges(line).any(edge => rows_by_edge.get(edge.column) != 1)
+    is_kept = unicode.display_width(line) <= room or table_rows.has(line)
     rows: List<Text> = if is_kept {
       [line]
     } else {

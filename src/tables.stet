@@ -111,7 +111,13 @@ fn Spacing.goes_under(self, row: Spacing) -> Bool {
 pub fn rows(typed: [Line]) -> List<Bool> {
   spacings = typed.map(line => Spacing { line, tabbing: tabbing_of(line), edges: edges_of(line) })
   var found = spacings.map(spacing => spacing.is_row())
+  add_pairs_and_headers(edit found, spacings)
+  add_rows_below(edit found, spacings)
+  found
+}
 
+// Works upward, so that a header can join a row that was just found.
+fn add_pairs_and_headers(edit found: [Bool], spacings: [Spacing]) {
   // A rule or a blank line may be between two rows.
   var below: Int? = none, has_gap = false
   for at, spacing in reverse spacings {
@@ -135,14 +141,15 @@ pub fn rows(typed: [Line]) -> List<Bool> {
     below = at
     has_gap = false
   }
+}
 
+// Works downward, so that a table goes on for as long as each line goes under the last.
+fn add_rows_below(edit found: [Bool], spacings: [Spacing]) {
   var above = 0
-  for at in 1..typed.size {
-    if typed[at - 1].kind is not :divider { above = at - 1 }
+  for at in 1..spacings.size {
+    if spacings[at - 1].line.kind is not :divider { above = at - 1 }
     if found[at - 1] and spacings[at].goes_under(spacings[above]) { found[at] = true }
   }
-
-  found
 }
 
 // Spaces each table that has tabs so that its columns line up. `is_row` is what `rows` found.
@@ -203,4 +210,24 @@ fn respace_table(edit typed: List<Line>, table_lines: [Int]) {
     line.indent = spaced.size - line.text.size
     if line.kind is :verbatim(_) { line.kind = lines.kind_of(line.text) }
   }
+}
+
+// Tells the table rows in a stem or a passage that's already unwrapped. It goes by spacing alone,
+// since the clean copy keeps nothing else of what `rows` found, and has to give the same sheets.
+pub type UnwrappedRows { lines_by_edge: Map<Int, Int> }
+
+pub fn UnwrappedRows.new(text: Str) -> UnwrappedRows {
+  var lines_by_edge = Map<Int, Int>()
+  if text.contains("  ") {
+    for line in text.split('\n') {
+      for edge in columns.edges(line) { lines_by_edge.increment(edge.column) }
+    }
+  }
+
+  UnwrappedRows { lines_by_edge }
+}
+
+// `line` is one of the text's. A narrow gap counts if another line has one at the same place.
+pub fn UnwrappedRows.has(self, line: Str) -> Bool {
+  has_columns(line) or columns.edges(line).any(edge => @lines_by_edge.get(edge.column) != 1)
 }
