@@ -1,20 +1,7 @@
 // Finds the letters in a text that could stand for choices, such as the A and C of "Both A and C".
 import ./question { Choice, Mention, Place }
+import ./vocabulary { linking_words, words_after_a_letter, words_for_choice }
 import ./words { Word, gap_before, is_among }
-
-pub const words_for_choice = "choice choices answer answers option options response responses"
-
-// The words that a choice can use to talk about other choices, without saying anything about
-// science.
-pub const linking_words = "and or nor but not except both either neither only alone together all "
-  + "none any each of the these those them above below preceding foregoing following other others "
-  + "listed given is are be would correct incorrect true false right wrong apply aforementioned "
-  + words_for_choice
-
-// The article "a" is never followed by one of these.
-pub const words_after_a_letter =
-  "and or nor but except only alone is are was has with without plus "
-    + "because if then to through thru until above applies does too also onward onwards"
 
 // A letter that stands alone. Its span includes any brackets of its own, as in "(a)".
 pub data Letter { place: Place, word: Size, start: Size, end: Size }

@@ -1,10 +1,11 @@
 // Works out which choices can't be dropped without changing what the rest of a question means.
 //
 // A wrong guess must only cost keeping a choice. So one that may be needed is taken to be.
-import ./letters { Lettered, linking_words }
+import ./letters { Lettered }
 import ./question { Choices, Place }
-import ./references { Reach, has_any, is_none_of_the_above }
-import ./words { Word, is_among }
+import ./references { Reach, is_none_of_the_above }
+import ./vocabulary { count_qualifiers, is_count, is_plural_count, linking_words }
+import ./words { Word, has_any, is_among }
 
 // For each choice, those that have to stay if it does.
 pub fn of_choices(choices: Choices) -> List<List<Place>> {
@@ -94,7 +95,7 @@ fn extent_of(found: [Word], place: Int, reaches: [Reach], has_two_nones: Bool) -
 
   // Dropping wrong choices can't make "none of the above" right, or wrong.
   looks_down = has_any(found, "following below")
-  is_none = is_among(found, 0, "none") and not has_any(found, "two three four five")
+  is_none = is_among(found, 0, "none") and not found.any(word => is_plural_count(word))
   if is_none and not looks_down and not has_two_nones { return :nothing }
 
   looks_up = has_any(found, "above previous preceding foregoing aforementioned")
@@ -123,11 +124,11 @@ fn makes_exception(found: [Word]) -> Bool {
     )
 }
 
-const counting_words = "one two three four five more than at least only exactly"
-
 // Whether it's like "more than one is correct".
 fn counts_answers(found: [Word]) -> Bool {
   has_any(found, "correct incorrect true false")
-    and has_any(found, "one two three four five")
-    and found.all(word => word.is_among(linking_words) or word.is_among(counting_words))
+    and found.any(word => is_count(word))
+    and found.all(
+      word => word.is_among(linking_words) or word.is_among(count_qualifiers) or is_count(word)
+    )
 }

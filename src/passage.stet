@@ -1,6 +1,7 @@
 // Text that several questions share, and the phrase in it that says which they are.
 import ./pointing
 import ./prose
+import ./vocabulary
 import ./words { Word, gap_before, is_among }
 
 // The text on each side of a phrase such as "questions 4-6", which differs from test to test.
@@ -167,12 +168,8 @@ fn numbers_at(text: Str, found: [Word], first_at: Int, start: Size) -> Phrase? {
 
 const link_padding = ascii_set(" #")
 
-pub const number_words: List<Text> = [
-  "one", "two", "three", "four", "five", "six", "seven", "eight", "nine", "ten",
-]
-
 fn spelled_number_at(found: [Word], at: Int) -> Int? {
-  1 + try number_words.find((try found.get(at)).text)
+  vocabulary.spelled_number(try found.get(at), :questions)
 }
 
 fn relative_phrase(text: Str, found: [Word], noun: Int) -> Phrase? {

@@ -4,7 +4,8 @@
 // the list that it goes by.
 import ./passage { Passage }
 import ./prose
-import ./words { Word, gap_before, is_among }
+import ./vocabulary
+import ./words { Word, gap_before, has_any, is_among }
 
 // "Above" beside one of these sets a stem's question aside, whatever follows.
 const stem_things = "experiment investigation setup scenario passage data table chart diagram "
@@ -154,7 +155,7 @@ fn points_back(text: Str) -> Bool {
   found.all(word => {
     word.is_among(backward_words)
       or is_heading_word(word)
-      or passage.number_words.has(word.text)
+      or vocabulary.spelled_number(word, :questions) is not none
       or word.text.to_u64() is not none
       or is_inside(word, things)
   })
@@ -223,8 +224,6 @@ fn is_break(text: Str, found: [Word], at: Int) -> Bool {
   gap_before(text, found, at).bytes.any(byte => byte is ':' | ';' | '\n')
     or prose.is_sentence_break(text, found[at - 1], found[at])
 }
-
-fn has_any(found: [Word], list: Str) -> Bool { found.any(word => word.is_among(list)) }
 
 fn is_number(found: [Word], at: Int) -> Bool { found.get(at)?.text.to_u64() is not none }
 

@@ -4,10 +4,14 @@
 // choices, and otherwise the choices that they might name stay where they are.
 import ./choice_order { Order, is_rearranged }
 import ./elements
-import ./letters { Lettered, linking_words, words_for_choice }
-import ./places
+import ./letters { Lettered }
+import ./positional
 import ./question { Choice, Choices, Freedom, Mention, Place }
-import ./words { Word, is_among }
+import ./vocabulary {
+  count_qualifiers, groups, is_count, is_of_group, is_plural_count, linking_words, positions,
+  quantifiers, words_before_above, words_for_choice,
+}
+import ./words { Word, has_any, is_among }
 
 pub data TypedChoice { text: Text, is_correct: Bool = false }
 
@@ -120,17 +124,8 @@ pub type Reach =
   | sweeping    // "All of the above" means the same however those above are arranged.
   | particular  // "The first two answers" doesn't, and nor does "B onward".
 
-const groups =
-  "above these those them preceding foregoing following below others aforementioned statements "
-    + words_for_choice
-
-const quantifiers = "all none any each every both neither either everything nothing"
-
-const positions = "first second third fourth fifth last previous preceding next former latter"
-const counts = "one two three four five some more than at least only exactly"
-
 pub fn reach_of(texts: [Lettered], place: Int) -> Reach {
-  if texts[place].has_open_range() or places.names_others(texts, place) { return :particular }
+  if texts[place].has_open_range() or positional.names_others(texts, place) { return :particular }
   reach(texts[place].words, place)
 }
 
@@ -138,7 +133,11 @@ fn reach(found: [Word], place: Int) -> Reach {
   claim if opens_with_none_of(found) { result is not :nothing }
 
   is_plain = found.all(word => {
-    word.is_among(linking_words) or word.is_among(counts) or word.is_among(positions)
+    word.is_among(linking_words)
+      or is_count(word)
+      or word.text == "some"
+      or word.is_among(count_qualifiers)
+      or word.is_among(positions)
   })
 
   if has_any(found, positions) and (is_plain or has_any(found, words_for_choice)) {
@@ -167,15 +166,6 @@ fn reach(found: [Word], place: Int) -> Reach {
   :nothing
 }
 
-pub fn has_any(found: [Word], list: Str) -> Bool { found.any(word => word.is_among(list)) }
-
-// Whether the words after this one are like "of the above" or "of these".
-fn is_of_group(found: [Word], at: Int) -> Bool {
-  var next = at + 1
-  while is_among(found, next, "one of the") { next += 1 }
-  is_among(found, next, groups)
-}
-
 // Whether it's like "all the metals above" or "all three metals", and not "all life above the sea".
 fn sweeps_by_name(found: [Word]) -> Bool {
   first = found.find_where(word => word.is_among(quantifiers)) else return false
@@ -185,13 +175,12 @@ fn sweeps_by_name(found: [Word]) -> Bool {
     if word.is_among("above listed mentioned") and not has_object { return true }
   }
 
-  rest.first_where(word => not word.is_among("one of the"))?.is_among("two three four five") == true
+  rest.first_where(word => not word.is_among("one of the")) is some(word) and is_plural_count(word)
 }
 
 // Tells "same as above" from "above the water table" and "100 °C or above".
 fn points_at_choices(found: [Word], at: Int) -> Bool {
-  is_among(found, at - 1, "the as one ones two three listed " + words_for_choice)
-    or is_among(found, at + 1, words_for_choice)
+  is_among(found, at - 1, words_before_above) or is_among(found, at + 1, words_for_choice)
 }
 
 pub fn is_none_of_the_above(text: Str) -> Bool {

@@ -31,6 +31,8 @@ pub fn is_among(words: [Word], at: Int, list: Str) -> Bool {
 
 pub fn Word.is_among(self, list: Str) -> Bool { list.words().has(@text) }
 
+pub fn has_any(found: [Word], list: Str) -> Bool { found.any(word => word.is_among(list)) }
+
 // The spaces and punctuation between the word at this index and the one before it.
 pub fn gap_before(text: Str, words: [Word], at: Int) -> Str {
   text[(words.get(at - 1)?.end else 0)..(words.get(at)?.start else text.size)]

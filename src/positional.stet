@@ -1,25 +1,23 @@
 // Tells when a choice names others by number or by place, as "choices 1 and 2" and "the top two"
 // do.
-import ./letters { Lettered, linking_words, words_after_a_letter, words_for_choice }
+import ./letters { Lettered }
+import ./vocabulary { edges, linking_words, spelled_number, words_after_a_letter, words_for_choice }
 import ./words { Word, gap_before, is_among }
 
 // A word such as "2", "2nd" or "two".
 data Number { value: Int, is_spelled: Bool = false, is_ordinal: Bool = false }
 
-const spelled: List<Text> = ["one", "two", "three", "four", "five", "six", "seven", "eight"]
 const digits = ascii_set("0123456789")
 
 fn number_of(word: Word) -> Number? {
   size = word.text.bytes.skip(0, digits)
   if size == 0 {
-    return Number { value: 1 + try spelled.find(word.text), is_spelled: true }
+    return Number { value: try spelled_number(word, :choice_number), is_spelled: true }
   }
 
   if word.text[size..] is not "" | "st" | "nd" | "rd" | "th" { return none }
   Number { value: try word.text[..size].to_int(), is_ordinal: size < word.text.size }
 }
-
-const edges = "top bottom middle"
 
 pub fn names_others(choices: [Lettered], place: Int) -> Bool {
   found = choices[place].words
