@@ -4,6 +4,7 @@ import ./conventions { Conventions }
 import ./elements
 import ./letters
 import ./lines { Line, Numbered }
+import ./none_above
 import ./passage { worded_phrases }
 import ./pointing
 import ./prose
@@ -40,8 +41,8 @@ pub fn read(
   passage: Str,
   conventions: Conventions,
 ) -> Draft {
-  claim if succeeds { references.has_none_last(result.question.choices) }
-  claim if succeeds { references.is_none_held(result.question.choices) }
+  claim if succeeds { none_above.has_none_last(result.question.choices) }
+  claim if succeeds { none_above.is_none_held(result.question.choices) }
 
   // A key is never blank.
   claim if succeeds { result.question.choices.any(choice => choice.is_correct) }
@@ -73,8 +74,8 @@ pub fn read(
   doubts.append(marking_doubts(marked, tail.answers))
   context = "{passage}\n{stem}"
   var choices = references.choices(marked, context)
-  if references.misplaced_none(choices) is some(place) {
-    moved = references.moved_to_end(choices, place, context) else fail Flaw.none_is_stuck
+  if none_above.misplaced_none(choices) is some(place) {
+    moved = none_above.moved_to_end(choices, place, context) else fail Flaw.none_is_stuck
     prove moved.any(choice => choice.is_correct)
     choices = moved.map(choice => choice.with_letters_sorted())
     doubts.push("\"none of the above\" is moved to the end")
@@ -87,7 +88,7 @@ pub fn read(
     }
   }
 
-  if not references.is_none_last(choices) { fail Flaw.two_nones }
+  if not none_above.is_none_last(choices) { fail Flaw.two_nones }
 
   if marked.count(choice => choice.is_correct) > 1
       and not stem.lower_ascii().contains("that apply") {

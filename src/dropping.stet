@@ -1,8 +1,8 @@
 // Drops wrong choices, for students who are entitled to fewer.
 import random
 import ./needs
+import ./none_above { has_none_last, is_none_held }
 import ./question { Choice, Choices, Group, Mention, Place, Question, count_in, uses, uses_in }
-import ./references { has_none_last, is_none_held }
 
 pub type Limit = Int where it >= 2, "must be at least 2"
 

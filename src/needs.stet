@@ -2,8 +2,9 @@
 //
 // A wrong guess must only cost keeping a choice. So one that may be needed is taken to be.
 import ./letters { Lettered }
+import ./none_above { is_none_of_the_above }
 import ./question { Choices, Place }
-import ./references { Reach, is_none_of_the_above }
+import ./references { Reach }
 import ./vocabulary { count_qualifiers, is_count, is_plural_count, linking_words }
 import ./words { Word, has_any, is_among }
 

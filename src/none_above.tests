@@ -1,7 +1,6 @@
 // "None of the above" is last on every version, and moving it there changes no other choice.
 import random
-import ./question { Choices }
-import ./samples { dealt, read_checked }
+import ./samples { dealt, read_checked, read_choices }
 import ./versions { Dealer }
 
 const metals: List<Text> = ["tin", "iron", "zinc", "lead", "gold"]
@@ -94,4 +93,20 @@ test "and such a \"none\" is moved there, while one about science isn't" {
 
   other = each("None of the ice is above 0 °C", "all life above the clouds")
   expect Set.of(dealt("{other}|tin|iron").map(printed => printed[0])).size == 3
+}
+
+test "none of the above is moved to the end" {
+  typed = read_choices("None of the above|salt|iron|Both B and C")
+  expect misplaced_none(typed) == 0
+  moved = moved_to_end(typed, 0, "") else panic("it can be moved")
+  expect moved.map(choice => choice.wording())
+    == ["salt", "iron", "Both A and B", "None of the above"]
+  expect misplaced_none(moved) is none
+  expect misplaced_none(read_choices("None|One|Two")) is none
+}
+
+test "it isn't moved if that could change what a letter means" {
+  expect moved_to_end(read_choices("salt|None of these|iron|A and C rust"), 1, "") is none
+  expect moved_to_end(read_choices("salt|iron|None of these|The first two"), 2, "") is none
+  expect moved_to_end(read_choices("None of these|iron"), 0, "Is choice A right?") is none
 }

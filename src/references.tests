@@ -1,6 +1,5 @@
-fn read_choices(texts: Str, stem: Str = "Which?") -> Choices {
-  choices(texts.split('|').map(text => TypedChoice { text }), stem)
-}
+import ./choice_order { Order }
+import ./samples { read_choices }
 
 // One character for each choice: "." if it's free, "p" if it's pinned, "m" for a fence whose
 // letters get rewritten, and "f" for any other fence.
@@ -76,19 +75,3 @@ test "a choice that picks out others by position stops the shuffle" {
 }
 
 test "true comes before false" { expect freedoms("True|False") == "pp" }
-
-test "none of the above is moved to the end" {
-  typed = read_choices("None of the above|salt|iron|Both B and C")
-  expect misplaced_none(typed) == 0
-  moved = moved_to_end(typed, 0, "") else panic("it can be moved")
-  expect moved.map(choice => choice.wording())
-    == ["salt", "iron", "Both A and B", "None of the above"]
-  expect misplaced_none(moved) is none
-  expect misplaced_none(read_choices("None|One|Two")) is none
-}
-
-test "it isn't moved if that could change what a letter means" {
-  expect moved_to_end(read_choices("salt|None of these|iron|A and C rust"), 1, "") is none
-  expect moved_to_end(read_choices("salt|iron|None of these|The first two"), 2, "") is none
-  expect moved_to_end(read_choices("None of these|iron"), 0, "Is choice A right?") is none
-}

@@ -3,7 +3,8 @@ import random
 import ./bank { Bank, Source }
 import ./clean_copy
 import ./decoding
-import ./question { Question }
+import ./question { Choices, Question }
+import ./references { TypedChoice }
 import ./versions { Dealer }
 
 // The files are named file1, file2 and so on, and so are their first topics.
@@ -33,6 +34,11 @@ pub fn passages(found: Bank) -> List<(Text, Int)> {
     (first, size) = (group.questions[0].number, Int(group.questions.size))
     ((try group.passage).for_questions(first, first + size - 1), size)
   })
+}
+
+// `texts` has a bar between its choices.
+pub fn read_choices(texts: Str, stem: Str = "Which?") -> Choices {
+  references.choices(texts.split('|').map(text => TypedChoice { text }), stem)
 }
 
 // The choices of a dozen versions. `typed` has a bar between its choices.
