@@ -8,7 +8,7 @@ import ./none_above
 import ./passage { worded_phrases }
 import ./pointing
 import ./prose
-import ./question { Place, Question }
+import ./question { Choices, Place, Question }
 import ./references { TypedChoice }
 import ./stars { Marks, Starred }
 import ./words
@@ -49,53 +49,81 @@ pub fn read(
 
   starred = checked_choices(tail)
   marks = Marks(starred, has_answer_line: not tail.answers.is_empty(), conventions)
+  stem = checked_stem(prefix, typed[..tail.start], passage, marks)
+  marked = marked_choices(starred, marks, tail.answers)
 
-  // An answer above the choices would be printed on the test.
-  if stars.shows_answer(typed[..tail.start], marks.counts_touching) { fail Flaw.out_of_sequence }
-  stem = stem_of(prefix, typed[..tail.start])
-  if stem.is_empty() { fail Flaw.no_stem }
-  if cites_question(stem) { fail Flaw.cites_question }
-  if passage.is_empty() and pointing.needs_passage(stem) { fail Flaw.lost_passage }
-
-  var doubts = tail.doubts
-  if marks.is_guess {
-    doubts.push("the star at the end of a choice is taken to mark the answer")
-  }
-
-  worded = starred.map(choice => TypedChoice {
-    text: choice.wording(marks.counts_touching),
-    is_correct: choice.is_marked(marks.counts_touching),
-  })
-
-  marked = with_answers(worded, tail.answers)
-  if marked.any(choice => choice.text.is_empty()) { fail Flaw.empty_choice }
-  if marked.any(choice => cites_question(choice.text)) { fail Flaw.cites_question }
-
-  doubts.append(marking_doubts(marked, tail.answers))
-  context = "{passage}\n{stem}"
-  var choices = references.choices(marked, context)
-  if none_above.misplaced_none(choices) is some(place) {
-    moved = none_above.moved_to_end(choices, place, context) else fail Flaw.none_is_stuck
-    prove moved.any(choice => choice.is_correct)
-    choices = moved.map(choice => choice.with_letters_sorted())
-    doubts.push("\"none of the above\" is moved to the end")
-
-    // If "C and D" has become "B and C" beside symbols, it's read as the clean copy will be.
-    retyped =
-      choices.map(choice => TypedChoice { text: choice.wording(), is_correct: choice.is_correct })
-    if elements.may_be_named(retyped.map(choice => letters.find(choice.text))) {
-      choices = references.choices(retyped, context)
-    }
-  }
-
-  if not none_above.is_none_last(choices) { fail Flaw.two_nones }
-
+  var doubts = tail.doubts + marking_doubts(marked, marks, tail.answers)
+  choices = settled_choices(marked, context: "{passage}\n{stem}", edit doubts)
   if marked.count(choice => choice.is_correct) > 1
       and not stem.lower_ascii().contains("that apply") {
     doubts.push("it has more than one answer, and its key gives them all")
   }
 
   Draft { question: Question { stem, choices, notes: tail.notes }, doubts }
+}
+
+fn checked_stem(prefix: Numbered, typed: [Line], passage: Str, marks: Marks) -> Text {
+  // An answer above the choices would be printed on the test.
+  if stars.shows_answer(typed, marks.counts_touching) { fail Flaw.out_of_sequence }
+
+  stem = stem_of(prefix, typed)
+  if stem.is_empty() { fail Flaw.no_stem }
+  if cites_question(stem) { fail Flaw.cites_question }
+  if passage.is_empty() and pointing.needs_passage(stem) { fail Flaw.lost_passage }
+  stem
+}
+
+// Each choice's words, and whether a star or an answer line makes it right.
+fn marked_choices(starred: [Starred], marks: Marks, answer_lines: [Text]) -> List<TypedChoice> {
+  claim if succeeds { result.any(choice => choice.is_correct) }
+
+  worded = starred.map(choice => TypedChoice {
+    text: choice.wording(marks.counts_touching),
+    is_correct: choice.is_marked(marks.counts_touching),
+  })
+
+  marked = with_answers(worded, answer_lines)
+  if marked.any(choice => choice.text.is_empty()) { fail Flaw.empty_choice }
+  if marked.any(choice => cites_question(choice.text)) { fail Flaw.cites_question }
+  marked
+}
+
+// Reads what the choices say of each other, with any "none of the above" last.
+fn settled_choices(marked: [TypedChoice], context: Str, edit doubts: List<Text>) -> Choices {
+  claim if succeeds {
+    none_above.has_none_last(result) and none_above.is_none_held(result)
+  }
+
+  claim if succeeds and marked.any(choice => choice.is_correct) {
+    result.any(choice => choice.is_correct)
+  }
+
+  var choices = references.choices(marked, context)
+  if none_above.misplaced_none(choices) is some(place) {
+    moved = none_above.moved_to_end(choices, place, context) else fail Flaw.none_is_stuck
+    prove if marked.any(choice => choice.is_correct) { moved.any(choice => choice.is_correct) }
+    choices = as_read_back(moved, context)
+    doubts.push("\"none of the above\" is moved to the end")
+  }
+
+  if not none_above.is_none_last(choices) { fail Flaw.two_nones }
+  choices
+}
+
+// Choices that were moved, as they'll be read from the clean copy. That matters if "C and D" has
+// become "B and C" beside chemical symbols.
+fn as_read_back(moved: Choices, context: Str) -> Choices {
+  claim if none_above.is_none_held(moved) { none_above.is_none_held(result) }
+  claim if moved.any(choice => choice.is_correct) { result.any(choice => choice.is_correct) }
+
+  sorted = moved.map(choice => choice.with_letters_sorted())
+  retyped =
+    sorted.map(choice => TypedChoice { text: choice.wording(), is_correct: choice.is_correct })
+  if elements.may_be_named(retyped.map(choice => letters.find(choice.text))) {
+    references.choices(retyped, context)
+  } else {
+    sorted
+  }
 }
 
 // Returns the choices in alphabetical order, which isn't the order typed if they're in columns.
@@ -178,8 +206,12 @@ fn with_answers(take choices: List<TypedChoice>, answer_lines: [Text]) -> List<T
   choices
 }
 
-fn marking_doubts(choices: [TypedChoice], answer_lines: [Text]) -> List<Text> {
+fn marking_doubts(choices: [TypedChoice], marks: Marks, answer_lines: [Text]) -> List<Text> {
   var doubts = List<Text>()
+  if marks.is_guess {
+    doubts.push("the star at the end of a choice is taken to mark the answer")
+  }
+
   for value in answer_lines {
     if find_wording(choices, value) is some(place) and not choices[place].is_correct {
       doubts.push(
