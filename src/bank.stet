@@ -1,16 +1,15 @@
 // Reads files into one bank. Whatever can't be used is reported, and kept as a comment.
 import unicode
-import ./choice_lines { Tail }
 import ./clusters { Cluster, Doubt, Entry }
 import ./conventions { Conventions }
 import ./cut_lines
 import ./decoding { Decoded, Encoding }
-import ./drafts
+import ./drafts { Flaw }
 import ./lines { Line }
 import ./passage { Passage }
 import ./pointing
 import ./question { Group, Question, has_no_repeats, uses, uses_in }
-import ./sections
+import ./reading { Outcome, Reading }
 import ./stars
 import ./strays
 
@@ -100,19 +99,14 @@ pub fn Bank.numbers_by_fingerprint(self) -> Map<Fingerprint, Int> {
 
 fn Reader.add_file(edit self, source: Source) {
   @file = source.name
-  all_lines = lines.read_all(source.decoded.lines)
-  @bank.comments.append(all_lines.filter(line => line.kind is :comment).map(line => line.text))
-
-  typed = all_lines.filter(line => line.kind is not :comment)
-  habits = conventions.recognize(typed)
-  parts = sections.split(typed, habits)
-  found = clusters.gather(parts, source.topic)
-  @doubts = found.doubts + cut_lines.find(parts)
-  for stray in strays.find(parts) {
+  file = reading.read(source.decoded.lines, source.topic)
+  @bank.comments.extend(file.comments)
+  @doubts = file.clustered.doubts + cut_lines.find(file.sections)
+  for stray in strays.find(file.sections) {
     @doubts.push(Doubt { line: stray.lines[0], message: stray.message() })
   }
 
-  for unused in found.unused {
+  for unused in file.clustered.unused {
     if unused.any(line => line.kind is :lettered(_) or stars.marks_answer(line)) {
       @bank.flawed += 1
       @set_aside(unused, "this is set aside: it has choices or an answer, but no question number")
@@ -122,7 +116,7 @@ fn Reader.add_file(edit self, source: Source) {
   }
 
   known = @originals.size
-  for cluster in found.clusters { @add_cluster(cluster, habits) }
+  for cluster in file.clustered.clusters { @add_cluster(cluster, file.questions_in(cluster)) }
 
   for doubt in @doubts.sorted_by(doubt => doubt.line) {
     @bank.warnings.push("{@file}:{doubt.line}: {doubt.message}")
@@ -131,25 +125,29 @@ fn Reader.add_file(edit self, source: Source) {
   @bank.files.push(FileSummary {
     name: source.name,
     encoding: source.decoded.encoding,
-    conventions: habits,
+    conventions: file.conventions,
     questions: @originals.size - known,
   })
 }
 
-fn Reader.add_cluster(edit self, cluster: Cluster, habits: Conventions) {
-  tails = cluster.entries.map(entry => @sort_out(entry, habits))
+// `readings` has one for each of the cluster's entries.
+fn Reader.add_cluster(edit self, cluster: Cluster, take readings: List<Reading>) {
+  for at, entry in cluster.entries { @doubt_question(entry, readings[at].doubts) }
+
   if cluster.shows_answer() {
     @bank.flawed += cluster.entries.size
     @set_aside(
       cluster.passage_lines + cluster.entries.flat_map(entry => entry.lines),
-      "this passage and its questions are set aside: it has an answer in it, as if a question had lost its number",
+      "this passage and its questions are set aside: {Flaw.shown_answer.message}",
     )
     return
   }
 
   var questions = List<Question>()
-  for at, entry in cluster.entries {
-    if @usable(entry, tails[at], cluster, habits) is some(asked) { questions.push(asked) }
+  for at, each_reading in take readings {
+    if @usable(cluster.entries[at], cluster, each_reading.outcome) is some(asked) {
+      questions.push(asked)
+    }
   }
 
   if questions.size < cluster.entries.size and cluster.passage is not none {
@@ -171,24 +169,18 @@ fn Reader.add_cluster(edit self, cluster: Cluster, habits: Conventions) {
   @bank.groups.push(Group { topic, passage: cluster.passage, questions })
 }
 
-fn Reader.sort_out(edit self, entry: Entry, habits: Conventions) -> Tail {
-  sorted = choice_lines.sort_out(entry.lines, habits)
-  for doubt in sorted.last_choice_doubts {
+fn Reader.doubt_question(edit self, entry: Entry, doubts: [Text]) {
+  for doubt in doubts {
     message = "question {entry.prefix.number}: {doubt}"
     @doubts.push(Doubt { line: entry.lines[0].number, message })
   }
-
-  sorted.tail
 }
 
+// Why a question is set aside. A plain repeat is no flaw, so it doesn't change the exit code.
+data Rejection { reason: Text, is_flaw: Bool = true }
+
 // Returns none if the question is set aside.
-fn Reader.usable(
-  edit self,
-  entry: Entry,
-  tail: Tail,
-  cluster: Cluster,
-  habits: Conventions,
-) -> Question? {
+fn Reader.usable(edit self, entry: Entry, cluster: Cluster, take outcome: Outcome) -> Question? {
   claim if cluster.lacks_passage or entry.depends_on is not none { result is none }
 
   // The teacher is told about each question that isn't used.
@@ -196,47 +188,47 @@ fn Reader.usable(
     any doubt in @doubts { doubt.line == entry.lines[0].number }
   }
 
-  name = "question {entry.prefix.number}"
-  draft = drafts.read(entry.prefix, entry.lines, tail, cluster.context(), habits) catch flaw {
-    @bank.flawed += 1
-    @set_aside(entry.lines, "{name} is set aside: {flaw.message}")
+  @admit(entry, cluster, outcome) catch rejection {
+    if rejection.is_flaw { @bank.flawed += 1 }
+    @set_aside(entry.lines, "question {entry.prefix.number} is set aside: {rejection.reason}")
     return none
+  }
+}
+
+fn Reader.admit(edit self, entry: Entry, cluster: Cluster, take outcome: Outcome) -> Question {
+  claim if cluster.lacks_passage or entry.depends_on is not none { fails }
+
+  draft = match take outcome {
+    :fit(found) => found
+    :unfit(flaw) => fail Rejection { reason: flaw.message }
   }
 
   if entry.depends_on is some(number) {
-    @bank.flawed += 1
-    @set_aside(
-      entry.lines,
-      "{name} is set aside: its passage is in question {number}, which is set aside",
-    )
-    return none
+    fail Rejection { reason: "its passage is in question {number}, which is set aside" }
   }
 
   if cluster.lacks_passage {
     pointer = cluster.passage_lines[0].number
-    @bank.flawed += 1
-    @set_aside(
-      entry.lines,
-      "{name} is set aside: line {pointer} refers to an earlier passage, which is missing",
-    )
-    return none
+    fail Rejection { reason: "line {pointer} refers to an earlier passage, which is missing" }
   }
 
-  choices = draft.question.choices
-  answers =
-    choices.filter(choice => choice.is_correct).map(choice => choice.meaning(choices)).sorted()
-  fingerprint = fingerprint_of(draft.question, cluster.passage)
-  if @originals.get(fingerprint) is some(original) {
-    if original.answers != answers { @bank.flawed += 1 }
-    difference = if original.answers != answers { ", with a different answer" } else { "" }
-    @set_aside(entry.lines, "{name} is set aside: it repeats {original.location}{difference}")
-    return none
-  }
-
-  line = entry.lines[0].number
-  @originals[fingerprint] = Original { location: "{@file}:{line}", answers }
-  for doubt in draft.doubts { @doubts.push(Doubt { line, message: "{name}: {doubt}" }) }
+  @add_original(draft.question, cluster.passage, line: entry.lines[0].number)
+  @doubt_question(entry, draft.doubts)
   draft.question
+}
+
+// Fails if the question is a repeat.
+fn Reader.add_original(edit self, asked: Question, shared_text: Passage?, line: Int) {
+  right = asked.choices.filter(choice => choice.is_correct)
+  answers = right.map(choice => choice.meaning(asked.choices)).sorted()
+  fingerprint = fingerprint_of(asked, shared_text)
+  if @originals.get(fingerprint) is some(original) {
+    differs = original.answers != answers
+    difference = if differs { ", with a different answer" } else { "" }
+    fail Rejection { reason: "it repeats {original.location}{difference}", is_flaw: differs }
+  }
+
+  @originals[fingerprint] = Original { location: "{@file}:{line}", answers }
 }
 
 fn Reader.set_aside(edit self, typed: [Line], reason: Str) {

@@ -13,21 +13,24 @@ import ./references { TypedChoice }
 import ./stars { Marks, Starred }
 import ./words
 
-pub table Flaw    | message: Str {
-  no_stem         | "it has no words"
-  no_choices      | "it doesn't have two or more lettered choices"
-  out_of_sequence | "its choices skip or repeat a letter"
-  empty_choice    | "one of its choices is empty"
-  tangled         | "its choices are in columns, and it isn't clear which a wrapped line belongs to"
-  unclear_star    | "a star is as near to one choice as to the next"
-  no_answer       | "no answer is marked"
-  all_starred     | "every choice is marked as the answer"
-  unknown_answer  | "its answer line doesn't name one of its choices"
-  answers_differ  | "it's given two different answers"
-  none_is_stuck   | "\"none of the above\" isn't last, and moving it would change letters that are mentioned"
-  two_nones       | "it has \"none of the above\" twice, and only one can be last"
-  cites_question  | "it refers to another question, which a shuffle would move"
-  lost_passage    | "it refers to something above it, but has no passage"
+// `was_allowed` says that an older program put such questions on tests, so that one in an earlier
+// test's bank.txt isn't damage. The last flaw is a passage's, and so that of all its questions.
+pub table Flaw    | was_allowed: Bool | message: Str {
+  no_stem         | false             | "it has no words"
+  no_choices      | false             | "it doesn't have two or more lettered choices"
+  out_of_sequence | false             | "its choices skip or repeat a letter"
+  empty_choice    | false             | "one of its choices is empty"
+  tangled         | false             | "its choices are in columns, and it isn't clear which a wrapped line belongs to"
+  unclear_star    | false             | "a star is as near to one choice as to the next"
+  no_answer       | false             | "no answer is marked"
+  all_starred     | false             | "every choice is marked as the answer"
+  unknown_answer  | false             | "its answer line doesn't name one of its choices"
+  answers_differ  | false             | "it's given two different answers"
+  none_is_stuck   | false             | "\"none of the above\" isn't last, and moving it would change letters that are mentioned"
+  two_nones       | true              | "it has \"none of the above\" twice, and only one can be last"
+  cites_question  | true              | "it refers to another question, which a shuffle would move"
+  lost_passage    | true              | "it refers to something above it, but has no passage"
+  shown_answer    | false             | "it has an answer in it, as if a question had lost its number"
 }
 
 // `doubts` are the guesses that the teacher should look over.

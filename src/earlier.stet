@@ -1,13 +1,8 @@
 // Finds out which questions were on an earlier test, from the files that make wrote for it.
 import ./bank { Fingerprint }
-import ./choice_lines
-import ./clusters
 import ./columns
-import ./conventions
-import ./drafts
-import ./lines
 import ./prose
-import ./sections
+import ./reading
 
 // `number` is the one in that test's bank.txt. A question has no fingerprint if its words wouldn't
 // be allowed on a test today, though an older program allowed them.
@@ -99,28 +94,17 @@ fn opening(text: Str) -> Text {
 // bank.read would number these afresh, and then one that had been deleted or set aside would put
 // the wrong question behind each later number on the keys.
 fn as_numbered(clean_copy: [Text]) -> List<Printed> {
-  typed = lines.read_all(clean_copy).filter(line => line.kind is not :comment)
-  habits = conventions.recognize(typed)
-
+  file = reading.read(clean_copy, first_topic: "")
   var found = List<Printed>()
-  for cluster in clusters.gather(sections.split(typed, habits), "").clusters {
-    if cluster.shows_answer() { continue }
-
-    for entry in cluster.entries {
-      number = entry.prefix.number
-      tail = choice_lines.sort_out(entry.lines, habits).tail
-      draft = drafts.read(entry.prefix, entry.lines, tail, cluster.context(), habits) catch flaw {
-        if flaw is :cites_question | :lost_passage | :two_nones {
-          found.push(Printed { number, fingerprint: none })
-        }
-
-        continue
+  for cluster in file.clustered.clusters {
+    for at, each_reading in file.questions_in(cluster) {
+      fingerprint: Fingerprint? = match each_reading.outcome {
+        :fit(draft) => bank.fingerprint_of(draft.question, cluster.passage)
+        :unfit(flaw) if flaw.was_allowed => none
+        :unfit(_) => continue
       }
 
-      found.push(Printed {
-        number,
-        fingerprint: bank.fingerprint_of(draft.question, cluster.passage),
-      })
+      found.push(Printed { number: cluster.entries[at].prefix.number, fingerprint })
     }
   }
 
