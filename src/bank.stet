@@ -9,7 +9,7 @@ import ./lines { Line }
 import ./passage { Passage }
 import ./pointing
 import ./question { Group, Question, has_no_repeats, uses, uses_in }
-import ./reading { Outcome, Reading }
+import ./reading { File, Outcome, Reading }
 import ./stars
 import ./strays
 
@@ -99,14 +99,17 @@ pub fn Bank.numbers_by_fingerprint(self) -> Map<Fingerprint, Int> {
 
 fn Reader.add_file(edit self, source: Source) {
   @file = source.name
-  file = reading.read(source.decoded.lines, source.topic)
-  @bank.comments.extend(file.comments)
-  @doubts = file.clustered.doubts + cut_lines.find(file.sections)
-  for stray in strays.find(file.sections) {
+
+  // It's taken apart so that the sections are freed before the bank grows.
+  File { comments, conventions: habits, sections, clustered } =
+    take reading.read(source.decoded.lines, source.topic)
+  @bank.comments.append(comments)
+  @doubts = clustered.doubts + cut_lines.find(sections)
+  for stray in strays.find(sections) {
     @doubts.push(Doubt { line: stray.lines[0], message: stray.message() })
   }
 
-  for unused in file.clustered.unused {
+  for unused in clustered.unused {
     if unused.any(line => line.kind is :lettered(_) or stars.marks_answer(line)) {
       @bank.flawed += 1
       @set_aside(unused, "this is set aside: it has choices or an answer, but no question number")
@@ -116,7 +119,7 @@ fn Reader.add_file(edit self, source: Source) {
   }
 
   known = @originals.size
-  for cluster in file.clustered.clusters { @add_cluster(cluster, file.questions_in(cluster)) }
+  for cluster in clustered.clusters { @add_cluster(cluster, reading.questions_in(cluster, habits)) }
 
   for doubt in @doubts.sorted_by(doubt => doubt.line) {
     @bank.warnings.push("{@file}:{doubt.line}: {doubt.message}")
@@ -125,7 +128,7 @@ fn Reader.add_file(edit self, source: Source) {
   @bank.files.push(FileSummary {
     name: source.name,
     encoding: source.decoded.encoding,
-    conventions: file.conventions,
+    conventions: habits,
     questions: @originals.size - known,
   })
 }

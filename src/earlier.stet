@@ -2,7 +2,7 @@
 import ./bank { Fingerprint }
 import ./columns
 import ./prose
-import ./reading
+import ./reading { File }
 
 // `number` is the one in that test's bank.txt. A question has no fingerprint if its words wouldn't
 // be allowed on a test today, though an older program allowed them.
@@ -94,10 +94,10 @@ fn opening(text: Str) -> Text {
 // bank.read would number these afresh, and then one that had been deleted or set aside would put
 // the wrong question behind each later number on the keys.
 fn as_numbered(clean_copy: [Text]) -> List<Printed> {
-  file = reading.read(clean_copy, first_topic: "")
+  File { conventions, clustered, .. } = take reading.read(clean_copy, first_topic: "")
   var found = List<Printed>()
-  for cluster in file.clustered.clusters {
-    for at, each_reading in file.questions_in(cluster) {
+  for cluster in clustered.clusters {
+    for at, each_reading in reading.questions_in(cluster, conventions) {
       fingerprint: Fingerprint? = match each_reading.outcome {
         :fit(draft) => bank.fingerprint_of(draft.question, cluster.passage)
         :unfit(flaw) if flaw.was_allowed => none

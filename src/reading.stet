@@ -1,6 +1,6 @@
 // Reads one file, from its lines to its questions, whether it's a bank or an earlier test's copy.
-import ./choice_lines
-import ./clusters { Cluster, Clustered }
+import ./choice_lines { Tail }
+import ./clusters { Cluster, Clustered, Entry }
 import ./conventions { Conventions }
 import ./drafts { Draft, Flaw }
 import ./lines
@@ -31,20 +31,24 @@ pub type Outcome = fit(Draft) | unfit(Flaw)
 pub data Reading { outcome: Outcome, doubts: List<Text> }
 
 // Returns one for each of the cluster's entries.
-pub fn File.questions_in(self, cluster: Cluster) -> List<Reading> {
+pub fn questions_in(cluster: Cluster, habits: Conventions) -> List<Reading> {
   (context, shows_answer) = (cluster.context(), cluster.shows_answer())
   cluster.entries.map(entry => {
-    sorted = choice_lines.sort_out(entry.lines, @conventions)
+    sorted = choice_lines.sort_out(entry.lines, habits)
     outcome: Outcome = if shows_answer {
       :unfit(:shown_answer)
     } else {
-      Outcome.fit(
-        drafts.read(entry.prefix, entry.lines, sorted.tail, context, @conventions)
-      ) catch flaw {
-        Outcome.unfit(flaw)
-      }
+      outcome_of(entry, sorted.tail, context, habits)
     }
 
     Reading { outcome, doubts: sorted.last_choice_doubts }
   })
+}
+
+fn outcome_of(entry: Entry, tail: Tail, context: Str, habits: Conventions) -> Outcome {
+  draft = drafts.read(entry.prefix, entry.lines, tail, context, habits) catch flaw {
+    return :unfit(flaw)
+  }
+
+  :fit(draft)
 }
