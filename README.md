@@ -1,21 +1,120 @@
 # quizbank
 
-Reads loosely typed question banks, and writes shuffled test versions, their answer keys and a clean copy of the bank. "Both A and C" still names the same choices after shuffling, "none of the above" stays last, and questions that share a passage stay beneath it.
+quizbank is for a teacher whose multiple-choice questions sit in loosely typed text files, called banks. It picks questions by topic, and writes shuffled versions of a test, each with its own answer key. "Both A and C" still names the same choices after shuffling, "none of the above" stays last, and questions that share a passage stay beneath it.
 
-## Running it
-`stet build` writes the program to tmp/main. Then:
+## Make a test
+Save this bank as science.txt. A star marks each answer.
 
-    tmp/main check examples/*.txt
-    tmp/main make examples/*.txt --out tmp/quiz --topic Cells=4 --topic chemistry=3 --versions 3 --title "Unit 1"
-    tmp/main clean examples/*.txt > tmp/clean.txt
+```
+Topic: Matter
 
-- `check` shows each file's conventions and how many questions each topic has.
-- `make` writes a new folder with test-1.txt, key-1.txt and so on, and the clean copy as bank.txt. It never overwrites anything. With no `--topic` it uses every question, unless you choose some. Each key shows a seed, which `--seed` takes to repeat that run.
-- `clean` prints the clean copy alone.
+1. Which are metals?
+a. iron
+b. neon
+c. zinc
+*d. both a and c
+e. none of the above
 
-Each command warns, with a file and a line, about the guesses that you should look over, and about any question that it sets aside, such as one with no answer. The exit code is 0 if all went well, 1 if the job was done without some flawed questions, and 2 if it couldn't be done.
+Use this for questions 2-3. An ice cube is left in a warm room.
 
-## Choosing questions
+2. What happens to the ice?
+*a. It melts.
+b. It burns.
+
+3. What happens to its mass?
+a. It doubles.
+*b. It stays the same.
+```
+
+Build the program, and then run it:
+
+```
+stet build
+tmp/main make science.txt --out quiz --title "Matter quiz" --seed 3
+```
+
+It writes two versions to a new folder, and never overwrites anything. This is quiz/test-1.txt, in which "both a and c" has followed iron and zinc to their new letters:
+
+```
+Matter quiz
+Version 1
+
+Name: ________________________________________   Date: _____________________
+
+1. Which are metals?
+   A. neon
+   B. zinc
+   C. iron
+   D. both B and C
+   E. none of the above
+
+----------------------------------------------------------------------------
+Use this for questions 2-3. An ice cube is left in a warm room.
+----------------------------------------------------------------------------
+
+2. What happens to the ice?
+   A. It burns.
+   B. It melts.
+
+3. What happens to its mass?
+   A. It doubles.
+   B. It stays the same.
+```
+
+This is its key, quiz/key-1.txt:
+
+```
+Matter quiz
+Answer key for version 1 (seed 3)
+
+Question  Answer  In bank.txt  Topic
+       1  D                 1  Matter
+       2  B                 2  Matter
+       3  B                 3  Matter
+```
+
+The folder also has test-2.txt, key-2.txt and bank.txt, which is a clean copy of your banks in one style. Leave out `--seed` to get a new shuffle, or give the seed from a key to repeat that run.
+
+You can name several banks. Every question is used unless you choose some: `--topic Matter=2` picks two from that topic, and can be repeated for other topics. `--versions 3` makes three versions.
+
+There are two other commands. `tmp/main check science.txt` shows how each file was read and how many questions each topic has, and `tmp/main clean science.txt` prints the clean copy alone.
+
+**Read the warnings.** The program has to guess at loose typing, and gives the file and line of each guess that you should look over. A question that it can't use, such as one with no answer, is set aside with a warning. The exit code is 0 if all went well, 1 if the job was done without some flawed questions, and 2 if it couldn't be done.
+
+## What's proved, and what's only tested
+The proofs are about the questions as they were read. **Reading is only tested,** so a star that's misread gives a wrong key, and a choice is only protected if it was recognized as speaking of others. Each step below is proved by itself.
+
+- **Picking.** Each `--topic` gets exactly its quota. With no quotas, the test is just what you asked for, or else all that you didn't leave out. A question that you ask for is always picked, and one that you leave out never is. A number outranks a folder, and options that disagree are refused just when no number settles it. No question is picked without its passage, no passage without a question, and no passage more often than the bank has it.
+- **Shuffling.** Every version has just the picked questions, each once, and a passage's questions stay with it in their order. No choice is lost or repeated, and each keeps its words and its star. Rewritten letters name the same choices, and in the same order if they were read as an order. A choice that has to stay in place keeps its letter, and one like "all of the above" has the same choices above it.
+- **"None of the above".** Moving one to the end leaves the other choices in order, with their words and stars, and naming the same choices. No shuffle then puts an ordinary choice below it.
+- **Fewer choices.** Every right answer stays, and so does a wrong choice, and any that was found to be needed by the stem or by a choice that stays. A question keeps more than N only if those rules allow no fewer, and one with N or fewer loses none. Stems, passages, and the words and stars of the choices that stay are unchanged. Rewritten letters and orders name the same choices, and "none of the above" is still last.
+- **Keys.** Questions are numbered from 1 and choices are lettered from A. Each question's answers are exactly the letters of its starred choices, and a passage is given the numbers of the questions beneath it.
+- **Files.** The program only reads files, lists folders and saves a new folder, and never asks to replace one.
+
+Three rules are checked on every question as it's read, and it's set aside if it breaks one. It has an answer, its passage wasn't found to be missing, and no ordinary choice is left below one that was recognized as "none of the above".
+
+Everything else is only tested:
+- All reading rests on English wording and on guesses. That includes finding stems, answers, passages, tables and repeats, telling which choices speak of others or need them, and losing no question without a warning.
+- Letters that aren't rewritten are tested to keep their meaning, even when moving a "none of the above" makes them look like chemical symbols.
+- Joining the steps up and printing the sheets are tested by running generated banks through the whole program, and marking each printed test against its key.
+- Tests cover reading the options, finding an earlier test's questions, the counts and warnings, and cutting a passage short only when a quota needs it. They also check that shuffles and drops are random, that every version loses the same choices and keeps as many as N allows, and that a seed gives what it always did.
+- The clean copy is tested to read back as the same bank. A folder that's in use is refused, and a new one is written whole or not at all, even after a crash or with two runs at once.
+
+## How to type a bank
+There are two longer banks in [examples/](examples). Wrapped lines are joined, and lists and tables keep their shape.
+
+| Part | Some ways to type it |
+|-|-|
+| Stem | `1.` `1)` `(1)` `Q1:` `Question 1:` `____ 1.` |
+| Choice | `a.` `A)` `(a)` `[a]` `A:`, one or several to a line, below the stem |
+| Answer | `*b. ice` `* b. ice` `b. *ice` `b. ice*`, or a line `Answer: B`, `Answer: A-C` or `ANS: ice` |
+| Topic | `Topic: Cells` `# Cells` `== Cells ==` `Unit 3: Cells`. Until the first, it's the file's name |
+| Passage | Text that says `questions 4-6`, `for #4-6` or `the next three questions`, or text from `Passage:` to `End of passage` |
+| Your own note | `Note:` or `Explanation:` below the choices. It stays off the tests |
+| Comment | `// anything`, on a line of its own |
+| A line to keep as typed | `\ 1. This isn't a stem` |
+
+## Choose the questions
 `make` has four options for this, and each can be repeated.
 
 | To | By number | By earlier test |
@@ -29,37 +128,20 @@ The numbers are those that `clean` prints for the same files. The folder is one 
     tmp/main make examples/*.txt --out tmp/swap --topic Cells=3 --topic chemistry=1 --keep tmp/first --skip 9
     tmp/main make examples/*.txt --out tmp/retake --topic Cells=3 --topic chemistry=1 --avoid tmp/first
 
-- A number outranks a folder. It's refused if `--use` and `--skip` name the same question, or if `--keep` and `--avoid` do and no number settles it.
-- What you ask for counts toward its topic's quota, and the rest are picked from those that aren't left out. With no `--topic`, the test is just what you ask for, or if there's no `--use` or `--keep`, all that isn't left out.
-- A question brings its passage, but not the passage's other questions.
-- `check` takes `--skip` and `--avoid` too, and then shows how many questions each topic has left.
-- An earlier test's question is known as a repeat is, by its passage, stem and choices, whatever its number, file, topic, star or order of choices. If it's been deleted, set aside or reworded, there's a warning. A reworded one is a new question, so `--skip` it if you don't want it on a retake.
-- The folder needs its bank.txt and at least one key. It's refused if those no longer show which questions were on the test. Leave its bank.txt as it was written: one that's been replaced is only noticed if it lacks a key's number, or if the first test sheet is still there and has another of its questions or none of the key's.
+What you ask for counts toward its topic's quota, and the rest are picked from those that aren't left out. With no `--topic`, asking for questions makes a test of just those. A question brings its passage, but not the passage's other questions.
 
-## Fewer choices
-`--choices N` is for students who are entitled to fewer choices. Here's their copy of the first quiz above:
+A number outranks a folder. The run is refused if `--use` and `--skip` name the same question, or if `--keep` and `--avoid` do and no number settles it. `check` takes `--skip` and `--avoid` too, and then shows how many questions each topic has left.
 
-    tmp/main make examples/*.txt --out tmp/fewer --keep tmp/first --choices 3
+An earlier test's question is known by its passage, stem and choices, whatever its number, file, topic, star or order of choices. You get a warning if it has been deleted, set aside or reworded.
 
-- A question with more than N choices loses wrong ones at random until it has N, and the rest are lettered from A. Every version loses the same ones, and `make` says how many. N is at least 2.
-- Right answers stay, and so does one wrong choice.
-- A choice that stays keeps those that it speaks of. So a right "both A and C" keeps those two and is relettered, and a right "all of the above" keeps all above it. "None of the above" needs no others.
-- A question that has to keep more than N keeps as few as it can, with a warning that gives its number in the clean copy. Look those over, since they still have too many.
-- The folder's bank.txt has every choice, and `--keep` and `--avoid` work on it as on any other. A seed picks the same questions as without the option, though their order may differ.
+## Give fewer choices
+`--choices N` is for students who are entitled to fewer choices. N is at least 2. Here's their copy of the first quiz above:
 
-## What a bank may look like
-See [examples/](examples). Wrapped lines are joined, and lists and tables keep their shape.
+    tmp/main make examples/*.txt --out tmp/fewer --keep tmp/first --choices 3 --title "Test, form B"
 
-| Part | Some ways to type it |
-|-|-|
-| Stem | `1.` `1)` `(1)` `Q1:` `Question 1:` `____ 1.` |
-| Choice | `a.` `A)` `(a)` `[a]` `A:`, one or several to a line, below the stem |
-| Answer | `*b. ice` `* b. ice` `b. *ice` `b. ice*`, or a line `Answer: B`, `Answer: A-C` or `ANS: ice` |
-| Topic | `Topic: Cells` `# Cells` `== Cells ==` `Unit 3: Cells`. Until the first, it's the file's name |
-| Passage | Text that says `questions 4-6`, `for #4-6` or `the next three questions`, or text from `Passage:` to `End of passage` |
-| Your own note | `Note:` or `Explanation:` below the choices. It stays off the tests |
-| Comment | `// anything` |
-| A line to keep as typed | `\ 1. This isn't a stem` |
+A question with more than N choices loses wrong ones at random until it has N, and the rest are lettered from A. Every version loses the same ones, and `make` says how many. The folder's bank.txt still has every choice, and a seed picks the same questions as without the option, though their order may differ.
+
+Right answers stay, and so does one wrong choice. A choice that stays keeps those that it speaks of, so a right "both A and C" keeps those two, and a right "all of the above" keeps all above it. A question that has to keep more than N keeps as few as it can, with a warning that gives its number in the clean copy.
 
 ## The limits of its guesses
 - **A number below a stem that has no choices yet** starts a question if it's the next number, in the file's style and indented no deeper. It stays in the stem if it's part of a numbered list there (as any `1.` that a `2.` follows is), or if it looks wrapped and the question after it has that same number. To be safe, leave a blank line after a written-answer question and indent any list in it. To keep a wrapped line in its stem, indent it by two spaces.
@@ -88,45 +170,3 @@ See [examples/](examples). Wrapped lines are joined, and lists and tables keep t
 - **Two spaces part columns** in a line that's next to a table's row, if it lines up with that row, or is short and isn't a sentence. So they do in lines whose gaps all line up with each other's. Single spaces never do, and a table that's typed with spaces alone is never moved.
 - **A line of only underscores** is a blank in the choice above it if another choice of that question follows. Below the last choice it's a divider, and is left out with no warning, so keep that choice's blank on the same line as its words. A line with other marks, such as `-----` or `____ + ____`, is a divider wherever it is among the choices.
 - **"For #6-7" or "for #6 and #7"** names questions only in a passage's first sentence, and there it always does, even if you meant beakers. With one number, write "for question 6". If there's no blank line above it, it has to name the next question and be indented no deeper than the stem above, or it may be read as part of that question.
-
-## What's proved, and what's tested
-The proofs are about the questions as they were read. Reading is only tested, so a star that's misread gives a wrong key, and a choice is only protected if it was recognized as speaking of others. Each step below is proved by itself. Joining the steps up and printing the sheets are only tested.
-
-Proved of picking:
-- A question that's left out is never picked, and one that's asked for always is. A number outranks a folder, and options that disagree are refused just when no number settles it.
-- Each `--topic` gets exactly its quota. With no `--topic`, the test is just what's asked for, or else every question that isn't left out.
-- No question is picked without its passage, no passage without a question, and no passage more often than the bank has it.
-
-Proved of shuffling:
-- Every version has just the picked questions, each once. A passage's questions stay with it, in their order.
-- No choice is lost or repeated, and each keeps its words and its star.
-- Letters that are rewritten, as in "both A and C", name the same choices afterward. A list that was read as an order names them in the same order.
-- A choice that has to stay in place keeps its letter. One like "all of the above" also has the same choices above it.
-- Moving a "none of the above" to the end leaves the other choices in order, with their words and stars, and naming the same choices. No shuffle then puts an ordinary choice below it.
-
-Proved of `--choices`:
-- No right answer is dropped, and a wrong choice stays. A question with N or fewer choices loses none.
-- The choices that stay keep their words and stars, rewritten letters name the same choices, a list that was read as an order keeps that order, and "none of the above" is still last. Stems and passages are unchanged.
-- A choice isn't dropped if it was found to be needed by the stem or by a choice that stays. A question keeps more than N only if these rules allow no fewer.
-
-Proved of keys and files:
-- A version's questions are numbered from 1 and their choices lettered from A. Each question's answers are exactly the letters of its starred choices, and a passage is given the numbers of the questions beneath it.
-- The program only reads files, lists folders and saves a new folder, and never asks to replace one.
-
-These are checked on every question as it's read, which is set aside otherwise:
-- It has an answer, and no ordinary choice is left below one that was recognized as "none of the above". "None of these metals" isn't recognized, and stays where it was typed.
-- Its passage wasn't found to be missing.
-
-These are only tested:
-- All of the reading: finding the stems, answers and passages, telling whose a star is, lining up tables, recognizing which choices mention others, give an order, have an open range, may be chemical symbols or say "none of the above", noticing that a passage or a picture is missing, that a passage has an answer in it or a question is a repeat, and gathering the questions into one bank. It rests on English wording and on guesses, so read the warnings.
-- That no question is lost inside another without a warning, within the limits above. Generated files have any numbers, in any order and mix of styles.
-- That letters which might name choices keep their meaning when they aren't rewritten.
-- Reading a question's choices again, when moving a "none of the above" leaves letters that could be chemical symbols.
-- The printed sheets: writing the letters into "both A and C" and the numbers into "questions 4-6", wrapping the text, drawing the key's table, and saving each test with its own key. Generated banks of several files and topics, with flawed and repeated questions, are run through the whole program, and the tests are marked against their keys from the printed text.
-- Reading the options from the command line, and that versions really are shuffled.
-- Finding which questions were on an earlier test and which they are now, and the "Left" column.
-- For `--choices`: finding which choices are needed by "all of the above", a stem or a letter that isn't rewritten, that a question keeps as many as N allows, that the wrong ones go at random and the same on every version, the count and the warnings, and that a seed picks the same questions.
-- That a passage is cut short only when a quota needs it, and the warning for that.
-- That a seed gives what it did before questions could be chosen.
-- That the clean copy reads back as the same bank.
-- That a folder which is in use is refused, and a new one is written whole or not at all, even after a crash or with two runs at once.
