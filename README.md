@@ -143,30 +143,65 @@ A question with more than N choices loses wrong ones at random until it has N, a
 
 Right answers stay, and so does one wrong choice. A choice that stays keeps those that it speaks of, so a right "both A and C" keeps those two, and a right "all of the above" keeps all above it. A question that has to keep more than N keeps as few as it can, with a warning that gives its number in the clean copy.
 
-## The limits of its guesses
-- **A number below a stem that has no choices yet** starts a question if it's the next number, in the file's style and indented no deeper. It stays in the stem if it's part of a numbered list there (as any `1.` that a `2.` follows is), or if it looks wrapped and the question after it has that same number. To be safe, leave a blank line after a written-answer question and indent any list in it. To keep a wrapped line in its stem, indent it by two spaces.
-- **A number straight under the choices** starts a question if it's the next one, or if it's any other in the file's style, unless that one looks wrapped, is indented or is part of a list.
-- **A `1.` with no choices below a passage** is the start of a list, unless the passage names question 1 and the numbers go straight on from there.
-- **A numbered line that stays in a stem, a choice, a note or a passage** gets a warning, since it may be a question. There's none if it's indented by two spaces, or is part of a list from `1.` on that asks nothing (by a question mark, or a first word such as "Explain") and doesn't end at a number that the file skips. Nor is there one in a stem or a passage if the line above stops at a word such as "of" and the next question has the same number.
-- **An experiment typed in a stem,** as in `1. Use this for questions 1-3`, sets aside that question and the rest of its run, each with a warning. The run has to follow the word `questions` and begin with the stem's own number or the next one, or be like `the next three questions`, so `for #1-3` and a run that begins further on aren't noticed. The stem needn't have choices, but then a later line that names the run is only the stem's if it's indented by two spaces or plainly goes on with a sentence. Otherwise that line begins a passage, which is printed without the lines above it. Move the experiment above the stem.
-- **"Use the same experiment for questions 3-4",** or a like heading that says nothing more, stands for the latest passage in that file. If there's none, or it was typed in a stem, has an answer in it or had no questions, those questions are set aside. A heading that goes on to say more is printed as it is, with a warning. One in unusual words isn't noticed.
-- **A heading with nothing below it,** such as "Use the diagram for questions 1-2", gets a warning that a picture may be missing, and its questions are used. Two such headings are never merged. It may name anything, such as a circuit, a food web or "Figure 3", after words like "use", "see" or "refer to the", or before "below". One that tells something too, such as an equation, an amount or a second sentence, is a passage, and so are "Questions 1-2 refer to a falling ball" and "are about the water cycle". A question that's word for word the same under two like headings is still taken for a repeat, with a warning, so give the pictures different names. A picture that's missing from a stem isn't noticed.
-- **A stem that leans on another question** is set aside if it has words like "question 5", "the previous problem" or "the graph shown above". "In #5" and "problem 5" aren't noticed.
-- **"The reaction above",** "the reaction shown above" and "the above reaction" are read like "the experiment above", in a stem or a heading, with any one word for "reaction". A comma, a full stop or a question mark has to follow, so "the air above the ocean" stays, but "What is in the sky above?" is set aside. "The reaction above is fast", "the redox reaction above," and "Use the reaction above for questions 3-4" aren't noticed, though the last gets the warning that a picture may be missing. A stem stays if it first has its own line, sentence or equation. An equation needs an arrow, or an `=` that isn't followed by a plain number.
-- **A wrapped line that looks like a note or a heading,** such as `source: the sun` or `chapter 3`, is read as one. There's a warning if it's in lower case below a long, unfinished line, or if the line above stops at a word such as "in". A heading with no title, such as `Chapter 3` or `UNIT 3`, needn't be in lower case, so put a blank line above one that you mean. A wrapped `Chapter 3: Cells` can still start a topic with no warning.
-- **"In this experiment" or "In the same experiment"** sets a question aside if it opens a stem of one sentence that has no passage. A longer stem stays, even if its second sentence is only "Choose one.", and so does one that has those words elsewhere. Common abbreviations such as "Dr." and "E. coli" don't end a sentence, but a rare one may.
-- **A passage with no heading, straight under a long last choice,** looks like a wrapped line and is read as one. There's a warning if the line begins with a capital letter, has five words or more and is indented no deeper than that choice's letter. Put a blank line above a passage, or indent a wrapped line.
-- **A mistyped last label,** such as `d none of the above`, `d, sulfur` or `c.E. coli`, is read as a wrapped line of the choice above. There's a warning if it begins with the next letter in that choice's case, then a space, a comma or a full stop, and is indented no deeper than that choice's letter. So a wrapped `d orbitals` gets one too, unless you indent it, while `d; sulfur`, `dsulfur` and `d` alone don't.
-- **A letter is only relettered if it surely names a choice:** among words such as "both", "and" and "only", or straight after "choice", "answer", "option" or "response". Otherwise it's printed as typed, and the choice with that letter keeps it. That goes for a letter that touches a symbol, as in "B₁₂" or "A+", for "A.C.", and for one that may belong to the next word, as in "the response a plant makes" or "the choice B cells make". "Choice B explains it" is relettered, but "the choice B explains it", "choice a explains it" and "response B explains it" aren't. A bare "A and C" or "response B" is still relettered if it means something else and nothing in the question hints at that.
-- **An order, such as "B, C, A",** is known by not being alphabetical, or by "respectively" or "in that order" after it. All of that question's lists then keep their order when they're relettered. A list with "both", "either" or "neither" is never an order, but a plain "C and A" is. In other questions, lists are printed alphabetically, so if "A, B, C" is an order and is the question's only list, type its choices another way round.
-- **"Choices 1 and 2", "the 1st and 3rd choices" and "the top two"** are like "the first two": that question's choices aren't shuffled, and none is dropped while that choice stays. A bare "1 and 2" counts only if those choices are above it and have no numbers of their own, so "both 1 and 2" below "1 only" is shuffled. "The top two are metals", "the top one", a bare "1, 2" and a "choice 2" in the stem aren't noticed, and can change their meaning.
-- **"B and up", "B onward", "after B" and "before choice B"** are printed as typed, and that question's choices aren't shuffled. Any letter that stands alone counts, as in "after S phase", but not the article in "after a storm", a unit, or an `a` that looks like the article. Other wordings, such as "choices B and higher" or "from B on", aren't noticed, and can change their meaning.
-- **"B and C" beside a choice that's only chemical symbols,** such as "Na" or "K and Ca", may be boron and carbon. It's printed as typed, and choices B and C keep their letters. That goes for any list whose letters are all symbols, in either case, but not for "A and C" or "choices B and C", which are relettered even if that makes them "B and C". Beside only formulas or names, such as "NaCl" or "sodium", it's relettered.
-- **With `--choices`, letters that may name choices** and aren't rewritten keep every choice down to the last of them, so "A and D" in a question about vitamins can stop any from being dropped. "Vitamin D" and "beaker B" don't, but a rarer noun does, as in "rock B". A choice that speaks of others in unusual words, such as "both are metals", can lose them, and a count in a stem, as in "which of these five", is left as typed.
-- **A spaced star between two choices on a line,** as in `a. neon    * b. chlorine`, belongs to the nearer. A tab is farther than any number of spaces, and two tabs are farther than one. If it's as near to both, as in `a. neon * b. chlorine`, the question is set aside, whatever the file's habit or an answer line says.
-- **A lettered line with a star, in a passage,** is taken for the answer of a question that has lost its number, so the passage and its questions are set aside. That goes for a star at either end of any choice on the line, or at the end of a line that's wrapped from it, but not for italics or `m * v`. To keep a footnote such as `a. control*`, begin its line with `\ `. Choices in the middle of a sentence's line aren't noticed.
-- **A tab in a line of choices** always parts it, as a wide gap does. What follows is another choice if it has a later letter, and otherwise is a cell of the same one. Such cells are lined up from choice to choice only if a tab would have left less than three spaces.
-- **A table that's typed with tabs,** in a passage or a stem, keeps its rows, and its columns are moved right until they line up and none touch. In a row with an empty cell, each tab is one column, unless the table already looks lined up with tab stops every 8 columns or has extra tabs for padding, and then a cell goes where it's seen. A lone tab in a sentence doesn't make a row unless it's beside another. Nor does one between sentences, after a list's number or after "Student 1:", unless it's below one. A header of one cell isn't moved.
-- **Two spaces part columns** in a line that's next to a table's row, if it lines up with that row, or is short and isn't a sentence. So they do in lines whose gaps all line up with each other's. Single spaces never do, and a table that's typed with spaces alone is never moved.
-- **A line of only underscores** is a blank in the choice above it if another choice of that question follows. Below the last choice it's a divider, and is left out with no warning, so keep that choice's blank on the same line as its words. A line with other marks, such as `-----` or `____ + ____`, is a divider wherever it is among the choices.
-- **"For #6-7" or "for #6 and #7"** names questions only in a passage's first sentence, and there it always does, even if you meant beakers. With one number, write "for question 6". If there's no blank line above it, it has to name the next question and be indented no deeper than the stem above, or it may be read as part of that question.
+## Limits, and what to type instead
+Unless a line says so, there's no warning. [NOTES.md](NOTES.md) has the finer rules behind the guesses.
+
+### Numbers, headings and wrapped lines
+- **A numbered line** in a question or a passage may be taken for a new question, or a question for such a line, usually with a warning. Indent lists and wrapped lines by two spaces, and leave a blank line after a written-answer question.
+- **A Roman list in question 1** can make that question part of a title or a passage above it. It's then set aside with a warning, and so are the passage's other questions. Begin each item with `\ `.
+- **A wrapped line such as `source: the sun` or `Chapter 3: Cells`** is read as a note or a topic, not always with a warning. Join it to the line above, and put a blank line above a heading that you mean.
+- **A minus sign at the end of a line** is joined to the next word, as in "Cl-ions". Break the line somewhere else.
+- **Two copies of a question** may both be used if their lines are broken differently, even on a retake. Delete one.
+
+### Choices and answers
+- **A mistyped last label,** such as `d none of the above`, is joined to the choice above, usually with a warning. Type each label like the others.
+- **A spaced star between two choices on a line** belongs to the nearer. If it's as near to both, as in `a. neon * b. chlorine`, the question is set aside with a warning. Type `*b. chlorine`.
+- **`Answer: A,  C   Points: 2`** gives only A, because of the two spaces in its list. Use single spaces there.
+- **A line of underscores below the last choice** is left out, and so is a line such as `-----` anywhere among the choices. Keep a blank on the same line as its words, and type a fraction as `V/m`.
+
+### Comments and explanations
+- **A comment needs its own line.** The comment in `*b. ice // most get this right` is printed on the test.
+- **An explanation on the answer's line** is lost. Give it its own line.
+- **A later line of an explanation** becomes a passage if it says "the next question" or "question 2", and can give away an answer. Keep that explanation on one line.
+
+### Passages
+- **A passage with no heading, straight under a long last choice,** is joined to that choice, usually with a warning. Put a blank line above it.
+- **An experiment in a stem,** as in `1. Use this for questions 1-3`, sets those questions aside with a warning, though `for #1-3` there isn't noticed. Move the experiment above the stem.
+- **"Questions 1-4 are worth 2 points each" becomes a passage,** so those questions stay together under one topic. Make it a comment, or put the points in each stem.
+- **"For question 1, 2 g of salt"** is read as questions 1-2, and loses its amount. Type "Use this for question 1." as a sentence of its own.
+- **"For #6-7"** in a passage's first sentence always names questions, even if you meant beakers, and "for #6" never does. Type "beakers 6-7" or "question 6".
+- **"Research question 1" or "the following question" in a passage** can leave it with just one question, even above `End of passage`. Begin the passage by naming all of its questions.
+- **A short passage with blanks,** such as `Use this for questions 1-2: ___ H2 + ___ O2`, is left out with a warning, and its questions are used without it. Put the blanks on a line below the heading.
+- **A passage whose numbered steps have a lettered list** is read as questions, and the real ones are used without it. The warnings only speak of the steps. Begin each line of the list with `\ `.
+- **A passage inside another,** such as "For question 3, suppose…", ends the first with a warning, and the later questions are used without it. Put those words in question 3's stem, without the number.
+- **A lettered line with a star in a passage,** such as `a. control*`, looks like an answer, so the passage and its questions are set aside with a warning. Begin the line with `\ `.
+
+### Pointing at pictures and earlier text
+- **Pictures aren't copied.** A heading with nothing below it, such as "Use the food web for questions 1-2", gets a warning, but a picture in a stem doesn't. Add them to the printed test.
+- **The same question under two like headings** is taken for a repeat, with a warning. Give the pictures different names.
+- **"Use the same experiment for questions 3-4"** stands for the file's latest passage, or sets those questions aside if there's none, with a warning either way. One that says more, or is in unusual words, is printed without the experiment. Type the experiment again.
+- **A stem that leans on something else** is set aside with a warning if it says "question 5", "the previous problem", "In this experiment" or "the reaction above". So is "What is in the sky above?", which needs rewording. "In #5", "problem 5", "Refer to Q3", "In this study", "According to the passage" and "The reaction above is fast" aren't noticed. Put such questions beneath a passage.
+
+### Choices that speak of other choices
+- **A letter that may not name a choice,** as in "B₁₂", "the response B cells make" or "B and C" beside "Na", is printed as typed, and the choice with that letter stays put. Type "choices B and C" to have them relettered.
+- **A bare "A and B" is relettered** even if it means blood types, when nothing in the question hints at that. Type "types A and B".
+- **"Only a holds"** is printed as typed while choice A moves. Type "choice A only".
+- **"They are all correct"** and "All are metals" are shuffled like any other choice, and `--choices` can make them true. "No correct answer" is shuffled too. Type "all of the above" or "none of the above".
+- **"None of these metals"** stays where it's typed, and isn't moved to the end. Type it last.
+- **A lone "A, B, C"** is a plain list, and is printed alphabetically even under "put these in order". If it's an order, type "choices A, B, C, in that order", or add "respectively". A list that isn't alphabetical, even "C and A", is an order, and then so are that question's others. Type "both C and A" for a plain pair.
+- **"Choices 1 and 2", "the top two" and "B onward"** stop that question's choices from being shuffled. "The top two are metals", "the top one", a bare "1, 2", "from B on" and a "choice 2" in the stem aren't noticed, and can change their meaning. Name choices by their letters.
+
+### Tables and tabs
+- **Single spaces never part columns,** and a table that's typed with spaces is never lined up for you. Use one tab for each column, even an empty one, or at least three spaces.
+- **A tab in a line of choices** begins another choice if a later letter follows, and otherwise a cell of the same one. Keep tabs out of a choice's sentence.
+- **A star in front can leave the right choice's tabbed cells out of line,** which gives it away. Mark that answer with a line such as `Answer: A`.
+
+### Copies with fewer choices
+- **The copy needs its own `--title`.** It's also headed "Version 1", but has another key, so it could be marked with the class's.
+- **A letter that may name a choice** can stop any from being dropped, with a warning. That goes for "rock D" and the `d` of `v = d/t`, but not for "vitamin D" or "beaker D". Spell the word out.
+- **A question that compares or counts its choices,** as "the second largest" and "which of these five" do, can be spoiled. So can "both are metals". Leave it out with `--skip`.
+- **Choices that are a diagram's labels** part from their letters, as in `C. D`. Number the diagram's points.
+
+### Earlier tests
+- **A reworded question is a new one,** even if you only mended a typo. `--skip` it if you don't want it on a retake.
+- **A folder needs its bank.txt and at least one key,** and is refused if they no longer show which questions were on the test. A replaced bank.txt or a shortened key isn't always noticed, so leave the folder as it was written.
