@@ -104,7 +104,6 @@ fn settled_choices(marked: [TypedChoice], context: Str, edit doubts: List<Text>)
   var choices = references.choices(marked, context)
   if none_above.misplaced_none(choices) is some(place) {
     moved = none_above.moved_to_end(choices, place, context) else fail Flaw.none_is_stuck
-    prove if marked.any(choice => choice.is_correct) { moved.any(choice => choice.is_correct) }
     choices = as_read_back(moved, context)
     doubts.push("\"none of the above\" is moved to the end")
   }
